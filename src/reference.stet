@@ -1,0 +1,104 @@
+// References in a form that copying doesn't change, like Excel's R1C1.
+import ./grid { Address, Area, Direction, Span }
+
+// A row or a column as a formula has it: the 5 of B5, or the $5 of B$5.
+pub data Written { position: Int, is_fixed: Bool }
+
+// `relative` holds the distance from the formula's own row or column.
+pub type Coordinate = fixed(Int) | relative(Int)
+
+// The two ends of a reference's rows, or of its columns. They're equal for a single cell.
+pub data Extent { start: Coordinate, end: Coordinate }
+
+pub data Reference { sheet: Int, rows: Extent, columns: Extent }
+
+// `home` is the row or the column of the formula's own cell, here and below.
+fn Coordinate.of(written: Written, home: Int) -> Coordinate {
+  if written.is_fixed { :fixed(written.position) } else { :relative(written.position - home) }
+}
+
+fn Coordinate.at(self, home: Int) -> Int {
+  match self {
+    :fixed(position) => position
+    :relative(distance) => home + distance
+  }
+}
+
+fn Coordinate.dollar(self) -> Str {
+  if self is :fixed(_) { "$" } else { "" }
+}
+
+// A spreadsheet swaps the ends of a range when copying moves one past the other, so B3:B$5 becomes
+// B$5:B7. To have those match, the ends are kept in an order that copying can't change.
+pub fn Extent.of(a: Written, b: Written, home: Int) -> Extent {
+  is_in_order = if a.is_fixed == b.is_fixed { a.position <= b.position } else { a.is_fixed }
+  (start, end) = if is_in_order { (a, b) } else { (b, a) }
+  Extent { start: Coordinate.of(start, home), end: Coordinate.of(end, home) }
+}
+
+// What copying does in a spreadsheet: a part with a $ stays, and any other moves with the formula.
+spec fn becomes(original: Written, copied: Written, distance: Int) -> Bool {
+  copied.is_fixed == original.is_fixed
+    and copied.position == original.position + (if original.is_fixed { 0 } else { distance })
+}
+
+// Two extents are equal exactly when copying the first to the second's place gives the second.
+pub proof fn only_copies_match(a: Written, b: Written, from: Int, c: Written, d: Written, to: Int) {
+  claim (Extent.of(a, b, from) == Extent.of(c, d, to))
+    == ((becomes(a, c, to - from) and becomes(b, d, to - from))
+      or (becomes(a, d, to - from) and becomes(b, c, to - from)))
+}
+
+fn Extent.at(self, home: Int) -> Span { Span.between(@start.at(home), @end.at(home)) }
+
+pub fn Extent.moves(self) -> Bool { @start is :relative(_) or @end is :relative(_) }
+
+// Whether one end stays while the other moves, as the rows of B$2:B2 do.
+pub fn Extent.stretches(self) -> Bool { (@start is :fixed(_)) != (@end is :fixed(_)) }
+
+// Whether it follows the formula at a distance, as the row of B4 does in a formula on row 5.
+pub fn Extent.is_offset(self) -> Bool {
+  [@start, @end].any(end => end is :relative(distance) and distance != 0)
+}
+
+// The part that copying in this direction can move.
+pub fn Reference.extent(self, direction: Direction) -> Extent {
+  if direction is :down { @rows } else { @columns }
+}
+
+// The cells that it refers to from a formula at `home`.
+pub fn Reference.at(self, home: Address) -> Area {
+  Area { sheet: @sheet, rows: @rows.at(home.row), columns: @columns.at(home.column) }
+}
+
+// The cells that it refers to from anywhere in a rectangle of copies.
+pub fn Reference.sweep(self, copies: Area) -> Area {
+  claim every home: Address, target: Address {
+    if copies.has(home) and @at(home).has(target) { result.has(target) }
+  }
+
+  @at(copies.first()).hull(@at(copies.last()))
+}
+
+// How a formula at `home` writes it, without the sheet.
+pub fn Reference.a1(self, home: Address) -> Text {
+  Area { rows, columns, .. } = @at(home)
+  if rows.first < 1
+      or columns.first < 1
+      or rows.last > grid.last_row
+      or columns.last > grid.last_column {
+    return "#REF!"
+  }
+
+  (top, bottom) = (row_text(@rows.start, home), row_text(@rows.end, home))
+  (left, right) = (column_text(@columns.start, home), column_text(@columns.end, home))
+  if rows.count() == grid.last_row and not @rows.moves() { return "{left}:{right}" }
+  if columns.count() == grid.last_column and not @columns.moves() { return "{top}:{bottom}" }
+  if top == bottom and left == right { "{left}{top}" } else { "{left}{top}:{right}{bottom}" }
+}
+
+fn row_text(row: Coordinate, home: Address) -> Text { "{row.dollar()}{row.at(home.row)}" }
+
+fn column_text(column: Coordinate, home: Address) -> Text {
+  "{column.dollar()}{grid.column_letters(column.at(home.column))}"
+}

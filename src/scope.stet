@@ -1,0 +1,37 @@
+// What the names in a workbook's formulas stand for. Their case doesn't matter.
+import unicode
+import ./reference { Reference }
+
+pub type Scope {
+  pub readonly sheet_names: List<Text> = [],
+  sheet_numbers: Map<Text, Int> = Map(),
+  defined_names: Map<Text, Reference> = Map(),
+}
+
+pub fn Scope.new() -> Scope { Scope {} }
+
+// Sheets are numbered as they're first mentioned, so a formula may refer to one that comes later in
+// the listing, or that isn't in it.
+pub fn Scope.sheet_number(edit self, name: Str) -> Int {
+  key = unicode.fold_full(name)
+  if @sheet_numbers.get(key) is some(number) { return number }
+  @sheet_numbers[key] = @sheet_names.size
+  @sheet_names.push(name)
+  @sheet_names.size - 1
+}
+
+// What comes before an address on this sheet, such as `Rates!` or `'Form 4562'!`.
+pub fn Scope.sheet_prefix(self, sheet: Int) -> Text {
+  name = @sheet_names[sheet]
+  is_plain = name.bytes.all(byte => byte.is_letter() or byte.is_digit() or byte == '_')
+  if is_plain { "{name}!" } else { "'{name.replace("'", "''")}'!" }
+}
+
+// Returns false if the name is already defined.
+pub fn Scope.define(edit self, name: Str, target: Reference) -> Bool {
+  if @lookup(name) is not none { return false }
+  @defined_names[unicode.fold_full(name)] = target
+  true
+}
+
+pub fn Scope.lookup(self, name: Str) -> Reference? { @defined_names.get(unicode.fold_full(name)) }

@@ -1,0 +1,174 @@
+// Reduces a formula to its pattern, which is the part that its copies share. Nothing is calculated,
+// so a list of tokens is enough, and there's no syntax tree.
+import scan { Scanner }
+import unicode
+import ./grid { Address }
+import ./notation { digits, is_word_char }
+import ./reference { Reference }
+import ./scope { Scope }
+
+// What a formula does with a reference. ROWS and OFFSET only use its position, and INDEX reads just
+// one of its cells, so the formula isn't known to depend on any one of them.
+pub table Role | is_dependence: Bool {
+  value        | true
+  searched     | true
+  indexed      | false
+  position     | false
+}
+
+pub data Operand { reference: Reference, role: Role }
+
+// `untraced` refers to cells that the listing can't identify, as an undefined name, #REF! and
+// INDIRECT do. `plain` is a number, a string, a function, an operator or a bracket.
+pub type Token = plain(Text) | operand(Operand) | untraced(Text)
+
+pub data Pattern { tokens: List<Token> }
+
+pub table Problem | message: Str {
+  unfinished      | "the formula is unfinished"
+  unclosed_quote  | "a quote isn't closed"
+  unbalanced      | "the brackets don't match"
+  stray_character | "the formula has a character that doesn't belong there"
+}
+
+const operators = ascii_set("+-*/^&=<>,;:@")
+const other_symbols = ascii_set("%()\{}")
+
+pub fn parse(source: Str, edit names: Scope, home: Address) -> Pattern {
+  var input = scan.new(source), tokens = List<Token>()
+  var calls = List<Text>()  // The token before each bracket that's open.
+  while input.skip_to_token() is not none {
+    if notation.read_reference(edit input, edit names, home) is some(reference) {
+      tokens.push(:operand(Operand { reference, role: role_of(calls, tokens) }))
+      continue
+    }
+
+    token = read_token(edit input)
+    match token {
+      :plain("(") =>
+        calls.push(if tokens.last() is some(:plain(name) | :untraced(name)) { name } else { "" })
+      :plain(")") => _ = calls.pop() else fail Problem.unbalanced
+      else => {}
+    }
+
+    if token is :untraced(name) and names.lookup(name) is some(reference) {
+      tokens.push(:operand(Operand { reference, role: role_of(calls, tokens) }))
+    } else {
+      tokens.push(token)
+    }
+  }
+
+  if not calls.is_empty() { fail Problem.unbalanced }
+  last = tokens.last() else fail Problem.unfinished
+  if last is :plain(text) and text.size == 1 and operators.has(text[0]) { fail Problem.unfinished }
+  Pattern { tokens }
+}
+
+fn role_of(calls: [Text], before: [Token]) -> Role {
+  role_in(calls.last() else "", before.last() is some(:plain("(")))
+}
+
+table role_in(function: Str, is_first_argument: Bool) -> Role {
+  "ROW" or "ROWS" or "COLUMN" or "COLUMNS" or "OFFSET" | true => :position
+  "INDEX"             | true                                  => :indexed
+  "LOOKUP" or "VLOOKUP" or "HLOOKUP" or "XLOOKUP" | _         => :searched
+  "MATCH" or "XMATCH" | _                                     => :searched
+  _                   | _                                     => :value
+}
+
+// Reads any token but a reference in A1 notation.
+fn read_token(edit input: Scanner) -> Token {
+  start = input.offset()
+  next = input.peek() else fail Problem.unfinished
+  if next == '"' {
+    _ = notation.read_quoted(edit input, "\"") else fail Problem.unclosed_quote
+    return :plain(input.text_since(start))
+  }
+
+  if next == '#' { return read_error_value(edit input) }
+  if next is '0'..='9' | '.' { return :plain(read_number(edit input)) }
+  if is_word_char(next) or next is '\'' | '[' { return read_name(edit input) }
+
+  symbol = input.rest[0]
+  if not operators.has(symbol) and not other_symbols.has(symbol) { fail Problem.stray_character }
+  _ = input.next()
+  :plain(input.text_since(start))
+}
+
+fn read_number(edit input: Scanner) -> Text {
+  start = input.offset()
+  input.skip_while(digits)
+  if input.eat(".") { input.skip_while(digits) }
+  if input.eat("e") or input.eat("E") {
+    _ = input.eat("+") or input.eat("-")
+    input.skip_while(digits)
+  }
+
+  input.text_since(start).upper_ascii()
+}
+
+// #REF! is what's left of a reference to deleted cells, and #REF!B2 of one to a deleted sheet.
+fn read_error_value(edit input: Scanner) -> Token {
+  for value in ["#N/A", "#DIV/0!", "#VALUE!", "#NAME?", "#NUM!", "#NULL!"] {
+    if input.eat(value) { return :plain(value) }
+  }
+
+  :untraced(read_after_sheet(edit input).upper_ascii())
+}
+
+fn read_after_sheet(edit input: Scanner) -> Text {
+  input.eat_chars_while(c => is_word_char(c) or c is '$' | ':' | '#' | '!')
+}
+
+// Reads a function, a name, a table's column such as Assets[Cost], or a run of sheets.
+fn read_name(edit input: Scanner) -> Token {
+  start = input.offset()
+  if notation.starts_run_of_sheets(input) { _ = input.eat_until('!') }
+  _ = notation.read_quoted(edit input, "'") else fail Problem.unclosed_quote
+  _ = input.eat_chars_while(is_word_char)
+  if input.peek() == '[' {
+    skip_square_brackets(edit input)
+    _ = input.eat_chars_while(is_word_char)
+  }
+
+  if input.eat("!") { _ = read_after_sheet(edit input) }
+
+  name = unicode.upper(input.text_since(start))
+  is_function = input.skip_to_token() == '('
+  is_plain = if is_function { name is not "INDIRECT" | "OFFSET" } else { name is "TRUE" | "FALSE" }
+  if is_plain { :plain(name) } else { :untraced(name) }
+}
+
+fn skip_square_brackets(edit input: Scanner) {
+  var depth = 0
+  loop {
+    c = input.next() else fail Problem.unbalanced
+    if c == '[' { depth += 1 }
+    if c == ']' { depth -= 1 }
+    if depth == 0 { return }
+  }
+}
+
+pub fn Pattern.operands(self) -> List<Operand> {
+  @tokens.filter_map(token => if token is :operand(operand) { some(operand) } else { none })
+}
+
+pub fn Pattern.untraced(self) -> List<Text> {
+  @tokens.filter_map(token => if token is :untraced(name) { some(copy name) } else { none })
+}
+
+// The formula that a copy at `home` has.
+pub fn Pattern.formula_at(self, home: Address, names: Scope) -> Text {
+  var formula = "="
+  for token in @tokens {
+    match token {
+      :plain(text) | :untraced(text) => formula.add(text)
+      :operand(Operand { reference, .. }) => {
+        if reference.sheet != home.sheet { formula.add(names.sheet_prefix(reference.sheet)) }
+        formula.add(reference.a1(home))
+      }
+    }
+  }
+
+  formula
+}

@@ -1,0 +1,54 @@
+import ./helpers { cell }
+
+fn two_sheets() -> Scope {
+  var names = Scope.new()
+  for name in ["Home", "Rates"] { _ = names.sheet_number(name) }
+  names
+}
+
+fn pattern(home: Str, source: Str) -> Pattern {
+  var names = two_sheets()
+  parse(source, edit names, cell(home))
+}
+
+test "copies have one pattern, whatever their case and spacing" {
+  expect pattern("C2", "A2*$B$1") == pattern("C9", "a9 * $b$1")
+  expect pattern("C2", "$A2*C$1") == pattern("F7", "$A7*F$1")
+  expect pattern("C2", "SUM(B$2:B2)") == pattern("C9", "sum( Home!B$2:B9 )")
+  expect pattern("C2", "SUM(B2:B$5)") == pattern("C9", "SUM(B$5:B9)")
+}
+
+test "formulas that only look alike have different patterns" {
+  expect pattern("C2", "A2*B1") != pattern("C3", each("A2*B1", "A3*B1", "B2*A3", "A3+B2", "A3*$B2"))
+  expect pattern("C2", "A2*0.21") != pattern("C3", "A3*0.12")
+  expect pattern("C2", "A2") != pattern("C3", "Rates!A3")
+  expect pattern("C2", `A2&"A2"`) != pattern("C3", each(`A3&"A3"`, `A3&"a2"`))
+}
+
+test "strings, numbers and functions aren't references" {
+  found = pattern("C2", `IF(A2="say ""B2""",LOG10(1E5),#N/A)+.5e-3+TRUE`)
+  expect found.operands().size == 1
+  expect found.untraced().is_empty()
+}
+
+test "references that can't be followed are kept" {
+  name = each("RATE", "#REF!", "#REF!B2", "OLD!#REF!", "Q1:Q4!B2", "'A 1:A 9'!B2", "T[[#ALL],[A1]]")
+  expect pattern("C2", "SUM({name})+1").untraced() == [name]
+  expect pattern("C2", `INDIRECT("B2")`).untraced() == ["INDIRECT"]
+}
+
+test "a reference's role comes from the function around it" {
+  found = pattern("C2", "INDEX(A1:A9,MATCH(B2,D1:D9,0))+ROWS(C$2:C2)+OFFSET(C2,B1,0)")
+  expect found.operands().map(operand => operand.role.name).join(" ")
+    == "indexed searched searched position position value"
+}
+
+expect pattern("C2", "round(B2 * rates!$B$1, 2)").formula_at(cell("C7"), two_sheets())
+  == "=ROUND(B7*Rates!$B$1,2)"
+
+test "broken formulas are refused" {
+  expect pattern("C2", each("", "A1+")) fails Problem.unfinished
+  expect pattern("C2", each("SUM(A1", "A1)", "T[a")) fails Problem.unbalanced
+  expect pattern("C2", each("\"a", "'a!B2")) fails Problem.unclosed_quote
+  expect pattern("C2", each("A1×2", "$", "A1?")) fails Problem.stray_character
+}

@@ -40,7 +40,7 @@ fn extent_between(first: Written?, last: Written?, home: Int, sheet_end: Int) ->
 
 // A sheet of another workbook, as in [2025.xlsx]Return!B2, has the workbook in its name. A run of
 // sheets, as in 'Jan 26:Dec 26'!B2, isn't a sheet.
-fn read_sheet_prefix(edit input: Scanner) -> Text? {
+pub fn read_sheet_prefix(edit input: Scanner) -> Text? {
   var ahead = input
   name = if ahead.peek() == '\'' {
     try read_quoted(edit ahead, "'")

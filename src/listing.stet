@@ -1,0 +1,136 @@
+// Reads the text listing of a workbook. README.md describes the format.
+import scan
+import unicode
+import ./formula { Pattern }
+import ./grid { Address }
+import ./notation
+import ./scope { Scope }
+import ./workbook { Cell, Workbook }
+
+pub data BadLine { line_number: Int, message: Text }
+
+table Problem   | message: Str {
+  not_utf8      | "the line isn't UTF-8"
+  not_a_cell    | "expected a cell and its content, such as B2 =A2*2"
+  bad_sheet     | "expected a sheet's name in square brackets"
+  bad_name      | "expected a name and fixed cells, such as name Rate Rates!$B$2"
+  repeated_cell | "this cell is already listed"
+  repeated_name | "this name is already defined"
+}
+
+// Where cells go until a line names a sheet.
+const default_sheet = "Sheet1"
+
+type Reader {
+  book: Workbook,
+  pattern_numbers: Map<Pattern, Int> = Map(),
+  sheet_name: Text = default_sheet,
+}
+
+// Names are read in a pass of their own, so that a formula may come before a name that it uses.
+type Pass = names | cells
+
+pub fn parse(listing: [u8]) -> Workbook {
+  var reader = Reader { book: Workbook { names: Scope.new(), patterns: [], cells: Map() } }
+  lines = (listing.strip_prefix("\u{feff}") else listing).split('\n').list()
+  for pass in Pass.all {
+    reader.sheet_name = default_sheet
+    for index, line in lines {
+      reader.read_line(line, pass) catch e {
+        message = match e {
+          Problem(problem) => problem.message
+          formula.Problem(problem) => problem.message
+        }
+
+        fail BadLine { line_number: index + 1, message }
+      }
+    }
+  }
+
+  reader.book
+}
+
+fn Reader.read_line(edit self, bytes: [u8], pass: Pass) {
+  line = bytes.trim().utf8() else fail Problem.not_utf8
+  if line.is_empty() or line.starts_with("#") { return }
+  if line.starts_with("[") { return @start_sheet(line) }
+
+  (first_word, rest) = split_first_word(line)
+  match (pass, first_word == "name") {
+    (:names, true) => @define_name(rest)
+    (:cells, false) => @add_cell(line)
+    else => {}
+  }
+}
+
+fn split_first_word(text: Str) -> (Str, Str) {
+  end = text.bytes.find_where(byte => byte.is_space() or byte == '=') else text.size
+  (text[..end], text[end..].trim())
+}
+
+fn Reader.start_sheet(edit self, line: Str) {
+  name = line.trim_prefix("[").strip_suffix("]") else fail Problem.bad_sheet
+  if name.is_blank() { fail Problem.bad_sheet }
+  @sheet_name = name.trim()
+  _ = @book.names.sheet_number(@sheet_name)
+}
+
+// Returns the sheet that's named next, as in Rates!B2, or else the current one.
+fn Reader.read_sheet(edit self, edit input: scan.Scanner) -> Int {
+  @book.names.sheet_number(notation.read_sheet_prefix(edit input) else @sheet_name)
+}
+
+fn Reader.define_name(edit self, definition: Str) {
+  (name, target) = split_first_word(definition)
+  var input = scan.new(target.trim_prefix("=").trim())
+  home = Address { sheet: @read_sheet(edit input), row: 1, column: 1 }
+  cells = notation.read_reference(edit input, edit @book.names, home) else fail Problem.bad_name
+  if not input.is_at_end() or cells.rows.moves() or cells.columns.moves() { fail Problem.bad_name }
+  if name.is_empty() or grid.parse_address(home.sheet, name) is not none { fail Problem.bad_name }
+  if not @book.names.define(name, cells) { fail Problem.repeated_name }
+}
+
+fn Reader.add_cell(edit self, line: Str) {
+  var input = scan.new(line)
+  sheet = @read_sheet(edit input)
+  (place, source) = split_first_word(input.rest)
+  address = grid.parse_address(sheet, place.trim_suffix(":")) else fail Problem.not_a_cell
+  if @book.cells.has(address) { fail Problem.repeated_cell }
+  if source.is_empty() { return }
+
+  cell = @read_cell(address, source)
+  @book.cells[address] = cell
+}
+
+fn Reader.read_cell(edit self, address: Address, source: Str) -> Cell {
+  if source.strip_prefix("=") is some(expression) {
+    pattern = formula.parse(expression, edit @book.names, address)
+    return Cell { content: :formula(@number_pattern(pattern)), source }
+  }
+
+  if source.strip_prefix("\"") is some(rest) and rest.strip_suffix("\"") is some(quoted) {
+    return Cell { content: :text, source: quoted }
+  }
+
+  Cell { content: if is_number(source) { :number } else { :text }, source }
+}
+
+fn Reader.number_pattern(edit self, take pattern: Pattern) -> Int {
+  if @pattern_numbers.get(pattern) is some(number) { return number }
+  @pattern_numbers[pattern] = @book.patterns.size
+  @book.patterns.push(pattern)
+  @book.patterns.size - 1
+}
+
+// Accepts a number as an accountant would type it, such as ($1,200.50) or 21%, and a date.
+fn is_number(source: Str) -> Bool {
+  bare = unicode.trim_where(source, c => c is ' ' | '(' | ')' | '+' | '-' | '%' | '$' | '€' | '£')
+  if not bare.bytes.any(byte => byte.is_digit()) { return false }
+  bare.replace(",", "").to_float() is not none or is_date(source)
+}
+
+fn is_date(source: Str) -> Bool {
+  dashed = source.replace("/", "-")
+  dashed.split('-').count() == 3
+    and dashed.split('-').all(part => part.parse_digits(10) is not none)
+}

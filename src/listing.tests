@@ -1,0 +1,52 @@
+import ./helpers { area, cell }
+
+const sample = """
+  # Every kind of line
+  [Sales]
+  A1 Amount due
+  A2: 1,200.50
+  a3\t"2026"
+  A4
+  B2=A2*rate
+  B3 = A3 * 'Tax rates'!$B$1
+
+  'Tax rates'!B1 21%
+  name Rate = 'Tax rates'!$B$1
+  """
+
+test "each kind of line is read" {
+  book = parse(sample)
+  expect book.names.sheet_names == ["Sales", "Tax rates"]
+  expect book.cells.size == 6
+  expect book.cells.get(cell("A1")) == Cell { content: :text, source: "Amount due" }
+  expect book.cells.get(cell("A2")) == Cell { content: :number, source: "1,200.50" }
+  expect book.cells.get(cell("A3")) == Cell { content: :text, source: "2026" }
+  expect book.pattern_at(cell("B2")) == 0 and book.pattern_at(cell("B3")) == 0
+  expect book.content(Address { sheet: 1, row: 1, column: 2 }) == :number
+  expect book.locate(area("B2:B3")) == "Sales!B2:B3"
+}
+
+expect parse("\u{feff}A1 5\r\nA2 6\r\n").source(cell("A1")) == "5"
+expect parse("").cells.is_empty()
+
+test "numbers are told from text" {
+  expect is_number(each("0", "-1.5", "($1,200.50)", "€9", "21 %", "1e3", "2026-04-15", "4/15/26"))
+  expect not is_number(each("-", "n/a", "nan", "7a", "401(k)", "1099-MISC", "12-3456789", "Line 7"))
+}
+
+test "a bad line is reported with its number" {
+  (line, problem) = each(
+    ("Total 5", Problem.not_a_cell),
+    ("A2:A9 5", Problem.not_a_cell),
+    ("a1 6", Problem.repeated_cell),
+    ("[Sales", Problem.bad_sheet),
+    ("name Limit B2", Problem.bad_name),
+    ("name TAX26 $B$2", Problem.bad_name),
+    ("name RATE $B$3", Problem.repeated_name),
+  )
+  expect parse("A1 5\nname Rate $A$1\n{line}") fails BadLine { line_number: 3, message }
+    and message == problem.message
+}
+
+expect parse([0xff]) fails BadLine { line_number: 1, message: "the line isn't UTF-8" }
+expect parse("\nA1 =(1") fails BadLine { line_number: 2, message: "the brackets don't match" }

@@ -9,3 +9,15 @@ pub fn area(text: Str) -> Area {
   (first, last) = text.cut(':')
   Area.between(cell(first), cell(last else first))
 }
+
+// The lines that list each cell of an area. In `content`, # is the cell's row, ~ is the row above
+// it and @ is its column.
+pub fn fill(cells: Str, content: Str) -> Text {
+  var lines = ""
+  for at in area(cells).cells() {
+    with_rows = content.replace("#", "{at.row}").replace("~", "{at.row - 1}")
+    lines.add("{at.a1()} {with_rows.replace("@", grid.column_letters(at.column))}\n")
+  }
+
+  lines
+}

@@ -1,23 +1,51 @@
 // Finds the rectangles that were filled by copying one formula.
 import ./grid { Address, Area }
+import ./odd_cells
 import ./tiling
 import ./workbook { Workbook }
 
 // `formula` holds the number of the pattern.
 pub type Kind = formula(Int)
 
-// `cells` are in reading order.
-pub data Block { kind: Kind, area: Area, cells: List<Address> }
+pub data Block {
+  kind: Kind,
+  area: Area,
+  // The cells that were merged into the block, in reading order.
+  cells: List<Address>,
+  // The cells in its area that interrupt it. One that has a formula is also in a block of its own.
+  odd_cells: List<Address> = [],
+}
 
 // In reading order. A formula that has no copy beside it is a block of one cell.
 pub fn find(book: Workbook) -> List<Block> {
+  odd = odd_cells.find(book)
+  addresses = book.addresses(:across)
+
+  // An odd cell stands in for the copy that it replaced, so that it doesn't split the rectangle.
+  hosts = gather(book, addresses, cell => odd.get(cell) else book.pattern_at(cell))
+  guests = gather(book, addresses.filter(cell => odd.has(cell)), cell => book.pattern_at(cell))
+  (hosts + guests).sorted_by(block => block.area.first().order(:across))
+}
+
+fn gather(book: Workbook, cells: [Address], expected_pattern: fn(Address) -> Int?) -> List<Block> {
   var blocks = List<Block>()
-  for key, cells in book.addresses(:across).group_by(cell => book.pattern_at(cell)) {
+  for key, group in cells.group_by(expected_pattern) {
     pattern = key else continue
-    for area in tiling.rectangles(cells) {
-      blocks.push(Block { kind: :formula(pattern), area, cells: area.cells() })
+    for area in tiling.rectangles(group) {
+      block = block_in(book, area, pattern)
+      if not block.cells.is_empty() { blocks.push(block) }
     }
   }
 
-  blocks.sorted_by(block => block.area.first().order(:across))
+  blocks
+}
+
+fn block_in(book: Workbook, area: Area, pattern: Int) -> Block {
+  cells = area.cells()
+  Block {
+    kind: :formula(pattern),
+    area,
+    cells: cells.filter(cell => book.pattern_at(cell) == pattern),
+    odd_cells: cells.filter(cell => book.pattern_at(cell) != pattern),
+  }
 }

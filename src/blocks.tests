@@ -1,4 +1,4 @@
-import ./helpers { fill }
+import ./helpers { area, cell, fill }
 import ./listing
 
 fn found(text: Str) -> Text {
@@ -12,3 +12,12 @@ expect found("B3 =A3\nB1 =A1\nB2 =A2") == "B1:B3"
 // The same text in two cells isn't a copy, unless its references are fixed.
 expect found(fill("B1:B2", "=A1")) == "B1 B2"
 expect found(fill("B1:B2", "=$A$1")) == "B1:B2"
+
+test "a typed number stays out of the block that it interrupts, and doesn't split it" {
+  [block] = find(listing.parse("B1 =A1\nB2 =A2\nB3 99\nB4 =A4")) else panic("expected one block")
+  expect block.area == area("B1:B4")
+  expect block.cells == [cell("B1"), cell("B2"), cell("B4")]
+  expect block.odd_cells == [cell("B3")]
+}
+
+expect found("B1 =A1\nB2 =A2\nB3 =A3+1\nB4 =A4") == "B1:B4 B3"

@@ -32,6 +32,7 @@ pub table Problem | message: Str {
 }
 
 const operators = ascii_set("+-*/^&=<>,;:@")
+const arithmetic = ascii_set("0123456789.+-*/^%()")
 const other_symbols = ascii_set("%()\{}")
 
 pub fn parse(source: Str, edit names: Scope, home: Address) -> Pattern {
@@ -155,6 +156,13 @@ pub fn Pattern.operands(self) -> List<Operand> {
 
 pub fn Pattern.untraced(self) -> List<Text> {
   @tokens.filter_map(token => if token is :untraced(name) { some(copy name) } else { none })
+}
+
+// Whether it has nothing but numbers, operators and brackets.
+pub fn Pattern.is_arithmetic(self) -> Bool {
+  @tokens.all(
+    token => token is :plain(text) and text.get(0) is some(first) and arithmetic.has(first)
+  )
 }
 
 // The formula that a copy at `home` has.

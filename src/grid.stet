@@ -40,6 +40,11 @@ pub fn Address.step(self, direction: Direction, distance: Int) -> Address {
   }
 }
 
+// The cells just before and just after this one.
+pub fn Address.neighbors(self, direction: Direction) -> [Address; 2] {
+  [@step(direction, -1), @step(direction, 1)]
+}
+
 pub fn Address.area(self) -> Area { Area.between(self, self) }
 
 pub fn Address.a1(self) -> Text { "{column_letters(@column)}{@row}" }
@@ -51,6 +56,10 @@ pub fn Span.count(self) -> Int { @last - @first + 1 }
 pub fn Span.has(self, position: Int) -> Bool { @first <= position <= @last }
 
 pub fn Span.overlaps(self, other: Span) -> Bool { @first <= other.last and other.first <= @last }
+
+fn Span.shared_count(self, other: Span) -> Int {
+  if @overlaps(other) { min(@last, other.last) - max(@first, other.first) + 1 } else { 0 }
+}
 
 // The smallest span that holds both.
 pub fn Span.hull(self, other: Span) -> Span {
@@ -86,6 +95,12 @@ pub fn Area.has(self, cell: Address) -> Bool {
 
 pub fn Area.overlaps(self, other: Area) -> Bool {
   @sheet == other.sheet and @rows.overlaps(other.rows) and @columns.overlaps(other.columns)
+}
+
+// How many cells are in both.
+pub fn Area.shared_count(self, other: Area) -> Int {
+  if @sheet != other.sheet { return 0 }
+  @rows.shared_count(other.rows) * @columns.shared_count(other.columns)
 }
 
 // The smallest rectangle that holds both, on this one's sheet.

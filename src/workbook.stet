@@ -24,6 +24,20 @@ pub fn Workbook.pattern_at(self, address: Address) -> Int? {
   if @content(address) is some(:formula(pattern)) { pattern } else { none }
 }
 
+// Whether the cell holds a number or a formula.
+pub fn Workbook.is_figure(self, address: Address) -> Bool {
+  @content(address) is some(:number | :formula(_))
+}
+
+// A formula such as =1200+300 counts, since it's only a way to type 1500.
+pub fn Workbook.is_typed_number(self, address: Address) -> Bool {
+  match @content(address) {
+    some(:number) => true
+    some(:formula(pattern)) => @patterns[pattern].is_arithmetic()
+    some(:text) | none => false
+  }
+}
+
 // Every cell that isn't empty, a line at a time.
 pub fn Workbook.addresses(self, direction: Direction) -> List<Address> {
   @cells.keys().sorted_by(address => address.order(direction))

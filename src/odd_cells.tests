@@ -1,0 +1,45 @@
+import ./helpers { fill }
+import ./listing
+
+fn odd(lines: [Text]) -> Text {
+  cells = find(listing.parse(lines.join("\n"))).keys()
+  cells.sorted_by(cell => cell.order(:across)).map(cell => cell.a1()).join(" ")
+}
+
+// A column of copies from C2 to C9, with something else in C5.
+fn column_with(copied: Str, middle: Str) -> Text {
+  odd([fill("B2:B9", "7"), fill("C2:C4", copied), "C5 {middle}", fill("C6:C9", copied)])
+}
+
+test "a typed number or an edited formula interrupts a column or a running balance" {
+  expect column_with(each("=B#*2", "=C~+B#"), each("14", "=10+4", "=B5*2+1", "=C4+B5-9")) == "C5"
+}
+
+test "a blank, a heading or a subtotal only divides a column" {
+  expect column_with("=B#*2", each("", "Second half", "=SUM(C2:C4)", "=C3+C4", "=SUM(C6:C9)")) == ""
+}
+
+test "a long paste is found" {
+  expect odd([fill("C1:C2", "=B#"), fill("C3:C7", "1"), "C8 =B8"]) == "C3 C4 C5 C6 C7"
+}
+
+test "a row is interrupted as a column is" {
+  expect odd([fill("A2:B2", "=@1*2"), "C2 5", fill("D2:E2", "=@1*2")]) == "C2"
+}
+
+test "two copies are enough around one cell, but not around more" {
+  expect odd(["B1 =A1", "B2 5", "B3 =A3"]) == "B2"
+  expect odd(["B1 =A1", "B2 5", "B3 5", "B4 =A4"]) == ""
+}
+
+test "the inputs between a form's matching lines aren't odd" {
+  expect odd(["B1 5", "B2 5", "B3 =B1+B2", "B4 5", "B5 =B3+B4", "B6 5", "B7 =B5+B6"]) == ""
+}
+
+test "a column of inputs between two linked columns isn't odd" {
+  expect odd([fill("A1:A5", "=Old!A#"), fill("B1:B5", "3"), fill("C1:C5", "=Old!C#")]) == ""
+}
+
+test "formulas that take turns aren't odd" {
+  expect odd(["B1 =A1", "B2 =-A2", "B3 =A3", "B4 =-A4", "B5 =A5", "B6 =-A6"]) == ""
+}

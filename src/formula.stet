@@ -154,6 +154,11 @@ pub fn Pattern.operands(self) -> List<Operand> {
   @tokens.filter_map(token => if token is :operand(operand) { some(operand) } else { none })
 }
 
+// A reference that's repeated is returned once.
+pub fn Pattern.references(self) -> List<Reference> {
+  Set.of(@operands().map(operand => operand.reference)).keys()
+}
+
 pub fn Pattern.untraced(self) -> List<Text> {
   @tokens.filter_map(token => if token is :untraced(name) { some(copy name) } else { none })
 }

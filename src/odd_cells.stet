@@ -16,6 +16,9 @@ data Usage { copies: Int = 0, carries_forward: Bool = false }
 // Part of a line that has no text and no empty cell in it.
 data Stretch { direction: Direction, runs: List<Run>, usages: Map<Int, Usage> }
 
+// A run's first or last copy. `outward` is the step, -1 or 1, that leads away from the run.
+data End { cell: Address, pattern: Int, direction: Direction, outward: Int }
+
 // Returns each odd cell, with the number of the pattern that it interrupts.
 pub fn find(book: Workbook) -> Map<Address, Int> {
   stretches = Direction.all.flat_map(direction => stretches_of(book, direction))
@@ -24,6 +27,14 @@ pub fn find(book: Workbook) -> Map<Address, Int> {
     for index, run in stretch.runs {
       pattern = host_pattern(book, run, odd) else continue
       for cell in stretch.gap_after(book, index, pattern) { _ = odd.get_or_insert(cell, pattern) }
+    }
+  }
+
+  // The gaps come first, because the ends are judged by what the cells near them ought to hold.
+  for stretch in stretches {
+    for run in stretch.runs {
+      pattern = host_pattern(book, run, odd) else continue
+      for cell in stretch.overwritten_ends(book, run, pattern, odd) { odd[cell] = pattern }
     }
   }
 
@@ -76,11 +87,10 @@ fn Stretch.usage(self, pattern: Int) -> Usage {
   @usages.get(pattern) else panic("every formula in a stretch is counted")
 }
 
-// How many of the area's cells the run reads, counting a cell once for each reference to it.
+// How many of the area's cells the run reads. A cell counts once for each different reference.
 fn Run.cells_read(self, book: Workbook, area: Area) -> Int {
   :formula(pattern) = @content else return 0
-  book.patterns[pattern].operands()
-    .sum(operand => operand.reference.sweep(@area).shared_count(area))
+  book.patterns[pattern].references().sum(reference => reference.sweep(@area).shared_count(area))
 }
 
 // The cells between this run and the next copy of its formula, if they interrupt it.
@@ -98,9 +108,7 @@ fn Stretch.gap_after(self, book: Workbook, index: Int, pattern: Int) -> List<Add
     usage.copies == 2 and (gap.count() > 1 or @repeats_sideways(book, gap.first(), pattern))
   if is_input or is_chance { return [] }
 
-  is_odd = @runs[index + 1..next].all(
-    run => @may_interrupt(book, run, before) and @may_interrupt(book, run, after)
-  )
+  is_odd = @runs[index + 1..next].all(run => @may_interrupt(book, run, pattern))
   if is_odd { gap.cells() } else { [] }
 }
 
@@ -125,12 +133,91 @@ fn Stretch.repeats_sideways(self, book: Workbook, gap: Address, pattern: Int) ->
 
 // A typed number always may. A formula may if it's rare, isn't copied sideways and isn't a
 // subtotal.
-fn Stretch.may_interrupt(self, book: Workbook, run: Run, host: Run) -> Bool {
+fn Stretch.may_interrupt(self, book: Workbook, run: Run, pattern: Int) -> Bool {
   first = run.area.first()
   if book.is_typed_number(first) { return true }
 
-  (:formula(own), :formula(usual)) = (run.content, host.content) else return false
-  2 * @usage(own).copies <= @usage(usual).copies
-    and not first.neighbors(@direction.sideways()).any(beside => book.pattern_at(beside) == own)
-    and run.cells_read(book, host.area) < 2
+  :formula(own) = run.content else return false
+  whole = @runs[0].area.hull(@runs[@runs.size - 1].area)
+  2 * @usage(own).copies <= @usage(pattern).copies
+    and not has_beside(book, first, @direction.sideways(), own)
+    and run.cells_read(book, whole) < 2
+}
+
+// The cells just past a run's ends that the copy seems to have covered once. There's no copy beyond
+// them to show that, so the evidence has to come from the cells around them.
+fn Stretch.overwritten_ends(
+  self,
+  book: Workbook,
+  run: Run,
+  pattern: Int,
+  odd: Map<Address, Int>,
+) -> List<Address> {
+  copies = @usage(pattern).copies
+  if run.area.count() == 1 and copies <= 2 { return [] }
+
+  var found = List<Address>()
+  for (cell, outward) in [(run.area.first(), -1), (run.area.last(), 1)] {
+    cells = @overhang(book, run, End { cell, pattern, direction: @direction, outward }, odd)
+    if 2 * cells.size <= copies { found.append(cells) }
+  }
+
+  found
+}
+
+fn Stretch.overhang(
+  self,
+  book: Workbook,
+  run: Run,
+  end: End,
+  odd: Map<Address, Int>,
+) -> List<Address> {
+  var cells = List<Address>(), cell = end.cell
+  loop {
+    cell = cell.step(@direction, end.outward)
+    content = book.content(cell) else return cells
+    if odd.get(cell) == end.pattern { continue }
+
+    is_opening_value = run.cells_read(book, cell.area()) > 0
+    if is_opening_value or odd.has(cell) or book.is_year_heading(cell) { return cells }
+    if not @may_interrupt(book, Run { area: cell.area(), content }, end.pattern) { return cells }
+    if not end.is_squared_off_by(book, cell) or not end.would_fit(book, cell, odd) { return cells }
+    cells.push(cell)
+  }
+}
+
+// If a block is more than one line thick, only a notch in its edge counts. A whole typed line along
+// its side doesn't, and nor do the zeros that pad a staircase of copies.
+fn End.is_squared_off_by(self, book: Workbook, cell: Address) -> Bool {
+  sideways = @direction.sideways()
+  if not has_beside(book, @cell, sideways, @pattern) { return true }
+  has_beside(book, cell, sideways, @pattern) and book.source(cell).to_float() != 0.0
+}
+
+fn has_beside(book: Workbook, cell: Address, direction: Direction, pattern: Int) -> Bool {
+  cell.neighbors(direction).any(beside => book.pattern_at(beside) == pattern)
+}
+
+// Whether a copy in this cell would read the same sorts of cell as the last real copy does.
+fn End.would_fit(self, book: Workbook, cell: Address, odd: Map<Address, Int>) -> Bool {
+  var has_evidence = false
+  for reference in book.patterns[@pattern].references() {
+    (usual, there) = (reference.at(@cell), reference.at(cell))
+    for (from, to) in [(usual.first(), there.first()), (usual.last(), there.last())] {
+      if from == to { continue }
+      match (expected_content(book, from, odd), expected_content(book, to, odd)) {
+        // Columns such as Debit and Credit have a number on only some of their rows.
+        (none | some(:number), none) => {}
+        (none | some(:number), some(:number)) => has_evidence = true
+        (was, now) if was != now => return false
+        (_, now) => if now != :formula(@pattern) { has_evidence = true }
+      }
+    }
+  }
+
+  has_evidence
+}
+
+fn expected_content(book: Workbook, cell: Address, odd: Map<Address, Int>) -> Content? {
+  if odd.get(cell) is some(pattern) { :formula(pattern) } else { book.content(cell) }
 }

@@ -1,4 +1,4 @@
-import ./helpers { fill }
+import ./helpers { area, fill }
 import ./listing
 
 fn odd(lines: [Text]) -> Text {
@@ -12,7 +12,7 @@ fn column_with(copied: Str, middle: Str) -> Text {
 }
 
 test "a typed number or an edited formula interrupts a column or a running balance" {
-  expect column_with(each("=B#*2", "=C~+B#"), each("14", "=10+4", "=B5*2+1", "=C4+B5-9")) == "C5"
+  expect column_with(each("=B#*2", "=C~+B#"), each("14", "=10+4", "=B5*2+1", "=C4+C4*B5")) == "C5"
 }
 
 test "a blank, a heading or a subtotal only divides a column" {
@@ -42,4 +42,42 @@ test "a column of inputs between two linked columns isn't odd" {
 
 test "formulas that take turns aren't odd" {
   expect odd(["B1 =A1", "B2 =-A2", "B3 =A3", "B4 =-A4", "B5 =A5", "B6 =-A6"]) == ""
+}
+
+test "a column's first or last copy may be the one that was changed" {
+  changed = each("14", "=B#*3")
+  inputs = fill("B2:B9", "7")
+  expect odd([inputs, fill("C2", changed), fill("C3:C9", "=B#*2")]) == "C2"
+  expect odd([inputs, fill("C2:C8", "=B#*2"), fill("C9", changed)]) == "C9"
+}
+
+test "an opening balance isn't odd, but a typed closing balance is" {
+  entries = "A2 5\nA3 5\nB4 2\nA5 5\nB6 1"
+  expect odd([entries, each("C2 100", "C2 =A2-B2"), fill("C3:C5", "=C~+A#-B#"), "C6 99"]) == "C6"
+}
+
+test "the opening principal of a loan isn't odd" {
+  expect odd(["B1 End", "A2 900", fill("A3:A6", "=B~"), fill("B2:B6", "=A#-100")]) == ""
+}
+
+test "a total below a column, or a year above it, isn't odd" {
+  total = each("C6 56", "C6 =SUM(C2:C5)", "B6 28\nC6 =SUM(C2:C5)", "B6 =SUM(B2:B5)\nC6 56")
+  expect odd(["B1 2025", "C1 2026", fill("B2:B5", "7"), fill("C2:C5", "=B#*2"), total]) == ""
+}
+
+test "the zeros under a staircase of copies aren't odd" {
+  copies = ["B2:E2", "C3:E3", "D4:E4", "E5"].map(cells => fill(cells, "=$A#*@$1"))
+  zeros = ["B3", "B4:C4", "B5:D5"].map(cells => fill(cells, "0"))
+  expect odd([fill("A2:A5", "7"), fill("B1:E1", "3")] + copies + zeros) == ""
+}
+
+test "numbers typed over any one or two cells of a grid are found" {
+  board = area("B2:E7").cells()
+  for a in board {
+    for b in board {
+      lines = board.map(at => fill(at.a1(), if at == a or at == b { "9" } else { "=$A#*@$1" }))
+      expect odd([fill("A2:A7", "7"), fill("B1:E1", "3")] + lines)
+        == board.filter(at => at == a or at == b).map(at => at.a1()).join(" ")
+    }
+  }
 }

@@ -38,6 +38,11 @@ pub fn Workbook.is_typed_number(self, address: Address) -> Bool {
   }
 }
 
+// Whether the cell is a number such as 2026 at the top of a column of figures.
+pub fn Workbook.is_year_heading(self, address: Address) -> Bool {
+  @source(address).to_int() is some(1900..=2100) and not @is_figure(address.step(:down, -1))
+}
+
 // Every cell that isn't empty, a line at a time.
 pub fn Workbook.addresses(self, direction: Direction) -> List<Address> {
   @cells.keys().sorted_by(address => address.order(direction))

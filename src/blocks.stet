@@ -1,11 +1,12 @@
-// Finds the rectangles that were filled by copying one formula.
+// Finds the rectangles that were filled by copying one formula, and the inputs that they read.
 import ./grid { Address, Area }
+import ./inputs { Reading }
 import ./odd_cells
 import ./tiling
 import ./workbook { Workbook }
 
 // `formula` holds the number of the pattern.
-pub type Kind = formula(Int)
+pub type Kind = formula(Int) | input
 
 pub data Block {
   kind: Kind,
@@ -16,15 +17,21 @@ pub data Block {
   odd_cells: List<Address> = [],
 }
 
-// In reading order. A formula that has no copy beside it is a block of one cell.
+// In reading order. A typed cell that no formula reads is in no block.
 pub fn find(book: Workbook) -> List<Block> {
+  formulas = formula_blocks(book)
+  (formulas + input_blocks(book, formulas)).sorted_by(block => block.area.first().order(:across))
+}
+
+// A formula that has no copy beside it is a block of one cell.
+fn formula_blocks(book: Workbook) -> List<Block> {
   odd = odd_cells.find(book)
   addresses = book.addresses(:across)
 
   // An odd cell stands in for the copy that it replaced, so that it doesn't split the rectangle.
   hosts = gather(book, addresses, cell => odd.get(cell) else book.pattern_at(cell))
   guests = gather(book, addresses.filter(cell => odd.has(cell)), cell => book.pattern_at(cell))
-  (hosts + guests).sorted_by(block => block.area.first().order(:across))
+  hosts + guests
 }
 
 fn gather(book: Workbook, cells: [Address], expected_pattern: fn(Address) -> Int?) -> List<Block> {
@@ -48,4 +55,19 @@ fn block_in(book: Workbook, area: Area, pattern: Int) -> Block {
     cells: cells.filter(cell => book.pattern_at(cell) == pattern),
     odd_cells: cells.filter(cell => book.pattern_at(cell) != pattern),
   }
+}
+
+fn input_blocks(book: Workbook, formulas: [Block]) -> List<Block> {
+  var readings = List<Reading>(), odd = Set<Address>()
+  for block in formulas {
+    :formula(pattern) = block.kind else continue
+    odd.extend(block.odd_cells)
+    for reference in book.patterns[pattern].references() {
+      readings.push(Reading { reader: block.area, area: reference.sweep(block.area) })
+    }
+  }
+
+  typed = book.cells.keys().filter(cell => book.pattern_at(cell) is none and not odd.has(cell))
+  inputs.group(book, typed, readings)
+    .map(cells => Block { kind: :input, area: Area.around(cells), cells })
 }

@@ -75,6 +75,15 @@ pub fn Area.between(a: Address, b: Address) -> Area {
   }
 }
 
+// The smallest rectangle that holds these cells of one sheet.
+pub fn Area.around(cells: [Address]) -> Area {
+  require not cells.is_empty()
+
+  var area = cells[0].area()
+  for cell in cells { area = area.hull(cell.area()) }
+  area
+}
+
 pub fn Area.first(self) -> Address {
   Address { sheet: @sheet, row: @rows.first, column: @columns.first }
 }
@@ -88,6 +97,13 @@ pub fn Area.length(self, direction: Direction) -> Int {
 }
 
 pub fn Area.count(self) -> Int { @rows.count() * @columns.count() }
+
+// Whether it's two or more cells of one line.
+pub fn Area.is_line(self, direction: Direction) -> Bool {
+  @length(direction) > 1 and @length(direction.sideways()) == 1
+}
+
+pub fn Area.is_grid(self) -> Bool { @rows.count() > 1 and @columns.count() > 1 }
 
 pub fn Area.has(self, cell: Address) -> Bool {
   @sheet == cell.sheet and @rows.has(cell.row) and @columns.has(cell.column)

@@ -9,7 +9,7 @@ fn with_tool(scene: fn()) {
 
 test "the listing comes from a file or from standard input" with scenarios {
   with_tool(() => {
-    expect run_command("in") == CommandResult { stdout: "B1:B2 =A1*2\n" }
+    expect run_command("in") == CommandResult { stdout: "A1:A2 5\nB1:B2 =A1*2\n" }
     expect run_command("", input: doubling) == run_command("in")
     expect run_command("-", input: doubling) == run_command("in")
   })

@@ -1,0 +1,37 @@
+// Finds cells by their position. A range such as A:Z has millions of cells, nearly all of them
+// empty, so it can't be searched a cell at a time.
+import ./grid { Address, Area, Direction, Span }
+
+// The cells are sorted a line at a time.
+pub type CellIndex { direction: Direction, pub readonly cells: List<Address> }
+
+pub fn CellIndex.new(cells: [Address], direction: Direction) -> CellIndex {
+  CellIndex { direction, cells: cells.sorted_by(cell => cell.order(direction)) }
+}
+
+fn CellIndex.count_before(self, order: (Int, Int, Int)) -> Int {
+  @cells.partition_point(cell => cell.order(@direction) < order)
+}
+
+// The positions in `cells` of those in the area. There's a span for each line that has any.
+pub fn CellIndex.spans_in(self, area: Area) -> List<Span> {
+  (sheet, first_line, start) = area.first().order(@direction)
+  (_, last_line, end) = area.last().order(@direction)
+  var spans = List<Span>(), next = @count_before((sheet, first_line, start))
+  while @cells.get(next) is some(cell)
+      and cell.sheet == sheet
+      and cell.line(@direction) <= last_line {
+    line = cell.line(@direction)
+    (first, after) = (@count_before((sheet, line, start)), @count_before((sheet, line, end + 1)))
+    if first < after { spans.push(Span { first, last: after - 1 }) }
+    next = @count_before((sheet, line + 1, start))
+  }
+
+  spans
+}
+
+pub fn CellIndex.cells_in(self, area: Area) -> List<Address> {
+  var found = List<Address>()
+  for span in @spans_in(area) { found.extend(@cells[span.first..span.last + 1]) }
+  found
+}

@@ -1,0 +1,73 @@
+// Groups typed cells by how the formulas read them. A column that's read row by row is one input,
+// even if it has gaps, while three rates that are listed together but read one at a time are three.
+import ./cell_index { CellIndex }
+import ./grid { Address, Area, Direction, Span }
+import ./workbook { Workbook }
+
+// What one reference reads, from all the copies in the `reader` area.
+pub data Reading { reader: Area, area: Area }
+
+// Each of the `typed` cells that's read is in one group. A group is in reading order.
+pub fn group(book: Workbook, typed: [Address], readings: [Reading]) -> List<List<Address>> {
+  index = CellIndex(typed, :down)
+  var taken = Set<Address>(), groups = List<List<Address>>()
+  for zone in zones(without_headings(book, readings)) {
+    cells = index.cells_in(zone).filter(cell => not taken.has(cell))
+    taken.extend(cells)
+    if not cells.is_empty() { groups.push(cells.sorted_by(cell => cell.order(:across))) }
+  }
+
+  groups
+}
+
+// A cell goes to the first zone that holds it. Columns come first, so that a check total over a
+// whole table doesn't lump its columns together.
+fn zones(readings: [Reading]) -> List<Area> {
+  areas = Set.of(readings.map(reading => reading.area)).keys()
+  tables = areas.filter(area => area.is_grid()).sorted_by(area => area.count())
+  lines(readings, :down)
+    + lines(readings, :across)
+    + tables
+    + areas.filter(area => area.count() == 1)
+}
+
+// The parts of single lines that are read, joined where they mostly overlap.
+fn lines(readings: [Reading], direction: Direction) -> List<Area> {
+  // A running balance's first row has a formula of its own, but its entry belongs with the others.
+  first_entries =
+    Set.of(readings.filter(reading => reading.is_level(direction)).map(reading => reading.area))
+
+  parts = readings.map(reading => reading.area).filter(area => area.is_line(direction))
+  var joined = List<Area>()
+  for part in parts.sorted_by(area => area.first().order(direction)) {
+    if edit joined.last() is some(line)
+        and 2 * line.shared_count(part) > min(line.count(), part.count()) {
+      line = line.hull(part)
+    } else {
+      before = part.first().step(direction, -1).area()
+      joined.push(if first_entries.has(before) { part.hull(before) } else { part })
+    }
+  }
+
+  joined
+}
+
+fn Reading.is_level(self, direction: Direction) -> Bool {
+  @reader.first().along(direction) == @area.first().along(direction)
+}
+
+// B:B takes in the column's heading, which is no input. So start it at the sheet's first figure.
+fn without_headings(book: Workbook, readings: [Reading]) -> List<Reading> {
+  var first_rows = Map<Int, Int>()
+  for address, cell in book.cells {
+    if cell.content is :text { continue }
+    edit first_row = first_rows.get_or_insert(address.sheet, address.row)
+    first_row = min(first_row, address.row)
+  }
+
+  readings.map(reading => {
+    if reading.area.rows.count() < grid.last_row { return reading }
+    rows = Span.between(first_rows.get(reading.area.sheet) else 1, grid.last_row)
+    Reading { ..reading, area: Area { ..reading.area, rows } }
+  })
+}

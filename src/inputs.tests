@@ -1,0 +1,31 @@
+import ./blocks
+import ./helpers { fill }
+import ./listing
+
+fn found(lines: [Text]) -> Text {
+  all = blocks.find(listing.parse(lines.join("\n")))
+  all.filter(block => block.kind is :input).map(block => block.area.a1()).join(" ")
+}
+
+test "a column is one input, despite gaps, a check total and a formula that picks one cell" {
+  others = "E1 =SUM(A1:B9)\nE2 =A4"
+  expect found([fill("A1:A9", "5"), "B2 1\nB7 1", fill("C1:C9", "=A#-B#"), others]) == "A1:A9 B2:B7"
+}
+
+test "rates that are read one at a time are separate, and an unused one is left out" {
+  expect found([fill("A1:A3", "5%"), fill("C5:C9", "=$A$1*$A$2")]) == "A1 A2"
+}
+
+test "a running balance's first entry is with the others" {
+  expect found([fill("A1:A9", "5"), "B1 =A1", fill("B2:B9", "=B~+A#")]) == "A1:A9"
+}
+
+test "the sections of a form are separate, though their ranges meet" {
+  expect found([fill("A1:A3", "5"), "A4 =SUM(A1:A3)", fill("A5:A7", "5"), "A8 =SUM(A4:A7)"])
+    == "A1:A3 A5:A7"
+}
+
+expect found(["A1 Single\nB1 5\nA2 Joint\nB2 9", `D1 =VLOOKUP("Joint",A1:B2,2)`]) == "A1:B2"
+
+expect found(["A1 Cost\nB1 Tax", fill("A2:A4", "5"), fill("B2:B4", "=A#"), "D2 =SUM(A:B)"])
+  == "A2:A4"

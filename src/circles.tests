@@ -1,0 +1,33 @@
+import ./helpers { cell, fill }
+import ./listing
+
+fn chains(text: Str) -> Text {
+  find(listing.parse(text)).map(circle => circle.chain.map(at => at.a1()).join(">")).join(" ")
+}
+
+test "running balances aren't circular" {
+  expect chains(fill("B2:B500", "=B~+A#")) == ""
+  expect chains(fill("B2:B500", "=SUM(B$1:B~)")) == ""
+  expect chains(fill("A2:A500", "=C~") + fill("B2:B500", "=A#*0.05") + fill("C2:C500", "=A#+B#"))
+    == ""
+}
+
+test "a running balance that opens with its own result is circular" {
+  expect chains("B1 =B4\n" + fill("B2:B4", "=B~+A#")) == "B1>B4>B3>B2>B1"
+}
+
+expect chains("") == ""
+expect chains("A1 5\nA2 =A1\nA3 =SUM(A1:A3)") == "A3>A3"
+expect chains("A1 =Other!B7\nOther!B7 =Sheet1!A1\nC1 =A1") == "A1>B7>A1"
+expect chains("A1 =Other!A1") == ""
+
+test "a formula that only uses its own position isn't circular" {
+  copied = each("=ROWS(B$2:B#)", "=OFFSET(B#,-1,0)+A#", "=INDEX(B:B,ROW()-1)+A#")
+  expect chains(fill("B2:B5", copied)) == ""
+}
+
+test "the check rejects a chain that's open, broken or empty" {
+  book = listing.parse("A1 =A2\nA2 =A1\nA3 =A2")
+  expect is_closed_chain(book, ["A1", "A2", "A1"].map(cell))
+  expect not is_closed_chain(book, each("A1 A2", "A3 A2 A3", "A1 A1", "A1", "").words().map(cell))
+}

@@ -17,6 +17,14 @@ pub data Block {
   odd_cells: List<Address> = [],
 }
 
+// The cells that an arrow from this block stands for: its own, and the numbers typed over it.
+pub fn Block.shown_cells(self, book: Workbook) -> List<Address> {
+  if @odd_cells.is_empty() { return @cells }
+  (@cells + @odd_cells.filter(cell => book.pattern_at(cell) is none)).sorted_by(
+    cell => cell.order(:across)
+  )
+}
+
 // In reading order. A typed cell that no formula reads is in no block.
 pub fn find(book: Workbook) -> List<Block> {
   formulas = formula_blocks(book)

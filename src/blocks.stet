@@ -5,8 +5,9 @@ import ./odd_cells
 import ./tiling
 import ./workbook { Workbook }
 
-// `formula` holds the number of the pattern.
-pub type Kind = formula(Int) | input
+// `formula` holds the number of the pattern. The last two have no cells, and are only there for an
+// arrow to start from. The area of an `untraced` block is that of the formulas that mention it.
+pub type Kind = formula(Int) | input | empty | untraced(Text)
 
 pub data Block {
   kind: Kind,

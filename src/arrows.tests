@@ -1,0 +1,59 @@
+import ./formula_map { FormulaMap }
+import ./helpers { fill }
+import ./listing
+
+fn drawn(lines: [Text]) -> List<Text> {
+  map = FormulaMap.of(listing.parse(lines.join("\n")))
+  places = map.blocks.map(block => match block.kind {
+    :untraced(name) => copy name
+    :empty => "empty {block.area.a1()}"
+    :input | :formula(_) => block.area.a1()
+  })
+
+  map.arrows.map(arrow => "{places[arrow.source]} > {places[arrow.reader]}: {arrow.use.label}")
+}
+
+test "row-by-row use, a fixed rate and a total" {
+  expect drawn(["D1 5%", fill("A2:A9", "1"), fill("B2:B9", "=A#*$D$1+A#"), "B10 =SUM(B2:B9)"])
+    == ["A2:A9 > B2:B9: row by row", "D1 > B2:B9: one cell", "B2:B9 > B10: total"]
+}
+
+test "a total of each row, and a formula that's copied across" {
+  expect drawn([fill("A1:C2", "1"), fill("E1:E2", "=SUM(A#:C#)")]) == ["A1:C2 > E1:E2: total"]
+  expect drawn([fill("A1:C1", "1"), fill("A2:C2", "=@$1*2")]) == ["A1:C1 > A2:C2: column by column"]
+}
+
+test "a running balance is a loop, or a range that stretches" {
+  expect drawn([fill("A2:A9", "1"), fill("B2:B9", "=B~+A#")])
+    == ["B2:B9 > B2:B9: running balance", "A2:A9 > B2:B9: row by row"]
+  expect drawn([fill("A2:A9", "1"), fill("B2:B9", "=SUM(A$2:A#)")])
+    == ["A2:A9 > B2:B9: running balance"]
+}
+
+test "a balance may run through two blocks" {
+  expect drawn(["A1 900", fill("A2:A9", "=B~"), fill("B1:B9", "=A#-100")])
+    == ["A1 > B1:B9: row by row", "A2:A9 > B1:B9: row by row", "B1:B9 > A2:A9: running balance"]
+}
+
+test "a change since the previous row isn't a running balance" {
+  expect drawn([fill("A1:A9", "1"), fill("B2:B9", "=A#-A~")]) == ["A1:A9 > B2:B9: row by row"]
+}
+
+test "a lookup table isn't a total" {
+  expect drawn([fill("A1:A5", "1"), fill("B1:B5", "=VLOOKUP(A#,$E$1:$F$3,2)"), fill("E1:F3", "1")])
+    == ["A1:A5 > B1:B5: row by row", "E1:F3 > B1:B5: lookup"]
+}
+
+test "empty cells and references that can't be followed have arrows too" {
+  expect drawn(["A1 =Z9+Rate*#REF!"])
+    == ["empty Z9 > A1: one cell", "RATE > A1: unknown cells", "#REF! > A1: unknown cells"]
+}
+
+test "a running balance that's only fed by a circle isn't circular itself" {
+  expect drawn(["A1 =B1", "B1 =A1*2", fill("B2:B5", "=B~+1")]) == [
+    "B1 > A1: circular",
+    "A1 > B1: circular",
+    "B1 > B2:B5: running balance",
+    "B2:B5 > B2:B5: running balance",
+  ]
+}

@@ -35,3 +35,10 @@ pub fn CellIndex.cells_in(self, area: Area) -> List<Address> {
   for span in @spans_in(area) { found.extend(@cells[span.first..span.last + 1]) }
   found
 }
+
+// The nearest cell that comes before this address in its line.
+pub fn CellIndex.nearest_before(self, address: Address) -> Address? {
+  cell = try @cells.get(@count_before(address.order(@direction)) - 1)
+  is_in_line = cell.sheet == address.sheet and cell.line(@direction) == address.line(@direction)
+  if is_in_line { cell } else { none }
+}

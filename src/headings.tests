@@ -1,0 +1,30 @@
+import ./helpers { area, fill }
+import ./listing
+
+fn named(cells: Str, lines: [Text]) -> Text {
+  book = listing.parse(lines.join("\n"))
+  name = Headings(book).name(area(cells))
+  "{name.title}|{name.detail}"
+}
+
+test "the parts of a table" {
+  sheet: List<Text> = ["B1 Gross\nC1 Tax\nA2 Jan\nA3 Feb\nA4 Mar\nA5 Total", fill("B2:C5", "1")]
+  expect named("C2:C4", sheet) == "Tax|Jan … Mar"
+  expect named("C3:C4", sheet) == "Tax|Feb … Mar"
+  expect named("B5:C5", sheet) == "Total|Gross … Tax"
+  expect named("C3", sheet) == "Feb · Tax|"
+  expect named("B2:C4", sheet) == "Gross … Tax|Jan … Mar"
+}
+
+expect named("C2", ["C1 Amount\nA2 1a\nB2 Wages\nC2 5"]) == "Wages|"
+
+expect named("B3:C4", ["B1 Depreciation\nB2 2026\nC2 2027", fill("B3:C4", "1")])
+  == "Depreciation|2026 … 2027"
+
+expect named("B4:B5", ["B1 Tax\nB2 n/a\nB3 -", fill("B4:B5", "1")]) == "Tax|"
+
+test "a heading that's far away, or on another sheet, isn't borrowed" {
+  expect named("B4", ["B1 Tax\nB4 1"]) == "Tax|"
+  expect named("B5", ["B1 Tax\nB5 1"]) == "|"
+  expect named("B2", ["B2 1\nOther!B1 Tax"]) == "|"
+}

@@ -2,8 +2,9 @@
 import cli
 import io
 import system
-import ./blocks
+import ./formula_map { FormulaMap }
 import ./listing
+import ./outline
 
 const program = "formula-map"
 
@@ -31,9 +32,7 @@ fn run(options: Options) {
     fail Failure { trouble: :bad_listing, message: "line {e.line_number}: {e.message}" }
   }
 
-  output = blocks.find(book)
-    .map(block => "{book.locate(block.area)} {book.source(block.cells[0])}\n")
-    .join("")
+  output = outline.write(FormulaMap.of(book))
   io.with_stdout(add => add(output)) catch e {
     fail Failure { trouble: :write_failed, message: "{e}" }
   }

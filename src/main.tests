@@ -3,13 +3,25 @@ import server/scenarios { CommandResult, run_command, start_command }
 
 const doubling = "A1 5\nA2 6\nB1 =A1*2\nB2 =A2*2\n"
 
+const doubling_outline = """
+  2 references in 2 formulas: 2 blocks, 0 odd cells, 0 circular references
+
+  A1:A2: input, 2 typed
+    5 … 6
+
+  B1:B2: final figure, 2 copies
+    =A1*2
+    row by row: A1:A2
+
+  """
+
 fn with_tool(scene: fn()) {
   scenarios.run(main, autostart: false, files: [("in", doubling)], scene)
 }
 
 test "the listing comes from a file or from standard input" with scenarios {
   with_tool(() => {
-    expect run_command("in") == CommandResult { stdout: "A1:A2 5\nB1:B2 =A1*2\n" }
+    expect run_command("in") == CommandResult { stdout: doubling_outline }
     expect run_command("", input: doubling) == run_command("in")
     expect run_command("-", input: doubling) == run_command("in")
   })

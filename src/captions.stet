@@ -1,0 +1,139 @@
+// Puts a map into words, for both the picture and the outline.
+import ./blocks { Block }
+import ./circles { Circle }
+import ./formula_map { FormulaMap }
+import ./grid { Address }
+import ./headings { Headings, Name }
+import ./tiling
+import ./workbook { Workbook }
+
+// A longer way around a circle is shortened to this many cells.
+const max_chain_cells = 8
+
+// A final figure is a formula that no other block reads.
+pub table Stage | label: Str {
+  input         | "input"
+  calculation   | "calculation"
+  final         | "final figure"
+  odd           | "breaks a pattern"
+  missing       | "not in the listing"
+}
+
+pub data Callout { is_circular: Bool = false, headline: Text, explanation: Text }
+
+pub data Caption {
+  stage: Stage,
+  name: Name,
+  place: Text,
+  // Such as "240 copies".
+  tally: Text,
+  // The first cell's formula, or an input's first and last values.
+  sample: Text,
+  callouts: List<Callout>,
+}
+
+pub fn summary(map: FormulaMap) -> Text {
+  var formulas = 0, references = 0
+  for block in map.blocks {
+    :formula(number) = block.kind else continue
+    pattern = map.book.patterns[number]
+    formulas += block.cells.size
+    references += block.cells.size * (pattern.operands().size + pattern.untraced().size)
+  }
+
+  odd = counted(map.blocks.sum(block => block.odd_cells.size), "odd cell")
+  "{counted(references, "reference")} in {counted(formulas, "formula")}: "
+    + "{counted(map.blocks.size, "block")}, {odd}, {counted(map.circles.size, "circular reference")}"
+}
+
+fn counted(count: Int, noun: Str) -> Text {
+  "{count.with_commas()} {noun}{if count == 1 { "" } else { "s" }}"
+}
+
+// A caption for each of the map's blocks.
+pub fn of_blocks(map: FormulaMap) -> List<Caption> {
+  book = map.book
+  names = Headings(book)
+  sources =
+    Set.of(map.arrows.filter(arrow => arrow.source != arrow.reader).map(arrow => arrow.source))
+  odd = Set.of(map.blocks.flat_map(block => copy block.odd_cells))
+  circles_from = Map.of(map.circles, circle => (circle.chain[0], circle_callout(book, circle)))
+  List.filled_by(map.blocks.size, index => {
+    block = map.blocks[index]
+    circular = block.cells.filter_map(cell => copy circles_from.get(cell))
+    Caption {
+      stage: stage(block, sources.has(index), odd),
+      name: name(block, names),
+      place: book.locate(block.area),
+      tally: tally(block),
+      sample: sample(book, block),
+      callouts: circular + odd_callouts(book, block),
+    }
+  })
+}
+
+fn stage(block: Block, is_read: Bool, odd: Set<Address>) -> Stage {
+  match block.kind {
+    :input => :input
+    :empty | :untraced(_) => :missing
+    :formula(_) if odd.has(block.cells[0]) => :odd
+    :formula(_) => if is_read { :calculation } else { :final }
+  }
+}
+
+fn name(block: Block, names: Headings) -> Name {
+  if block.kind is :untraced(title) { return Name { title } }
+  borrowed = names.name(block.area)
+  if borrowed.title.is_empty() { Name { title: block.area.a1() } } else { borrowed }
+}
+
+fn tally(block: Block) -> Text {
+  count = block.cells.size
+  match block.kind {
+    :input => "{count.with_commas()} typed"
+    :formula(_) => if count == 1 { "1 formula" } else { "{count.with_commas()} copies" }
+    :empty => "empty"
+    :untraced(_) => "can't be traced"
+  }
+}
+
+fn sample(book: Workbook, block: Block) -> Text {
+  match block.cells {
+    [] => ""
+    [first, .., last] if block.kind is :input => "{book.source(first)} … {book.source(last)}"
+    [first, ..] => book.source(first)
+  }
+}
+
+// Typed numbers that are side by side share a callout.
+fn odd_callouts(book: Workbook, block: Block) -> List<Callout> {
+  :formula(pattern) = block.kind else return []
+  typed = tiling.rectangles(block.odd_cells.filter(cell => book.is_typed_number(cell)))
+  edited = block.odd_cells.filter(cell => not book.is_typed_number(cell)).map(cell => cell.area())
+  (typed + edited).map(area => {
+    first = area.first()
+    headline = if area.count() > 1 {
+      "{area.a1()} are typed numbers"
+    } else if book.is_typed_number(first) {
+      "{area.a1()} is typed: {book.source(first)}"
+    } else {
+      "{area.a1()} has another formula"
+    }
+
+    Callout { headline, explanation: "not {book.patterns[pattern].formula_at(first, book.names)}" }
+  })
+}
+
+fn circle_callout(book: Workbook, circle: Circle) -> Callout {
+  start = circle.chain[0]
+  var steps = circle.chain.first_items(max_chain_cells).map(cell => {
+    if cell.sheet == start.sheet { cell.a1() } else { book.locate(cell.area()) }
+  })
+
+  if circle.chain.size > max_chain_cells { steps[max_chain_cells - 1] = "… ← {start.a1()}" }
+  Callout {
+    is_circular: true,
+    headline: "{start.a1()} depends on itself",
+    explanation: steps.join(" ← "),
+  }
+}

@@ -1,0 +1,33 @@
+// The map as plain text, a block at a time in reading order.
+import printf
+import ./captions { Caption }
+import ./formula_map { FormulaMap }
+
+pub fn write(map: FormulaMap) -> Text {
+  all = captions.of_blocks(map)
+  arrows_to = map.arrows.group_by(arrow => arrow.reader)
+  var lines: List<Text> = [captions.summary(map)]
+  for index, caption in all {
+    lines.push("")
+    lines.push("{label(caption)}: {caption.stage.label}, {caption.tally}")
+    if not caption.sample.is_empty() { lines.push("  {caption.sample}") }
+    if arrows_to.get(index) is some(arrows) {
+      for arrow in arrows {
+        source = if arrow.source == index { "itself" } else { label(all[arrow.source]) }
+        lines.push("  {arrow.use.label}: {source}")
+      }
+    }
+
+    for callout in caption.callouts { lines.push("  ! {callout.headline}, {callout.explanation}") }
+  }
+
+  lines.map(line => "{printf.replace_control_chars(line)}\n").join("")
+}
+
+fn label(caption: Caption) -> Text {
+  if caption.name.title == caption.place {
+    caption.place
+  } else {
+    "{caption.name.title} ({caption.place})"
+  }
+}

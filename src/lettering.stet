@@ -1,0 +1,57 @@
+// Fits text into a width. SVG doesn't wrap text, and the viewer chooses the font, so widths are
+// generous estimates for the fonts in style.svg.
+import unicode
+
+pub table Font | pixels: Int | line_height: Int {
+  bold         | 14          | 17
+  plain        | 11          | 15
+  code         | 11          | 15
+}
+
+// In hundredths of the font's size.
+fn Font.advance(self, grapheme: Str) -> Int {
+  if unicode.display_width(grapheme) > 1 { return 125 }
+  if self is :code { return 61 }
+  width = match grapheme[0] {
+    ' ' | 'i' | 'j' | 'l' | 'f' | 't' | 'r' | 'I' | '.' | ',' | ':' | '!' | '\'' | '(' | ')' => 31
+    'm' | 'w' | 'M' | 'W' | '%' | '@' => 95
+    'A'..='Z' | 128..=255 => 73
+    else => 56
+  }
+
+  if self is :bold { width + 3 } else { width }
+}
+
+pub fn Font.width(self, text: Str) -> Int {
+  (unicode.graphemes(text).map(grapheme => @advance(grapheme)).sum() * @pixels).ceil_div(100)
+}
+
+// Breaks after a space or an operator where it can. What doesn't fit is replaced by an ellipsis.
+pub fn Font.wrap(self, text: Str, width: Int, max_lines: Int) -> List<Text> {
+  var lines = List<Text>(), rest = text
+  while not rest.is_empty() {
+    head = @fitting_prefix(rest, width)
+    if head.size == rest.size { return lines + [rest] }
+    if lines.size + 1 >= max_lines {
+      return lines + ["{@fitting_prefix(rest, width - @pixels).trim_end()}…"]
+    }
+
+    last_break = head.bytes.find_last_where(byte => byte is ' ' | ',' | '+' | '*' | '(')
+    end = if last_break is some(at) and at >= head.size / 3 { at + 1 } else { head.size }
+    lines.push(rest[..end].trim_end())
+    rest = rest[end..].trim_start()
+  }
+
+  lines
+}
+
+fn Font.fitting_prefix(self, text: Str, width: Int) -> Str {
+  var used = 0, end = 0
+  for grapheme in unicode.graphemes(text) {
+    used += @advance(grapheme) * @pixels
+    if used > width * 100 { break }
+    end += grapheme.size
+  }
+
+  text[..end]
+}

@@ -32,6 +32,12 @@ pub data Caption {
   callouts: List<Callout>,
 }
 
+pub fn Callout.sentence(self) -> Text { "{@headline}, {@explanation}" }
+
+pub fn Caption.label(self) -> Text {
+  if @name.title == @place { @place } else { "{@name.title} ({@place})" }
+}
+
 pub fn summary(map: FormulaMap) -> Text {
   var formulas = 0, references = 0
   for block in map.blocks {

@@ -5,12 +5,15 @@ import system
 import ./formula_map { FormulaMap }
 import ./listing
 import ./outline
+import ./picture
 
 const program = "formula-map"
 
 // Maps a worksheet's formulas as a few connected blocks.
 data Options {
-  file: cli.FileOrDash?,  // the listing of cells, or else standard input
+  file: cli.FileOrDash?,        // the listing of cells, or else standard input
+  text: Bool,                   // write an outline in plain text, and not an SVG
+  title: Text = "Formula map",  // the picture's heading
 }
 
 Options is cli.Cli { file as "LISTING" }
@@ -32,7 +35,8 @@ fn run(options: Options) {
     fail Failure { trouble: :bad_listing, message: "line {e.line_number}: {e.message}" }
   }
 
-  output = outline.write(FormulaMap.of(book))
+  map = FormulaMap.of(book)
+  output = if options.text { outline.write(map) } else { picture.draw(map, options.title) }
   io.with_stdout(add => add(output)) catch e {
     fail Failure { trouble: :write_failed, message: "{e}" }
   }

@@ -21,7 +21,7 @@ fn with_tool(scene: fn()) {
 
 test "the listing comes from a file or from standard input" with scenarios {
   with_tool(() => {
-    expect run_command("in") == CommandResult { stdout: doubling_outline }
+    expect run_command("in --text") == CommandResult { stdout: doubling_outline }
     expect run_command("", input: doubling) == run_command("in")
     expect run_command("-", input: doubling) == run_command("in")
   })

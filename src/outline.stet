@@ -1,6 +1,6 @@
 // The map as plain text, a block at a time in reading order.
 import printf
-import ./captions { Caption }
+import ./captions
 import ./formula_map { FormulaMap }
 
 pub fn write(map: FormulaMap) -> Text {
@@ -9,25 +9,17 @@ pub fn write(map: FormulaMap) -> Text {
   var lines: List<Text> = [captions.summary(map)]
   for index, caption in all {
     lines.push("")
-    lines.push("{label(caption)}: {caption.stage.label}, {caption.tally}")
+    lines.push("{caption.label()}: {caption.stage.label}, {caption.tally}")
     if not caption.sample.is_empty() { lines.push("  {caption.sample}") }
     if arrows_to.get(index) is some(arrows) {
       for arrow in arrows {
-        source = if arrow.source == index { "itself" } else { label(all[arrow.source]) }
+        source = if arrow.source == index { "itself" } else { all[arrow.source].label() }
         lines.push("  {arrow.use.label}: {source}")
       }
     }
 
-    for callout in caption.callouts { lines.push("  ! {callout.headline}, {callout.explanation}") }
+    for callout in caption.callouts { lines.push("  ! {callout.sentence()}") }
   }
 
   lines.map(line => "{printf.replace_control_chars(line)}\n").join("")
-}
-
-fn label(caption: Caption) -> Text {
-  if caption.name.title == caption.place {
-    caption.place
-  } else {
-    "{caption.name.title} ({caption.place})"
-  }
 }

@@ -1,0 +1,137 @@
+// The map as an SVG: a heading and a key, the cards and arrows, and a list of all the callouts.
+import markup
+import ./arrows { Arrow, Use }
+import ./captions { Caption, Stage }
+import ./cards
+import ./formula_map { FormulaMap }
+import ./layers { Edge }
+import ./layout { Point }
+import ./lettering { Font }
+import ./strokes
+
+const style: Html = embed "style.svg"
+const margin = 32
+const min_width = 760
+const key_line_height = 26
+const key_sample_width = 34
+
+// The picture is filled from the top, and `height` is how far that has got.
+data Page { width: Int, height: Int = margin, parts: List<Html> = [] }
+
+data KeyEntry { sample: Html, label: Str }
+
+pub fn draw(map: FormulaMap, title: Str) -> Text {
+  all = captions.of_blocks(map)
+  deck = List.filled_by(all.size, index => cards.draw(map.blocks[index], all[index]))
+  placed = layout.place(deck.map(card => card.height), map.arrows.map(edge_of))
+
+  var diagram = List<Html>()
+  for index, card in deck { diagram.push(moved(placed.corners[index], card.parts)) }
+  for index, arrow in map.arrows {
+    diagram.push(strokes.draw(placed.routes[index], arrow.use, hint(map, all, arrow)))
+  }
+
+  var page = Page { width: max(placed.width + 2 * margin, min_width) }
+  page.add_heading(title, captions.summary(map))
+  page.add_key(Stage.all.filter(stage => all.any(caption => caption.stage == stage)).map(stage_key))
+  page.add_key(Use.all.filter(use => map.arrows.any(arrow => arrow.use == use)).map(use_key))
+  page.height += margin / 2
+  page.parts.push(moved(Point { x: (page.width - placed.width) / 2, y: page.height }, diagram))
+  page.height += placed.height
+  page.add_callouts(all)
+  page.finish(title)
+}
+
+fn edge_of(arrow: Arrow) -> Edge {
+  Edge {
+    from: arrow.source,
+    to: arrow.reader,
+    style: Int(arrow.use),
+    may_point_up: arrow.use is :running,
+  }
+}
+
+fn hint(map: FormulaMap, all: [Caption], arrow: Arrow) -> Text {
+  ranges = arrow.ranges.map(range => map.book.locate(range)).join(", ")
+  source = if ranges.is_empty() { all[arrow.source].name.title } else { ranges }
+  "{all[arrow.reader].place} reads {source}: {arrow.use.label}"
+}
+
+fn moved(to: Point, parts: [Html]) -> Html {
+  "<g transform='translate({to.x} {to.y})'>{parts}</g>\n"
+}
+
+fn stage_key(stage: Stage) -> KeyEntry {
+  sample: Html = """
+    <g class="{stage.name}"><rect class="face" y="-8" width="{key_sample_width}" height="16" rx="3"/>
+    <rect class="frame" y="-8" width="{key_sample_width}" height="16" rx="3"/></g>
+    """
+  KeyEntry { sample, label: stage.label }
+}
+
+fn use_key(use: Use) -> KeyEntry {
+  KeyEntry { sample: strokes.sample(use, key_sample_width), label: use.label }
+}
+
+fn Page.add_text(edit self, class: Str, x: Int, text: Str) {
+  @parts.push("<text class='{class}' x='{x}' y='{@height}'>{text}</text>\n")
+}
+
+fn Page.add_heading(edit self, title: Str, summary: Str) {
+  for line in Font.large.wrap(title, @width - 2 * margin, 2) {
+    @height += Font.large.line_height
+    @add_text("title", margin, line)
+  }
+
+  @height += 22
+  @add_text("summary", margin, summary)
+  @height += key_line_height + 4
+}
+
+fn Page.add_key(edit self, entries: [KeyEntry]) {
+  var x = margin
+  for entry in entries {
+    width = key_sample_width + Font.plain.width(entry.label) + 30
+    if x + width > @width {
+      x = margin
+      @height += key_line_height
+    }
+
+    @parts.push(moved(Point { x, y: @height - 4 }, [entry.sample]))
+    @add_text("place", x + key_sample_width + 7, entry.label)
+    x += width
+  }
+
+  @height += key_line_height
+}
+
+fn Page.add_callouts(edit self, all: [Caption]) {
+  if all.all(caption => caption.callouts.is_empty()) { return }
+  @height += 3 * margin / 2
+  @add_text("name", margin, "Worth a look")
+  for caption in all {
+    for callout in caption.callouts {
+      @height += 5
+      for line in Font.plain.wrap(
+        "{caption.label()}: {callout.sentence()}",
+        @width - 2 * margin,
+        3,
+      ) {
+        @height += Font.plain.line_height
+        @add_text("finding", margin, line)
+      }
+    }
+  }
+}
+
+fn Page.finish(self, title: Str) -> Text {
+  height = @height + margin
+  svg: Html = """
+    <svg xmlns="http://www.w3.org/2000/svg" width="{@width}" height="{height}" viewBox="0 0 {@width} {height}">
+    <title>{title}</title>
+    {style}<rect class="paper" width="{@width}" height="{height}"/>
+    {@parts}</svg>
+
+    """
+  svg.xml()
+}

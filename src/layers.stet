@@ -40,12 +40,15 @@ fn assign_rows(card_count: Size, edges: [Edge]) -> List<Int> {
   neighbors = graph_of(card_count, edges + edges.map(edge => Edge { from: edge.to, to: edge.from }))
   row_size = max(usual_row_size, card_count.isqrt())
   var heights = Map<Int, Int>(), crowding = Map<Int, Int>()
-  for card in readers_first(card_count, edges) {
-    placed = neighbors.successors(card).filter_map(other => heights.get(other))
-    var height = placed.max().map(highest => highest + 1) else 0
-    while crowding.get(height) == row_size { height += 1 }
-    crowding.increment(height)
-    heights[card] = height
+  for ring in rings_readers_first(card_count, edges) {
+    // A ring stays together, above all that's calculated from any part of it.
+    floor = ring.map(card => height_above(neighbors.successors(card), heights)).max() else 0
+    for card in ring {
+      var height = max(floor, height_above(neighbors.successors(card), heights))
+      while crowding.get(height) == row_size { height += 1 }
+      crowding.increment(height)
+      heights[card] = height
+    }
   }
 
   List.filled_by(
@@ -54,10 +57,19 @@ fn assign_rows(card_count: Size, edges: [Edge]) -> List<Int> {
   )
 }
 
-fn readers_first(card_count: Size, edges: [Edge]) -> List<u32> {
+// The lowest height that's above those of the cards that have been placed.
+fn height_above(cards: [u32], heights: Map<Int, Int>) -> Int {
+  cards.filter_map(card => heights.get(card)).max().map(highest => highest + 1) else 0
+}
+
+// Groups cards that read each other. Most groups have just one.
+fn rings_readers_first(card_count: Size, edges: [Edge]) -> List<List<u32>> {
   rings = graph_of(card_count, edges).strongly_connected_components().labels
   downward = edges.filter(edge => not (edge.may_point_up and rings[edge.from] == rings[edge.to]))
-  graph_of(card_count, downward).postorder(List.filled_by(card_count, card => card))
+
+  // allow(slow-guard): it's checked once, and takes less time than the search
+  order = graph_of(card_count, downward).postorder(List.filled_by(card_count, card => card))
+  order.sorted_by(card => rings[card]).group_by(card => rings[card]).values()
 }
 
 fn graph_of(card_count: Size, edges: [Edge]) -> Graph {

@@ -11,6 +11,11 @@ test "a ring is closed by the edge that may point up" {
     == [2, 0, 1]
 }
 
+test "a ring stays together above a long calculation" {
+  ring = edges_of([(0, 1)]) + [Edge { from: 1, to: 0, may_point_up: true }]
+  expect assign_rows(5, ring + edges_of([(0, 2), (2, 3), (3, 4)])) == [0, 1, 2, 3, 4]
+}
+
 test "a crowded row spills upward, and its edges share a lane" {
   layers = arrange(11, List.filled_by(10, from => Edge { from, to: 10 }))
   expect layers.rows.map(row => row.size) == [4, 7, 1]

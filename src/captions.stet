@@ -96,7 +96,7 @@ fn name(block: Block, names: Headings) -> Name {
 fn tally(block: Block) -> Text {
   count = block.cells.size
   match block.kind {
-    :input => "{count.with_commas()} typed"
+    :input => counted(count, "typed value")
     :formula(_) => if count == 1 { "1 formula" } else { "{count.with_commas()} copies" }
     :empty => "empty"
     :untraced(_) => "can't be traced"
@@ -126,7 +126,10 @@ fn odd_callouts(book: Workbook, block: Block) -> List<Callout> {
       "{area.a1()} has another formula"
     }
 
-    Callout { headline, explanation: "not {book.patterns[pattern].formula_at(first, book.names)}" }
+    Callout {
+      headline,
+      explanation: "instead of {book.patterns[pattern].formula_at(first, book.names)}",
+    }
   })
 }
 

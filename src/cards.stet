@@ -23,7 +23,7 @@ pub data Card { height: Int = 0, parts: List<Html> = [] }
 pub fn draw(block: Block, caption: Caption) -> Card {
   var card = Card { height: padding - 3, parts: miniature(block) }
   card.write("name", :bold, caption.name.title, x: heading_x, max_lines: 2)
-  card.write("detail", :plain, caption.name.detail, x: heading_x)
+  card.write("detail", :plain, caption.name.detail, x: heading_x, max_lines: 2)
   card.write("place", :plain, caption.place, x: heading_x, max_lines: 2)
   card.write("tally", :plain, caption.tally, x: heading_x)
   card.height += 4

@@ -11,7 +11,7 @@ fn card_with_typed(rows: [Int]) -> Text {
 
 test "a typed number is called out, and marked in the miniature" {
   card = card_with_typed([35])
-  expect card.contains(each(">69 copies<", ">B35 is typed: 12.50<", ">not =A35*2<"))
+  expect card.contains(each(">69 copies<", ">B35 is typed: 12.50<", ">instead of =A35*2<"))
   expect card.count("square") == 7 and card.count("flagged") == 1
 }
 

@@ -6,7 +6,7 @@ const doubling = "A1 5\nA2 6\nB1 =A1*2\nB2 =A2*2\n"
 const doubling_outline = """
   2 references in 2 formulas: 2 blocks, 0 odd cells, 0 circular references
 
-  A1:A2: input, 2 typed
+  A1:A2: input, 2 typed values
     5 … 6
 
   B1:B2: final figure, 2 copies

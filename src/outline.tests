@@ -13,14 +13,14 @@ test "a small ledger" {
   expect outlined(sheet) == """
     17 references in 9 formulas: 5 blocks, 1 odd cell, 0 circular references
 
-    Sales (A2:A6): input, 5 typed
+    Sales (A2:A6): input, 5 typed values
       200 … 600
 
     Tax (B2:B6): calculation, 4 copies
       =A2*Rate
       row by row: Sales (A2:A6)
       unknown cells: RATE (B2:B6)
-      ! B4 is typed: 31.50, not =A4*RATE
+      ! B4 is typed: 31.50, instead of =A4*RATE
 
     Owed (C2): calculation, 1 formula
       =B2
@@ -40,7 +40,7 @@ test "a small ledger" {
 test "a paste is one callout, and an edited formula is another" {
   text = outlined([fill("B1:B3", "=A#"), fill("B4:B6", "1"), "B7 =-A7", fill("B8:B9", "=A#")])
   expect text.contains(
-    "  ! B4:B6 are typed numbers, not =A4\n  ! B7 has another formula, not =A7\n"
+    "  ! B4:B6 are typed numbers, instead of =A4\n  ! B7 has another formula, instead of =A7\n"
   )
   expect text.contains("B7: breaks a pattern, 1 formula\n  =-A7\n")
 }

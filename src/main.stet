@@ -12,22 +12,40 @@ const program = "formula-map"
 // Maps a worksheet's formulas as a few connected blocks.
 data Options {
   file: cli.FileOrDash?,        // the listing of cells, or else standard input
+  out: cli.File?,               // save to this file, and print nothing
   text: Bool,                   // write an outline in plain text, and not an SVG
   title: Text = "Formula map",  // the picture's heading
 }
 
-Options is cli.Cli { file as "LISTING" }
+Options is cli.Cli { file as "LISTING", out as "-o --out FILE" }
 
 table Trouble  | exit_code: u8 {
   bad_listing  | 1
+  bad_option   | 2
   read_failed  | 2
   write_failed | 3
 }
 
 data Failure { trouble: Trouble, message: Text }
 
+// Standard input counts too, if it was redirected from the file.
+fn would_overwrite_listing(options: Options) -> Bool {
+  out = options.out else return false
+  if options.file?.path() is some(path) { return io.is_same_file(path, out.path()) }
+  redirected = io.open_stdin() else return false
+  io.stat(out.path()) is some(existing) and existing.is_same_file(redirected.stat())
+}
+
+fn read_listing(options: Options) -> List<u8> {
+  if would_overwrite_listing(options) {
+    fail Failure { trouble: :bad_option, message: "--out would overwrite the listing" }
+  }
+
+  io.reader_or_stdin(options.file?.path()).read_all()
+}
+
 fn run(options: Options) {
-  input = io.reader_or_stdin(options.file?.path()).read_all() catch e {
+  input = read_listing(options) catch io.Error(e) {
     fail Failure { trouble: :read_failed, message: "{e}" }
   }
 
@@ -37,7 +55,7 @@ fn run(options: Options) {
 
   map = FormulaMap.of(book)
   output = if options.text { outline.write(map) } else { picture.draw(map, options.title) }
-  io.with_stdout(add => add(output)) catch e {
+  io.save_or_print(options.out?.path(), add => add(output)) catch e {
     fail Failure { trouble: :write_failed, message: "{e}" }
   }
 }

@@ -1,5 +1,7 @@
 // These tests run the real main on a simulated machine.
-import server/scenarios { CommandResult, run_command, start_command }
+import server/scenarios {
+  CommandResult, check_all_or_nothing, read_file, run_command, start_command,
+}
 
 const doubling = "A1 5\nA2 6\nB1 =A1*2\nB2 =A2*2\n"
 
@@ -34,6 +36,20 @@ test "each failure has its message and its exit code" with scenarios {
     expect run_command("x")
       == CommandResult { exit_code: 2, stderr: "formula-map: \"x\": no such file or folder\n" }
   })
+}
+
+test "the picture can be saved, but not over the listing" with scenarios {
+  with_tool(() => {
+    expect run_command("in --title Doubling -o map.svg") == CommandResult {}
+    expect read_file("map.svg") is some(svg) and svg.contains("<title>Doubling</title>")
+    expect run_command("in -o ./in")
+      == CommandResult { exit_code: 2, stderr: "formula-map: --out would overwrite the listing\n" }
+    expect read_file("in") == doubling
+  })
+}
+
+test "whatever fails, the picture is saved whole or not at all" with scenarios {
+  with_tool(() => check_all_or_nothing("in -o map.svg"))
 }
 
 test "a reader that goes away ends the tool with 141" with scenarios {

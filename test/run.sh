@@ -18,12 +18,33 @@ expect_text() {
   grep -qF -- "$2" "$1" || { echo "expected '$2' in $1, but got: $(cat "$1")"; exit 1; }
 }
 
-printf 'B1 =A1*2\nB2 =A2*2\n' > in
-expect_exit 0 "$PROGRAM" in
-expect_text out B1:B2
+cp "$(dirname "$0")/../examples/bakery.txt" listing
+expect_exit 0 "$PROGRAM" listing -o map.svg
+expect_text map.svg '673 references in 258 formulas: 27 blocks, 2 odd cells, 0 circular references'
+expect_text map.svg 'E57 is typed: 1,250.00'
+expect_text map.svg 'Loan!B3:B13 reads Loan!E2:E12: running balance'
+
+# The listing is safe under any name.
+cp listing original
+ln -s listing link
+expect_exit 2 "$PROGRAM" listing -o link
+expect_exit 2 "$PROGRAM" -o listing < listing
+cmp listing original
 
 expect_exit 2 "$PROGRAM" missing
 expect_text err 'no such file or folder'
 
 expect_exit 0 "$PROGRAM" --help
 expect_text out usage
+
+# A long ledger. Its stretching ranges cover five billion cells between them.
+awk 'BEGIN {
+  for (row = 2; row <= 100001; row++) {
+    print "A" row, row
+    print "B" row, (row == 777 ? "12.50" : "=A" row "*0.21")
+    print "C" row, "=C" (row - 1) "+B" row
+    print "D" row, "=SUM(B$2:B" row ")"
+  }
+}' > ledger
+expect_exit 0 "$PROGRAM" ledger
+expect_text out '399,999 references in 299,999 formulas: 4 blocks, 1 odd cell, 0 circular references'

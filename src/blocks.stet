@@ -26,14 +26,28 @@ pub fn Block.shown_cells(self, book: Workbook) -> List<Address> {
   )
 }
 
+// Each cell in a formula block's area is merged into it if it has the block's pattern, and is an
+// odd cell if it hasn't. No other cell is either.
+spec fn Block.merges_only_copies(self, book: Workbook) -> Bool {
+  :formula(pattern) = @kind else return true
+  every cell: Address {
+    @cells.has(cell) == (@area.has(cell) and book.content(cell) == :formula(pattern))
+      and @odd_cells.has(cell) == (@area.has(cell) and book.content(cell) != :formula(pattern))
+  }
+}
+
 // In reading order. A typed cell that no formula reads is in no block.
 pub fn find(book: Workbook) -> List<Block> {
+  claim every block in result { block.merges_only_copies(book) }
+
   formulas = formula_blocks(book)
   (formulas + input_blocks(book, formulas)).sorted_by(block => block.area.first().order(:across))
 }
 
 // A formula that has no copy beside it is a block of one cell.
 fn formula_blocks(book: Workbook) -> List<Block> {
+  claim every block in result { block.merges_only_copies(book) }
+
   odd = odd_cells.find(book)
   addresses = book.addresses(:across)
 
@@ -44,6 +58,8 @@ fn formula_blocks(book: Workbook) -> List<Block> {
 }
 
 fn gather(book: Workbook, cells: [Address], expected_pattern: fn(Address) -> Int?) -> List<Block> {
+  claim every block in result { block.merges_only_copies(book) }
+
   var blocks = List<Block>()
   for key, group in cells.group_by(expected_pattern) {
     pattern = key else continue
@@ -57,6 +73,8 @@ fn gather(book: Workbook, cells: [Address], expected_pattern: fn(Address) -> Int
 }
 
 fn block_in(book: Workbook, area: Area, pattern: Int) -> Block {
+  claim result.merges_only_copies(book)
+
   cells = area.cells()
   Block {
     kind: :formula(pattern),
@@ -67,6 +85,8 @@ fn block_in(book: Workbook, area: Area, pattern: Int) -> Block {
 }
 
 fn input_blocks(book: Workbook, formulas: [Block]) -> List<Block> {
+  claim every block in result { block.kind is :input }
+
   var readings = List<Reading>(), odd = Set<Address>()
   for block in formulas {
     :formula(pattern) = block.kind else continue

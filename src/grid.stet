@@ -126,9 +126,18 @@ pub fn Area.hull(self, other: Area) -> Area {
 
 // In reading order.
 pub fn Area.cells(self) -> List<Address> {
+  claim every cell: Address { result.has(cell) == @has(cell) }
+
   var cells = List<Address>()
   for row in @rows.first..=@rows.last {
+    invariant every cell: Address { cells.has(cell) == (@has(cell) and cell.row < row) }
+
     for column in @columns.first..=@columns.last {
+      invariant every cell: Address {
+        cells.has(cell)
+          == (@has(cell) and (cell.row < row or (cell.row == row and cell.column < column)))
+      }
+
       cells.push(Address { sheet: @sheet, row, column })
     }
   }

@@ -26,6 +26,8 @@ type Reader {
   pattern_numbers: Map<Pattern, Int> = Map(),
   sheet_name: Text = default_sheet,
 }
+  // Two different patterns never get the same number.
+  claim every pattern, number in @pattern_numbers { @book.patterns.get(number) == pattern }
 
 // Names are read in a pass of their own, so that a formula may come before a name that it uses.
 type Pass = names | cells

@@ -20,6 +20,8 @@ pub data Block {
 
 // The cells that an arrow from this block stands for: its own, and the numbers typed over it.
 pub fn Block.shown_cells(self, book: Workbook) -> List<Address> {
+  claim every cell in @cells { result.has(cell) }
+
   if @odd_cells.is_empty() { return @cells }
   (@cells + @odd_cells.filter(cell => book.pattern_at(cell) is none)).sorted_by(
     cell => cell.order(:across)

@@ -78,6 +78,9 @@ pub fn Area.between(a: Address, b: Address) -> Area {
 // The smallest rectangle that holds these cells of one sheet.
 pub fn Area.around(cells: [Address]) -> Area {
   require not cells.is_empty()
+  claim every cell in cells {
+    if cell.sheet == cells[0].sheet { result.has(cell) }
+  }
 
   var area = cells[0].area()
   for cell in cells { area = area.hull(cell.area()) }

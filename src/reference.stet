@@ -66,15 +66,36 @@ pub fn Reference.extent(self, direction: Direction) -> Extent {
   if direction is :down { @rows } else { @columns }
 }
 
+spec fn Coordinate.position(self, home: Int) -> Int {
+  match self {
+    :fixed(position) => position
+    :relative(distance) => home + distance
+  }
+}
+
+spec fn Extent.covers(self, home: Int, target: Int) -> Bool {
+  @start.position(home) <= target <= @end.position(home)
+    or @end.position(home) <= target <= @start.position(home)
+}
+
+// What a reference means, for claims: whether a formula at `home` refers to `target` by it.
+pub spec fn Reference.covers(self, home: Address, target: Address) -> Bool {
+  @sheet == target.sheet
+    and @rows.covers(home.row, target.row)
+    and @columns.covers(home.column, target.column)
+}
+
 // The cells that it refers to from a formula at `home`.
 pub fn Reference.at(self, home: Address) -> Area {
+  claim every target: Address { result.has(target) == @covers(home, target) }
+
   Area { sheet: @sheet, rows: @rows.at(home.row), columns: @columns.at(home.column) }
 }
 
 // The cells that it refers to from anywhere in a rectangle of copies.
 pub fn Reference.sweep(self, copies: Area) -> Area {
   claim every home: Address, target: Address {
-    if copies.has(home) and @at(home).has(target) { result.has(target) }
+    if copies.has(home) and @covers(home, target) { result.has(target) }
   }
 
   @at(copies.first()).hull(@at(copies.last()))

@@ -4,8 +4,13 @@ import ./grid { Address, Area, Direction }
 // The rectangles don't overlap, and hold just these cells. If the cells are in reading order, any
 // that form a rectangle by themselves are returned as one.
 pub fn rectangles(cells: [Address]) -> List<Area> {
+  claim every cell in cells { result.any(area => area.has(cell)) }
+
   var free = Set.of(cells), found = List<Area>()
-  for corner in cells {
+  for done, corner in cells {
+    invariant every cell in cells { free.has(cell) or found.any(area => area.has(cell)) }
+    invariant every cell in cells[..done] { found.any(area => area.has(cell)) }
+
     if not free.has(corner) { continue }
     rectangle = largest_from(corner, free)
     for cell in rectangle.cells() { _ = free.swap_remove(cell) }
@@ -24,6 +29,10 @@ fn largest_from(corner: Address, free: Set<Address>) -> Area {
 
 // Adds whole rows or whole columns for as long as their cells are free.
 fn grow(start: Area, direction: Direction, free: Set<Address>) -> Area {
+  claim every cell: Address {
+    if start.has(cell) { result.has(cell) }
+  }
+
   var area = start
   loop {
     strip = Area.between(

@@ -56,18 +56,26 @@ fn Reading.is_level(self, direction: Direction) -> Bool {
   @reader.first().along(direction) == @area.first().along(direction)
 }
 
-// B:B takes in the column's heading, which is no input. So start it at the sheet's first figure.
+// B:B takes in the column's heading, which is no input. So start it at the first row where it has a
+// figure, or has text with a figure beside it.
 fn without_headings(book: Workbook, readings: [Reading]) -> List<Reading> {
-  var first_rows = Map<Int, Int>()
-  for address, cell in book.cells {
-    if cell.content is :text { continue }
-    edit first_row = first_rows.get_or_insert(address.sheet, address.row)
-    first_row = min(first_row, address.row)
+  var first_rows = Map<(Int, Int), Int>()
+  for cell, _ in book.cells {
+    if book.is_figure(cell) or cell.neighbors(:across).any(beside => book.is_figure(beside)) {
+      edit first_row = first_rows.get_or_insert((cell.sheet, cell.column), cell.row)
+      first_row = min(first_row, cell.row)
+    }
   }
 
   readings.map(reading => {
-    if reading.area.rows.count() < grid.last_row { return reading }
-    rows = Span.between(first_rows.get(reading.area.sheet) else 1, grid.last_row)
-    Reading { ..reading, area: Area { ..reading.area, rows } }
+    Area { sheet, rows, columns } = reading.area
+    if rows.count() < grid.last_row { return reading }
+    starts = List
+      .filled_by(columns.count(), i => columns.first + i)
+      .filter_map(column => first_rows.get((sheet, column)))
+    Reading {
+      ..reading,
+      area: Area { sheet, rows: Span.between(starts.min() else 1, rows.last), columns },
+    }
   })
 }

@@ -29,3 +29,8 @@ expect found(["A1 Single\nB1 5\nA2 Joint\nB2 9", `D1 =VLOOKUP("Joint",A1:B2,2)`]
 
 expect found(["A1 Cost\nB1 Tax", fill("A2:A4", "5"), fill("B2:B4", "=A#"), "D2 =SUM(A:B)"])
   == "A2:A4"
+
+test "a whole column of text is read in full, wherever the sheet's figures start" {
+  expect found(["A1 CO\nA2 NM\nA3 UT", `D9 =COUNTIF(A:A,"CO")`]) == "A1:A3"
+  expect found(["A1 State\nA2 NM\nB2 5\nA3 UT", `D9 =COUNTIF(A:A,"CO")`]) == "A2:A3"
+}

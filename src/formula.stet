@@ -28,6 +28,7 @@ pub table Problem | message: Str {
   unfinished      | "the formula is unfinished"
   unclosed_quote  | "a quote isn't closed"
   unbalanced      | "the brackets don't match"
+  intersection    | "two references need an operator or a comma between them"
   stray_character | "the formula has a character that doesn't belong there"
 }
 
@@ -60,9 +61,18 @@ pub fn parse(source: Str, edit names: Scope, home: Address) -> Pattern {
   }
 
   if not calls.is_empty() { fail Problem.unbalanced }
+  check_operators(tokens)
+  Pattern { tokens }
+}
+
+fn check_operators(tokens: [Token]) {
   last = tokens.last() else fail Problem.unfinished
   if last is :plain(text) and text.size == 1 and operators.has(text[0]) { fail Problem.unfinished }
-  Pattern { tokens }
+
+  // B:B 1:1 means just B1. Read as two ranges, it could make a sound formula look circular.
+  for i in 1..tokens.size {
+    if tokens[i - 1] is :operand(_) and tokens[i] is :operand(_) { fail Problem.intersection }
+  }
 }
 
 fn role_of(calls: [Text], before: [Token]) -> Role {

@@ -50,5 +50,6 @@ test "broken formulas are refused" {
   expect pattern("C2", each("", "A1+")) fails Problem.unfinished
   expect pattern("C2", each("SUM(A1", "A1)", "T[a")) fails Problem.unbalanced
   expect pattern("C2", each("\"a", "'a!B2")) fails Problem.unclosed_quote
+  expect pattern("C2", "B:B 1:1") fails Problem.intersection
   expect pattern("C2", each("A1×2", "$", "A1?")) fails Problem.stray_character
 }

@@ -96,9 +96,10 @@ fn Headings.cell_title(self, cell: Address, row_label: Str, column_heading: Str)
   if is_in_table or is_nearer_to_heading { "{row_label} · {column_heading}" } else { row_label }
 }
 
-// One heading that stands over all of a grid's column headings.
+// A title that has the row above a grid's column headings to itself.
 fn Headings.banner(self, area: Area) -> Text? {
-  cell = (try @above.heading(area.first())).step(:down, -1)
-  is_alone = @book.content(cell.step(:across, 1)) is none
-  if is_label(@book, cell) and is_alone { @book.source(cell) } else { none }
+  over_first = (try @above.heading(area.first())).step(:down, -1)
+  title = try @left.heading(over_first.step(:across, area.columns.count()))
+  is_alone = title.column <= over_first.column and not is_label(@book, title.step(:across, -1))
+  if is_alone and not @book.is_figure(title.step(:across, 1)) { @book.source(title) } else { none }
 }

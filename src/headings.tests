@@ -21,6 +21,7 @@ expect named("C2", ["C1 Amount\nA2 1a\nB2 Wages\nC2 5"]) == "Wages|"
 expect named("B3:C4", ["B1 Depreciation\nB2 2026\nC2 2027", fill("B3:C4", "1")])
   == "Depreciation|2026 … 2027"
 
+expect named("B3:C4", ["A1 Vans\nB2 2026\nC2 2027", fill("B3:C4", "1")]) == "Vans|2026 … 2027"
 expect named("B4:B5", ["B1 Tax\nB2 n/a\nB3 -", fill("B4:B5", "1")]) == "Tax|"
 
 test "a heading that's far away, or on another sheet, isn't borrowed" {

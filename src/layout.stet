@@ -81,8 +81,43 @@ fn settle(arranged: Layers, reaches: [Reach], card_count: Size) -> List<Int> {
     }
   }
 
+  // Averaging leaves a long arrow as a staircase. Going down pushes its lanes clear of every card
+  // on the way, and going back up brings the earlier lanes into line with the later ones.
+  for row in arranged.rows {
+    align_lanes(row, reaches, card_count, edit centers, lane => copy arranged.slots[lane].above)
+  }
+
+  for row in reverse arranged.rows {
+    align_lanes(row, reaches, card_count, edit centers, lane => copy arranged.slots[lane].below)
+  }
+
   left_edge = List.filled_by(centers.size, slot => centers[slot] - reaches[slot].left).min() else 0
   centers.map(center => center - left_edge)
+}
+
+// Lines each of a row's lanes up with a lane that it's joined to, as far as its neighbors allow.
+fn align_lanes(
+  row: [Int],
+  reaches: [Reach],
+  card_count: Size,
+  edit centers: [Int],
+  joined: fn(Int) -> List<Int>,
+) {
+  // One sweep each way, since a lane may have to wait for its neighbor to make room.
+  positions = List.filled_by(row.size, i => i).filter(i => row[i] >= card_count)
+  for i in positions + positions.reversed() {
+    guide = joined(row[i]).first_where(slot => slot >= card_count) else continue
+    var center = centers[guide]
+    if row.get(i - 1) is some(left) {
+      center = max(center, centers[left] + reaches[left].right + lane_margin)
+    }
+
+    if row.get(i + 1) is some(right) {
+      center = min(center, centers[right] - reaches[right].left - lane_margin)
+    }
+
+    centers[row[i]] = center
+  }
 }
 
 data Pull { target: Int, weight: Int, reach: Reach }

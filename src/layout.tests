@@ -68,3 +68,10 @@ test "a chain runs straight down" {
   expect corners.all(corner => corner.x == card_margin)
   expect corners.map(corner => corner.y) == [0, 132, 264]
 }
+
+test "a long arrow beside a chain bends only near its ends" {
+  chain = List.filled_by(7, from => Edge { from, to: from + 1 })
+  :line(points) =
+    place(List.filled(8, 80), chain + [Edge { from: 0, to: 7 }]).routes[7] else panic("not a loop")
+  expect Set.of(points.map(point => point.x)).size <= 4
+}

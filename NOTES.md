@@ -4,6 +4,10 @@
 - SPEC.md gives no format for the listing. This program reads one cell on each line.
 - SPEC.md merges cells "only when their formulas match", but a column of typed inputs has no
   formulas. It's shown as one input block, and never as a copied one.
+- Without calculating, it isn't always known what a cell depends on. Both branches of an IF count,
+  and so does all of a range, even a lookup's table. The first argument of INDEX, OFFSET, ROW, ROWS,
+  COLUMN and COLUMNS doesn't, since sound running balances are written with those. So a circle that
+  only closes through INDEX, OFFSET or INDIRECT isn't reported.
 
 ## Rules that must always hold
 1. Two cells are shown as copies only if copying one's formula onto the other gives the other's
@@ -12,7 +16,44 @@
 3. Every reference is an arrow or a loop on its block, and no arrow is made up.
 4. My running balance is never called circular unless actual cells depend on themselves, and cells
    that do are always called circular.
-5. A number typed over one of a block's copies is called out, and never counted as a copy.
+5. A number typed inside a block's rectangle is called out, and never counted as a copy.
 6. The picture can be read: no card hides another, no arrow runs through a card, and nothing in my
    workbook's text can break it.
 7. My listing is never overwritten.
+
+## Other rules
+Reading
+- Spacing and case don't matter in a formula, outside its strings. `A1+B1` doesn't match `B1+A1`,
+  nor `0.5` match `0.50`.
+- A cell that's listed twice is refused. So is a formula with an unclosed bracket or quote, a final
+  operator, a stray character or an intersection (`B:B 1:1`). Its grammar isn't otherwise checked.
+- An undefined name, `#REF!`, INDIRECT, OFFSET, a table's column and a run of sheets each get an arrow
+  from a "can't be traced" card.
+
+Odd cells
+- Typed numbers between copies in a row or a column are odd. `=1200+300` counts as a typed number.
+- Cells that the copies around them read are inputs and aren't odd, unless the copies read each other.
+- If a line has only two copies, they bridge a gap of one cell, and not one that the next line shares.
+- Up to two other formulas in a gap are odd, unless they're subtotals, are copied sideways, or are more
+  than half as many as the copies. An odd formula also has a card of its own.
+- Past a block's end, a cell is odd only if a copy there would read the same sorts of cell as the last
+  one does. Opening balances, year headings and zeros beside a grid aren't, and nor are cells that
+  are more than half as many as the copies.
+- Text or an empty cell divides a block in two, and isn't called out.
+
+Blocks and arrows
+- Typed cells are grouped by the ranges that read them. Those that nothing reads aren't shown.
+- A reference whose copies read nothing but empty cells gets an arrow from an "empty" card.
+- `B:B` has no arrow from the column's heading.
+- References with the same use between the same two blocks share an arrow.
+- A running balance is a range that stretches as it's copied, or a reference to another row (or
+  column) of its own block, or of a block that's calculated from it.
+- Any other range is a total, unless a lookup function, MATCH or INDEX takes it.
+- A final figure is a formula block that no other block reads.
+
+The picture
+- A column is named by the nearest text or year above it, and a row or a cell by the text to its left.
+  A heading doesn't reach across three empty rows or columns. A block with none shows its address.
+- An input sits just above the first step that needs it, so not all inputs are in the top row.
+- A card shows three callouts, and the list at the foot shows them all.
+- Cells that all depend on each other count as one circular reference, and one way around is shown.

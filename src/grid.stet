@@ -133,8 +133,6 @@ pub fn Area.cells(self) -> List<Address> {
 
   var cells = List<Address>()
   for row in @rows.first..=@rows.last {
-    invariant every cell: Address { cells.has(cell) == (@has(cell) and cell.row < row) }
-
     for column in @columns.first..=@columns.last {
       invariant every cell: Address {
         cells.has(cell)

@@ -7,9 +7,8 @@ pub fn rectangles(cells: [Address]) -> List<Area> {
   claim every cell in cells { result.any(area => area.has(cell)) }
 
   var free = Set.of(cells), found = List<Area>()
-  for done, corner in cells {
+  for corner in cells {
     invariant every cell in cells { free.has(cell) or found.any(area => area.has(cell)) }
-    invariant every cell in cells[..done] { found.any(area => area.has(cell)) }
 
     if not free.has(corner) { continue }
     rectangle = largest_from(corner, free)

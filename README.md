@@ -51,7 +51,7 @@ Proved, for a workbook that has been read, whenever the step finishes:
 - A formula block merges just those cells of its rectangle that were read as the same formula. Each
   other cell in the rectangle is recorded as odd.
 - Every reference to cells in a block's formula is followed, and it's linked to each block that has
-  a cell which any of the copies refers to.
+  merged a cell which any of the copies refers to. Links to a typed odd cell are only tested.
 
 Checked on every run: before a circular reference is reported, a chain of actual cells is followed
 from the cell that's named back to itself.
@@ -63,4 +63,4 @@ Only tested:
 - By examples: how far a rectangle reaches (and so which cells are odd), the kind of each arrow, the
   names, and saving. The first three are rules of thumb, which NOTES.md gives.
 
-Four full columns (4 million cells) took about 17 s and 1 GB, and 20,000 unrelated formulas 2 s.
+Four full columns (4 million cells) took about 20 s and 1 GB, and 20,000 unrelated formulas 2 s.

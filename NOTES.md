@@ -25,6 +25,7 @@
 Reading
 - Spacing and case don't matter in a formula, outside its strings. `A1+B1` doesn't match `B1+A1`,
   nor `0.5` match `0.50`.
+- A word before a bracket is a function, even if it's also a defined name, or a cell such as LOG10.
 - A cell that's listed twice is refused. So is a formula with an unclosed bracket or quote, a final
   operator, a stray character or an intersection (`B:B 1:1`). Its grammar isn't otherwise checked.
 - An undefined name, `#REF!`, INDIRECT, OFFSET, a table's column and a run of sheets each get an arrow

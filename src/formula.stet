@@ -35,9 +35,11 @@ pub table Problem | message: Str {
 const operators = ascii_set("+-*/^&=<>,;:@")
 const arithmetic = ascii_set("0123456789.+-*/^%()")
 const other_symbols = ascii_set("%()\{}")
+const spaces_and_openers = ascii_set(" \t\r\n\"'[")
 
 pub fn parse(source: Str, edit names: Scope, home: Address) -> Pattern {
-  var input = scan.new(source), tokens = List<Token>()
+  tight = close_up(source)
+  var input = scan.new(tight), tokens = List<Token>()
   var calls = List<Text>()  // The token before each bracket that's open.
   while input.skip_to_token() is not none {
     if notation.read_reference(edit input, edit names, home) is some(reference) {
@@ -45,6 +47,7 @@ pub fn parse(source: Str, edit names: Scope, home: Address) -> Pattern {
       continue
     }
 
+    start = input.offset()
     token = read_token(edit input)
     match token {
       :plain("(") =>
@@ -53,7 +56,9 @@ pub fn parse(source: Str, edit names: Scope, home: Address) -> Pattern {
       else => {}
     }
 
-    if token is :untraced(name) and names.lookup(name) is some(reference) {
+    // A name is looked up as it's written, since some letters don't come back from upper case.
+    is_name = token is :untraced(_) and input.peek() != '('
+    if is_name and names.lookup(input.text_since(start).trim_end()) is some(reference) {
       tokens.push(:operand(Operand { reference, role: role_of(calls, tokens) }))
     } else {
       tokens.push(token)
@@ -65,13 +70,37 @@ pub fn parse(source: Str, edit names: Scope, home: Address) -> Pattern {
   Pattern { tokens }
 }
 
+// Drops the spaces that would split a reference or a call, as in Rates! A1 : A3 or LOG10 (2). Those
+// in quotes and in square brackets are part of a string or a name.
+pub fn close_up(source: Str) -> Text {
+  var input = scan.new(source), tight = ""
+  loop {
+    tight.add(input.eat_until_one_of(spaces_and_openers))
+    start = input.offset()
+    match input.peek() {
+      none => return tight
+      some('"') => _ = notation.read_quoted(edit input, "\"") else fail Problem.unclosed_quote
+      some('\'') => _ = notation.read_quoted(edit input, "'") else fail Problem.unclosed_quote
+      some('[') => skip_square_brackets(edit input)
+      some(_) => {
+        next = input.skip_to_token()
+        if next is some(':' | '!' | '(') or tight.bytes.last() is some(':' | '!') { continue }
+      }
+    }
+
+    tight.add(input.text_since(start))
+  }
+}
+
 fn check_operators(tokens: [Token]) {
   last = tokens.last() else fail Problem.unfinished
   if last is :plain(text) and text.size == 1 and operators.has(text[0]) { fail Problem.unfinished }
 
   // B:B 1:1 means just B1. Read as two ranges, it could make a sound formula look circular.
   for i in 1..tokens.size {
-    if tokens[i - 1] is :operand(_) and tokens[i] is :operand(_) { fail Problem.intersection }
+    if tokens[i - 1] is :operand(_) and tokens[i] is :operand(_) | :plain("(") {
+      fail Problem.intersection
+    }
   }
 }
 
@@ -121,7 +150,10 @@ fn read_number(edit input: Scanner) -> Text {
 // #REF! is what's left of a reference to deleted cells, and #REF!B2 of one to a deleted sheet.
 fn read_error_value(edit input: Scanner) -> Token {
   for value in ["#N/A", "#DIV/0!", "#VALUE!", "#NAME?", "#NUM!", "#NULL!"] {
-    if input.eat(value) { return :plain(value) }
+    if input.rest.first_bytes(value.size).equals_no_case_ascii(value) {
+      for _ in 0..value.size { _ = input.next() }
+      return :plain(value)
+    }
   }
 
   :untraced(read_after_sheet(edit input).upper_ascii())

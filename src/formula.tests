@@ -18,6 +18,40 @@ test "copies have one pattern, whatever their case and spacing" {
   expect pattern("C2", "SUM(B2:B$5)") == pattern("C9", "SUM(B$5:B9)")
 }
 
+test "a space may come between any two parts of a formula" {
+  parts = each(
+    "SUM ( A1 : $A$3 )",
+    "SUM ( a : b , 1 : 2 )",
+    "Rates ! A1 : RATES ! A3",
+    "'Rates' ! B2 * LOG10 ( A1 )",
+    "SUM ( Q1 : Q4 ! B2 ) + Old ! Rate",
+    "IF ( A1 < 0 , #n/a , T[Cost] )",
+  )
+    .words()
+    .list()
+  at = each(0..12)
+  spaced = List.filled_by(parts.size, i => "{parts[i]}{if i == at { " \t" } else { "" }}")
+  expected = pattern("C2", parts.join("").upper_ascii())
+  expect pattern("C2", spaced.join("")) == expected and pattern("C2", parts.join(" ")) == expected
+}
+
+test "a space in a string or a name is kept" {
+  text = each(`"a : (b"`, "'a ! b'!B2", "T[A : (B)]")
+  var names = two_sheets()
+  found = parse(text, edit names, cell("C2"))
+  expect found.formula_at(cell("C2"), names) == "={text}"
+}
+
+expect pattern("C2", "Rates!A1:rates!A3") == pattern("C2", "Rates!A1:A3")
+
+test "a defined name is its cells, unless it's called as a function" {
+  var names = two_sheets()
+  fixed = pattern("C2", "$A$1")
+  for name in ["Offset", "Fiyatı"] { _ = names.define(name, fixed.references()[0]) }
+  expect parse(each("OFFSET ", "Fiyatı"), edit names, cell("C2")) == fixed
+  expect parse("Offset(B1,1,1)", edit names, cell("C2")) == pattern("C2", "OFFSET(B1,1,1)")
+}
+
 test "formulas that only look alike have different patterns" {
   expect pattern("C2", "A2*B1") != pattern("C3", each("A2*B1", "A3*B1", "B2*A3", "A3+B2", "A3*$B2"))
   expect pattern("C2", "A2*0.21") != pattern("C3", "A3*0.12")
@@ -50,6 +84,6 @@ test "broken formulas are refused" {
   expect pattern("C2", each("", "A1+")) fails Problem.unfinished
   expect pattern("C2", each("SUM(A1", "A1)", "T[a")) fails Problem.unbalanced
   expect pattern("C2", each("\"a", "'a!B2")) fails Problem.unclosed_quote
-  expect pattern("C2", "B:B 1:1") fails Problem.intersection
+  expect pattern("C2", each("B:B 1:1", "B:B (1:1)", "A1 (A1:B2)")) fails Problem.intersection
   expect pattern("C2", each("A1×2", "$", "A1?")) fails Problem.stray_character
 }

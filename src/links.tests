@@ -15,6 +15,7 @@ expect linked("B1 0\n" + fill("A2:A5", "1") + fill("B2:B5", "=B~+A#"))
   == "B2:B5<B1,B2:B5 B2:B5<A2:A5"
 
 expect linked("A1 =B1") == "A1<"
+expect linked("A1 1\nA2 =A1*2\nA3 3\nA4 =SUM(A1 : A3)") == "A2<A1:A3 A4<A1:A3,A2"
 
 test "a total reads an odd formula as well as the block around it" {
   expect linked("B1 =A1\nB2 =NOW()\nB3 =A3\nC1 =SUM(B1:B3)\nD5 =B2") == "B1:B3< C1<B1:B3,B2 D5<B2"

@@ -84,8 +84,9 @@ fn Reader.read_sheet(edit self, edit input: scan.Scanner) -> Int {
 
 fn Reader.define_name(edit self, definition: Str) {
   (name, target) = split_first_word(definition)
-  var input = scan.new(target.trim_prefix("=").trim())
-  home = Address { sheet: @read_sheet(edit input), row: 1, column: 1 }
+  tight = formula.close_up(target.trim_prefix("=").trim())
+  var input = scan.new(tight), prefix = scan.new(tight)
+  home = Address { sheet: @read_sheet(edit prefix), row: 1, column: 1 }
   cells = notation.read_reference(edit input, edit @book.names, home) else fail Problem.bad_name
   if not input.is_at_end() or cells.rows.moves() or cells.columns.moves() { fail Problem.bad_name }
   if name.is_empty() or grid.parse_address(home.sheet, name) is not none { fail Problem.bad_name }

@@ -27,6 +27,7 @@ test "each kind of line is read" {
 }
 
 expect parse("\u{feff}A1 5\r\nA2 6\r\n").source(cell("A1")) == "5"
+expect parse("name Both Tax!$A$1 : tax!$A$2").names.lookup("both")?.at(cell("C3")) == area("A1:A2")
 expect parse("").cells.is_empty()
 
 test "numbers are told from text" {

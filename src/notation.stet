@@ -7,6 +7,7 @@ import ./scope { Scope }
 
 const letters = ascii_set_where(c => c is 'a'..='z' | 'A'..='Z')
 pub const digits = ascii_set("0123456789")
+const last_two_letter_column = 702
 
 // One side of a range's colon. A whole column has no row, and a whole row has no column.
 data Corner { column: Written?, row: Written? }
@@ -89,7 +90,9 @@ fn read_second_corner(edit input: Scanner, first: Corner, sheet_name: Text?) -> 
   var ahead = input
   if not ahead.eat(":") { return none }
   repeated = read_sheet_prefix(edit ahead)
-  if repeated is not none and repeated != sheet_name { return none }
+  if repeated is some(name) and not (sheet_name is some(own) and scope.is_same_name(name, own)) {
+    return none
+  }
 
   corner = try read_corner(edit ahead)
   if (corner.row is none) != (first.row is none) { return none }
@@ -104,8 +107,12 @@ fn read_corner(edit input: Scanner) -> Corner? {
   row = read_coordinate(edit input, digits, grid.parse_row)
   if column is none and row is none { return none }
 
-  // LOG10( is a function, Q1_total is a name, Q4! is a sheet and T1[ is a table.
-  if input.peek() is some(next) and (is_word_char(next) or next is '(' | '!' | '[') { return none }
+  // Q1_total is a name, Q4! is a sheet and T1[ is a table. LOG10( is a function, but A1( isn't.
+  if input.peek() is some(next) and (is_word_char(next) or next is '!' | '[') { return none }
+  if input.peek() == '(' and column is some(word) and word.position > last_two_letter_column {
+    return none
+  }
+
   Corner { column, row }
 }
 

@@ -10,6 +10,8 @@ pub type Scope {
 
 pub fn Scope.new() -> Scope { Scope {} }
 
+pub fn is_same_name(a: Str, b: Str) -> Bool { unicode.fold_full(a) == unicode.fold_full(b) }
+
 // Sheets are numbered as they're first mentioned, so a formula may refer to one that comes later in
 // the listing, or that isn't in it.
 pub fn Scope.sheet_number(edit self, name: Str) -> Int {

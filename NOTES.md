@@ -28,8 +28,9 @@ Reading
 - A word before a bracket is a function, even if it's also a defined name, or a cell such as LOG10.
 - A cell that's listed twice is refused. So is a formula with an unclosed bracket or quote, a final
   operator, a stray character or an intersection (`B:B 1:1`). Its grammar isn't otherwise checked.
-- An undefined name, `#REF!`, INDIRECT, OFFSET, a table's column and a run of sheets each get an arrow
-  from a "can't be traced" card.
+- A defined name counts as its cells, so `Rate` matches `$B$1`, and `First:Last` is the range between.
+- An undefined name, `#REF!`, INDIRECT, OFFSET, a table's column, a run of sheets and a range with a
+  calculated end (`A1:INDEX(A:A,9)`) each get an arrow from a "can't be traced" card.
 
 Odd cells
 - Typed numbers between copies in a row or a column are odd. `=1200+300` counts as a typed number.

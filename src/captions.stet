@@ -1,6 +1,7 @@
 // Puts a map into words, for both the picture and the outline.
 import ./blocks { Block }
 import ./circles { Circle }
+import ./formula
 import ./formula_map { FormulaMap }
 import ./grid { Address }
 import ./headings { Headings, Name }
@@ -88,7 +89,10 @@ fn stage(block: Block, is_read: Bool, odd: Set<Address>) -> Stage {
 }
 
 fn name(block: Block, names: Headings) -> Name {
-  if block.kind is :untraced(title) { return Name { title } }
+  if block.kind is :untraced(title) {
+    return Name { title: if title == formula.unknown_range { "Calculated range" } else { title } }
+  }
+
   borrowed = names.name(block.area)
   if borrowed.title.is_empty() { Name { title: block.area.a1() } } else { borrowed }
 }

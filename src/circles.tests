@@ -19,6 +19,7 @@ test "a running balance that opens with its own result is circular" {
 expect chains("") == ""
 expect chains("A1 5\nA2 =A1\nA3 =SUM(A1:A3)") == "A3>A3"
 expect chains("A1 1\nA2 =SUM(A1 : A3)\nA3 3") == "A2>A2"
+expect chains("name Top $A$1\nname Last $A$3\nA2 =SUM(Top:Last)") == "A2>A2"
 expect chains("A1 =Other!B7\nOther!B7 =Sheet1!A1\nC1 =A1") == "A1>B7>A1"
 expect chains("A1 =Other!A1") == ""
 

@@ -22,6 +22,9 @@ pub data Operand { reference: Reference, role: Role }
 // INDIRECT do. `plain` is a number, a string, a function, an operator or a bracket.
 pub type Token = plain(Text) | operand(Operand) | untraced(Text)
 
+// The untraced token for a range that has a calculated end, as in A1:INDEX(A:A,9).
+pub const unknown_range = ":"
+
 pub data Pattern { tokens: List<Token> }
 
 pub table Problem | message: Str {
@@ -43,7 +46,7 @@ pub fn parse(source: Str, edit names: Scope, home: Address) -> Pattern {
   var calls = List<Text>()  // The token before each bracket that's open.
   while input.skip_to_token() is not none {
     if notation.read_reference(edit input, edit names, home) is some(reference) {
-      tokens.push(:operand(Operand { reference, role: role_of(calls, tokens) }))
+      add_operand(edit tokens, Operand { reference, role: role_of(calls, tokens) })
       continue
     }
 
@@ -59,7 +62,7 @@ pub fn parse(source: Str, edit names: Scope, home: Address) -> Pattern {
     // A name is looked up as it's written, since some letters don't come back from upper case.
     is_name = token is :untraced(_) and input.peek() != '('
     if is_name and names.lookup(input.text_since(start).trim_end()) is some(reference) {
-      tokens.push(:operand(Operand { reference, role: role_of(calls, tokens) }))
+      add_operand(edit tokens, Operand { reference, role: role_of(calls, tokens) })
     } else {
       tokens.push(token)
     }
@@ -68,6 +71,18 @@ pub fn parse(source: Str, edit names: Scope, home: Address) -> Pattern {
   if not calls.is_empty() { fail Problem.unbalanced }
   check_operators(tokens)
   Pattern { tokens }
+}
+
+// A colon between two references makes them one range, as in First:Last or A1:A2:A3.
+fn add_operand(edit tokens: List<Token>, operand: Operand) {
+  if tokens is [.., :operand(first), :untraced(colon)]
+      and colon == unknown_range
+      and first.reference.joined(operand.reference) is some(reference) {
+    _ = tokens.pop()
+    tokens[tokens.size - 1] = :operand(Operand { ..first, reference })
+  } else {
+    tokens.push(:operand(operand))
+  }
 }
 
 // Drops the spaces that would split a reference or a call, as in Rates! A1 : A3 or LOG10 (2). Those
@@ -94,14 +109,29 @@ pub fn close_up(source: Str) -> Text {
 
 fn check_operators(tokens: [Token]) {
   last = tokens.last() else fail Problem.unfinished
-  if last is :plain(text) and text.size == 1 and operators.has(text[0]) { fail Problem.unfinished }
+  if last is :plain(text) | :untraced(text) and text.size == 1 and operators.has(text[0]) {
+    fail Problem.unfinished
+  }
 
   // B:B 1:1 means just B1. Read as two ranges, it could make a sound formula look circular.
+  has_lambda = tokens.any(token => token is :plain(name) and name.ends_with("LAMBDA"))
   for i in 1..tokens.size {
-    if tokens[i - 1] is :operand(_) and tokens[i] is :operand(_) | :plain("(") {
-      fail Problem.intersection
+    is_intersection = match (tokens[i - 1], tokens[i]) {
+      (:plain(")"), :plain("(")) => not has_lambda  // LAMBDA(x,x+1)(A1) is a call.
+      (:operand(_), :plain("(")) => true
+      (:operand(_) | :plain(")"), next) => next is :operand(_) or next.is_word()
+      (before, :operand(_)) => before.is_word()
+      else => false
     }
+
+    if is_intersection { fail Problem.intersection }
   }
+}
+
+// Whether it's a function or a name, either of which may stand for cells.
+fn Token.is_word(self) -> Bool {
+  self is :plain(text) | :untraced(text)
+    and text.get(0) is some('A'..='Z' | '_' | '\\' | '\'' | '[' | 128..=255)
 }
 
 fn role_of(calls: [Text], before: [Token]) -> Role {
@@ -128,6 +158,8 @@ fn read_token(edit input: Scanner) -> Token {
   if next == '#' { return read_error_value(edit input) }
   if next is '0'..='9' | '.' { return :plain(read_number(edit input)) }
   if is_word_char(next) or next is '\'' | '[' { return read_name(edit input) }
+
+  if input.eat(":") { return :untraced(unknown_range) }
 
   symbol = input.rest[0]
   if not operators.has(symbol) and not other_symbols.has(symbol) { fail Problem.stray_character }

@@ -71,6 +71,26 @@ test "references that can't be followed are kept" {
   expect pattern("C2", `INDIRECT("B2")`).untraced() == ["INDIRECT"]
 }
 
+test "a colon joins names and ranges into one range" {
+  var names = two_sheets()
+  _ = names.define("First", pattern("C2", "$A$1").references()[0])
+  _ = names.define("Last", pattern("C2", "$B$8:$B$9").references()[0])
+  (written, meant) = each(
+    ("First:Last", "$A$1:$B$9"),
+    ("First:A5", "$A$1:A5"),
+    ("ROWS(A5 : First)", "ROWS($A$1:A5)"),
+    ("A2:A1:B3", "A1:B3"),
+    ("Home!A1:Rates!A3", "A1:(Rates!A3)"),
+  )
+  expect parse(written, edit names, cell("C2")).operands() == pattern("C2", meant).operands()
+}
+
+test "a range whose ends can't be known isn't mistaken for two cells" {
+  range =
+    each("A1:INDEX(A1:A9,B1)", "IF(B1,A1,A2):A9", "(A1):(A3)", "A$1:A2:A3", "Home!A1:Rates!A3")
+  expect pattern("C2", "SUM({range})").untraced() == [unknown_range]
+}
+
 test "a reference's role comes from the function around it" {
   found = pattern("C2", "INDEX(A1:A9,MATCH(B2,D1:D9,0))+ROWS(C$2:C2)+OFFSET(C2,B1,0)")
   expect found.operands().map(operand => operand.role.name).join(" ")
@@ -81,9 +101,16 @@ expect pattern("C2", "round(B2 * rates!$B$1, 2)").formula_at(cell("C7"), two_she
   == "=ROUND(B7*Rates!$B$1,2)"
 
 test "broken formulas are refused" {
-  expect pattern("C2", each("", "A1+")) fails Problem.unfinished
+  expect pattern("C2", each("", "A1+", "A1:")) fails Problem.unfinished
   expect pattern("C2", each("SUM(A1", "A1)", "T[a")) fails Problem.unbalanced
   expect pattern("C2", each("\"a", "'a!B2")) fails Problem.unclosed_quote
-  expect pattern("C2", each("B:B 1:1", "B:B (1:1)", "A1 (A1:B2)")) fails Problem.intersection
   expect pattern("C2", each("A1×2", "$", "A1?")) fails Problem.stray_character
 }
+
+test "an intersection is refused, however its sides are written" {
+  sides = ["B:B", "(1:1)", "INDEX(A1:B2,1,0)", "Rates!A1"]
+  expect pattern("C2", "{sides[each(0..4)]} {sides[each(0..4)]}") fails Problem.intersection
+  expect pattern("C2", each("Costs 1:1", "1:1 Costs", "B:B T[Cost]")) fails Problem.intersection
+}
+
+expect pattern("C2", "LAMBDA(x,x+1)(A1)+B1#").operands().size == 2

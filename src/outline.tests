@@ -53,3 +53,4 @@ test "a circle is shown by its cells" {
 }
 
 expect not outlined(["A1 \u{1b}[2J Tax\nA2 =1"]).contains("\u{1b}")
+expect outlined(["B1 =SUM(A1:INDEX(A:A,3))"]).contains("unknown cells: Calculated range (B1)")

@@ -92,6 +92,38 @@ pub fn Reference.at(self, home: Address) -> Area {
   Area { sheet: @sheet, rows: @rows.at(home.row), columns: @columns.at(home.column) }
 }
 
+// The two ends of a range that spans both extents wherever they're copied to. There are none if the
+// nearest or the furthest end is a fixed one in some places and a relative one in others.
+fn Extent.joined(self, other: Extent) -> Extent? {
+  match (@start, @end, other.start, other.end) {
+    (:fixed(a), :fixed(b), :fixed(c), :fixed(d)) => Extent {
+      start: :fixed(min(min(a, b), min(c, d))),
+      end: :fixed(max(max(a, b), max(c, d))),
+    }
+    (:relative(a), :relative(b), :relative(c), :relative(d)) => Extent {
+      start: :relative(min(min(a, b), min(c, d))),
+      end: :relative(max(max(a, b), max(c, d))),
+    }
+    _ if @start != @end or other.start != other.end => none
+    (:fixed(_), _, _, _) => Extent { start: @start, end: other.start }
+    else => Extent { start: other.start, end: @start }
+  }
+}
+
+// What a colon between two references means, as in First:Last, if one reference can say it.
+pub fn Reference.joined(self, other: Reference) -> Reference? {
+  claim if result is some(range) {
+    every home: Address { range.at(home) == @at(home).hull(other.at(home)) }
+  }
+
+  if @sheet != other.sheet { return none }
+  Reference {
+    sheet: @sheet,
+    rows: try @rows.joined(other.rows),
+    columns: try @columns.joined(other.columns),
+  }
+}
+
 // The cells that it refers to from anywhere in a rectangle of copies.
 pub fn Reference.sweep(self, copies: Area) -> Area {
   claim every home: Address, target: Address {

@@ -6,8 +6,9 @@
   formulas. It's shown as one input block, and never as a copied one.
 - Without calculating, it isn't always known what a cell depends on. Both branches of an IF count,
   and so does all of a range, even a lookup's table. The first argument of INDEX, OFFSET, ROW, ROWS,
-  COLUMN and COLUMNS doesn't, since sound running balances are written with those. So a circle that
-  only closes through INDEX, OFFSET or INDIRECT isn't reported.
+  COLUMN and COLUMNS doesn't if it only names cells, since sound running balances are written with
+  those. So a circle that only closes through INDEX, OFFSET, INDIRECT or something else that can't be
+  traced isn't reported.
 
 ## Rules that must always hold
 1. Two cells are shown as copies only if copying one's formula onto the other gives the other's

@@ -28,6 +28,13 @@ test "a formula that only uses its own position isn't circular" {
   expect chains(fill("B2:B5", copied)) == ""
 }
 
+test "a position is still one in brackets, but not once it's calculated with" {
+  expect chains(each("B2 =ROW((B2))", "B2 =INDEX((A:A,B:B),1,1,2)", "B2 =ROWS(B2:INDEX(A:A,9))"))
+    == ""
+  expect chains(each("B2 =INDEX(B1:B3*2,0)", "B2 =INDEX((B1:B3)*2,0)", "B2 =INDEX(A:A,B2)"))
+    == "B2>B2"
+}
+
 test "the check rejects a chain that's open, broken or empty" {
   book = listing.parse("A1 =A2\nA2 =A1\nA3 =A2")
   expect is_closed_chain(book, ["A1", "A2", "A1"].map(cell))

@@ -46,7 +46,7 @@ pub fn parse(source: Str, edit names: Scope, home: Address) -> Pattern {
   var calls = List<Text>()  // The token before each bracket that's open.
   while input.skip_to_token() is not none {
     if notation.read_reference(edit input, edit names, home) is some(reference) {
-      add_operand(edit tokens, Operand { reference, role: role_of(calls, tokens) })
+      add_operand(edit tokens, Operand { reference, role: role_within(calls.last() else "") })
       continue
     }
 
@@ -62,7 +62,7 @@ pub fn parse(source: Str, edit names: Scope, home: Address) -> Pattern {
     // A name is looked up as it's written, since some letters don't come back from upper case.
     is_name = token is :untraced(_) and input.peek() != '('
     if is_name and names.lookup(input.text_since(start).trim_end()) is some(reference) {
-      add_operand(edit tokens, Operand { reference, role: role_of(calls, tokens) })
+      add_operand(edit tokens, Operand { reference, role: role_within(calls.last() else "") })
     } else {
       tokens.push(token)
     }
@@ -70,6 +70,7 @@ pub fn parse(source: Str, edit names: Scope, home: Address) -> Pattern {
 
   if not calls.is_empty() { fail Problem.unbalanced }
   check_operators(tokens)
+  mark_first_arguments(edit tokens)
   Pattern { tokens }
 }
 
@@ -134,16 +135,45 @@ fn Token.is_word(self) -> Bool {
     and text.get(0) is some('A'..='Z' | '_' | '\\' | '\'' | '[' | 128..=255)
 }
 
-fn role_of(calls: [Text], before: [Token]) -> Role {
-  role_in(calls.last() else "", before.last() is some(:plain("(")))
+table role_within(function: Str) -> Role {
+  "LOOKUP" or "VLOOKUP" or "HLOOKUP" or "XLOOKUP" => :searched
+  "MATCH" or "XMATCH" => :searched
+  else                => :value
 }
 
-table role_in(function: Str, is_first_argument: Bool) -> Role {
-  "ROW" or "ROWS" or "COLUMN" or "COLUMNS" or "OFFSET" | true => :position
-  "INDEX"             | true                                  => :indexed
-  "LOOKUP" or "VLOOKUP" or "HLOOKUP" or "XLOOKUP" | _         => :searched
-  "MATCH" or "XMATCH" | _                                     => :searched
-  _                   | _                                     => :value
+table first_argument_role(function: Str) -> Role? {
+  "ROW" or "ROWS" or "COLUMN" or "COLUMNS" or "OFFSET" => :position
+  "INDEX" => :indexed
+  else    => none
+}
+
+fn mark_first_arguments(edit tokens: [Token]) {
+  for at in 1..tokens.size {
+    if tokens[at] is not :plain("(") { continue }
+    :plain(function) | :untraced(function) = tokens[at - 1] else continue
+    role = first_argument_role(function) else continue
+    for edit token in tokens[at + 1..at + 1 + bare_length(tokens[at + 1..])] {
+      if edit token is :operand(operand) { operand.role = role }
+    }
+  }
+}
+
+// How many tokens at the start of an argument only name cells, as (A1:A9) does. There are none if
+// the argument calculates with the cells, as A1:A9*2 does, since then it reads them all.
+fn bare_length(argument: [Token]) -> Int {
+  var depth = 0
+  for at, token in argument {
+    match token {
+      :operand(_) => {}
+      :plain("(") => depth += 1
+      :plain(")") if depth > 0 => depth -= 1
+      :plain(")" | "," | ";") => if depth == 0 { return at }
+      :untraced(_) => return at
+      :plain(_) => return 0
+    }
+  }
+
+  0
 }
 
 // Reads any token but a reference in A1 notation.

@@ -2,8 +2,13 @@
 import ./grid { Address }
 import ./listing
 import ./model { Model }
+import ./spelling
 
-fn map_of(sample: Model) -> FormulaMap { FormulaMap.of(listing.parse(sample.listing())) }
+fn random_map(seed: u64) -> (Model, FormulaMap) {
+  sample = Model.random(seed)
+  map = FormulaMap.of(listing.parse(spelling.listing_of(sample, seed)))
+  (sample, map)
+}
 
 // The block that a cell is merged into, or else the one that it interrupts.
 fn FormulaMap.home(self, cell: Address) -> Int? {
@@ -11,9 +16,26 @@ fn FormulaMap.home(self, cell: Address) -> Int? {
     else @blocks.find_where(block => block.odd_cells.has(cell))
 }
 
+test "every cell and reference is read as it was meant, however it's spelled" (seed: u64) {
+  (sample, map) = random_map(seed)
+  book = map.book
+  expect book.cells.size == sample.entries.size and book.names.sheet_names.size == 2
+  for cell, entry in sample.entries {
+    match entry {
+      :number => expect book.content(cell) == :number
+      :heading => expect book.content(cell) == :text
+      :formula(terms) => {
+        pattern = book.patterns[book.pattern_at(cell) else panic("a formula wasn't read as one")]
+        expect pattern.untraced().size == terms.count(term => term is :unknown)
+        expect pattern.operands().map(found => (found.reference.at(cell), found.role.is_dependence))
+          == sample.references(cell).map(((call, range)) => (range.area(), call.depends_on_cells))
+      }
+    }
+  }
+}
+
 test "only copies merge, and every formula is in exactly one block" (seed: u64) {
-  sample = Model.random(seed)
-  map = map_of(sample)
+  (sample, map) = random_map(seed)
   for cell in sample.formulas() { expect map.blocks.count(block => block.cells.has(cell)) == 1 }
   for block in map.blocks {
     if block.kind is not :formula(_) {
@@ -29,34 +51,38 @@ test "only copies merge, and every formula is in exactly one block" (seed: u64) 
 }
 
 test "every reference has its arrows, and no arrow is made up" (seed: u64) {
-  sample = Model.random(seed)
-  map = map_of(sample)
+  (sample, map) = random_map(seed)
   var expected = Set<(Int, Int)>()
   for cell in sample.formulas() {
     reader = map.home(cell) else panic("a formula has no block")
-    for targets in sample.references(cell) {
+    expect map.arrows.any(arrow => arrow.reader == reader and arrow.use is :unknown)
+      == sample.terms(cell).has(:unknown)
+
+    for (_, range) in sample.references(cell) {
+      area = range.area()
       expect map.arrows.any(arrow => {
         arrow.reader == reader
-          and arrow.ranges.any(range => targets.all(target => range.has(target)))
+          and arrow.ranges.any(shown => shown.has(area.first()) and shown.has(area.last()))
       })
 
-      for target in targets.filter(target => sample.entries.has(target)) {
+      for target in sample.cells_in(area) {
+        is_heading = range.rows is none and sample.is_column_heading(target)
+        if is_heading and map.home(target) is none { continue }
         expected.add((map.home(target) else panic("a cell that's read has no block"), reader))
       }
     }
   }
 
-  between_cells = map.arrows.filter(arrow => map.blocks[arrow.source].kind is not :empty)
+  between_cells = map.arrows.filter(arrow => map.blocks[arrow.source].kind is :formula(_) | :input)
   expect Set.of(between_cells.map(arrow => (arrow.source, arrow.reader))) == expected
 }
 
 test "cells and arrows are circular exactly when cells depend on themselves" (seed: u64) {
-  sample = Model.random(seed)
-  map = map_of(sample)
+  (sample, map) = random_map(seed)
   precedents = Map.of(sample.formulas(), cell => (cell, sample.precedents(cell)))
   var cells = Set<Address>(), steps = Set<(Int?, Int?)>()
   for cell in sample.formulas() {
-    for target in sample.references(cell).join([]) {
+    for target in sample.dependencies(cell) {
       if precedents.get(target) is some(further) and further.has(cell) {
         cells.add(cell)
         steps.add((map.home(target), map.home(cell)))
@@ -70,7 +96,7 @@ test "cells and arrows are circular exactly when cells depend on themselves" (se
 }
 
 test "the random workbooks often have odd cells, circles and running balances" {
-  maps = List.filled_by(300, seed => map_of(Model.random(u64(seed))))
+  maps = List.filled_by(300, seed => random_map(u64(seed)).1)
   expect maps.count(map => map.blocks.any(block => not block.odd_cells.is_empty())) >= 30
   expect 30 <= maps.count(map => map.circles.is_empty()) <= 270
   expect maps.count(map => map.arrows.any(arrow => arrow.use is :running)) >= 30

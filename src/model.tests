@@ -1,27 +1,52 @@
 // A plain model of a workbook, which is edited as a person would: by typing cells and by filling
 // rectangles with copies. It uses none of the program's logic.
 import random { Rng }
-import ./grid { Address }
+import ./grid { Address, Area, Span }
 
-data Part { position: Int, is_fixed: Bool }
-data Range { sheet: Int, top: Part, bottom: Part, left: Part, right: Part }
-pub type Entry = typed(Text) | sum(List<Range>)
+pub const sheet_rows = 1_048_576
+pub const sheet_columns = 16_384
+
+pub data Part { position: Int, is_fixed: Bool }
+pub data Ends { low: Part, high: Part }
+
+// A whole column has no rows, and a whole row has no columns.
+pub data Range { sheet: Int, rows: Ends?, columns: Ends? }
+
+// The function that a range is given to.
+pub table Call | depends_on_cells: Bool {
+  sum          | true
+  bare         | true
+  lookup       | true
+  index        | false
+  rows         | false
+}
+
+// A `decoy` only looks like a reference, and an `unknown` is a name that isn't defined.
+pub type Term = range(Call, Range) | decoy | unknown
+
+pub type Entry = number | heading | formula(List<Term>)
 pub data Model { entries: Map<Address, Entry> }
+
+// A workbook is built just after one of these: at the sheet's edges, or where its addresses get
+// longer.
+const row_origins = [0, 0, 95, sheet_rows - 12]
+const column_origins = [0, 0, 22, 698, sheet_columns - 9]
 
 pub fn Model.random(seed: u64) -> Model {
   var rng = random.new(seed), entries = Map<Address, Entry>()
+  origin = (row_origins[rng.below(4)], column_origins[rng.below(5)])
   for _ in 0..1 + rng.below(14) {
     corner = Address {
       sheet: random_sheet(edit rng),
-      row: 1 + rng.below(6),
-      column: 1 + rng.below(5),
+      row: origin.0 + 1 + rng.below(6),
+      column: origin.1 + 1 + rng.below(5),
     }
 
     (height, width) = if rng.below(2) == 0 { (1, 1) } else { (1 + rng.below(6), 1 + rng.below(3)) }
     entry: Entry = match rng.below(8) {
-      0 => :typed("Heading")
-      1..=3 => :typed("12")
-      else => :sum(List.filled_by(1 + rng.below(2), _ => random_range(edit rng)))
+      0 => :heading
+      1..=3 => :number
+      else => :formula(List.filled_by(1 + rng.below(2), _ => random_term(edit rng, origin)))
     }
 
     for down in 0..height {
@@ -39,91 +64,116 @@ fn random_sheet(edit rng: Rng) -> Int {
   if rng.below(6) == 0 { 1 } else { 0 }
 }
 
-fn random_range(edit rng: Rng) -> Range {
-  parts = List.filled_by(4, _ => Part { position: 1 + rng.below(7), is_fixed: rng.below(3) == 0 })
-  (top, left) = (parts[0], parts[1])
-  (bottom, right) = match rng.below(6) {
-    0 => (parts[2], parts[3])
-    1 => (parts[2], left)
-    else => (top, left)
+fn random_term(edit rng: Rng, origin: (Int, Int)) -> Term {
+  match rng.below(16) {
+    0 => :decoy
+    1 => :unknown
+    2..=6 => :range(Call.all[rng.below(Call.all.size)], random_range(edit rng, origin))
+    else => :range(:sum, random_range(edit rng, origin))
   }
+}
 
-  Range { sheet: random_sheet(edit rng), top, bottom, left, right }
+fn random_range(edit rng: Rng, origin: (Int, Int)) -> Range {
+  (sheet, shape) = (random_sheet(edit rng), rng.below(18))
+  rows = random_ends(edit rng, origin.0, is_long: shape < 7)
+  columns = random_ends(edit rng, origin.1, is_long: shape < 4)
+  match shape {
+    0 | 17 => Range { sheet, rows: none, columns }
+    6 => Range { sheet, rows, columns: none }
+    else => Range { sheet, rows, columns }
+  }
+}
+
+fn random_ends(edit rng: Rng, origin: Int, is_long: Bool) -> Ends {
+  parts = List.filled_by(2, _ => {
+    Part { position: origin + 1 + rng.below(7), is_fixed: rng.below(3) == 0 }
+  })
+
+  Ends { low: parts[0], high: parts[if is_long { 1 } else { 0 }] }
 }
 
 fn Part.moved(self, distance: Int) -> Part {
   if @is_fixed { self } else { Part { ..self, position: @position + distance } }
 }
 
+// A spreadsheet always writes a range's lower end first.
+fn Ends.moved(self, distance: Int) -> Ends {
+  (a, b) = (@low.moved(distance), @high.moved(distance))
+  is_in_order = (a.position, a.is_fixed) <= (b.position, b.is_fixed)
+  if is_in_order { Ends { low: a, high: b } } else { Ends { low: b, high: a } }
+}
+
 fn Entry.copied(self, down: Int, across: Int) -> Entry {
-  :sum(ranges) = self else return self
-  :sum(ranges.map(range => {
-    (top, bottom) = in_order(range.top.moved(down), range.bottom.moved(down))
-    (left, right) = in_order(range.left.moved(across), range.right.moved(across))
-    Range { sheet: range.sheet, top, bottom, left, right }
+  :formula(terms) = self else return self
+  :formula(terms.map(term => {
+    :range(call, Range { sheet, rows, columns }) = term else return term
+    :range(call, Range {
+      sheet,
+      rows: rows.map(ends => ends.moved(down)),
+      columns: columns.map(ends => ends.moved(across)),
+    })
   }))
 }
 
-// A spreadsheet always writes a range's lower end first.
-fn in_order(a: Part, b: Part) -> (Part, Part) {
-  if (a.position, a.is_fixed) <= (b.position, b.is_fixed) { (a, b) } else { (b, a) }
+fn span_of(part: Ends?, sheet_end: Int) -> Span {
+  ends = part else return Span { first: 1, last: sheet_end }
+  Span { first: ends.low.position, last: ends.high.position }
 }
 
-fn letter(column: Int) -> Char { Char(u8(column - 1) + 'A') }
-
-fn corner_text(column: Part, row: Part) -> Text {
-  dollars = [column, row].map(part => if part.is_fixed { "$" } else { "" })
-  "{dollars[0]}{letter(column.position)}{dollars[1]}{row.position}"
-}
-
-fn Range.text(self) -> Text {
-  "Tab{@sheet}!{corner_text(@left, @top)}:{corner_text(@right, @bottom)}"
-}
-
-pub fn Model.listing(self) -> Text {
-  var text = "[Tab0]\n[Tab1]\n"
-  for at, entry in @entries {
-    content = match entry {
-      :typed(typed) => copy typed
-      :sum(ranges) => "=SUM({ranges.map(range => range.text()).join(",")})"
-    }
-
-    text.add("Tab{at.sheet}!{letter(at.column)}{at.row} {content}\n")
+pub fn Range.area(self) -> Area {
+  Area {
+    sheet: @sheet,
+    rows: span_of(@rows, sheet_rows),
+    columns: span_of(@columns, sheet_columns),
   }
+}
 
-  text
+// The cells of an area that aren't empty.
+pub fn Model.cells_in(self, area: Area) -> List<Address> {
+  @entries.keys().filter(at => {
+    at.sheet == area.sheet
+      and area.rows.first <= at.row <= area.rows.last
+      and area.columns.first <= at.column <= area.columns.last
+  })
 }
 
 pub fn Model.formulas(self) -> List<Address> {
-  @entries.keys().filter(at => @entries.get(at) is some(:sum(_)))
+  @entries.keys().filter(at => @entries.get(at) is some(:formula(_)))
 }
 
 pub fn Model.is_copy(self, from: Address, to: Address) -> Bool {
   original = @entries.get(from) else return false
-  original is :sum(_)
+  original is :formula(_)
     and @entries.get(to) == original.copied(to.row - from.row, to.column - from.column)
 }
 
-// The cells of each of the formula's references.
-pub fn Model.references(self, at: Address) -> List<List<Address>> {
-  some(:sum(ranges)) = @entries.get(at) else return []
-  ranges.map(range => {
-    var cells = List<Address>()
-    for row in range.top.position..=range.bottom.position {
-      for column in range.left.position..=range.right.position {
-        cells.push(Address { sheet: range.sheet, row, column })
-      }
-    }
+pub fn Model.terms(self, at: Address) -> List<Term> {
+  if @entries.get(at) is some(:formula(terms)) { terms } else { [] }
+}
 
-    cells
-  })
+pub fn Model.references(self, at: Address) -> List<(Call, Range)> {
+  @terms(at)
+    .filter_map(term => if term is :range(call, range) { some((call, range)) } else { none })
+}
+
+// Whether it's text with no number or formula above it, which a whole column needn't count.
+pub fn Model.is_column_heading(self, cell: Address) -> Bool {
+  above = Area { ..cell.area(), rows: Span { first: 1, last: cell.row } }
+  @cells_in(above).all(at => @entries.get(at) == :heading)
+}
+
+// The cells that aren't empty and that this one's value is calculated from.
+pub fn Model.dependencies(self, at: Address) -> List<Address> {
+  @references(at)
+    .filter(((call, _)) => call.depends_on_cells)
+    .flat_map(((_, range)) => @cells_in(range.area()))
 }
 
 // Every cell that this one depends on, however indirectly.
 pub fn Model.precedents(self, at: Address) -> Set<Address> {
   var seen = Set<Address>(), pending: List<Address> = [at]
   while pending.pop() is some(next) {
-    for cell in @references(next).join([]) {
+    for cell in @dependencies(next) {
       if not seen.has(cell) { pending.push(cell) }
       seen.add(cell)
     }

@@ -112,13 +112,10 @@ fn Page.add_callouts(edit self, all: [Caption]) {
   for caption in all {
     for callout in caption.callouts {
       @height += 5
-      for line in Font.plain.wrap(
-        "{caption.label()}: {callout.sentence()}",
-        @width - 2 * margin,
-        3,
-      ) {
+      finding = "{caption.label()}: {callout.sentence()}"
+      for index, line in Font.plain.wrap(finding, @width - 2 * margin, 3) {
         @height += Font.plain.line_height
-        @add_text("finding", margin, line)
+        @add_text(if index == 0 { "finding" } else { "continued" }, margin, line)
       }
     }
   }

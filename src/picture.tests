@@ -1,11 +1,12 @@
 import ./helpers { fill }
 import ./listing
 import ./model { Model }
+import ./spelling
 
 fn drawn(text: Str) -> Text { draw(FormulaMap.of(listing.parse(text)), "Test") }
 
 test "every block, arrow and callout is drawn" (seed: u64) {
-  map = FormulaMap.of(listing.parse(Model.random(seed).listing()))
+  map = FormulaMap.of(listing.parse(spelling.listing_of(Model.random(seed), seed)))
   svg = draw(map, "Test")
   expect svg.count(`class="card `) == map.blocks.size
   expect svg.count("class='finding'")

@@ -1,0 +1,145 @@
+// Writes a model as a listing. Each cell is spelled afresh, in any of the ways that mean the same.
+import random { Rng }
+import unicode
+import ./grid { Address }
+import ./model { Ends, Model, Part, Range, Term }
+
+const sheet_choices: List<Text> = ["Tab", "Q1", "2026", "Année", "Bob's K-1 (old)", "Yes! B2"]
+const alphabet = "ABCDEFGHIJKLMNOPQRSTUVWXYZ"
+
+// `definitions` are the lines for the names that have been used.
+data Writer { rng: Rng, sheet_names: List<Text>, definitions: List<Text> = [] }
+
+pub fn listing_of(sample: Model, seed: u64) -> Text {
+  var rng = random.stream(seed, 1)
+  var writer = Writer { sheet_names: rng.sample(sheet_choices, 2), rng }
+  var lines = writer.sheet_names.map(name => "[{name}]"), sheet = 1, cells = sample.entries.keys()
+  writer.rng.shuffle(edit cells)
+  for at in cells {
+    if writer.flip() {
+      sheet = at.sheet
+      lines.push("[{writer.any_case(writer.sheet_names[sheet])}]")
+    }
+
+    prefix = if at.sheet == sheet and writer.flip() { "" } else { "{writer.sheet(at.sheet)}!" }
+    content = match sample.entries.get(at) {
+      some(:number) => writer.one_of(["12", "1,200.50", "($3)", "6%", "2026-04-15"])
+      some(:heading) => writer.one_of(["Heading", "Line 7", `"12"`, `"=A1"`])
+      else => "={sample.terms(at).map(term => writer.term(term, at)).join("+")}"
+    }
+
+    lines.push("{prefix}{writer.any_case(letters(at.column))}{at.row} {content}")
+  }
+
+  (lines + writer.definitions).join("\n")
+}
+
+fn letters(column: Int) -> Text {
+  var text = "", rest = column
+  while rest > 0 {
+    text.insert(0, alphabet[(rest - 1) % 26..][..1])
+    rest = (rest - 1) / 26
+  }
+
+  text
+}
+
+fn Writer.flip(edit self) -> Bool { @rng.below(2) == 0 }
+
+fn Writer.one_of(edit self, choices: [Str]) -> Text { choices[@rng.below(choices.size)] }
+
+fn Writer.any_case(edit self, text: Str) -> Text {
+  if @flip() { unicode.lower(text) } else { unicode.upper(text) }
+}
+
+// Each word may be in either case, and have a space on either side.
+fn Writer.spaced(edit self, words: [Text]) -> Text {
+  words
+    .map(word => @one_of(["", "", " ", "\t "]) + @any_case(word) + @one_of(["", "", " "]))
+    .join("")
+}
+
+fn Writer.sheet(edit self, sheet: Int) -> Text {
+  name = @any_case(@sheet_names[sheet])
+  if name.has(' ') or @flip() { "'{name.replace("'", "''")}'" } else { name }
+}
+
+fn Writer.term(edit self, term: Term, home: Address) -> Text {
+  match term {
+    :decoy => @spaced(["LOG10", "(", "1E5", ")", "&"]) + `"say ""A1 : B2"""`
+    :unknown => @spaced(["Q1_total"])
+    :range(call, range) => {
+      (before, after): (List<Text>, List<Text>) = match call {
+        :sum => (["SUM", "("], [")"])
+        :bare => (["2", "*"], [])
+        :lookup => (["MATCH", "(", "0", ","], [")"])
+        :index => (["INDEX", "("], [",", "1", ")"])
+        :rows => (["ROWS", "("], [")"])
+      }
+
+      @spaced(before + @reference(range, home.sheet) + after)
+    }
+  }
+}
+
+fn is_fixed(part: Ends?) -> Bool {
+  ends = part else return false
+  ends.low.is_fixed and ends.high.is_fixed
+}
+
+// Fixed cells may go by one name, or by a name for each corner.
+fn Writer.reference(edit self, range: Range, home_sheet: Int) -> List<Text> {
+  if not is_fixed(range.rows) or not is_fixed(range.columns) or @flip() {
+    return @in_a1(range, is_at_home: range.sheet == home_sheet)
+  }
+
+  if @flip() { return [@define(range)] }
+  [first, last] = [true, false].map(is_first => {
+    corner = Range {
+      sheet: range.sheet,
+      rows: range.rows.map(ends => only_end(ends, is_first)),
+      columns: range.columns.map(ends => only_end(ends, is_first)),
+    }
+
+    @define(corner)
+  }) else panic("a range has two corners")
+
+  [first, ":", last]
+}
+
+fn only_end(ends: Ends, is_first: Bool) -> Ends {
+  if is_first { Ends { ..ends, high: ends.low } } else { Ends { ..ends, low: ends.high } }
+}
+
+fn Writer.define(edit self, range: Range) -> Text {
+  name = "Näme_{@definitions.size}"
+  cells = @spaced(@in_a1(range, is_at_home: false))
+  @definitions.push("name {name} {cells}")
+  name
+}
+
+// Any two opposite corners will do, and the second may repeat the sheet.
+fn Writer.in_a1(edit self, range: Range, is_at_home: Bool) -> List<Text> {
+  (left, right) = @either_way(range.columns, letters)
+  (top, bottom) = @either_way(range.rows, row => "{row}")
+  has_sheet = not is_at_home or @flip()
+  var words: List<Text> = if has_sheet { [@sheet(range.sheet), "!"] } else { [] }
+  words.push(left + top)
+
+  is_one_cell = left == right and top == bottom and not left.is_empty() and not top.is_empty()
+  if is_one_cell and @flip() { return words }
+  words.push(":")
+  if has_sheet and @flip() { words.append([@sheet(range.sheet), "!"]) }
+  words + [right + bottom]
+}
+
+fn Writer.either_way(edit self, part: Ends?, write: fn(Int) -> Text) -> (Text, Text) {
+  ends = part else return ("", "")
+  low = dollar(ends.low) + write(ends.low.position)
+  high = dollar(ends.high) + write(ends.high.position)
+  if @flip() { (low, high) } else { (high, low) }
+}
+
+fn dollar(part: Part) -> Text {
+  if part.is_fixed { "$" } else { "" }
+}

@@ -45,8 +45,10 @@ Odd cells
 - Text or an empty cell divides a block in two, and isn't called out.
 
 Blocks and arrows
-- Typed cells are grouped by the ranges that read them. Those that nothing reads aren't shown.
-- A reference whose copies read nothing but empty cells gets an arrow from an "empty" card.
+- Typed cells are grouped by the ranges that read them. Those that nothing reads aren't shown, except
+  that one which an overwritten copy would have read stays with the rest of its input.
+- A reference whose copies read nothing but empty cells gets an arrow from an "empty" card, or from
+  several if one card would take in a cell that isn't empty.
 - `B:B` has no arrow from the column's heading.
 - References with the same use between the same two blocks share an arrow.
 - A running balance is a range that stretches as it's copied, or a reference to another row (or

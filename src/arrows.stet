@@ -34,7 +34,7 @@ pub fn of_links(all: [Block], found: [Link], circular: [Circle]) -> List<Arrow> 
     for source in link.sources {
       use = if is_circular(link, caught[reader], caught[source]) { Use.circular } else { usual }
       edit arrow = arrows.get_or_insert((source, reader, use), Arrow { source, reader, use })
-      arrow.ranges.push_unique(link.operand.reference.sweep(all[reader].area))
+      arrow.ranges.push_unique(link.range)
     }
   }
 

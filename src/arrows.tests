@@ -57,3 +57,16 @@ test "a running balance that's only fed by a circle isn't circular itself" {
     "B2:B5 > B2:B5: running balance",
   ]
 }
+
+test "an empty card leaves out what only an overwritten copy would have read" {
+  expect drawn([fill("B1:B4", "=A#"), "B5 5\nB6 =A6"]) == ["empty A1:A6 > B1:B6: row by row"]
+  expect drawn([fill("B1:B4", "=A#"), "A5 7\nB5 5\nB6 =A6"])
+    == ["empty A1:A4 > B1:B6: row by row", "empty A6 > B1:B6: row by row"]
+  expect drawn([fill("A1:A5", "1"), fill("B1:B4", "=A#+D#"), "B5 5"])
+    == ["A1:A5 > B1:B5: row by row", "empty D1:D4 > B1:B5: row by row"]
+}
+
+test "no card is off the sheet" {
+  expect drawn(["D3 5", "E3 =A$5+H5", "F3 =B$5+I5", "G5 1", "H5 1"])
+    == ["empty A5:B5 > E3:F3: column by column", "H5 > E3:F3: column by column"]
+}

@@ -28,6 +28,11 @@ pub fn Block.shown_cells(self, book: Workbook) -> List<Address> {
   )
 }
 
+// A formula block's own cells, as a few rectangles that go around its odd cells.
+pub fn Block.pieces(self) -> List<Area> {
+  if @odd_cells.is_empty() { [@area] } else { tiling.rectangles(@cells) }
+}
+
 // Each cell in a formula block's area is merged into it if it has the block's pattern, and is an
 // odd cell if it hasn't. No other cell is either.
 spec fn Block.merges_only_copies(self, book: Workbook) -> Bool {
@@ -93,8 +98,13 @@ fn input_blocks(book: Workbook, formulas: [Block]) -> List<Block> {
   for block in formulas {
     :formula(pattern) = block.kind else continue
     odd.extend(block.odd_cells)
+    pieces = block.pieces()
     for reference in book.patterns[pattern].references() {
-      readings.push(Reading { reader: block.area, area: reference.sweep(block.area) })
+      readings.push(Reading {
+        reader: block.area,
+        area: reference.sweep(block.area),
+        parts: pieces.map(piece => reference.sweep(piece)),
+      })
     }
   }
 

@@ -1,6 +1,7 @@
 // Everything that's known about a workbook, before it's drawn or printed.
 import ./arrows { Arrow }
 import ./blocks { Block }
+import ./cell_index { CellIndex }
 import ./circles { Circle }
 import ./grid { Area }
 import ./links { Link }
@@ -16,7 +17,7 @@ pub data FormulaMap {
 pub fn FormulaMap.of(take book: Workbook) -> FormulaMap {
   var all = blocks.find(book)
   var found = links.find(book, all)
-  add_empty_blocks(edit all, edit found)
+  add_empty_blocks(book, edit all, edit found)
 
   circular = circles.find(book)
   traced = arrows.of_links(all, found, circular)
@@ -26,14 +27,25 @@ pub fn FormulaMap.of(take book: Workbook) -> FormulaMap {
 }
 
 // A reference to empty cells still needs an arrow, and so a block for it to come from.
-fn add_empty_blocks(edit all: List<Block>, edit found: List<Link>) {
+fn add_empty_blocks(book: Workbook, edit all: List<Block>, edit found: List<Link>) {
+  // A range may hold a cell that no copy reads, because the one that would have was overwritten.
+  has_doubt =
+    found.any(link => link.sources.is_empty() and not all[link.reader].odd_cells.is_empty())
+  filled = CellIndex(if has_doubt { book.cells.keys() } else { [] }, :down)
   var added = Map<Area, Int>()
   for edit link in found {
     if not link.sources.is_empty() { continue }
-    area = link.operand.reference.sweep(all[link.reader].area)
-    source = added.get_or_insert(area, all.size)
-    if source == all.size { all.push(Block { kind: :empty, area, cells: [] }) }
-    link.sources.push(source)
+    areas: List<Area> = if filled.spans_in(link.range).is_empty() {
+      [link.range]
+    } else {
+      all[link.reader].pieces().map(piece => link.operand.reference.sweep(piece))
+    }
+
+    for area in areas {
+      source = added.get_or_insert(area, all.size)
+      if source == all.size { all.push(Block { kind: :empty, area, cells: [] }) }
+      link.sources.push(source)
+    }
   }
 }
 

@@ -77,6 +77,35 @@ test "every reference has its arrows, and no arrow is made up" (seed: u64) {
   expect Set.of(between_cells.map(arrow => (arrow.source, arrow.reader))) == expected
 }
 
+test "an empty card is empty, and each range that's shown is on the sheet" (seed: u64) {
+  (sample, map) = random_map(seed)
+  for arrow in map.arrows {
+    source = map.blocks[arrow.source]
+    areas = map.blocks[arrow.reader].cells.flat_map(
+      cell => sample.references(cell).map(((_, range)) => range.area())
+    )
+    for shown in arrow.ranges + if source.kind is :empty { [source.area] } else { [] } {
+      expect 1 <= shown.rows.first and shown.rows.last <= model.sheet_rows
+      expect 1 <= shown.columns.first and shown.columns.last <= model.sheet_columns
+
+      // Each edge is one that some copy's reference really has.
+      expect areas.any(area => area.sheet == shown.sheet and area.rows.first == shown.rows.first)
+      expect areas.any(area => area.rows.last == shown.rows.last)
+      expect areas.any(area => area.columns.first == shown.columns.first)
+      expect areas.any(area => area.columns.last == shown.columns.last)
+    }
+
+    if source.kind is :empty {
+      expect sample.cells_in(source.area).is_empty()
+      expect areas.any(area => source.area.has(area.first()) and source.area.has(area.last()))
+    }
+  }
+
+  for index, block in map.blocks {
+    expect block.kind is :formula(_) or map.arrows.any(arrow => arrow.source == index)
+  }
+}
+
 test "cells and arrows are circular exactly when cells depend on themselves" (seed: u64) {
   (sample, map) = random_map(seed)
   precedents = Map.of(sample.formulas(), cell => (cell, sample.precedents(cell)))

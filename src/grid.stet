@@ -112,6 +112,13 @@ pub fn Area.has(self, cell: Address) -> Bool {
   @sheet == cell.sheet and @rows.has(cell.row) and @columns.has(cell.column)
 }
 
+pub fn Area.is_on_sheet(self) -> Bool {
+  1 <= @rows.first
+    and @rows.last <= last_row
+    and 1 <= @columns.first
+    and @columns.last <= last_column
+}
+
 pub fn Area.overlaps(self, other: Area) -> Bool {
   @sheet == other.sheet and @rows.overlaps(other.rows) and @columns.overlaps(other.columns)
 }

@@ -4,20 +4,31 @@ import ./cell_index { CellIndex }
 import ./grid { Address, Area, Direction, Span }
 import ./workbook { Workbook }
 
-// What one reference reads, from all the copies in the `reader` area.
-pub data Reading { reader: Area, area: Area }
+// What one reference reads, from all the copies in the `reader` area. `area` counts the copies that
+// were overwritten, so that they don't split an input, and `parts` is what the others read.
+pub data Reading { reader: Area, area: Area, parts: List<Area> }
 
 // Each of the `typed` cells that's read is in one group. A group is in reading order.
 pub fn group(book: Workbook, typed: [Address], readings: [Reading]) -> List<List<Address>> {
   index = CellIndex(typed, :down)
+  read_in_full = Set.of(readings.flat_map(reading => copy reading.parts))
   var taken = Set<Address>(), groups = List<List<Address>>()
   for zone in zones(without_headings(book, readings)) {
     cells = index.cells_in(zone).filter(cell => not taken.has(cell))
     taken.extend(cells)
-    if not cells.is_empty() { groups.push(cells.sorted_by(cell => cell.order(:across))) }
+    if not cells.is_empty() and (read_in_full.has(zone) or is_any_read(cells, readings)) {
+      groups.push(cells.sorted_by(cell => cell.order(:across)))
+    }
   }
 
   groups
+}
+
+fn is_any_read(cells: [Address], readings: [Reading]) -> Bool {
+  bounds = Area.around(cells)
+  readings.any(reading => {
+    reading.area.overlaps(bounds) and reading.parts.any(part => cells.any(cell => part.has(cell)))
+  })
 }
 
 // A cell goes to the first zone that holds it. Columns come first, so that a check total over a

@@ -16,6 +16,12 @@ test "rates that are read one at a time are separate, and an unused one is left 
   expect found([fill("A1:A3", "5%"), fill("C5:C9", "=$A$1*$A$2")]) == "A1 A2"
 }
 
+test "what only an overwritten copy would have read is no input by itself" {
+  copies = "B1 =A1\nB2 5\nB3 =A3"
+  expect found([copies, "A2 7"]) == ""
+  expect found([copies, "A2 7\nA3 7"]) == "A2:A3"
+}
+
 test "a running balance's first entry is with the others" {
   expect found([fill("A1:A9", "5"), "B1 =A1", fill("B2:B9", "=B~+A#")]) == "A1:A9"
 }

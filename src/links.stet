@@ -6,8 +6,9 @@ import ./reference { Reference }
 import ./tiling
 import ./workbook { Workbook }
 
-// One reference of the `reader` block's formula. `reader` and `sources` are indexes of blocks.
-pub data Link { reader: Int, operand: Operand, sources: List<Int> }
+// One reference of the `reader` block's formula. `reader` and `sources` are indexes of blocks, and
+// `range` is the smallest rectangle that holds what all the copies refer to.
+pub data Link { reader: Int, operand: Operand, range: Area, sources: List<Int> }
 
 // A set of cells as a few rectangles, so that a block costs no more to follow than a cell does.
 data Footprint { bounds: Area, pieces: List<Area> }
@@ -65,7 +66,12 @@ pub fn find(book: Workbook, all: [Block]) -> List<Link> {
     :formula(pattern) = block.kind else continue
     copies = Footprint.of(block.cells)
     for operand in book.patterns[pattern].operands() {
-      links.push(Link { reader, operand, sources: sources(copies, operand.reference, footprints) })
+      links.push(Link {
+        reader,
+        operand,
+        range: operand.reference.sweep(copies.bounds),
+        sources: sources(copies, operand.reference, footprints),
+      })
     }
   }
 

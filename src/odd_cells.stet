@@ -203,6 +203,7 @@ fn End.would_fit(self, book: Workbook, cell: Address, odd: Map<Address, Int>) ->
   var has_evidence = false
   for reference in book.patterns[@pattern].references() {
     (usual, there) = (reference.at(@cell), reference.at(cell))
+    if not there.is_on_sheet() { return false }
     for (from, to) in [(usual.first(), there.first()), (usual.last(), there.last())] {
       if from == to { continue }
       match (expected_content(book, from, odd), expected_content(book, to, odd)) {

@@ -51,6 +51,11 @@ test "a column's first or last copy may be the one that was changed" {
   expect odd([inputs, fill("C2:C8", "=B#*2"), fill("C9", changed)]) == "C9"
 }
 
+test "a cell isn't odd if a copy there would refer off the sheet" {
+  expect odd(["D3 5", "E3 =A$5+H5", "F3 =B$5+I5", "G5 1", "H5 1"]) == ""
+  expect odd([fill("A1:A3", "1"), "B1 =A1+C1048575", "B2 =A2+C1048576", "B3 5"]) == ""
+}
+
 test "an opening balance isn't odd, but a typed closing balance is" {
   entries = "A2 5\nA3 5\nB4 2\nA5 5\nB6 1"
   expect odd([entries, each("C2 100", "C2 =A2-B2"), fill("C3:C5", "=C~+A#-B#"), "C6 99"]) == "C6"

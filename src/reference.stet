@@ -135,14 +135,9 @@ pub fn Reference.sweep(self, copies: Area) -> Area {
 
 // How a formula at `home` writes it, without the sheet.
 pub fn Reference.a1(self, home: Address) -> Text {
-  Area { rows, columns, .. } = @at(home)
-  if rows.first < 1
-      or columns.first < 1
-      or rows.last > grid.last_row
-      or columns.last > grid.last_column {
-    return "#REF!"
-  }
+  if not @at(home).is_on_sheet() { return "#REF!" }
 
+  Area { rows, columns, .. } = @at(home)
   (top, bottom) = (row_text(@rows.start, home), row_text(@rows.end, home))
   (left, right) = (column_text(@columns.start, home), column_text(@columns.end, home))
   if rows.count() == grid.last_row and not @rows.moves() { return "{left}:{right}" }

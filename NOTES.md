@@ -60,5 +60,6 @@ The picture
 - A column is named by the nearest text or year above it, and a row or a cell by the text to its left.
   A heading doesn't reach across three empty rows or columns. A block with none shows its address.
 - An input sits just above the first step that needs it, so not all inputs are in the top row.
+- Text that's too long is shortened, and a control character or a direction mark is shown as �.
 - A card shows three callouts, and the list at the foot shows them all.
 - Cells that all depend on each other count as one circular reference, and one way around is shown.

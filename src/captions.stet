@@ -35,9 +35,11 @@ pub data Caption {
 
 pub fn Callout.sentence(self) -> Text { "{@headline}, {@explanation}" }
 
-pub fn Caption.label(self) -> Text {
-  if @name.title == @place { @place } else { "{@name.title} ({@place})" }
+pub fn label(title: Str, place: Str) -> Text {
+  if title == place { place } else { "{title} ({place})" }
 }
+
+pub fn Caption.label(self) -> Text { label(@name.title, @place) }
 
 pub fn summary(map: FormulaMap) -> Text {
   var formulas = 0, references = 0

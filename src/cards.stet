@@ -51,7 +51,7 @@ pub fn draw(block: Block, caption: Caption) -> Card {
 fn Card.write(edit self, class: Str, font: Font, text: Str, x: Int = padding, max_lines: Int = 1) {
   for line in font.wrap(text, card_width - padding - x, max_lines) {
     @height += font.line_height
-    @parts.push("\n<text class='{class}' x='{x}' y='{@height - 3}'>{line}</text>")
+    @parts.push(font.line(class, line, x, @height - 3, card_width - x))
   }
 }
 

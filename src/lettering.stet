@@ -1,5 +1,7 @@
 // Fits text into a width. SVG doesn't wrap text, and the viewer chooses the font, so widths are
-// generous estimates for the fonts in style.svg.
+// generous estimates for the fonts in style.svg, and a line is cut off if it outgrows them.
+import markup
+import printf
 import unicode
 
 pub table Font | pixels: Int | line_height: Int {
@@ -27,9 +29,20 @@ pub fn Font.width(self, text: Str) -> Int {
   (unicode.graphemes(text).map(grapheme => @advance(grapheme)).sum() * @pixels).ceil_div(100)
 }
 
+// One line, with its baseline at `y`. Its own small viewport hides whatever sticks out, such as a
+// letter that's wider than was estimated, or a stack of accents.
+pub fn Font.line(self, class: Str, text: Str, x: Int, y: Int, width: Int) -> Html {
+  """
+    <svg x="{x}" y="{y - @line_height}" width="{width}" height="{@line_height + @pixels / 2}"><text class='{class}' y='{@line_height}'>{text}</text></svg>
+
+    """
+}
+
 // Breaks after a space or an operator where it can. What doesn't fit is replaced by an ellipsis.
 pub fn Font.wrap(self, text: Str, width: Int, max_lines: Int) -> List<Text> {
-  var lines = List<Text>(), rest = text
+  // A mark that changes the direction of text would turn the rest of its line backwards.
+  printable = printf.replace_control_chars(text.replace("\t", " "))
+  var lines = List<Text>(), rest = printable[..]
   while not rest.is_empty() {
     head = @fitting_prefix(rest, width)
     if head.size == rest.size { return lines + [rest] }

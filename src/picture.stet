@@ -77,11 +77,14 @@ fn Page.add_text(edit self, class: Str, x: Int, text: Str) {
   @parts.push("<text class='{class}' x='{x}' y='{@height}'>{text}</text>\n")
 }
 
+// For a line that has the user's own words in it.
+fn Page.add_line(edit self, class: Str, font: Font, text: Str) {
+  @height += font.line_height
+  @parts.push(font.line(class, text, margin, @height, @width - margin))
+}
+
 fn Page.add_heading(edit self, title: Str, summary: Str) {
-  for line in Font.large.wrap(title, @width - 2 * margin, 2) {
-    @height += Font.large.line_height
-    @add_text("title", margin, line)
-  }
+  for line in Font.large.wrap(title, @width - 2 * margin, 2) { @add_line("title", :large, line) }
 
   @height += 22
   @add_text("summary", margin, summary)
@@ -109,13 +112,19 @@ fn Page.add_callouts(edit self, all: [Caption]) {
   if all.all(caption => caption.callouts.is_empty()) { return }
   @height += 3 * margin / 2
   @add_text("name", margin, "Worth a look")
+  width = @width - 2 * margin
   for caption in all {
+    if caption.callouts.is_empty() { continue }
+
+    // However long the heading or the sheet's name is, there's room left for the callout.
+    label = captions.label(
+      Font.plain.wrap(caption.name.title, width / 2, 1).join(""),
+      Font.plain.wrap(caption.place, width / 2, 1).join(""),
+    )
     for callout in caption.callouts {
       @height += 5
-      finding = "{caption.label()}: {callout.sentence()}"
-      for index, line in Font.plain.wrap(finding, @width - 2 * margin, 3) {
-        @height += Font.plain.line_height
-        @add_text(if index == 0 { "finding" } else { "continued" }, margin, line)
+      for index, line in Font.plain.wrap("{label}: {callout.sentence()}", width, 3) {
+        @add_line(if index == 0 { "finding" } else { "continued" }, :plain, line)
       }
     }
   }

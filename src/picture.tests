@@ -2,6 +2,7 @@ import ./helpers { fill }
 import ./listing
 import ./model { Model }
 import ./spelling
+import ./strict_xml { Element }
 
 fn drawn(text: Str) -> Text { draw(FormulaMap.of(listing.parse(text)), "Test") }
 
@@ -25,7 +26,112 @@ test "a running balance is a loop that says what it reads" {
 test "a workbook's text can't become markup" {
   svg = drawn("A1 <script>R&D\u{1}\nA2 =IF(B2<0,\"</svg>\",1)")
   expect svg.contains("&lt;script&gt;R&amp;D")
-  expect not svg.contains("<script") and not svg.contains("\u{1}") and svg.count("</svg>") == 1
+  expect not svg.contains("<script") and not svg.contains("\u{1}")
+  expect svg.count("</svg>") == svg.count("<svg ") and svg.contains("&lt;/svg&gt;")
+}
+
+const awkward: List<Text> = [
+  "<script>",
+  "</text></title></svg>",
+  "<!--",
+  "]]>",
+  "&",
+  "&lt;",
+  "\"",
+  "' onload='x",
+  "\u{0}\u{1}\u{1b}\t\r",
+  "\u{85}\u{2028}\u{fffe}\u{ffff}",
+  "\u{202e}",
+  "法人税😀",
+  "Long words ".repeat(90),
+  "W".repeat(900),
+]
+
+// Has this text in a sheet's name, a heading, a label, a typed value, a string in a formula, and a
+// name that's defined and one that isn't. B4 is odd, and the circle goes through both sheets.
+fn listing_with(text: Str) -> Text {
+  word = "x{text.replace("\n", "")}x"
+  (quoted, string) = (word.replace("'", "''"), word.replace("\"", "\"\""))
+  sheet = "'{quoted.replace(":", "")}'"
+  name = "'{quoted.words().list().join("").replace("=", "")}_'"
+  copied = "=$D$2&\"{string}\"&'{quoted}?'"
+  """
+    [Sheet1]
+    name {name} {sheet}!$D$9
+    B1 {word}
+    A2 {word}
+    D2 {word}
+    B4 5
+    {[2, 3, 5, 6].map(row => "B{row} {copied}").join("\n")}
+    F9 =D2&{sheet}!A1
+    {sheet}!A1 =Sheet1!F9+{name}
+    {sheet}!D9 {word}
+    """
+}
+
+// All that a viewer acts on, other than positions and words.
+fn skeleton(picture: [Element]) -> Set<Text> {
+  var found = Set<Text>()
+  for element in picture {
+    found.add(element.name)
+    for key, value in element.attributes {
+      is_position =
+        value.trim_prefix("translate").bytes.all(byte => "0123456789 -()MCVLahlvz".has(byte))
+      found.add("{element.name} {key} {if is_position { "" } else { value }}")
+    }
+
+    if element.name is not "text" | "title" { found.add(element.text.trim()) }
+  }
+
+  // A finding takes more lines if it's longer.
+  found.add("text class continued")
+  found
+}
+
+fn expect_harmless(text: Str) {
+  picture = strict_xml.elements(draw(FormulaMap.of(listing.parse(listing_with(text))), "x{text}"))
+  expect skeleton(picture) == skeleton(strict_xml.elements(drawn(listing_with(""))))
+
+  // The text stays within its own card, or the page, and reads from left to right.
+  for line in picture.filter(element => element.name == "text" and element.text.has('x')) {
+    viewport = picture[line.parent else panic("a line has a parent")]
+    holder = picture[viewport.parent else panic("the line isn't cut off")]
+    width = if holder.name == "g" { layout.card_width } else { holder.number("width") }
+    expect viewport.name == "svg" and viewport.number("x") + viewport.number("width") <= width
+    expect not line.text.char_list().any(c => c.is_unsafe_to_print())
+  }
+
+  expect findings(picture).size == 2
+  for callout in ["B4 is typed: 5", "F9 depends on itself"] {
+    expect findings(picture).any(finding => finding.contains(callout))
+  }
+}
+
+// The list at the foot.
+fn findings(picture: [Element]) -> List<Text> {
+  var found = List<Text>()
+  for element in picture {
+    if element.has_class("finding") { found.push(element.text) }
+    if element.has_class("continued") { found[found.size - 1].add(" {element.text}") }
+  }
+
+  found
+}
+
+test "no awkward text, wherever it's put, can break the picture" {
+  expect_harmless(awkward[each(0..awkward.size)])
+}
+
+test "nor can any other text" (before: Text, choice: u8, after: Text) {
+  expect_harmless(before + awkward[choice % awkward.size] + after)
+}
+
+test "text comes out of the picture as it went in" {
+  text = each("R&D <2026>", "&amp;", `"Bob's"`, "]]>")
+  map = FormulaMap.of(listing.parse("A1 x{text}\nA2 =1"))
+  lines = strict_xml.elements(draw(map, text)).filter(element => element.name == "text")
+  expect lines.any(line => line.has_class("title") and line.text == text)
+  expect lines.any(line => line.has_class("name") and line.text == "x{text}")
 }
 
 expect drawn("").contains("0 references in 0 formulas")

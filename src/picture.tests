@@ -1,4 +1,4 @@
-import ./helpers { fill }
+import ./helpers { area, fill }
 import ./listing
 import ./model { Model }
 import ./spelling
@@ -6,8 +6,12 @@ import ./strict_xml { Element }
 
 fn drawn(text: Str) -> Text { draw(FormulaMap.of(listing.parse(text)), "Test") }
 
+fn random_map(seed: u64) -> FormulaMap {
+  FormulaMap.of(listing.parse(spelling.listing_of(Model.random(seed), seed)))
+}
+
 test "every block, arrow and callout is drawn" (seed: u64) {
-  map = FormulaMap.of(listing.parse(spelling.listing_of(Model.random(seed), seed)))
+  map = random_map(seed)
   svg = draw(map, "Test")
   expect svg.count(`class="card `) == map.blocks.size
   expect svg.count("class='finding'")
@@ -15,6 +19,74 @@ test "every block, arrow and callout is drawn" (seed: u64) {
   for use in Use.all {
     expect svg.count("class='arrow {use.name}'") == map.arrows.count(arrow => arrow.use == use)
   }
+}
+
+// The first point of a path such as "M10 20V90", or of "translate(10 20)".
+fn first_point(element: Element, key: Str) -> Point {
+  value = element.attributes.get(key) else panic("no such attribute")
+  [x, y, ..] = value.split_in(ascii_set_where(c => c is not '0'..='9' | '-'))
+      .filter_map(word => word.to_int())
+    else panic("no point")
+  Point { x, y }
+}
+
+fn child(picture: [Element], parent: Int, class: Str) -> Element {
+  picture.first_where(element => element.parent == parent and element.has_class(class))
+    else panic("no such child")
+}
+
+fn with_class(picture: [Element], class: Str) -> List<Int> {
+  List.filled_by(picture.size, i => i).filter(i => picture[i].has_class(class))
+}
+
+data Frame { corner: Point, width: Int, height: Int }
+
+fn Frame.touches(self, point: Point) -> Bool {
+  0 <= point.x - @corner.x <= @width and 0 <= point.y - @corner.y <= @height
+}
+
+fn Frame.cuts(self, other: Frame) -> Bool {
+  0 - other.width < other.corner.x - @corner.x < @width
+    and 0 - other.height < other.corner.y - @corner.y < @height
+}
+
+test "in the SVG, cards are apart and each arrow runs from its source to its reader" (seed: u64) {
+  map = random_map(seed)
+  picture = strict_xml.elements(draw(map, "Test"))
+  frames = with_class(picture, "card").map(card => {
+    frame = child(picture, card, "frame")
+    corner = first_point(picture[picture[card].parent else panic("it's placed")], "transform")
+    Frame { corner, width: frame.number("width"), height: frame.number("height") }
+  })
+
+  for frame in frames { expect frames.count(other => other.cuts(frame)) == 1 }
+  for index, at in with_class(picture, "arrow") {
+    arrow = map.arrows[index]
+    expect picture[at].has_class(arrow.use.name)
+    expect frames[arrow.source].touches(first_point(child(picture, at, "shaft"), "d"))
+    expect frames[arrow.reader].touches(first_point(child(picture, at, "head"), "d"))
+  }
+}
+
+test "the list names each number typed in a block, and each circle" (seed: u64) {
+  (sample, map) = (Model.random(seed), random_map(seed))
+  listed = findings(strict_xml.elements(draw(map, "Test")))
+  for block in map.blocks.filter(block => block.kind is :formula(_)) {
+    place = "{map.book.locate(block.area)}"
+    named = listed.filter_map(finding => {
+      callout = finding.cut_text("{place}): ").1 else try finding.cut_text("{place}: ").1
+      (cells, rest) = callout.cut(' ')
+      is_typed = (try rest).starts_with("is typed") or (try rest).starts_with("are typed")
+      if is_typed { some(area(cells)) } else { none }
+    })
+
+    for cell in block.area.cells() {
+      expect named.any(cells => cells.rows.has(cell.row) and cells.columns.has(cell.column))
+        == (sample.entries.get(cell) == :number)
+    }
+  }
+
+  expect listed.count(finding => finding.contains("depends on itself")) == map.circles.size
 }
 
 test "a running balance is a loop that says what it reads" {

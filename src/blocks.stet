@@ -43,9 +43,19 @@ spec fn Block.merges_only_copies(self, book: Workbook) -> Bool {
   }
 }
 
+// How many of the blocks have merged the cell.
+pub spec fn homes(all: [Block], cell: Address) -> Int { all.count(block => block.cells.has(cell)) }
+
 // In reading order. A typed cell that no formula reads is in no block.
 pub fn find(book: Workbook) -> List<Block> {
   claim every block in result { block.merges_only_copies(book) }
+  claim every cell: Address {
+    if book.pattern_at(cell) is not none { homes(result, cell) == 1 }
+  }
+
+  claim every block in result {
+    block.kind is :formula(_) or every cell in block.cells { book.pattern_at(cell) is none }
+  }
 
   formulas = formula_blocks(book)
   (formulas + input_blocks(book, formulas)).sorted_by(block => block.area.first().order(:across))
@@ -53,33 +63,80 @@ pub fn find(book: Workbook) -> List<Block> {
 
 // A formula that has no copy beside it is a block of one cell.
 fn formula_blocks(book: Workbook) -> List<Block> {
-  claim every block in result { block.merges_only_copies(book) }
+  claim every block in result { block.kind is :formula(_) and block.merges_only_copies(book) }
+  claim every cell: Address {
+    homes(result, cell) == Int(book.pattern_at(cell) is not none)
+  }
 
   odd = odd_cells.find(book)
   addresses = book.addresses(:across)
 
   // An odd cell stands in for the copy that it replaced, so that it doesn't split the rectangle.
   hosts = gather(book, addresses, cell => odd.get(cell) else book.pattern_at(cell))
-  guests = gather(book, addresses.filter(cell => odd.has(cell)), cell => book.pattern_at(cell))
+  intruders =
+    addresses.filter(cell => odd.get(cell) is some(host) and book.pattern_at(cell) != host)
+  guests = gather(book, intruders, cell => book.pattern_at(cell))
   hosts + guests
 }
 
 fn gather(book: Workbook, cells: [Address], expected_pattern: fn(Address) -> Int?) -> List<Block> {
-  claim every block in result { block.merges_only_copies(book) }
+  claim every block in result { block.kind is :formula(_) and block.merges_only_copies(book) }
+  claim every cell: Address {
+    homes(result, cell) == Int(
+      cells.has(cell) and book.pattern_at(cell) is some(own) and expected_pattern(cell) == own
+    )
+  }
 
   var blocks = List<Block>()
-  for key, group in cells.group_by(expected_pattern) {
-    pattern = key else continue
-    for area in tiling.rectangles(group) {
-      block = block_in(book, area, pattern)
-      if not block.cells.is_empty() { blocks.push(block) }
+  groups = cells.group_by(expected_pattern)
+  for key, group in groups {
+    invariant every cell: Address {
+      homes(blocks, cell) == Int(
+        cells.has(cell)
+          and book.pattern_at(cell) is some(own)
+          and expected_pattern(cell) == own
+          and not _rest.has(some(own))
+      )
     }
+
+    pattern = key else continue
+    prove every cell: Address {
+      group.has(cell) == (cells.has(cell) and expected_pattern(cell) == key)
+    }
+
+    blocks.append(tile(book, group, pattern))
+  }
+
+  blocks
+}
+
+fn tile(book: Workbook, cells: [Address], pattern: Int) -> List<Block> {
+  claim every block in result { block.kind is :formula(_) and block.merges_only_copies(book) }
+  claim every cell: Address {
+    homes(result, cell) == Int(cells.has(cell) and book.pattern_at(cell) == pattern)
+  }
+
+  areas = tiling.rectangles(cells)
+  var blocks = List<Block>()
+  for at, area in areas {
+    invariant every cell: Address {
+      homes(blocks, cell)
+        == if book.pattern_at(cell) == pattern {
+          areas[..at].count(done => done.has(cell))
+        } else {
+          0
+        }
+    }
+
+    block = block_in(book, area, pattern)
+    if not block.cells.is_empty() { blocks.push(block) }
   }
 
   blocks
 }
 
 fn block_in(book: Workbook, area: Area, pattern: Int) -> Block {
+  claim result.kind == :formula(pattern) and result.area == area
   claim result.merges_only_copies(book)
 
   cells = area.cells()
@@ -93,6 +150,9 @@ fn block_in(book: Workbook, area: Area, pattern: Int) -> Block {
 
 fn input_blocks(book: Workbook, formulas: [Block]) -> List<Block> {
   claim every block in result { block.kind is :input }
+  claim every block in result {
+    every cell in block.cells { book.pattern_at(cell) is none }
+  }
 
   var readings = List<Reading>(), odd = Set<Address>()
   for block in formulas {

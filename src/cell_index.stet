@@ -6,6 +6,8 @@ import ./grid { Address, Area, Direction, Span }
 pub type CellIndex { direction: Direction, pub readonly cells: List<Address> }
 
 pub fn CellIndex.new(cells: [Address], direction: Direction) -> CellIndex {
+  claim every cell: Address { result.cells.has(cell) == cells.has(cell) }
+
   CellIndex { direction, cells: cells.sorted_by(cell => cell.order(direction)) }
 }
 
@@ -31,6 +33,8 @@ pub fn CellIndex.spans_in(self, area: Area) -> List<Span> {
 }
 
 pub fn CellIndex.cells_in(self, area: Area) -> List<Address> {
+  claim every cell in result { @cells.has(cell) }
+
   var found = List<Address>()
   for span in @spans_in(area) { found.extend(@cells[span.first..span.last + 1]) }
   found

@@ -10,6 +10,10 @@ pub data Reading { reader: Area, area: Area, parts: List<Area> }
 
 // Each of the `typed` cells that's read is in one group. A group is in reading order.
 pub fn group(book: Workbook, typed: [Address], readings: [Reading]) -> List<List<Address>> {
+  claim every cells in result {
+    every cell in cells { typed.has(cell) }
+  }
+
   index = CellIndex(typed, :down)
   read_in_full = Set.of(readings.flat_map(reading => copy reading.parts))
   var taken = Set<Address>(), groups = List<List<Address>>()

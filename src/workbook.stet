@@ -45,6 +45,8 @@ pub fn Workbook.is_year_heading(self, address: Address) -> Bool {
 
 // Every cell that isn't empty, a line at a time.
 pub fn Workbook.addresses(self, direction: Direction) -> List<Address> {
+  claim every cell: Address { result.has(cell) == @cells.has(cell) }
+
   @cells.keys().sorted_by(address => address.order(direction))
 }
 

@@ -1,7 +1,9 @@
 // Finds the rectangles that were filled by copying one formula, and the inputs that they read.
+import ./formula { Token }
 import ./grid { Address, Area }
 import ./inputs { Reading }
 import ./odd_cells
+import ./reference { Reference }
 import ./tiling
 import ./workbook { Workbook }
 
@@ -18,9 +20,13 @@ pub data Block {
   odd_cells: List<Address> = [],
 }
 
-// The cells that an arrow from this block stands for: its own, and the numbers typed over it.
+// An arrow from a block stands for its own cells, and the numbers typed over it.
+pub spec fn Block.shows(self, book: Workbook, cell: Address) -> Bool {
+  @cells.has(cell) or (@odd_cells.has(cell) and book.content(cell) is not some(:formula(_)))
+}
+
 pub fn Block.shown_cells(self, book: Workbook) -> List<Address> {
-  claim every cell in @cells { result.has(cell) }
+  claim every cell: Address { result.has(cell) == @shows(book, cell) }
 
   if @odd_cells.is_empty() { return @cells }
   (@cells + @odd_cells.filter(cell => book.pattern_at(cell) is none)).sorted_by(
@@ -40,6 +46,20 @@ spec fn Block.merges_only_copies(self, book: Workbook) -> Bool {
   every cell: Address {
     @cells.has(cell) == (@area.has(cell) and book.content(cell) == :formula(pattern))
       and @odd_cells.has(cell) == (@area.has(cell) and book.content(cell) != :formula(pattern))
+  }
+}
+
+// Whether the block's formula has this token.
+pub spec fn Block.mentions(self, book: Workbook, token: Token) -> Bool {
+  @kind is :formula(number)
+    and book.patterns.get(number) is some(pattern)
+    and pattern.tokens.has(token)
+}
+
+// Whether some copy in this block refers, by this reference, to a cell that the source stands for.
+pub spec fn Block.reads(self, book: Workbook, reference: Reference, source: Block) -> Bool {
+  any home: Address, target: Address {
+    @cells.has(home) and source.shows(book, target) and reference.covers(home, target)
   }
 }
 

@@ -255,9 +255,7 @@ fn skip_square_brackets(edit input: Scanner) {
 }
 
 pub fn Pattern.operands(self) -> List<Operand> {
-  claim every token in @tokens {
-    if token is :operand(operand) { result.has(operand) }
-  }
+  claim every operand: Operand { result.has(operand) == @tokens.has(:operand(operand)) }
 
   @tokens.filter_map(token => if token is :operand(operand) { some(operand) } else { none })
 }

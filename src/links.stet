@@ -14,77 +14,119 @@ pub data Link { reader: Int, operand: Operand, range: Area, sources: List<Int> }
 data Footprint { bounds: Area, pieces: List<Area> }
 
 spec fn Footprint.holds(self, cell: Address) -> Bool {
-  @bounds.has(cell) and any piece in @pieces { piece.has(cell) }
+  any piece in @pieces { piece.has(cell) }
+}
+
+spec fn Footprint.is_bounded(self) -> Bool {
+  every piece in @pieces {
+    every cell: Address {
+      if piece.has(cell) { @bounds.has(cell) }
+    }
+  }
+}
+
+spec fn Footprint.refers_to(self, reference: Reference, source: Footprint) -> Bool {
+  any home: Address, target: Address {
+    @holds(home) and source.holds(target) and reference.covers(home, target)
+  }
 }
 
 fn Footprint.of(cells: [Address]) -> Footprint {
   // allow(slow-guard): tiling visits every cell anyway
   require every cell in cells { cell.sheet == cells[0].sheet }
-  claim every cell in cells { result.holds(cell) }
+  claim every cell: Address { result.holds(cell) == cells.has(cell) }
+  claim result.is_bounded()
 
   Footprint { bounds: Area.around(cells), pieces: tiling.rectangles(cells) }
 }
 
 fn Footprint.reads(self, reference: Reference, source: Footprint) -> Bool {
-  claim every home: Address, target: Address {
-    if @holds(home) and source.holds(target) and reference.covers(home, target) { result }
-  }
+  claim result == @refers_to(reference, source)
 
-  @pieces.any(piece => {
+  for piece in @pieces {
     swept = reference.sweep(piece)
-    source.pieces.any(other => other.overlaps(swept))
-  })
-}
-
-// If any copy's reference covers any cell of a block, that block is among the sources.
-spec fn Link.is_complete(self, all: [Block]) -> Bool {
-  0 <= @reader < all.size and every index, source in all {
-    every home in all[@reader].cells {
-      every target in source.cells {
-        if @operand.reference.covers(home, target) { @sources.has(index) }
+    if source.pieces.first_where(other => other.overlaps(swept)) is some(other) {
+      spec target = Address {
+        sheet: swept.sheet,
+        row: max(swept.rows.first, other.rows.first),
+        column: max(swept.columns.first, other.columns.first),
       }
+
+      prove swept.has(target) and other.has(target) and source.holds(target)
+      spec home = reference.home_for(piece, target)
+      prove piece.has(home) and @holds(home) and reference.covers(home, target)
+      return true
     }
   }
+
+  false
+}
+
+// The reference is one of the reader's own, and its sources are just the blocks that it reads.
+pub spec fn Link.is_exact(self, book: Workbook, all: [Block]) -> Bool {
+  0 <= @reader < all.size
+    and all[@reader].mentions(book, :operand(@operand))
+    and (every index in @sources { 0 <= index < all.size })
+    and every index, source in all {
+      @sources.has(index) == all[@reader].reads(book, @operand.reference, source)
+    }
 }
 
 // A link has no sources if all the cells that it reads are empty.
 pub fn find(book: Workbook, all: [Block]) -> List<Link> {
-  claim every link in result { link.is_complete(all) }
+  claim every link in result { link.is_exact(book, all) }
   claim every reader, block in all {
-    if block.kind is :formula(number) and book.patterns.get(number) is some(pattern) {
-      every token in pattern.tokens {
-        if token is :operand(operand) {
-          any link in result { link.reader == reader and link.operand == operand }
-        }
+    every operand: Operand {
+      if block.mentions(book, :operand(operand)) {
+        any link in result { link.reader == reader and link.operand == operand }
       }
     }
   }
 
   footprints = all.map(block => Footprint.of(block.shown_cells(book)))
   var links = List<Link>()
-  for reader, block in all {
-    :formula(pattern) = block.kind else continue
-    copies = Footprint.of(block.cells)
-    for operand in book.patterns[pattern].operands() {
-      links.push(Link {
-        reader,
-        operand,
-        range: operand.reference.sweep(copies.bounds),
-        sources: sources(copies, operand.reference, footprints),
-      })
+  for reader in 0..all.size { links.append(links_of(book, all, footprints, reader)) }
+
+  links
+}
+
+fn links_of(book: Workbook, all: [Block], footprints: [Footprint], reader: Size) -> List<Link> {
+  proved require reader < all.size and footprints.size == all.size
+  proved require every index, footprint in footprints {
+    footprint.is_bounded()
+      and every cell: Address { footprint.holds(cell) == all[index].shows(book, cell) }
+  }
+
+  claim every link in result { link.is_exact(book, all) }
+  claim every operand: Operand {
+    if all[reader].mentions(book, :operand(operand)) {
+      any link in result { link.reader == reader and link.operand == operand }
     }
+  }
+
+  :formula(pattern) = all[reader].kind else return []
+  copies = Footprint.of(all[reader].cells)
+  var links = List<Link>()
+  for operand in book.patterns[pattern].operands() {
+    range = operand.reference.sweep(copies.bounds)
+    link = Link { reader, operand, range, sources: sources(copies, operand.reference, footprints) }
+    prove every index, source in all {
+      copies.refers_to(operand.reference, footprints[index])
+        == all[reader].reads(book, operand.reference, source)
+    }
+
+    prove link.is_exact(book, all)
+    links.push(link)
   }
 
   links
 }
 
 fn sources(copies: Footprint, reference: Reference, footprints: [Footprint]) -> List<Int> {
+  proved require copies.is_bounded() and every source in footprints { source.is_bounded() }
+  claim every index in result { 0 <= index < footprints.size }
   claim every index, source in footprints {
-    every home: Address, target: Address {
-      if copies.holds(home) and source.holds(target) and reference.covers(home, target) {
-        result.has(index)
-      }
-    }
+    result.has(index) == copies.refers_to(reference, source)
   }
 
   reach = reference.sweep(copies.bounds)

@@ -124,10 +124,34 @@ pub fn Reference.joined(self, other: Reference) -> Reference? {
   }
 }
 
+// One of the copies that covers `target`, if any does.
+spec fn Extent.home_for(self, copies: Span, target: Int) -> Int {
+  if @covers(copies.first, target) { return copies.first }
+  if @start is :relative(distance) and copies.first <= target - distance <= copies.last {
+    return target - distance
+  }
+
+  copies.last
+}
+
+pub spec fn Reference.home_for(self, copies: Area, target: Address) -> Address {
+  Address {
+    sheet: copies.sheet,
+    row: @rows.home_for(copies.rows, target.row),
+    column: @columns.home_for(copies.columns, target.column),
+  }
+}
+
 // The cells that it refers to from anywhere in a rectangle of copies.
 pub fn Reference.sweep(self, copies: Area) -> Area {
   claim every home: Address, target: Address {
     if copies.has(home) and @covers(home, target) { result.has(target) }
+  }
+
+  claim every target: Address {
+    if result.has(target) {
+      copies.has(@home_for(copies, target)) and @covers(@home_for(copies, target), target)
+    }
   }
 
   @at(copies.first()).hull(@at(copies.last()))

@@ -96,6 +96,6 @@ fn circular_cells(all: [Block], circular: [Circle]) -> List<Map<Int, CellIndex>>
 fn is_circular(link: Link, in_reader: Map<Int, CellIndex>, in_source: Map<Int, CellIndex>) -> Bool {
   link.operand.role.is_dependence and in_reader.any((circle, readers) => {
     targets = in_source.get(circle) else return false
-    readers.cells.any(cell => not targets.spans_in(link.operand.reference.at(cell)).is_empty())
+    readers.cells.any(cell => targets.has_any_in(link.operand.reference.at(cell)))
   })
 }

@@ -35,10 +35,10 @@ fn add_empty_blocks(book: Workbook, edit all: List<Block>, edit found: List<Link
   var added = Map<Area, Int>()
   for edit link in found {
     if not link.sources.is_empty() { continue }
-    areas: List<Area> = if filled.spans_in(link.range).is_empty() {
-      [link.range]
-    } else {
+    areas: List<Area> = if filled.has_any_in(link.range) {
       all[link.reader].pieces().map(piece => link.operand.reference.sweep(piece))
+    } else {
+      [link.range]
     }
 
     for area in areas {

@@ -2,6 +2,7 @@
 // balance's block reads itself though none of its cells does.
 import graph { Graph }
 import ./cell_index { CellIndex }
+import ./dependence { Evidence, Step }
 import ./grid { Address, Span }
 import ./workbook { Workbook }
 
@@ -12,53 +13,78 @@ pub data Circle {
   chain: List<Address>,
 }
 
+pub spec fn Circle.is_real(self, book: Workbook) -> Bool {
+  dependence.is_chain(book, @chain) and @chain.first() == @chain.last() and every a in @members {
+    every b in @members { dependence.depends(book, a, b) }
+  }
+}
+
 // In reading order of their first cells.
 pub fn find(book: Workbook) -> List<Circle> {
-  claim every circle in result { is_closed_chain(book, circle.chain) }
+  claim every circle in result { circle.is_real(book) }
 
-  circles = search(book)
-  for circle in circles {
-    if not is_closed_chain(book, circle.chain) { panic("a cycle of the graph is a cycle of cells") }
-  }
-
-  circles
-}
-
-fn is_closed_chain(book: Workbook, chain: [Address]) -> Bool {
-  chain.size >= 2
-    and chain.first() == chain.last()
-    and every i in 1..chain.size { depends_directly(book, chain[i - 1], chain[i]) }
-}
-
-fn depends_directly(book: Workbook, cell: Address, other: Address) -> Bool {
-  pattern = book.pattern_at(cell) else return false
-  book.patterns[pattern].operands().any(operand => {
-    operand.role.is_dependence and operand.reference.at(cell).has(other)
-  })
-}
-
-fn search(book: Workbook) -> List<Circle> {
   index = CellIndex(book.cells.keys().filter(cell => book.pattern_at(cell) is not none), :down)
   first_leaf = index.cells.size
   dependencies = dependency_graph(book, index)
   cycles = dependencies.cycles()
+  if cycles.all(cycle => cycle is none) { return [] }
 
+  readers = dependencies.reversed()
   var circles = List<Circle>()
+  var seen_forward = List.filled(cycles.size, false), seen_back = List.filled(cycles.size, false)
   for cycle, leaves in List
-      .filled_by(index.cells.size, i => first_leaf + i)
+      .filled_by(first_leaf, i => first_leaf + i)
       .group_by(leaf => cycles[leaf]) {
     if cycle is none { continue }
     start = leaves[0]
     path = dependencies.shortest_path(start, node => node == start) else panic("it's on a cycle")
-    circles.push(Circle {
+    circle = Circle {
       members: leaves
         .map(leaf => index.cells[leaf - first_leaf])
         .sorted_by(cell => cell.order(:across)),
       chain: path.filter(node => node >= first_leaf).map(leaf => index.cells[leaf - first_leaf]),
-    })
+    }
+
+    evidence = Evidence {
+      root: index.cells[start - first_leaf],
+      to_precedents: steps_from(start, dependencies, cycles, index.cells, edit seen_forward),
+      to_dependents: steps_from(start, readers, cycles, index.cells, edit seen_back),
+    }
+
+    if not dependence.is_closed_chain(book, circle.chain)
+        or not evidence.ties(book, circle.members) {
+      panic("a cycle of the graph is a cycle of cells")
+    }
+
+    circles.push(circle)
   }
 
   circles.sorted_by(circle => circle.members[0].order(:across))
+}
+
+// Searches the cycle that a leaf is on, and returns a step to each of its cells.
+fn steps_from(
+  start: Int,
+  edges: Graph,
+  cycles: [Int?],
+  cells: [Address],
+  edit seen: [Bool],
+) -> List<Step> {
+  var steps = List<Step>()
+
+  // With the last cell passed.
+  var pending: List<(Int, Address)> = [(start, cells[start - cells.size])]
+  while pending.pop() is some((node, known)) {
+    for next in edges.successors(node) {
+      if cycles[next] != cycles[start] or seen[next] { continue }
+      seen[next] = true
+      cell = cells.get(Int(next) - cells.size)
+      if cell is some(reached) { steps.push(Step { known, next: reached }) }
+      pending.push((next, cell else known))
+    }
+  }
+
+  steps
 }
 
 // An edge from each cell to each cell of its ranges would be quadratic for SUM(B$2:B2) copied down.

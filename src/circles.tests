@@ -1,4 +1,4 @@
-import ./helpers { cell, fill }
+import ./helpers { fill }
 import ./listing
 
 fn chains(text: Str) -> Text {
@@ -33,10 +33,4 @@ test "a position is still one in brackets, but not once it's calculated with" {
     == ""
   expect chains(each("B2 =INDEX(B1:B3*2,0)", "B2 =INDEX((B1:B3)*2,0)", "B2 =INDEX(A:A,B2)"))
     == "B2>B2"
-}
-
-test "the check rejects a chain that's open, broken or empty" {
-  book = listing.parse("A1 =A2\nA2 =A1\nA3 =A2")
-  expect is_closed_chain(book, ["A1", "A2", "A1"].map(cell))
-  expect not is_closed_chain(book, each("A1 A2", "A3 A2 A3", "A1 A1", "A1", "").words().map(cell))
 }

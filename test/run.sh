@@ -48,3 +48,10 @@ awk 'BEGIN {
 }' > ledger
 expect_exit 0 "$PROGRAM" ledger
 expect_text out '399,999 references in 299,999 formulas: 4 blocks, 1 odd cell, 0 circular references'
+
+# The same ledger, with an opening balance that reads the closing one.
+echo 'C1 =D100001+C100001' >> ledger
+expect_exit 0 "$PROGRAM" ledger --text
+expect_text out '1 circular reference'
+expect_text out 'C1 depends on itself'
+expect_text out 'running balance: B2:B100001'

@@ -22,23 +22,91 @@ pub table Use      | label: Str {
 // arrow's references cover over the whole of the reader, which may be more than the source.
 pub data Arrow { source: Int, reader: Int, use: Use, ranges: List<Area> = [] }
 
+// Whether the link is one that this arrow stands for.
+pub spec fn Arrow.carries(self, link: Link, source: Int) -> Bool {
+  @source == source and @reader == link.reader and @ranges.has(link.range)
+}
+
+// Whether the link takes a cell of its reader to a cell of the source that's in the same circle.
+pub spec fn stays_in_circle(link: Link, reader: Block, source: Block, circular: [Circle]) -> Bool {
+  link.operand.role.is_dependence and any circle in circular {
+    any home in reader.cells {
+      any target in source.cells {
+        circle.members.has(home)
+          and circle.members.has(target)
+          and link.operand.reference.covers(home, target)
+      }
+    }
+  }
+}
+
+pub spec fn Arrow.has_cause(self, all: [Block], found: [Link], circular: [Circle]) -> Bool {
+  0 <= @source < all.size and 0 <= @reader < all.size and any link in found {
+    link.reader == @reader
+      and link.sources.has(@source)
+      and (@use is not :circular or stays_in_circle(link, all[@reader], all[@source], circular))
+  }
+}
+
 // References between the same two blocks share an arrow if they have the same use.
 pub fn of_links(all: [Block], found: [Link], circular: [Circle]) -> List<Arrow> {
+  claim every link in found {
+    every source in link.sources {
+      any arrow in result { arrow.carries(link, source) }
+    }
+  }
+
+  claim every arrow in result { arrow.has_cause(all, found, circular) }
+
   components = block_components(all, found)
   caught = circular_cells(all, circular)
-  var arrows = Map<(Int, Int, Use), Arrow>()
-  for link in found {
+  var arrows = Map<Route, Arrow>()
+  for done, link in found {
+    invariant every route, arrow in arrows {
+      route == (arrow.source, arrow.reader, arrow.use) and arrow.has_cause(all, found, circular)
+    }
+
+    invariant every earlier in found[..done] {
+      every source in earlier.sources { is_drawn(arrows, earlier, source) }
+    }
+
     reader = link.reader
     feeds_back = link.sources.any(source => components[source] == components[reader])
     usual = use_of(link, all[reader].area, feeds_back)
-    for source in link.sources {
+    for at, source in link.sources {
+      invariant every route, arrow in arrows {
+        route == (arrow.source, arrow.reader, arrow.use) and arrow.has_cause(all, found, circular)
+      }
+
+      invariant every earlier in found[..done] {
+        every other in earlier.sources { is_drawn(arrows, earlier, other) }
+      }
+
+      invariant every other in link.sources[..at] { is_drawn(arrows, link, other) }
+
       use = if is_circular(link, caught[reader], caught[source]) { Use.circular } else { usual }
-      edit arrow = arrows.get_or_insert((source, reader, use), Arrow { source, reader, use })
-      arrow.ranges.push_unique(link.range)
+      prove use is not :circular or stays_in_circle(link, all[reader], all[source], circular)
+      add_range(edit arrows, (source, reader, use), link.range)
+      prove is_drawn(arrows, link, source)
     }
   }
 
   arrows.values()
+}
+
+// An arrow's source, reader and use.
+type Route = (Int, Int, Use)
+
+spec fn is_drawn(arrows: Map<Route, Arrow>, link: Link, source: Int) -> Bool {
+  any use: Use {
+    arrows.get((source, link.reader, use)) is some(arrow) and arrow.ranges.has(link.range)
+  }
+}
+
+fn add_range(edit arrows: Map<Route, Arrow>, route: Route, range: Area) {
+  (source, reader, use) = route
+  edit arrow = arrows.get_or_insert(route, Arrow { source, reader, use })
+  arrow.ranges.push_unique(range)
 }
 
 // `feeds_back` is whether the link reads its own block, or one that's calculated from that. So an
@@ -75,25 +143,56 @@ fn block_components(all: [Block], found: [Link]) -> List<u32> {
   reads.strongly_connected_components().labels
 }
 
+// Each index has only cells that are in both the block and the circle that it's filed under.
+spec fn are_caught(by_circle: Map<Int, CellIndex>, block: Block, circular: [Circle]) -> Bool {
+  every number, index in by_circle {
+    0 <= number < circular.size
+      and every cell in index.cells { block.cells.has(cell) and circular[number].members.has(cell) }
+  }
+}
+
 // For each block, its cells that are in a circle, by that circle's index.
 fn circular_cells(all: [Block], circular: [Circle]) -> List<Map<Int, CellIndex>> {
+  claim result.size == all.size
+  claim every index, block in all { are_caught(result[index], block, circular) }
+
   var circle_of = Map<Address, Int>()
   for number, circle in circular {
     for cell in circle.members { circle_of[cell] = number }
   }
 
-  all.map(block => {
-    var by_circle = Map<Int, CellIndex>()
-    for key, cells in block.cells.group_by(cell => circle_of.get(cell)) {
-      if key is some(number) { by_circle[number] = CellIndex(cells, :down) }
-    }
+  all.map(block => caught_in(block, circle_of, circular))
+}
 
-    by_circle
-  })
+fn caught_in(
+  block: Block,
+  circle_of: Map<Address, Int>,
+  circular: [Circle],
+) -> Map<Int, CellIndex> {
+  proved require every cell, number in circle_of {
+    0 <= number < circular.size and circular[number].members.has(cell)
+  }
+
+  claim are_caught(result, block, circular)
+
+  var by_circle = Map<Int, CellIndex>()
+  for key, cells in block.cells.group_by(cell => circle_of.get(cell)) {
+    if key is some(number) { by_circle[number] = CellIndex(cells, :down) }
+  }
+
+  by_circle
 }
 
 // Whether this link takes a cell of the reader to a cell of the source that's in the same circle.
 fn is_circular(link: Link, in_reader: Map<Int, CellIndex>, in_source: Map<Int, CellIndex>) -> Bool {
+  claim if result {
+    link.operand.role.is_dependence and any number, readers in in_reader {
+      in_source.get(number) is some(targets) and any home in readers.cells {
+        any target in targets.cells { link.operand.reference.covers(home, target) }
+      }
+    }
+  }
+
   link.operand.role.is_dependence and in_reader.any((circle, readers) => {
     targets = in_source.get(circle) else return false
     readers.cells.any(cell => targets.has_any_in(link.operand.reference.at(cell)))

@@ -36,12 +36,14 @@ pub fn Block.shown_cells(self, book: Workbook) -> List<Address> {
 
 // A formula block's own cells, as a few rectangles that go around its odd cells.
 pub fn Block.pieces(self) -> List<Area> {
+  claim @cells.is_empty() or not result.is_empty()
+
   if @odd_cells.is_empty() { [@area] } else { tiling.rectangles(@cells) }
 }
 
 // Each cell in a formula block's area is merged into it if it has the block's pattern, and is an
 // odd cell if it hasn't. No other cell is either.
-spec fn Block.merges_only_copies(self, book: Workbook) -> Bool {
+pub spec fn Block.merges_only_copies(self, book: Workbook) -> Bool {
   :formula(pattern) = @kind else return true
   every cell: Address {
     @cells.has(cell) == (@area.has(cell) and book.content(cell) == :formula(pattern))
@@ -60,6 +62,13 @@ pub spec fn Block.mentions(self, book: Workbook, token: Token) -> Bool {
 pub spec fn Block.reads(self, book: Workbook, reference: Reference, source: Block) -> Bool {
   any home: Address, target: Address {
     @cells.has(home) and source.shows(book, target) and reference.covers(home, target)
+  }
+}
+
+// Whether the range holds all that the copies in this block refer to by this reference.
+pub spec fn Block.stays_within(self, reference: Reference, range: Area) -> Bool {
+  every home: Address, target: Address {
+    if @cells.has(home) and reference.covers(home, target) { range.has(target) }
   }
 }
 

@@ -266,6 +266,8 @@ pub fn Pattern.references(self) -> List<Reference> {
 }
 
 pub fn Pattern.untraced(self) -> List<Text> {
+  claim every name: Text { result.has(name) == @tokens.has(:untraced(name)) }
+
   @tokens.filter_map(token => if token is :untraced(name) { some(copy name) } else { none })
 }
 

@@ -1,9 +1,13 @@
 // Everything that's known about a workbook, before it's drawn or printed.
+part proofs/formula_map
+
 import ./arrows { Arrow }
 import ./blocks { Block }
 import ./cell_index { CellIndex }
 import ./circles { Circle }
-import ./grid { Area }
+import ./dependence { depends, depends_directly }
+import ./formula { Operand }
+import ./grid { Address, Area }
 import ./links { Link }
 import ./workbook { Workbook }
 
@@ -14,26 +18,133 @@ pub data FormulaMap {
   circles: List<Circle>,
 }
 
+// The numbers are those of the rules in NOTES.md.
 pub fn FormulaMap.of(take book: Workbook) -> FormulaMap {
+  claim identical(result.book, book)
+
+  // 1 and 5
+  claim every block in result.blocks { block.merges_only_copies(book) }
+
+  // 2
+  claim every cell: Address {
+    if book.pattern_at(cell) is not none { blocks.homes(result.blocks, cell) == 1 }
+  }
+
+  claim every block in result.blocks {
+    block.kind is :formula(_) or every cell in block.cells { book.pattern_at(cell) is none }
+  }
+
+  // 3
+  claim shows_references(book, result.blocks, result.arrows)
+  claim shows_untraced(book, result.blocks, result.arrows)
+  claim every arrow in result.arrows { is_true(arrow, book, result.blocks) }
+
+  // 4
+  claim every circle in result.circles { circle.is_real(book) }
+  claim every arrow in result.arrows {
+    if arrow.use is :circular { closes_a_circle(arrow, book, result.blocks) }
+  }
+
   var all = blocks.find(book)
   var found = links.find(book, all)
+  spec merged = all
+  spec exact = found
   add_empty_blocks(book, edit all, edit found)
+  proof empty_blocks_fit(book, merged, exact, all, found)
 
   circular = circles.find(book)
-  traced = arrows.of_links(all, found, circular)
-  var map = FormulaMap { book, blocks: all, arrows: traced, circles: circular }
-  map.add_untraced_blocks()
-  map
+  var traced = arrows.of_links(all, found, circular)
+  proof references_are_shown(book, all, found, traced)
+  prove every arrow in traced {
+    is_true(arrow, book, all) and (arrow.use is not :circular or closes_a_circle(arrow, book, all))
+  } by {
+    cause_is_real(book, all, found, circular, arrow)
+  }
+
+  spec linked = all
+  spec linked_arrows = traced
+  add_untraced_blocks(book, edit all, edit traced)
+  proof untraced_blocks_fit(book, linked, linked_arrows, all, traced)
+  proof homes_are_kept(merged, linked)
+  proof homes_are_kept(linked, all)
+  FormulaMap { book, blocks: all, arrows: traced, circles: circular }
+}
+
+// Each reference has an arrow with a range that holds it, and one from every block that it reads.
+spec fn shows_references(book: Workbook, all: [Block], drawn: [Arrow]) -> Bool {
+  every reader, block in all {
+    every operand: Operand {
+      if block.mentions(book, :operand(operand)) and not block.cells.is_empty() {
+        (any arrow in drawn {
+          arrow.reader == reader
+            and any range in arrow.ranges { block.stays_within(operand.reference, range) }
+        })
+          and every index, source in all {
+            if block.reads(book, operand.reference, source) {
+              any arrow in drawn { arrow.reader == reader and arrow.source == index }
+            }
+          }
+      }
+    }
+  }
+}
+
+// Whatever can't be traced has an arrow from a card with its name.
+spec fn shows_untraced(book: Workbook, all: [Block], drawn: [Arrow]) -> Bool {
+  every reader, block in all {
+    every name: Text {
+      if block.mentions(book, :untraced(name)) { has_card(all, drawn, reader, name) }
+    }
+  }
+}
+
+spec fn has_card(all: [Block], drawn: [Arrow], reader: Int, name: Text) -> Bool {
+  any arrow in drawn {
+    arrow.reader == reader
+      and all.get(arrow.source) is some(source)
+      and source.kind == :untraced(name)
+  }
+}
+
+// The reader's formula has what the arrow stands for. That an empty card is empty is only tested.
+spec fn is_true(arrow: Arrow, book: Workbook, all: [Block]) -> Bool {
+  (some(reader), some(source)) = (all.get(arrow.reader), all.get(arrow.source)) else return false
+  (source.kind is :untraced(name) and reader.mentions(book, :untraced(name)))
+    or any operand: Operand {
+      reader.mentions(book, :operand(operand))
+        and (source.kind is :empty or reader.reads(book, operand.reference, source))
+    }
+}
+
+// A cell of the reader depends directly on a cell of the source, which depends on it in turn.
+spec fn closes_a_circle(arrow: Arrow, book: Workbook, all: [Block]) -> Bool {
+  (some(reader), some(source)) = (all.get(arrow.reader), all.get(arrow.source)) else return false
+  any home: Address, target: Address {
+    reader.cells.has(home)
+      and source.cells.has(target)
+      and depends_directly(book, home, target)
+      and depends(book, target, home)
+  }
 }
 
 // A reference to empty cells still needs an arrow, and so a block for it to come from.
 fn add_empty_blocks(book: Workbook, edit all: List<Block>, edit found: List<Link>) {
+  claim only_adds_cards(old all, all)
+  claim found.size == (old found).size
+  claim every at, link in found { is_filled_in((old found)[at], link, all) }
+
   // A range may hold a cell that no copy reads, because the one that would have was overwritten.
   has_doubt =
     found.any(link => link.sources.is_empty() and not all[link.reader].odd_cells.is_empty())
   filled = CellIndex(if has_doubt { book.cells.keys() } else { [] }, :down)
   var added = Map<Area, Int>()
-  for edit link in found {
+  for at in 0..found.size {
+    invariant only_adds_cards(old all, all) and found.size == (old found).size
+    invariant every _, index in added { is_empty_card(all, index) }
+    invariant every i in 0..at { is_filled_in((old found)[i], found[i], all) }
+    invariant every i in at..found.size { found[i] == (old found)[i] }
+
+    link = found[at]
     if not link.sources.is_empty() { continue }
     areas: List<Area> = if filled.has_any_in(link.range) {
       all[link.reader].pieces().map(piece => link.operand.reference.sweep(piece))
@@ -41,20 +152,54 @@ fn add_empty_blocks(book: Workbook, edit all: List<Block>, edit found: List<Link
       [link.range]
     }
 
-    for area in areas {
-      source = added.get_or_insert(area, all.size)
-      if source == all.size { all.push(Block { kind: :empty, area, cells: [] }) }
-      link.sources.push(source)
-    }
+    found[at].sources = empty_cards(areas, edit all, edit added)
   }
 }
 
-fn FormulaMap.add_untraced_blocks(edit self) {
-  for reader, block in copy @blocks {
-    :formula(pattern) = block.kind else continue
-    for name in Set.of(@book.patterns[pattern].untraced()) {
-      @arrows.push(Arrow { source: @blocks.size, reader, use: :unknown })
-      @blocks.push(Block { kind: :untraced(name), area: block.area, cells: [] })
+// Returns the index of a block for each area. `added` has those that were made earlier.
+fn empty_cards(areas: [Area], edit all: List<Block>, edit added: Map<Area, Int>) -> List<Int> {
+  proved require every _, index in added { is_empty_card(all, index) }
+  claim only_adds_cards(old all, all)
+  claim every _, index in added { is_empty_card(all, index) }
+  claim result.size == areas.size and every index in result { is_empty_card(all, index) }
+
+  var cards = List<Int>()
+  for area in areas {
+    card = added.get_or_insert(area, all.size)
+    if card == all.size { all.push(Block { kind: :empty, area, cells: [] }) }
+    cards.push(card)
+  }
+
+  cards
+}
+
+fn add_untraced_blocks(book: Workbook, edit all: List<Block>, edit drawn: List<Arrow>) {
+  claim only_adds_cards(old all, all)
+  claim only_adds_unknowns(book, all, old drawn, drawn)
+  claim shows_untraced(book, all, drawn)
+
+  for reader in 0..all.size {
+    invariant only_adds_cards(old all, all) and only_adds_unknowns(book, all, old drawn, drawn)
+    invariant every done in 0..reader {
+      every name: Text {
+        if all[done].mentions(book, :untraced(name)) { has_card(all, drawn, done, name) }
+      }
+    }
+
+    :formula(pattern) = all[reader].kind else continue
+    names = Set.of(book.patterns[pattern].untraced()).keys()
+    for at, name in names {
+      invariant only_adds_cards(old all, all) and only_adds_unknowns(book, all, old drawn, drawn)
+      invariant every done in 0..reader {
+        every other: Text {
+          if all[done].mentions(book, :untraced(other)) { has_card(all, drawn, done, other) }
+        }
+      }
+
+      invariant every other in names[..at] { has_card(all, drawn, reader, other) }
+
+      drawn.push(Arrow { source: all.size, reader, use: :unknown })
+      all.push(Block { kind: :untraced(name), area: all[reader].area, cells: [] })
     }
   }
 }

@@ -66,6 +66,7 @@ fn Footprint.reads(self, reference: Reference, source: Footprint) -> Bool {
 pub spec fn Link.is_exact(self, book: Workbook, all: [Block]) -> Bool {
   0 <= @reader < all.size
     and all[@reader].mentions(book, :operand(@operand))
+    and all[@reader].stays_within(@operand.reference, @range)
     and (every index in @sources { 0 <= index < all.size })
     and every index, source in all {
       @sources.has(index) == all[@reader].reads(book, @operand.reference, source)

@@ -9,6 +9,13 @@ import ./picture
 
 const program = "formula-map"
 
+// Nothing is written until both checks have found that --out isn't the listing.
+claim never uses files except [files.read, io.save_or_print]
+
+claim before io.save_or_print(_, _) {
+  would_overwrite_listing returned false and holds_listing returned false
+}
+
 // Maps a worksheet's formulas as a few connected blocks.
 data Options {
   file: cli.FileOrDash?,        // the listing of cells, or else standard input
@@ -36,12 +43,22 @@ fn would_overwrite_listing(options: Options) -> Bool {
   io.stat(out.path()) is some(existing) and existing.is_same_file(redirected.stat())
 }
 
-fn read_listing(options: Options) -> List<u8> {
-  if would_overwrite_listing(options) {
-    fail Failure { trouble: :bad_option, message: "--out would overwrite the listing" }
-  }
+// A pipe doesn't say where it comes from, so after `cat listing |` only the contents can tell.
+fn holds_listing(out: cli.File?, input: [u8]) -> Bool {
+  file = out else return false
+  existing = io.stat(file.path()) else return false
+  existing.kind is :file
+    and not input.is_empty()
+    and existing.size == input.size
+    and io.read(file.path()) == input
+}
 
-  io.reader_or_stdin(options.file?.path()).read_all()
+fn read_listing(options: Options) -> List<u8> {
+  refusal = Failure { trouble: :bad_option, message: "--out would overwrite the listing" }
+  if would_overwrite_listing(options) { fail refusal }
+  input = io.reader_or_stdin(options.file?.path()).read_all()
+  if holds_listing(options.out, input) { fail refusal }
+  input
 }
 
 fn run(options: Options) {

@@ -48,6 +48,16 @@ test "the picture can be saved, but not over the listing" with scenarios {
   })
 }
 
+test "nor is it saved over a listing that came through a pipe" with scenarios {
+  with_tool(() => {
+    expect run_command("-o in", input: doubling)
+      == CommandResult { exit_code: 2, stderr: "formula-map: --out would overwrite the listing\n" }
+    expect read_file("in") == doubling
+    expect run_command("-o in", input: doubling.replace("5", "7")) == CommandResult {}
+    expect read_file("in") is some(svg) and svg.starts_with("<svg")
+  })
+}
+
 test "whatever fails, the picture is saved whole or not at all" with scenarios {
   with_tool(() => check_all_or_nothing("in -o map.svg"))
 }

@@ -29,6 +29,7 @@ cp listing original
 ln -s listing link
 expect_exit 2 "$PROGRAM" listing -o link
 expect_exit 2 "$PROGRAM" -o listing < listing
+cat listing | expect_exit 2 "$PROGRAM" -o listing
 cmp listing original
 
 expect_exit 2 "$PROGRAM" missing

@@ -39,10 +39,6 @@ pub fn CellIndex.spans_in(self, area: Area) -> List<Span> {
       (sheet, first_line, start) <= @cells[at].order(@direction)
     }
 
-    invariant if 0 < next < @cells.size and area.has(@cells[next - 1]) {
-      (sheet, @cells[next - 1].line(@direction) + 1, start) <= @cells[next].order(@direction)
-    }
-
     line = cell.line(@direction)
     (first, after) = (@count_before((sheet, line, start)), @count_before((sheet, line, end + 1)))
     if first < after { spans.push(Span { first, last: after - 1 }) }

@@ -101,8 +101,8 @@ fn follow(book: Workbook, root: Address, steps: [Step], is_backward: Bool) -> Se
     (reader, source) = if is_backward { (step.next, step.known) } else { (step.known, step.next) }
     if (step.known == root or reached.has(step.known)) and reads(book, reader, source) {
       proof one_step(book, reader, source)
-      proof chains_join(book, root, reader, source)
-      proof chains_join(book, reader, source, root)
+      proof chains_join(book, root, reader, source)  // Going forward, the step ends a chain.
+      proof chains_join(book, reader, source, root)  // Going backward, it starts one.
       reached.add(step.next)
     }
   }

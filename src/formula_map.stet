@@ -65,7 +65,6 @@ pub fn FormulaMap.of(take book: Workbook) -> FormulaMap {
   spec linked_arrows = traced
   add_untraced_blocks(book, edit all, edit traced)
   proof untraced_blocks_fit(book, linked, linked_arrows, all, traced)
-  proof homes_are_kept(merged, linked)
   proof homes_are_kept(linked, all)
   FormulaMap { book, blocks: all, arrows: traced, circles: circular }
 }
@@ -139,10 +138,7 @@ fn add_empty_blocks(book: Workbook, edit all: List<Block>, edit found: List<Link
   filled = CellIndex(if has_doubt { book.cells.keys() } else { [] }, :down)
   var added = Map<Area, Int>()
   for at in 0..found.size {
-    invariant only_adds_cards(old all, all) and found.size == (old found).size
-    invariant every _, index in added { is_empty_card(all, index) }
     invariant every i in 0..at { is_filled_in((old found)[i], found[i], all) }
-    invariant every i in at..found.size { found[i] == (old found)[i] }
 
     link = found[at]
     if not link.sources.is_empty() { continue }
@@ -179,7 +175,6 @@ fn add_untraced_blocks(book: Workbook, edit all: List<Block>, edit drawn: List<A
   claim shows_untraced(book, all, drawn)
 
   for reader in 0..all.size {
-    invariant only_adds_cards(old all, all) and only_adds_unknowns(book, all, old drawn, drawn)
     invariant every done in 0..reader {
       every name: Text {
         if all[done].mentions(book, :untraced(name)) { has_card(all, drawn, done, name) }
@@ -189,13 +184,6 @@ fn add_untraced_blocks(book: Workbook, edit all: List<Block>, edit drawn: List<A
     :formula(pattern) = all[reader].kind else continue
     names = Set.of(book.patterns[pattern].untraced()).keys()
     for at, name in names {
-      invariant only_adds_cards(old all, all) and only_adds_unknowns(book, all, old drawn, drawn)
-      invariant every done in 0..reader {
-        every other: Text {
-          if all[done].mentions(book, :untraced(other)) { has_card(all, drawn, done, other) }
-        }
-      }
-
       invariant every other in names[..at] { has_card(all, drawn, reader, other) }
 
       drawn.push(Arrow { source: all.size, reader, use: :unknown })

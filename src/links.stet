@@ -53,6 +53,8 @@ fn Footprint.reads(self, reference: Reference, source: Footprint) -> Bool {
       }
 
       prove swept.has(target) and other.has(target) and source.holds(target)
+
+      // A sweep has no gaps, so one of the piece's copies reads that cell.
       spec home = reference.home_for(piece, target)
       prove piece.has(home) and @holds(home) and reference.covers(home, target)
       return true

@@ -62,10 +62,6 @@ fn grow(start: Area, direction: Direction, free: Set<Address>) -> Area {
 
   var area = start
   loop {
-    invariant every cell: Address {
-      if area.has(cell) { start.has(cell) or free.has(cell) }
-    }
-
     strip = Area.between(
       area.first().step(direction, area.length(direction)),
       area.last().step(direction, 1),

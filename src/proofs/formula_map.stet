@@ -70,8 +70,6 @@ spec fn has_every_link(book: Workbook, all: [Block], found: [Link]) -> Bool {
 proof fn homes_are_kept(before: [Block], after: [Block]) {
   require only_adds_cards(before, after)
   claim every cell: Address { blocks.homes(after, cell) == blocks.homes(before, cell) }
-
-  prove after == before + after[before.size..]
 }
 
 proof fn empty_blocks_fit(

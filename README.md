@@ -46,21 +46,37 @@ and other sheets.
 
 ## What's proved and what's tested
 
-Proved, for a workbook that has been read, whenever the step finishes:
+The proofs start once the listing has been read, and stop at the finished map of blocks and arrows,
+before it's put into words or drawn. They don't say that the program finishes, or never crashes.
+
+Proved:
 - Two references' rows, or columns, count as the same exactly when copying one gives the other.
 - A formula block merges just those cells of its rectangle that were read as the same formula. Each
   other cell in the rectangle is recorded as odd.
-- Every reference to cells in a block's formula is followed, and it's linked to each block that has
-  merged a cell which any of the copies refers to. Links to a typed odd cell are only tested.
+- Every formula is merged into exactly one block, and never into an input.
+- Every reference has an arrow or a loop whose range holds all that its copies refer to. It has one
+  from each block where they read a merged cell or a typed odd one. Each name that can't be traced
+  has an arrow from a card of its own.
+- No arrow from a block of cells is made up: some copy really refers to one of those cells.
+- An arrow is labelled circular only if a cell at its head reads a cell at its tail that depends on
+  it in turn. This rests on the check below.
+- No file is written until two checks have said that `-o` isn't the listing. The checks themselves
+  are only tested.
 
-Checked on every run: before a circular reference is reported, a chain of actual cells is followed
-from the cell that's named back to itself.
+Checked on every run, by proved code that stops the program if it fails: the cells of a circular
+reference all depend on each other, and the way around that's shown is a chain of actual cells.
 
 Only tested:
-- Against a plain model, on random workbooks: reading formulas, that each formula is in exactly one
-  block, that links become arrows and none is made up, and exactly which cells and arrows are circular.
-- On random maps: that everything is drawn, and that no card or arrow crosses a card.
+- Against a plain model, on random workbooks that are spelled in many ways: reading cells and
+  formulas, which references count as depending on their cells, that no circle or circular arrow is
+  missed, that each typed cell that's read is in a block, that an "empty" card is empty, and that
+  each range that's shown is on the sheet.
+- On random maps: that everything is drawn, that each arrow joins its own cards, that no card or
+  arrow crosses a card, and that each number typed in a block is called out.
+- With awkward and random text in sheet names, defined names, cells, formulas and the title: that the
+  SVG is well formed, gains no markup, and cuts each line off at the edge of its card.
 - By examples: how far a rectangle reaches (and so which cells are odd), the kind of each arrow, the
-  names, and saving. The first three are rules of thumb, which NOTES.md gives.
+  names, the outline and saving. The first three are rules of thumb, which NOTES.md gives.
 
-Four full columns (4 million cells) took about 20 s and 1 GB, and 20,000 unrelated formulas 2 s.
+Four full columns (4 million cells) took about 20 s and 1 GB, and 20,000 unrelated formulas 2 s. A
+circle through 600,000 cells took 3 s and 350 MB.

@@ -56,7 +56,7 @@ Proved:
 - Every formula is merged into exactly one block, and never into an input.
 - Every reference has an arrow or a loop whose range holds all that its copies refer to. It has one
   from each block where they read a merged cell or a typed odd one. Each name that can't be traced
-  has an arrow from a card of its own.
+  has an arrow from a card that stands for it.
 - No arrow from a block of cells is made up: some copy really refers to one of those cells.
 - An arrow is labelled circular only if a cell at its head reads a cell at its tail that depends on
   it in turn. This rests on the check below.

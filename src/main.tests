@@ -53,8 +53,8 @@ test "nor is it saved over a listing that came through a pipe" with scenarios {
     expect run_command("-o in", input: doubling)
       == CommandResult { exit_code: 2, stderr: "formula-map: --out would overwrite the listing\n" }
     expect read_file("in") == doubling
-    expect run_command("-o in", input: doubling.replace("5", "7")) == CommandResult {}
-    expect read_file("in") is some(svg) and svg.starts_with("<svg")
+    expect run_command("-o in", input: doubling.replace("5", "7")).exit_code == 2
+    expect read_file("in") == doubling
   })
 }
 

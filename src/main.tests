@@ -1,7 +1,10 @@
 // These tests run the real main on a simulated machine.
 import server/scenarios {
-  CommandResult, check_all_or_nothing, read_file, run_command, start_command,
+  CommandResult, check_all_or_nothing, read_file, read_file_bytes, run_command, start_command,
+  write_file,
 }
+import ./model { Model }
+import ./spelling
 
 const doubling = "A1 5\nA2 6\nB1 =A1*2\nB2 =A2*2\n"
 
@@ -55,6 +58,36 @@ test "nor is it saved over a listing that came through a pipe" with scenarios {
     expect read_file("in") == doubling
     expect run_command("-o in", input: doubling.replace("5", "7")).exit_code == 2
     expect read_file("in") == doubling
+  })
+}
+
+test "whatever a piped listing was made from is kept" (seed: u64, other: List<u8>) with scenarios {
+  // It may be a listing, or something that the pipe turned into one.
+  source = each(spelling.listing_of(Model.random(seed), seed).into_bytes(), [0xff, 0xfe] + other)
+  with_tool(() => {
+    write_file("source", source)
+    expect run_command(each("-o source", "- -o source"), input: doubling).exit_code == 2
+    expect read_file_bytes("source") == source
+  })
+}
+
+test "the map of a piped listing replaces an earlier map, or an empty file" with scenarios {
+  with_tool(() => {
+    write_file("map", "")
+    for input in ["", "A1 =B1", doubling] {
+      for options in ["", "--text"] {
+        expect run_command("-o map {options}".trim(), input) == CommandResult {}
+        expect read_file("map") == run_command(options, input).stdout
+      }
+    }
+  })
+}
+
+test "the map of a named listing replaces any other file" with scenarios {
+  with_tool(() => {
+    write_file("map", "stale")
+    expect run_command("in --text -o map") == CommandResult {}
+    expect read_file("map") == doubling_outline
   })
 }
 

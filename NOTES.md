@@ -32,8 +32,8 @@ Reading
 - A defined name counts as its cells, so `Rate` matches `$B$1`, and `First:Last` is the range between.
 - An undefined name, `#REF!`, INDIRECT, OFFSET, a table's column, a run of sheets and a range with a
   calculated end (`A1:INDEX(A:A,9)`) each get an arrow from a "can't be traced" card.
-- `-o` is refused if it names the listing's file, or one with exactly the same contents. A listing
-  that was changed on its way through a pipe can't be recognized.
+- `-o` is refused if it names the listing's file. If the listing comes from standard input or a pipe,
+  its source isn't known, so `-o` only replaces an empty file, an SVG or an earlier outline.
 
 Odd cells
 - Typed numbers between copies in a row or a column are odd. `=1200+300` counts as a typed number.

@@ -60,8 +60,8 @@ Proved:
 - No arrow from a block of cells is made up: some copy really refers to one of those cells.
 - An arrow is labelled circular only if a cell at its head reads a cell at its tail that depends on
   it in turn. This rests on the check below.
-- No file is written until two checks have said that `-o` isn't the listing. The checks themselves
-  are only tested.
+- No file is written until a check has said that this very file doesn't hold the listing. The check
+  itself is only tested.
 
 Checked on every run, by proved code that stops the program if it fails: the cells of a circular
 reference all depend on each other, and the way around that's shown is a chain of actual cells.

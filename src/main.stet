@@ -9,12 +9,9 @@ import ./picture
 
 const program = "formula-map"
 
-// Nothing is written until both checks have found that --out isn't the listing.
+// Nothing is written to a path until it has been found not to hold the listing.
 claim never uses files except [files.read, io.save_or_print]
-
-claim before io.save_or_print(_, _) {
-  would_overwrite_listing returned false and holds_listing returned false
-}
+claim before io.save_or_print(saved, _) { may_hold_listing(out: saved) returned false }
 
 // Maps a worksheet's formulas as a few connected blocks.
 data Options {
@@ -35,34 +32,31 @@ table Trouble  | exit_code: u8 {
 
 data Failure { trouble: Trouble, message: Text }
 
-// Standard input counts too, if it was redirected from the file.
-fn would_overwrite_listing(options: Options) -> Bool {
-  out = options.out else return false
-  if options.file?.path() is some(path) { return io.is_same_file(path, out.path()) }
-  redirected = io.open_stdin() else return false
-  io.stat(out.path()) is some(existing) and existing.is_same_file(redirected.stat())
+// A pipe doesn't say where it comes from, and may have changed what went through it. So unless the
+// listing is a named file, any file may be its source, other than an empty one or an earlier map.
+fn may_hold_listing(out: Path?, listing_file: Path?) -> Bool {
+  path = out else return false
+  existing = io.stat(path) else return false
+  if listing_file is some(named) and io.stat(named) is some(source) and source.kind is :file {
+    return existing.is_same_file(source)
+  }
+
+  existing.kind is :file and io.reader(path).read_line() is some(line) and not begins_map(line)
 }
 
-// A pipe doesn't say where it comes from, so after `cat listing |` only the contents can tell.
-fn holds_listing(out: cli.File?, input: [u8]) -> Bool {
-  file = out else return false
-  existing = io.stat(file.path()) else return false
-  existing.kind is :file
-    and not input.is_empty()
-    and existing.size == input.size
-    and io.read(file.path()) == input
-}
+fn begins_map(line: [u8]) -> Bool { picture.is_first_line(line) or outline.is_first_line(line) }
 
-fn read_listing(options: Options) -> List<u8> {
-  refusal = Failure { trouble: :bad_option, message: "--out would overwrite the listing" }
-  if would_overwrite_listing(options) { fail refusal }
-  input = io.reader_or_stdin(options.file?.path()).read_all()
-  if holds_listing(options.out, input) { fail refusal }
-  input
+fn read_listing(file: Path?, out: Path?) -> List<u8> {
+  if may_hold_listing(out, file) {
+    fail Failure { trouble: :bad_option, message: "--out could overwrite the listing" }
+  }
+
+  io.reader_or_stdin(file).read_all()
 }
 
 fn run(options: Options) {
-  input = read_listing(options) catch io.Error(e) {
+  out = options.out?.path()
+  input = read_listing(options.file?.path(), out) catch io.Error(e) {
     fail Failure { trouble: :read_failed, message: "{e}" }
   }
 
@@ -72,7 +66,7 @@ fn run(options: Options) {
 
   map = FormulaMap.of(book)
   output = if options.text { outline.write(map) } else { picture.draw(map, options.title) }
-  io.save_or_print(options.out?.path(), add => add(output)) catch e {
+  io.save_or_print(out, add => add(output)) catch e {
     fail Failure { trouble: :write_failed, message: "{e}" }
   }
 }

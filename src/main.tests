@@ -46,7 +46,7 @@ test "the picture can be saved, but not over the listing" with scenarios {
     expect run_command("in --title Doubling -o map.svg") == CommandResult {}
     expect read_file("map.svg") is some(svg) and svg.contains("<title>Doubling</title>")
     expect run_command("in -o ./in")
-      == CommandResult { exit_code: 2, stderr: "formula-map: --out would overwrite the listing\n" }
+      == CommandResult { exit_code: 2, stderr: "formula-map: --out could overwrite the listing\n" }
     expect read_file("in") == doubling
   })
 }
@@ -54,7 +54,7 @@ test "the picture can be saved, but not over the listing" with scenarios {
 test "nor is it saved over a listing that came through a pipe" with scenarios {
   with_tool(() => {
     expect run_command("-o in", input: doubling)
-      == CommandResult { exit_code: 2, stderr: "formula-map: --out would overwrite the listing\n" }
+      == CommandResult { exit_code: 2, stderr: "formula-map: --out could overwrite the listing\n" }
     expect read_file("in") == doubling
     expect run_command("-o in", input: doubling.replace("5", "7")).exit_code == 2
     expect read_file("in") == doubling

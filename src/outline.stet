@@ -23,3 +23,8 @@ pub fn write(map: FormulaMap) -> Text {
 
   lines.map(line => "{printf.replace_control_chars(line)}\n").join("")
 }
+
+// Whether an outline could begin with this line.
+pub fn is_first_line(line: [u8]) -> Bool {
+  line.first() is some('0'..='9') and line.contains(" circular reference")
+}

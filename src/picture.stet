@@ -42,6 +42,9 @@ pub fn draw(map: FormulaMap, title: Str) -> Text {
   page.finish(title)
 }
 
+// Whether a picture could begin with this line.
+pub fn is_first_line(line: [u8]) -> Bool { line.starts_with("<svg ") }
+
 fn edge_of(arrow: Arrow) -> Edge {
   Edge {
     from: arrow.source,

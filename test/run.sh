@@ -30,6 +30,8 @@ ln -s listing link
 expect_exit 2 "$PROGRAM" listing -o link
 expect_exit 2 "$PROGRAM" -o listing < listing
 cat listing | expect_exit 2 "$PROGRAM" -o listing
+sort -r listing | expect_exit 2 "$PROGRAM" -o listing
+sort -r listing | expect_exit 2 "$PROGRAM" /dev/stdin -o listing
 cmp listing original
 
 expect_exit 2 "$PROGRAM" missing

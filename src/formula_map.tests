@@ -26,10 +26,20 @@ test "every cell and reference is read as it was meant, however it's spelled" (s
       :heading => expect book.content(cell) == :text
       :formula(terms) => {
         pattern = book.patterns[book.pattern_at(cell) else panic("a formula wasn't read as one")]
-        expect pattern.untraced().size == terms.count(term => term is :unknown)
+        expect pattern.untraced().size == terms.count(term => term.is_untraced())
         expect pattern.operands().map(found => (found.reference.at(cell), found.role.is_dependence))
           == sample.references(cell).map(((call, range)) => (range.area(), call.depends_on_cells))
       }
+    }
+  }
+}
+
+test "two formulas match exactly when one is a copy of the other" (seed: u64) {
+  (sample, map) = random_map(seed)
+  formulas = sample.formulas()
+  for a in formulas {
+    for b in formulas.filter(other => other.sheet == a.sheet) {
+      expect (map.book.pattern_at(a) == map.book.pattern_at(b)) == sample.is_copy(a, b)
     }
   }
 }
@@ -56,7 +66,7 @@ test "every reference has its arrows, and no arrow is made up" (seed: u64) {
   for cell in sample.formulas() {
     reader = map.home(cell) else panic("a formula has no block")
     expect map.arrows.any(arrow => arrow.reader == reader and arrow.use is :unknown)
-      == sample.terms(cell).has(:unknown)
+      == sample.terms(cell).any(term => term.is_untraced())
 
     for (_, range) in sample.references(cell) {
       area = range.area()

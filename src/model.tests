@@ -21,8 +21,13 @@ pub table Call | depends_on_cells: Bool {
   rows         | false
 }
 
-// A `decoy` only looks like a reference, and an `unknown` is a name that isn't defined.
-pub type Term = range(Call, Range) | decoy | unknown
+// A `decoy` only looks like a reference, and an `unknown` is a name that isn't defined. `elsewhere`
+// is a range that follows one of the `untraced_sheets`.
+pub type Term = range(Call, Range) | decoy | unknown | elsewhere(Text, Range)
+
+const untraced_sheets: List<Text> = ["Jan:Dec!", "Q1:Q4!", "'Jan 26:Dec 26'!", "#REF!"]
+
+pub fn Term.is_untraced(self) -> Bool { self is :unknown | :elsewhere(_, _) }
 
 pub type Entry = number | heading | formula(List<Term>)
 pub data Model { entries: Map<Address, Entry> }
@@ -69,6 +74,10 @@ fn random_term(edit rng: Rng, origin: (Int, Int)) -> Term {
     0 => :decoy
     1 => :unknown
     2..=6 => :range(Call.all[rng.below(Call.all.size)], random_range(edit rng, origin))
+    7 => :elsewhere(untraced_sheets[rng.below(untraced_sheets.size)], Range {
+      ..random_range(edit rng, origin),
+      sheet: 0,
+    })
     else => :range(:sum, random_range(edit rng, origin))
   }
 }
@@ -103,15 +112,20 @@ fn Ends.moved(self, distance: Int) -> Ends {
   if is_in_order { Ends { low: a, high: b } } else { Ends { low: b, high: a } }
 }
 
+fn Range.copied(self, down: Int, across: Int) -> Range {
+  Range {
+    sheet: @sheet,
+    rows: @rows.map(ends => ends.moved(down)),
+    columns: @columns.map(ends => ends.moved(across)),
+  }
+}
+
 fn Entry.copied(self, down: Int, across: Int) -> Entry {
   :formula(terms) = self else return self
-  :formula(terms.map(term => {
-    :range(call, Range { sheet, rows, columns }) = term else return term
-    :range(call, Range {
-      sheet,
-      rows: rows.map(ends => ends.moved(down)),
-      columns: columns.map(ends => ends.moved(across)),
-    })
+  :formula(terms.map(term => match term {
+    :range(call, range) => :range(call, range.copied(down, across))
+    :elsewhere(sheets, range) => :elsewhere(sheets, range.copied(down, across))
+    :decoy | :unknown => term
   }))
 }
 

@@ -68,6 +68,7 @@ fn Writer.term(edit self, term: Term, home: Address) -> Text {
   match term {
     :decoy => @spaced(["LOG10", "(", "1E5", ")", "&"]) + `"say ""A1 : B2"""`
     :unknown => @spaced(["Q1_total"])
+    :elsewhere(sheets, range) => @spaced(["SUM", "(", sheets] + @corners(range, []) + [")"])
     :range(call, range) => {
       (before, after): (List<Text>, List<Text>) = match call {
         :sum => (["SUM", "("], [")"])
@@ -118,18 +119,20 @@ fn Writer.define(edit self, range: Range) -> Text {
   name
 }
 
-// Any two opposite corners will do, and the second may repeat the sheet.
 fn Writer.in_a1(edit self, range: Range, is_at_home: Bool) -> List<Text> {
+  if is_at_home and @flip() { return @corners(range, []) }
+  [@sheet(range.sheet), "!"] + @corners(range, [@sheet(range.sheet), "!"])
+}
+
+// Any two opposite corners will do, and the second may repeat the sheet.
+fn Writer.corners(edit self, range: Range, sheet_prefix: [Text]) -> List<Text> {
   (left, right) = @either_way(range.columns, letters)
   (top, bottom) = @either_way(range.rows, row => "{row}")
-  has_sheet = not is_at_home or @flip()
-  var words: List<Text> = if has_sheet { [@sheet(range.sheet), "!"] } else { [] }
-  words.push(left + top)
-
+  var words: List<Text> = [left + top]
   is_one_cell = left == right and top == bottom and not left.is_empty() and not top.is_empty()
   if is_one_cell and @flip() { return words }
   words.push(":")
-  if has_sheet and @flip() { words.append([@sheet(range.sheet), "!"]) }
+  if @flip() { words.extend(sheet_prefix) }
   words + [right + bottom]
 }
 

@@ -31,7 +31,8 @@ Reading
   operator, a stray character or an intersection (`B:B 1:1`). Its grammar isn't otherwise checked.
 - A defined name counts as its cells, so `Rate` matches `$B$1`, and `First:Last` is the range between.
 - An undefined name, `#REF!`, INDIRECT, OFFSET, a table's column, a run of sheets and a range with a
-  calculated end (`A1:INDEX(A:A,9)`) each get an arrow from a "can't be traced" card.
+  calculated end (`A1:INDEX(A:A,9)`) each get an arrow from a "can't be traced" card. The card
+  for `Jan:Dec!B2` is named after the sheets, and the address moves with each copy like any other.
 - `-o` is refused if it names the listing's file. If the listing comes from standard input or a pipe,
   its source isn't known, so `-o` only replaces an empty file, an SVG or an earlier outline.
 

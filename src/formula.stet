@@ -19,8 +19,9 @@ pub table Role | is_dependence: Bool {
 pub data Operand { reference: Reference, role: Role }
 
 // `untraced` refers to cells that the listing can't identify, as an undefined name, #REF! and
-// INDIRECT do. `plain` is a number, a string, a function, an operator or a bracket.
-pub type Token = plain(Text) | operand(Operand) | untraced(Text)
+// INDIRECT do. An `address` follows untraced sheets, as B2 does in Jan:Dec!B2, and changes when
+// it's copied. `plain` is a number, a string, a function, an operator or a bracket.
+pub type Token = plain(Text) | operand(Operand) | untraced(Text) | address(Reference)
 
 // The untraced token for a range that has a calculated end, as in A1:INDEX(A:A,9).
 pub const unknown_range = ":"
@@ -46,7 +47,12 @@ pub fn parse(source: Str, edit names: Scope, home: Address) -> Pattern {
   var calls = List<Text>()  // The token before each bracket that's open.
   while input.skip_to_token() is not none {
     if notation.read_reference(edit input, edit names, home) is some(reference) {
-      add_operand(edit tokens, Operand { reference, role: role_within(calls.last() else "") })
+      if tokens.last() is some(:untraced(sheets)) and sheets.ends_with("!") {
+        tokens.push(:address(reference))
+      } else {
+        add_operand(edit tokens, Operand { reference, role: role_within(calls.last() else "") })
+      }
+
       continue
     }
 
@@ -119,8 +125,8 @@ fn check_operators(tokens: [Token]) {
   for i in 1..tokens.size {
     is_intersection = match (tokens[i - 1], tokens[i]) {
       (:plain(")"), :plain("(")) => not has_lambda  // LAMBDA(x,x+1)(A1) is a call.
-      (:operand(_), :plain("(")) => true
-      (:operand(_) | :plain(")"), next) => next is :operand(_) or next.is_word()
+      (:operand(_) | :address(_), :plain("(")) => true
+      (:operand(_) | :address(_) | :plain(")"), next) => next is :operand(_) or next.is_word()
       (before, :operand(_)) => before.is_word()
       else => false
     }
@@ -168,7 +174,7 @@ fn bare_length(argument: [Token]) -> Int {
       :plain("(") => depth += 1
       :plain(")") if depth > 0 => depth -= 1
       :plain(")" | "," | ";") => if depth == 0 { return at }
-      :untraced(_) => return at
+      :untraced(_) | :address(_) => return at
       :plain(_) => return 0
     }
   }
@@ -218,11 +224,17 @@ fn read_error_value(edit input: Scanner) -> Token {
     }
   }
 
-  :untraced(read_after_sheet(edit input).upper_ascii())
+  start = input.offset()
+  _ = input.eat("#")
+  _ = input.eat_chars_while(is_word_char)
+  if input.eat("!") { skip_name_on_sheet(edit input) }
+  :untraced(input.text_since(start).upper_ascii())
 }
 
-fn read_after_sheet(edit input: Scanner) -> Text {
-  input.eat_chars_while(c => is_word_char(c) or c is '$' | ':' | '#' | '!')
+// Skips what follows the sheet in Old!Rate or Old!#REF!. An address is left for a token of its own.
+fn skip_name_on_sheet(edit input: Scanner) {
+  if notation.starts_address(input) { return }
+  _ = input.eat_chars_while(c => is_word_char(c) or c is '#' | '!')
 }
 
 // Reads a function, a name, a table's column such as Assets[Cost], or a run of sheets.
@@ -236,7 +248,7 @@ fn read_name(edit input: Scanner) -> Token {
     _ = input.eat_chars_while(is_word_char)
   }
 
-  if input.eat("!") { _ = read_after_sheet(edit input) }
+  if input.eat("!") { skip_name_on_sheet(edit input) }
 
   name = unicode.upper(input.text_since(start))
   is_function = input.skip_to_token() == '('
@@ -284,6 +296,7 @@ pub fn Pattern.formula_at(self, home: Address, names: Scope) -> Text {
   for token in @tokens {
     match token {
       :plain(text) | :untraced(text) => formula.add(text)
+      :address(reference) => formula.add(reference.a1(home))
       :operand(Operand { reference, .. }) => {
         if reference.sheet != home.sheet { formula.add(names.sheet_prefix(reference.sheet)) }
         formula.add(reference.a1(home))

@@ -66,9 +66,22 @@ test "strings, numbers and functions aren't references" {
 }
 
 test "references that can't be followed are kept" {
-  name = each("RATE", "#REF!", "#REF!B2", "OLD!#REF!", "Q1:Q4!B2", "'A 1:A 9'!B2", "T[[#ALL],[A1]]")
+  name = each("RATE", "#REF!", "#REF!#REF!", "OLD!#REF!", "OLD!RATE", "T[[#ALL],[A1]]")
   expect pattern("C2", "SUM({name})+1").untraced() == [name]
   expect pattern("C2", `INDIRECT("B2")`).untraced() == ["INDIRECT"]
+}
+
+test "an address on sheets that can't be followed moves when it's copied" {
+  sheets = each("#REF!", "Q1:Q4!", "'A 1:A 9'!")
+  found = pattern("C2", "SUM({sheets}$B$2:C9)")
+  expect found.untraced() == [sheets] and found.operands().is_empty()
+  expect found.formula_at(cell("D3"), two_sheets()) == "=SUM({sheets}$B$2:D10)"
+  expect pattern("C2", "{sheets}B:B 1:1") fails Problem.intersection
+}
+
+test "a range's second end moves, though its first can't be followed" {
+  first = each("#REF!", "Old!Rate")
+  expect pattern("C2", "SUM({first}:B2)") == pattern("C3", "SUM({first}:B3)")
 }
 
 test "a colon joins names and ranges into one range" {

@@ -18,17 +18,27 @@ pub fn read_reference(edit input: Scanner, edit names: Scope, home: Address) -> 
   sheet_name = read_sheet_prefix(edit ahead)
   if sheet_name is none and starts_run_of_sheets(input) { return none }
 
-  first = try read_corner(edit ahead)
-  second = read_second_corner(edit ahead, first, sheet_name)
-  if second is none and (first.row is none or first.column is none) { return none }
-
-  last = second else first
+  (first, last) = try read_corners(edit ahead, sheet_name)
   input = ahead
   Reference {
     sheet: if sheet_name is some(name) { names.sheet_number(name) } else { home.sheet },
     rows: extent_between(first.row, last.row, home.row, grid.last_row),
     columns: extent_between(first.column, last.column, home.column, grid.last_column),
   }
+}
+
+// Whether a cell or a range comes next, with no sheet before it.
+pub fn starts_address(input: Scanner) -> Bool {
+  var ahead = input
+  read_corners(edit ahead, none) is not none
+}
+
+// A single cell is both corners.
+fn read_corners(edit input: Scanner, sheet_name: Text?) -> (Corner, Corner)? {
+  first = try read_corner(edit input)
+  second = read_second_corner(edit input, first, sheet_name)
+  if second is none and (first.row is none or first.column is none) { return none }
+  (first, second else first)
 }
 
 fn extent_between(first: Written?, last: Written?, home: Int, sheet_end: Int) -> Extent {

@@ -54,3 +54,6 @@ test "a circle is shown by its cells" {
 
 expect not outlined(["A1 \u{1b}[2J Tax\nA2 =1"]).contains("\u{1b}")
 expect outlined(["B1 =SUM(A1:INDEX(A:A,3))"]).contains("unknown cells: Calculated range (B1)")
+
+expect outlined([fill("B1:B2", "=SUM(A#:A$9)"), "B3 5", "B4 =SUM(A4:A$9)"])
+  .contains("B3 is typed: 5, instead of =SUM(A3:A$9)\n")

@@ -1,4 +1,7 @@
+import scan
 import ./helpers { area, cell }
+import ./notation
+import ./scope { Scope }
 
 fn plain(position: Int) -> Written { Written { position, is_fixed: false } }
 
@@ -18,6 +21,19 @@ test "a running total's range stretches as it's copied" {
   expect so_far.a1(cell("C9")) == "B$2:B9"
   expect so_far.a1(cell("A9")) == "#REF!"
   expect so_far.sweep(area("C2:D9")) == area("B2:C9")
+}
+
+test "a range is written from its top left, and reads back as itself" {
+  ends = [plain(2), plain(9), pinned(1), pinned(5)]
+  rows = Extent.of(ends[each(0..4)], ends[each(0..4)], 4)
+  columns = Extent.of(ends[each(0..4)], ends[each(0..4)], 4)
+  range = Reference { sheet: 0, rows, columns }
+  home = cell(each("D4", "G7", "J10"))
+  text = range.a1(home)
+  expect cell(text.replace("$", "").cut(':').0) == range.at(home).first()
+
+  var input = scan.new(text), names = Scope.new()
+  expect notation.read_reference(edit input, edit names, home) == range
 }
 
 test "a sweep is exactly the cells that some copy refers to" {

@@ -34,3 +34,16 @@ test "a position is still one in brackets, but not once it's calculated with" {
   expect chains(each("B2 =INDEX(B1:B3*2,0)", "B2 =INDEX((B1:B3)*2,0)", "B2 =INDEX(A:A,B2)"))
     == "B2>B2"
 }
+
+test "a balance that looks up the previous closing balance isn't circular" {
+  opening =
+    each("=VLOOKUP(A#-1,$A$2:$C$5,3,FALSE)", "=XLOOKUP(A#-1,A:A,C:C)", "=LOOKUP(A#-1,$A$2:$C$5)")
+  expect chains(fill("A2:A5", "#") + fill("B3:B5", opening) + fill("C2:C5", "=B#+5")) == ""
+}
+
+test "nor is one that takes its own row of a column" {
+  expect chains(fill("B3:B5", "=C~") + fill("C2:C5", each("=@B:B+5", "=@$B$2:$B$5+5"))) == ""
+  expect chains("B2 =@B2") == "B2>B2"
+}
+
+expect chains(`A1 =CELL("filename",A1)`) == ""

@@ -12,13 +12,20 @@ pub data Ends { low: Part, high: Part }
 // A whole column has no rows, and a whole row has no columns.
 pub data Range { sheet: Int, rows: Ends?, columns: Ends? }
 
-// The function that a range is given to.
+// What's done with a range. A formula is only known to depend on a cell if it needs that cell's
+// value whatever the other cells hold, so it isn't if it picks one out, or only asks where it is.
 pub table Call | depends_on_cells: Bool {
   sum          | true
   bare         | true
   lookup       | true
+  keys         | true
+  wanted       | true
+  contents     | true
   index        | false
+  lookup_table | false
+  results      | false
   rows         | false
+  about        | false
 }
 
 // A `decoy` only looks like a reference, and an `unknown` is a name that isn't defined. `elsewhere`

@@ -2,17 +2,18 @@
 import random { Rng }
 import unicode
 import ./grid { Address }
-import ./model { Ends, Model, Part, Range, Term }
+import ./model { Call, Ends, Model, Part, Range, Term }
 
 const sheet_choices: List<Text> = ["Tab", "Q1", "2026", "Année", "Bob's K-1 (old)", "Yes! B2"]
 const alphabet = "ABCDEFGHIJKLMNOPQRSTUVWXYZ"
 
-// `definitions` are the lines for the names that have been used.
-data Writer { rng: Rng, sheet_names: List<Text>, definitions: List<Text> = [] }
+// `definitions` are the lines for the names that have been used. `variant` picks one of a call's
+// templates for the whole workbook, so that copies stay copies.
+data Writer { rng: Rng, variant: Size, sheet_names: List<Text>, definitions: List<Text> = [] }
 
 pub fn listing_of(sample: Model, seed: u64) -> Text {
   var rng = random.stream(seed, 1)
-  var writer = Writer { sheet_names: rng.sample(sheet_choices, 2), rng }
+  var writer = Writer { variant: rng.below(12), sheet_names: rng.sample(sheet_choices, 2), rng }
   var lines = writer.sheet_names.map(name => "[{name}]"), sheet = 1, cells = sample.entries.keys()
   writer.rng.shuffle(edit cells)
   for at in cells {
@@ -70,17 +71,33 @@ fn Writer.term(edit self, term: Term, home: Address) -> Text {
     :unknown => @spaced(["Q1_total"])
     :elsewhere(sheets, range) => @spaced(["SUM", "(", sheets] + @corners(range, []) + [")"])
     :range(call, range) => {
-      (before, after): (List<Text>, List<Text>) = match call {
-        :sum => (["SUM", "("], [")"])
-        :bare => (["2", "*"], [])
-        :lookup => (["MATCH", "(", "0", ","], [")"])
-        :index => (["INDEX", "("], [",", "1", ")"])
-        :rows => (["ROWS", "("], [")"])
-      }
-
-      @spaced(before + @reference(range, home.sheet) + after)
+      choices = templates(call).split('|').list()
+      words = choices[@variant % choices.size].words().list()
+      cells = @reference(range, home.sheet)
+      words
+        .map(word => match word {
+          "#" => @spaced(cells)
+          _ if word.starts_with("\"") => copy word
+          else => @spaced([word])
+        })
+        .join("")
     }
   }
+}
+
+// The ways to write a call, with # in place of the range.
+table templates(call: Call) -> Str {
+  :sum          => "SUM ( # )"
+  :bare         => "2 * #"
+  :lookup       => "MATCH ( 0 , # )"
+  :keys         => "XLOOKUP ( 1 , # , 2 )|_xlfn.XLOOKUP ( MAX ( 1 , 2 ) , # , 2 )"
+  :wanted       => "VLOOKUP ( # , 1 , 2 )|VLOOKUP ( 0 , \{1,2} , # )|INDEX ( \{1,2} , # )"
+  :contents     => `CELL ( "contents" , # )|CELL ( "type" , # )`
+  :index        => "INDEX ( # , 1 )"
+  :lookup_table => "VLOOKUP ( MAX ( 1 , 2 ) , # , 2 )|HLOOKUP ( \{1,2} ; # ; 2 )|LOOKUP ( 1 , # )"
+  :results      => "XLOOKUP ( 1 , 2 , # )|_xlfn.XLOOKUP ( 1 , 2 , ( # ) , 0 )|LOOKUP ( 1 , 2 , # )"
+  :rows         => "ROWS ( # )|COLUMN ( # )|AREAS ( # )|_xlfn.SHEET ( # )"
+  :about        => `CELL ( "Row" , # )|CELL ( "filename" , # )|ISFORMULA ( # )|ISREF ( # )`
 }
 
 fn is_fixed(part: Ends?) -> Bool {

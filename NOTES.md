@@ -4,11 +4,13 @@
 - SPEC.md gives no format for the listing. This program reads one cell on each line.
 - SPEC.md merges cells "only when their formulas match", but a column of typed inputs has no
   formulas. It's shown as one input block, and never as a copied one.
-- Without calculating, it isn't always known what a cell depends on. Both branches of an IF count,
-  and so does all of a range, even a lookup's table. The first argument of INDEX, OFFSET, ROW, ROWS,
-  COLUMN and COLUMNS doesn't if it only names cells, since sound running balances are written with
-  those. So a circle that only closes through INDEX, OFFSET, INDIRECT or something else that can't be
-  traced isn't reported.
+- Without calculating, it isn't always known what a cell depends on. SPEC.md only forbids false
+  alarms, so a range doesn't count where a formula picks one cell out of it (INDEX, a lookup's table
+  or results, `@B:B`) or only asks where it is (ROW, ROWS, OFFSET, CELL and the like). So a real
+  circle that closes only through those, or through something that can't be traced, isn't reported,
+  even `=INDEX(B1:B3,2)` in B2. Should such a case be shown as "may be circular"?
+- Both branches of an IF or a CHOOSE do count, and so do all of SUMIF's ranges, so a circle may be
+  reported that today's values never take. Should it be? Leaving them out would hide real mistakes.
 
 ## Rules that must always hold
 1. Two cells are shown as copies only if copying one's formula onto the other gives the other's
@@ -16,7 +18,7 @@
 2. Every formula is in exactly one block.
 3. Every reference is an arrow or a loop on its block, and no arrow is made up.
 4. My running balance is never called circular unless actual cells depend on themselves, and cells
-   that do are always called circular.
+   that are known to (see the open questions) are always called circular.
 5. A number typed inside a block's rectangle is called out, and never counted as a copy.
 6. The picture can be read: no card hides another, no arrow runs through a card, and nothing in my
    workbook's text can break it.
@@ -56,7 +58,7 @@ Blocks and arrows
 - References with the same use between the same two blocks share an arrow.
 - A running balance is a range that stretches as it's copied, or a reference to another row (or
   column) of its own block, or of a block that's calculated from it.
-- Any other range is a total, unless a lookup function, MATCH or INDEX takes it.
+- Any other range is a total, unless a lookup function, MATCH, INDEX or `@` takes it.
 - A final figure is a formula block that no other block reads.
 
 The picture

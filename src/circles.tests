@@ -42,7 +42,8 @@ test "a balance that looks up the previous closing balance isn't circular" {
 }
 
 test "nor is one that takes its own row of a column" {
-  expect chains(fill("B3:B5", "=C~") + fill("C2:C5", each("=@B:B+5", "=@$B$2:$B$5+5"))) == ""
+  closing = each("=@B:B+5", "=@$B$2:$B$4+5", "=_xlfn.SINGLE(B:B)+5")
+  expect chains("B3 =C2\nB4 =C3\nC2 {closing}\nC3 {closing}\nC4 {closing}") == ""
   expect chains("B2 =@B2") == "B2>B2"
 }
 

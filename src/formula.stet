@@ -7,8 +7,8 @@ import ./notation { digits, is_word_char }
 import ./reference { Reference }
 import ./scope { Scope }
 
-// What a formula does with a reference. ROWS and OFFSET only use its position, and INDEX reads just
-// one of its cells, so the formula isn't known to depend on any one of them.
+// What a formula does with a reference. ROWS and OFFSET only use its position, and INDEX or a
+// lookup picks out one of its cells, so the formula isn't known to depend on any one of them.
 pub table Role | is_dependence: Bool {
   value        | true
   searched     | true
@@ -76,7 +76,8 @@ pub fn parse(source: Str, edit names: Scope, home: Address) -> Pattern {
 
   if not calls.is_empty() { fail Problem.unbalanced }
   check_operators(tokens)
-  mark_first_arguments(edit tokens)
+  mark_arguments(edit tokens)
+  mark_own_rows(edit tokens)
   Pattern { tokens }
 }
 
@@ -147,19 +148,57 @@ table role_within(function: Str) -> Role {
   else                => :value
 }
 
-table first_argument_role(function: Str) -> Role? {
-  "ROW" or "ROWS" or "COLUMN" or "COLUMNS" or "OFFSET" => :position
-  "INDEX" => :indexed
-  else    => none
+// Arguments count from 0.
+table argument_role(function: Str, argument: Int) -> Role? {
+  "ROW" or "ROWS" or "COLUMN" or "COLUMNS" | 0      => :position
+  "OFFSET" or "AREAS" or "SHEET" or "SHEETS" | 0    => :position
+  "ISREF" or "ISFORMULA" or "FORMULATEXT"  | 0      => :position
+  "CELL"                                   | 1      => :position
+  "INDEX" or "SINGLE"                      | 0      => :indexed
+  "VLOOKUP" or "HLOOKUP"                   | 1      => :indexed
+  "LOOKUP"                                 | 1 or 2 => :indexed
+  "XLOOKUP"                                | 2      => :indexed
+  _                                        | _      => none
 }
 
-fn mark_first_arguments(edit tokens: [Token]) {
-  for at in 1..tokens.size {
-    if tokens[at] is not :plain("(") { continue }
-    :plain(function) | :untraced(function) = tokens[at - 1] else continue
-    role = first_argument_role(function) else continue
+// A bracket that's open, and which of its arguments has been reached.
+data OpenCall { function: Text, argument: Int = 0 }
+
+fn mark_arguments(edit tokens: [Token]) {
+  var calls = List<OpenCall>()
+  for at in 0..tokens.size {
+    match tokens[at] {
+      :plain("(" | "\{") => calls.push(OpenCall { function: function_before(tokens, at) })
+      :plain("," | ";") => if edit calls.last() is some(call) { call.argument += 1 }
+      :plain(")" | "}") => {
+        _ = calls.pop()
+        continue
+      }
+      else => continue
+    }
+
+    call = calls.last() else continue
+    role = argument_role(call.function, call.argument) else continue
     for edit token in tokens[at + 1..at + 1 + bare_length(tokens[at + 1..])] {
       if edit token is :operand(operand) { operand.role = role }
+    }
+  }
+}
+
+// CELL is left out when it's asked about the cell's value, since then it's like any other function.
+fn function_before(tokens: [Token], bracket: Int) -> Text {
+  some(:plain(name) | :untraced(name)) = tokens.get(bracket - 1) else return ""
+  asks_for_value = tokens.get(bracket + 1) is some(:plain(question))
+    and question.upper_ascii() is `"CONTENTS"` | `"TYPE"`
+  if name == "CELL" and asks_for_value { "" } else { name }
+}
+
+// @B:B picks out the one cell that's level with the formula.
+fn mark_own_rows(edit tokens: [Token]) {
+  for at in 1..tokens.size {
+    if tokens[at - 1] is not :plain("@") { continue }
+    if edit tokens[at] is :operand(operand) and operand.reference.is_range() {
+      operand.role = :indexed
     }
   }
 }
@@ -250,7 +289,8 @@ fn read_name(edit input: Scanner) -> Token {
 
   if input.eat("!") { skip_name_on_sheet(edit input) }
 
-  name = unicode.upper(input.text_since(start))
+  // A saved workbook has this prefix on the newer functions.
+  name = unicode.upper(input.text_since(start)).trim_prefix("_XLFN.")
   is_function = input.skip_to_token() == '('
   is_plain = if is_function { name is not "INDIRECT" | "OFFSET" } else { name is "TRUE" | "FALSE" }
   if is_plain { :plain(name) } else { :untraced(name) }

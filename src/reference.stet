@@ -62,6 +62,11 @@ pub fn Extent.is_offset(self) -> Bool {
   [@start, @end].any(end => end is :relative(distance) and distance != 0)
 }
 
+// Whether it's written with two different ends.
+pub fn Reference.is_range(self) -> Bool {
+  @rows.start != @rows.end or @columns.start != @columns.end
+}
+
 // The part that copying in this direction can move.
 pub fn Reference.extent(self, direction: Direction) -> Extent {
   if direction is :down { @rows } else { @columns }

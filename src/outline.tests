@@ -57,3 +57,9 @@ expect outlined(["B1 =SUM(A1:INDEX(A:A,3))"]).contains("unknown cells: Calculate
 
 expect outlined([fill("B1:B2", "=SUM(A#:A$9)"), "B3 5", "B4 =SUM(A4:A$9)"])
   .contains("B3 is typed: 5, instead of =SUM(A3:A$9)\n")
+
+test "a typed 2000 at the top of a column is called out, and doesn't name it" {
+  text =
+    outlined(["B1 Children\nC1 Credit\nC2 2000", fill("B2:B5", "1"), fill("C3:C5", "=B#*2000")])
+  expect text.contains(each("Credit (C2:C5): final figure", "C2 is typed: 2000"))
+}

@@ -29,3 +29,8 @@ test "a heading that's far away, or on another sheet, isn't borrowed" {
   expect named("B5", ["B1 Tax\nB5 1"]) == "|"
   expect named("B2", ["B2 1\nOther!B1 Tax"]) == "|"
 }
+
+test "a year is a heading at the very top of a column, or in a row of years" {
+  expect named("B2:B3", ["B1 2026", fill("B2:B3", "1")]) == "2026|"
+  expect named("C3:C4", ["B1 Plan\nC1 Plan\nB2 2026\nC2 2027", fill("B3:C4", "1")]) == "2027|"
+}

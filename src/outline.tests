@@ -1,3 +1,4 @@
+import random
 import ./helpers { fill }
 import ./listing
 
@@ -62,4 +63,15 @@ test "a typed 2000 at the top of a column is called out, and doesn't name it" {
   text =
     outlined(["B1 Children\nC1 Credit\nC2 2000", fill("B2:B5", "1"), fill("C3:C5", "=B#*2000")])
   expect text.contains(each("Credit (C2:C5): final figure", "C2 is typed: 2000"))
+}
+
+test "under a heading, the size of an amount changes nothing else in the map" (seed: u64) {
+  var rng = random.new(seed)
+  (amount, row) = (1850 + rng.below(300), 2 + rng.below(5))
+  column = each("A", "B")
+  rows = fill("A2:A6", "5") + fill("B2:B6", "=A#*2")
+  others = rows.lines().filter(line => not line.starts_with("{column}{row} ")).join("\n")
+  sheet: List<Text> = ["A1 Cost\nB1 Tax\nA7 =SUM(A2:A6)", others]
+  expect outlined(sheet + ["{column}{row} {amount}"])
+    == outlined(sheet + ["{column}{row} 7777"]).replace("7777", "{amount}")
 }

@@ -64,6 +64,8 @@ Blocks and arrows
 The picture
 - A column is named by the nearest text or year above it, and a row or a cell by the text to its left.
   A heading doesn't reach across three empty rows or columns. A block with none shows its address.
+- A whole number from 1900 to 2100 is a year heading if the cell above it is empty, or if it has
+  text above it and another such number beside it.
 - An input sits just above the first step that needs it, so not all inputs are in the top row.
 - Text that's too long is shortened, and a control character or a direction mark is shown as �.
 - A card shows three callouts, and the list at the foot shows them all.

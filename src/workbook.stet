@@ -38,9 +38,18 @@ pub fn Workbook.is_typed_number(self, address: Address) -> Bool {
   }
 }
 
-// Whether the cell is a number such as 2026 at the top of a column of figures.
+// Whether the cell is a number such as 2026 at the top of a column of figures. Right under a
+// heading it's more likely to be an amount, unless it's in a row of years.
 pub fn Workbook.is_year_heading(self, address: Address) -> Bool {
-  @source(address).to_int() is some(1900..=2100) and not @is_figure(address.step(:down, -1))
+  @could_be_year(address) and match @content(address.step(:down, -1)) {
+    none => true
+    some(:text) => address.neighbors(:across).any(beside => @could_be_year(beside))
+    some(:number | :formula(_)) => false
+  }
+}
+
+fn Workbook.could_be_year(self, address: Address) -> Bool {
+  @source(address).to_int() is some(1900..=2100)
 }
 
 // Every cell that isn't empty, a line at a time.

@@ -15,6 +15,8 @@ test "a typed number or an edited formula interrupts a column or a running balan
   expect column_with(each("=B#*2", "=C~+B#"), each("14", "=10+4", "=B5*2+1", "=C4+C4*B5")) == "C5"
 }
 
+expect column_with("=B#*2", each("−5", "¥500", "$\u{a0}5", "1 200,50")) == "C5"
+
 test "a blank, a heading or a subtotal only divides a column" {
   expect column_with("=B#*2", each("", "Second half", "=SUM(C2:C4)", "=C3+C4", "=SUM(C6:C9)")) == ""
 }
@@ -72,7 +74,8 @@ test "a total below a column, or a year above it, isn't odd" {
 
 test "the zeros under a staircase of copies aren't odd" {
   copies = ["B2:E2", "C3:E3", "D4:E4", "E5"].map(cells => fill(cells, "=$A#*@$1"))
-  zeros = ["B3", "B4:C4", "B5:D5"].map(cells => fill(cells, "0"))
+  zero = each("0", "$0.00")
+  zeros = ["B3", "B4:C4", "B5:D5"].map(cells => fill(cells, zero))
   expect odd([fill("A2:A5", "7"), fill("B1:E1", "3")] + copies + zeros) == ""
 }
 

@@ -1,3 +1,4 @@
+import random
 import ./helpers { area, fill }
 import ./listing
 
@@ -77,6 +78,27 @@ test "the zeros under a staircase of copies aren't odd" {
   zero = each("0", "$0.00")
   zeros = ["B3", "B4:C4", "B5:D5"].map(cells => fill(cells, zero))
   expect odd([fill("A2:A5", "7"), fill("B1:E1", "3")] + copies + zeros) == ""
+}
+
+// A number as a spreadsheet might show it, in some country.
+fn formatted(thousands: [Str], seed: u64) -> Text {
+  var rng = random.new(seed)
+  space = ["", " ", "\u{a0}", "\u{202f}"][rng.below(4)]
+  separator = ["", ",", "'", "’", space][rng.below(5)]
+  digits = thousands.join(separator) + ["", ".00"][rng.below(2)]
+  unit = ["", "%", "$", "€", "£", "¥", "₹", "₩", "¢"][rng.below(9)]
+  amount = if rng.below(2) == 0 { "{unit}{space}{digits}" } else { "{digits}{space}{unit}" }
+  ["#", "-#", "−#", "+#", "(#)", "#-"][rng.below(6)].replace("#", amount)
+}
+
+test "a number is odd, or isn't, whatever its format" (seed: u64) {
+  expect column_with("=B#*2", formatted(["12", "500"], seed)) == "C5"
+
+  // In a grid's corner, only a number other than zero is.
+  board: List<Text> = [fill("A2:A4", "7"), fill("B1:D1", "3"), fill("B2:D3", "=$A#*@$1")]
+  last_row = fill("C4:D4", "=$A#*@$1")
+  expect odd(board + [last_row, "B4 {formatted(["12", "500"], seed)}"]) == "B4"
+  expect odd(board + [last_row, "B4 {formatted(["0"], seed)}"]) == ""
 }
 
 test "numbers typed over any one or two cells of a grid are found" {

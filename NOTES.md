@@ -29,6 +29,8 @@ Reading
 - Spacing and case don't matter in a formula, outside its strings. `A1+B1` doesn't match `B1+A1`,
   nor `0.5` match `0.50`.
 - A word before a bracket is a function, even if it's also a defined name, or a cell such as LOG10.
+- A number may have a sign or brackets, any currency's symbol or `%`, and commas, spaces or
+  apostrophes between its thousands. A date is all digits. `USD 5`, `15-Apr-26` and `-` are text.
 - A cell that's listed twice is refused. So is a formula with an unclosed bracket or quote, a final
   operator, a stray character or an intersection (`B:B 1:1`). Its grammar isn't otherwise checked.
 - A defined name counts as its cells, so `Rate` matches `$B$1`, and `First:Last` is the range between.

@@ -1,6 +1,6 @@
 // Reads the text listing of a workbook. README.md describes the format.
 import scan
-import unicode
+import ./amounts
 import ./formula { Pattern }
 import ./grid { Address }
 import ./notation
@@ -125,12 +125,7 @@ fn Reader.number_pattern(edit self, take pattern: Pattern) -> Int {
   @book.patterns.size - 1
 }
 
-// Accepts a number as an accountant would type it, such as ($1,200.50) or 21%, and a date.
-fn is_number(source: Str) -> Bool {
-  bare = unicode.trim_where(source, c => c is ' ' | '(' | ')' | '+' | '-' | '%' | '$' | '€' | '£')
-  if not bare.bytes.any(byte => byte.is_digit()) { return false }
-  bare.replace(",", "").to_float() is not none or is_date(source)
-}
+fn is_number(source: Str) -> Bool { amounts.is_amount(source) or is_date(source) }
 
 fn is_date(source: Str) -> Bool {
   dashed = source.replace("/", "-")

@@ -33,6 +33,7 @@ expect parse("").cells.is_empty()
 test "numbers are told from text" {
   expect is_number(each("0", "-1.5", "($1,200.50)", "€9", "21 %", "1e3", "2026-04-15", "4/15/26"))
   expect not is_number(each("-", "n/a", "nan", "7a", "401(k)", "1099-MISC", "12-3456789", "Line 7"))
+  expect not is_number(each("$ -", "'26", "'261", "2025 2026", "123 45 6789"))
 }
 
 test "a bad line is reported with its number" {

@@ -1,6 +1,7 @@
 // Finds the cells that break a copied formula's pattern: numbers typed over a copy, and formulas
 // that were edited. Most of the work is in passing over cells that differ for a good reason, such
 // as inputs, opening balances and subtotals.
+import ./amounts
 import ./grid { Address, Area, Direction }
 import ./workbook { Content, Workbook }
 
@@ -191,7 +192,7 @@ fn Stretch.overhang(
 fn End.is_squared_off_by(self, book: Workbook, cell: Address) -> Bool {
   sideways = @direction.sideways()
   if not has_beside(book, @cell, sideways, @pattern) { return true }
-  has_beside(book, cell, sideways, @pattern) and book.source(cell).to_float() != 0.0
+  has_beside(book, cell, sideways, @pattern) and not amounts.is_zero(book.source(cell))
 }
 
 fn has_beside(book: Workbook, cell: Address, direction: Direction, pattern: Int) -> Bool {

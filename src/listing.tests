@@ -52,3 +52,7 @@ test "a bad line is reported with its number" {
 
 expect parse([0xff]) fails BadLine { line_number: 1, message: "the line isn't UTF-8" }
 expect parse("\nA1 =(1") fails BadLine { line_number: 2, message: "the brackets don't match" }
+
+expect parse("B1 \{=SUM(A1:A2*2)}").pattern_at(cell("B1")) == 0
+expect parse("A1 5\rA2 =A1\r").pattern_at(cell("A2")) == 0
+expect parse("[Jan ]\nA1 5\n[Total]\nA1 ='Jan '!A1").names.sheet_names.size == 2

@@ -4,7 +4,10 @@ import unicode
 import ./grid { Address }
 import ./model { Call, Ends, Model, Part, Range, Term }
 
-const sheet_choices: List<Text> = ["Tab", "Q1", "2026", "Année", "Bob's K-1 (old)", "Yes! B2"]
+const sheet_choices: List<Text> = [
+  "Tab", "Q1", "2026", "Année", "Bob's K-1 (old)", "Yes! B2", " Jan ",
+]
+
 const alphabet = "ABCDEFGHIJKLMNOPQRSTUVWXYZ"
 
 // `definitions` are the lines for the names that have been used. `variant` picks one of a call's
@@ -25,14 +28,17 @@ pub fn listing_of(sample: Model, seed: u64) -> Text {
     prefix = if at.sheet == sheet and writer.flip() { "" } else { "{writer.sheet(at.sheet)}!" }
     content = match sample.entries.get(at) {
       some(:number) => writer.one_of(["12", "1,200.50", "($3)", "6%", "2026-04-15"])
-      some(:heading) => writer.one_of(["Heading", "Line 7", `"12"`, `"=A1"`])
-      else => "={sample.terms(at).map(term => writer.term(term, at)).join("+")}"
+      some(:heading) => writer.one_of(["Heading", "Line 7", `"12"`, `"=A1"`, `"{=A1}"`, "\{Note}"])
+      else => {
+        formula = "={sample.terms(at).map(term => writer.term(term, at)).join("+")}"
+        writer.one_of([formula, formula, "\{{formula}}"])
+      }
     }
 
     lines.push("{prefix}{writer.any_case(letters(at.column))}{at.row} {content}")
   }
 
-  (lines + writer.definitions).join("\n")
+  (lines + writer.definitions).join(writer.one_of(["\n", "\r\n", "\r"]))
 }
 
 fn letters(column: Int) -> Text {

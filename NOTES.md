@@ -28,6 +28,8 @@
 Reading
 - Spacing and case don't matter in a formula, outside its strings. `A1+B1` doesn't match `B1+A1`,
   nor `0.5` match `0.50`.
+- An array formula may be in its braces, which don't matter. Nor do spaces around a sheet's name.
+- Lines end in LF or CR LF, or else all in CR.
 - A word before a bracket is a function, even if it's also a defined name, or a cell such as LOG10.
 - A number may have a sign or brackets, any currency's symbol or `%`, and commas, spaces or
   apostrophes between its thousands. A date is all digits. `USD 5`, `15-Apr-26` and `-` are text.

@@ -34,7 +34,8 @@ type Pass = names | cells
 
 pub fn parse(listing: [u8]) -> Workbook {
   var reader = Reader { book: Workbook { names: Scope.new(), patterns: [], cells: Map() } }
-  lines = (listing.strip_prefix("\u{feff}") else listing).split('\n').list()
+  text = listing.strip_prefix("\u{feff}") else listing
+  lines = text.split(if text.trim_end().has('\n') { '\n' } else { '\r' }).list()
   for pass in Pass.all {
     reader.sheet_name = default_sheet
     for index, line in lines {
@@ -106,7 +107,7 @@ fn Reader.add_cell(edit self, line: Str) {
 }
 
 fn Reader.read_cell(edit self, address: Address, source: Str) -> Cell {
-  if source.strip_prefix("=") is some(expression) {
+  if expression_in(source) is some(expression) {
     pattern = formula.parse(expression, edit @book.names, address)
     return Cell { content: :formula(@number_pattern(pattern)), source }
   }
@@ -116,6 +117,12 @@ fn Reader.read_cell(edit self, address: Address, source: Str) -> Cell {
   }
 
   Cell { content: if is_number(source) { :number } else { :text }, source }
+}
+
+// A spreadsheet shows an array formula in braces, as in {=SUM(A1:A9*2)}.
+fn expression_in(source: Str) -> Str? {
+  if source.strip_prefix("\{=") is some(rest) { return rest.strip_suffix("}") }
+  source.strip_prefix("=")
 }
 
 fn Reader.number_pattern(edit self, take pattern: Pattern) -> Int {

@@ -100,7 +100,7 @@ fn read_second_corner(edit input: Scanner, first: Corner, sheet_name: Text?) -> 
   var ahead = input
   if not ahead.eat(":") { return none }
   repeated = read_sheet_prefix(edit ahead)
-  if repeated is some(name) and not (sheet_name is some(own) and scope.is_same_name(name, own)) {
+  if repeated is some(name) and not (sheet_name is some(own) and scope.is_same_sheet(name, own)) {
     return none
   }
 

@@ -10,12 +10,15 @@ pub type Scope {
 
 pub fn Scope.new() -> Scope { Scope {} }
 
-pub fn is_same_name(a: Str, b: Str) -> Bool { unicode.fold_full(a) == unicode.fold_full(b) }
+// A listing's [Jan ] can't be told from [Jan], so neither can a formula's 'Jan '!B2 from Jan!B2.
+fn sheet_key(name: Str) -> Text { unicode.fold_full(name.trim()) }
+
+pub fn is_same_sheet(a: Str, b: Str) -> Bool { sheet_key(a) == sheet_key(b) }
 
 // Sheets are numbered as they're first mentioned, so a formula may refer to one that comes later in
 // the listing, or that isn't in it.
 pub fn Scope.sheet_number(edit self, name: Str) -> Int {
-  key = unicode.fold_full(name)
+  key = sheet_key(name)
   if @sheet_numbers.get(key) is some(number) { return number }
   @sheet_numbers[key] = @sheet_names.size
   @sheet_names.push(name)

@@ -80,6 +80,11 @@ test "the zeros under a staircase of copies aren't odd" {
   expect odd([fill("A2:A5", "7"), fill("B1:E1", "3")] + copies + zeros) == ""
 }
 
+test "a number typed on the edge of a narrow grid of balances is found" {
+  copies = [fill("B2:B9", "=A#*1.1"), fill("C3:C9", "=B#*1.1"), fill("D2:D9", "=C#*1.1")]
+  expect odd([fill("A2:A9", "7"), "C2 5"] + copies) == "C2"
+}
+
 // A number as a spreadsheet might show it, in some country.
 fn formatted(thousands: [Str], seed: u64) -> Text {
   var rng = random.new(seed)

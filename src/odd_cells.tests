@@ -85,6 +85,29 @@ test "a number typed on the edge of a narrow grid of balances is found" {
   expect odd([fill("A2:A9", "7"), "C2 5"] + copies) == "C2"
 }
 
+test "numbers typed between copies on one line of any grid are found" (seed: u64) {
+  var rng = random.new(seed)
+  direction = Direction.all[rng.below(2)]
+  (length, width) = (3 + rng.below(5), 2 + rng.below(3))
+  corner = Address { sheet: 0, row: 4, column: 4 }
+  board =
+    Area.between(corner, corner.step(direction, length - 1).step(direction.sideways(), width - 1))
+
+  start = 1 + rng.below(length - 2)
+  first = corner.step(direction, start).step(direction.sideways(), rng.below(width))
+  typed = Area.between(first, first.step(direction, rng.below(length - 1 - start)))
+
+  // Each copy reads cells near it, which may be in the grid.
+  offsets = List.filled_by(1 + rng.below(2), _ => (rng.below(5) - 2, rng.below(5) - 2))
+  value = each("0", "9")
+  lines = board.cells().map(at => {
+    terms = offsets.map(((down, across)) => at.step(:down, down).step(:across, across).a1())
+    if typed.has(at) { "{at.a1()} {value}" } else { "{at.a1()} ={terms.join("+")}" }
+  })
+
+  expect odd(lines) == typed.cells().map(at => at.a1()).join(" ")
+}
+
 // A number as a spreadsheet might show it, in some country.
 fn formatted(thousands: [Str], seed: u64) -> Text {
   var rng = random.new(seed)

@@ -46,6 +46,7 @@ Odd cells
 - Typed numbers between copies in a row or a column are odd. `=1200+300` counts as a typed number.
 - Cells that the copies around them read are inputs and aren't odd, unless the copies read each other.
 - If a line has only two copies, they bridge a gap of one cell, and not one that the next line shares.
+- Neither of those two exceptions holds if the next line has copies all along the gap and its ends.
 - Up to two other formulas in a gap are odd, unless they're subtotals, are copied sideways, or are more
   than half as many as the copies. An odd formula also has a card of its own.
 - Past a block's end, a cell is odd only if a copy there would read the same sorts of cell as the last

@@ -107,7 +107,7 @@ fn Stretch.gap_after(self, book: Workbook, index: Int, pattern: Int) -> List<Add
   // Just two matching formulas are often a coincidence.
   is_chance =
     usage.copies == 2 and (gap.count() > 1 or @repeats_sideways(book, gap.first(), pattern))
-  if is_input or is_chance { return [] }
+  if (is_input or is_chance) and not @is_notch(book, gap, pattern) { return [] }
 
   is_odd = @runs[index + 1..next].all(run => @may_interrupt(book, run, pattern))
   if is_odd { gap.cells() } else { [] }
@@ -123,6 +123,14 @@ fn Stretch.next_copies(self, book: Workbook, index: Int) -> Int? {
   }
 
   none
+}
+
+// Whether the next line has copies all along the gap and past both its ends.
+fn Stretch.is_notch(self, book: Workbook, gap: Area, pattern: Int) -> Bool {
+  [-1, 1].any(side => {
+    first = gap.first().step(@direction, -1).step(@direction.sideways(), side)
+    every at in 0..gap.count() + 2 { book.pattern_at(first.step(@direction, at)) == pattern }
+  })
 }
 
 // Whether the next line has the same gap, as where a column of inputs lies between two of formulas.

@@ -95,6 +95,13 @@ test "a running balance is a loop that says what it reads" {
   expect svg.contains("a20 20 0 0 1 0 40") and not svg.contains("arrow circular")
 }
 
+test "a fourth loop still starts on its card" {
+  picture = strict_xml.elements(drawn(fill("B3:B8", "=B~+ROWS(B$2:B#)+INDEX(B:B,1)+B#")))
+  corner = first_point(picture[with_class(picture, "card")[0] - 1], "transform")
+  starts = with_class(picture, "arrow").map(at => first_point(child(picture, at, "shaft"), "d"))
+  expect starts.size == 4 and starts.all(start => start.y >= corner.y)
+}
+
 test "a workbook's text can't become markup" {
   svg = drawn("A1 <script>R&D\u{1}\nA2 =IF(B2<0,\"</svg>\",1)")
   expect svg.contains("&lt;script&gt;R&amp;D")

@@ -58,9 +58,16 @@ test "no card hides another, and each arrow joins its own cards and crosses none
           Point { x: center.x + radius, y: center.y + radius },
         )
         expect not cards.any(card => card.cuts(ring))
+        expect cards[edge.from].top < ring.top < ring.bottom < cards[edge.from].bottom
       }
     }
   }
+}
+
+test "a loop of every style can be told from the others" {
+  loops = List.filled_by(9, style => Edge { from: 0, to: 0, style })
+  routes = place([each(60, 200)], loops).routes
+  for route in routes { expect routes.count(other => other == route) == 1 }
 }
 
 test "a chain runs straight down" {

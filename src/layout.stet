@@ -181,20 +181,31 @@ fn Plan.corner(self, card: Int) -> Point {
 
 fn Plan.routes(self, edges: [Edge]) -> List<Route> {
   ports = @place_ports(edges)
-  var routes = List<Route>(), loop_counts = List.filled(@heights.size, 0)
+  var loop_counts = List.filled(@heights.size, 0)
+  for edge in edges.filter(edge => edge.from == edge.to) { loop_counts[edge.from] += 1 }
+
+  var routes = List<Route>(), drawn = List.filled(@heights.size, 0)
   for index, edge in edges {
     if edge.from != edge.to {
       routes.push(:line(@line(edge, @layers.paths[index], ports)))
       continue
     }
 
-    corner = @corner(edge.from)
-    center = Point { x: corner.x + card_width, y: corner.y + 2 * first_loop_radius }
-    routes.push(:ring(center, loop_radius(loop_counts[edge.from])))
-    loop_counts[edge.from] += 1
+    routes.push(@ring(edge.from, drawn[edge.from], loop_counts[edge.from]))
+    drawn[edge.from] += 1
   }
 
   routes
+}
+
+// Loops close up if the outermost wouldn't otherwise start and end on the card.
+fn Plan.ring(self, card: Int, loops_inside: Int, loop_count: Int) -> Route {
+  corner = @corner(card)
+  drop = min(2 * first_loop_radius, @heights[card] / 2)
+  outermost = min(loop_radius(loop_count - 1), drop - 2)
+  spacing = min(loop_spacing, outermost / loop_count)
+  center = Point { x: corner.x + card_width, y: corner.y + drop }
+  :ring(center, outermost - spacing * (loop_count - 1 - loops_inside))
 }
 
 // The upper end of an edge that isn't a loop, and the lower.

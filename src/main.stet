@@ -37,8 +37,9 @@ data Failure { trouble: Trouble, message: Text }
 fn may_hold_listing(out: Path?, listing_file: Path?) -> Bool {
   path = out else return false
   existing = io.stat(path) else return false
-  if listing_file is some(named) and io.stat(named) is some(source) and source.kind is :file {
-    return existing.is_same_file(source)
+  if listing_file is some(named) {
+    source = io.stat(named) else return false  // Reading it will fail, and say why.
+    if source.kind is :file { return existing.is_same_file(source) }
   }
 
   existing.kind is :file and io.reader(path).read_line() is some(line) and not begins_map(line)

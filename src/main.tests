@@ -38,6 +38,7 @@ test "each failure has its message and its exit code" with scenarios {
       == CommandResult { exit_code: 1, stderr: "formula-map: line 2: the brackets don't match\n" }
     expect run_command("x")
       == CommandResult { exit_code: 2, stderr: "formula-map: \"x\": no such file or folder\n" }
+    expect run_command("x -o in") == run_command("x")
   })
 }
 

@@ -11,6 +11,15 @@
   even `=INDEX(B1:B3,2)` in B2. Should such a case be shown as "may be circular"?
 - Both branches of an IF or a CHOOSE do count, and so do all of SUMIF's ranges, so a circle may be
   reported that today's values never take. Should it be? Leaving them out would hide real mistakes.
+- Should a block reach across empty rows? Today each one ends it, so a double-spaced ledger has a card
+  for every cell, and its running total an arrow from every earlier row: 60 MB of SVG for 500 rows.
+- Should text typed over a copy be called out? Today it isn't, even a number stored as text or the `-`
+  that an accountant's format shows for zero.
+- Is the order of the listing's sheets that of the workbook? If so, `Jan:Dec!B2` could be traced.
+  Today it isn't, so the months' cells may look unread, or like final figures.
+- SPEC.md has "simple formulas", which is taken to leave out these. A variable of LET or LAMBDA is
+  shown as an undefined name. A range counts as it's written, even where SUMIF would stretch it, or
+  an older spreadsheet would take one cell of it without an `@`.
 
 ## Rules that must always hold
 1. Two cells are shown as copies only if copying one's formula onto the other gives the other's
@@ -46,7 +55,8 @@ Odd cells
 - Typed numbers between copies in a row or a column are odd. `=1200+300` counts as a typed number.
 - Cells that the copies around them read are inputs and aren't odd, unless the copies read each other.
 - If a line has only two copies, they bridge a gap of one cell, and not one that the next line shares.
-- Neither of those two exceptions holds if the next line has copies all along the gap and its ends.
+- Neither of those two exceptions holds if the next line has copies all along the gap and past both
+  its ends.
 - Up to two other formulas in a gap are odd, unless they're subtotals, are copied sideways, or are more
   than half as many as the copies. An odd formula also has a card of its own.
 - Past a block's end, a cell is odd only if a copy there would read the same sorts of cell as the last

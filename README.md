@@ -18,7 +18,8 @@ Build it with `stet build`, and then:
 
 `--text` gives the same map as an outline. With no file it reads standard input, and with no `-o` it
 prints. It exits with 1 for a mistake in the listing, whose line it names, with 2 for a bad option or
-a file that can't be read, and with 3 if the output can't be written.
+a file that can't be read, and with 3 if the output can't be written. When the listing comes from
+standard input, `-o` replaces only an earlier map or an empty file.
 
 ## The listing
 
@@ -55,11 +56,12 @@ Proved:
   other cell in the rectangle is recorded as odd.
 - Every formula is merged into exactly one block, and never into an input.
 - Every reference has an arrow or a loop whose range holds all that its copies refer to. It has one
-  from each block where they read a merged cell or a typed odd one. Each name that can't be traced
-  has an arrow from a card that stands for it.
+  from each block where they read a merged cell or a typed odd one. A name or a run of sheets that
+  can't be traced has instead an arrow from a card that stands for it.
 - No arrow from a block of cells is made up: some copy really refers to one of those cells.
 - An arrow is labelled circular only if a cell at its head reads a cell at its tail that depends on
-  it in turn. This rests on the check below.
+  it in turn. This rests on the check below, and on which references count as dependences, which is
+  only tested.
 - No file is written until a check has said that this very file doesn't hold the listing. The check
   itself is only tested.
 
@@ -68,9 +70,11 @@ reference all depend on each other, and the way around that's shown is a chain o
 
 Only tested:
 - Against a plain model, on random workbooks that are spelled in many ways: reading cells and
-  formulas, which references count as depending on their cells, that no circle or circular arrow is
-  missed, that each typed cell that's read is in a block, that an "empty" card is empty, and that
-  each range that's shown is on the sheet.
+  formulas, that two formulas match exactly when they're copies, which references count as depending
+  on their cells, that no circle through those is missed, that each typed cell that's read is in a
+  block (other than a whole column's heading), that an "empty" card is empty, and that each range
+  that's shown is on the sheet.
+- On random grids and formats: that numbers typed between the copies on one line are found.
 - On random maps: that everything is drawn, that each arrow joins its own cards, that no card or
   arrow crosses a card, and that each number typed in a block is called out.
 - With awkward and random text in sheet names, defined names, cells, formulas and the title: that the
@@ -79,4 +83,6 @@ Only tested:
   names, the outline and saving. The first three are rules of thumb, which NOTES.md gives.
 
 Four full columns (4 million cells) took about 20 s and 1 GB, and 20,000 unrelated formulas 2 s. A
-circle through 600,000 cells took 3 s and 350 MB.
+circle through 600,000 cells took 3 s and 350 MB. Time and size grow much faster when thousands of
+cards read each other: 4,000 different formulas with references far apart took 18 s, and a running
+total down 2,000 double-spaced rows took 13 s and 4.5 GB, for an SVG of 1.4 GB.

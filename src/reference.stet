@@ -1,5 +1,4 @@
 // References in a form that copying doesn't change, like Excel's R1C1.
-import arrays
 import ./grid { Address, Area, Direction, Span }
 
 // A row or a column as a formula has it: the 5 of B5, or the $5 of B$5.
@@ -168,15 +167,17 @@ pub fn Reference.a1(self, home: Address) -> Text {
   if not @at(home).is_on_sheet() { return "#REF!" }
 
   Area { rows, columns, .. } = @at(home)
-  [top, bottom] = arrays.map(@rows.in_order(home.row), row => row_text(row, home))
-  [left, right] = arrays.map(@columns.in_order(home.column), column => column_text(column, home))
+  (first_row, last_row) = @rows.in_order(home.row)
+  (first_column, last_column) = @columns.in_order(home.column)
+  (top, bottom) = (row_text(first_row, home), row_text(last_row, home))
+  (left, right) = (column_text(first_column, home), column_text(last_column, home))
   if rows.count() == grid.last_row and not @rows.moves() { return "{left}:{right}" }
   if columns.count() == grid.last_column and not @columns.moves() { return "{top}:{bottom}" }
   if top == bottom and left == right { "{left}{top}" } else { "{left}{top}:{right}{bottom}" }
 }
 
-fn Extent.in_order(self, home: Int) -> [Coordinate; 2] {
-  if @start.at(home) <= @end.at(home) { [@start, @end] } else { [@end, @start] }
+fn Extent.in_order(self, home: Int) -> (Coordinate, Coordinate) {
+  if @start.at(home) <= @end.at(home) { (@start, @end) } else { (@end, @start) }
 }
 
 fn row_text(row: Coordinate, home: Address) -> Text { "{row.dollar()}{row.at(home.row)}" }

@@ -1,3 +1,5 @@
+import random
+import ./grid { Area, Direction }
 import ./helpers { area, fill }
 import ./listing
 
@@ -11,4 +13,25 @@ test "a balance that only its own edited cell reads is a final figure" {
   balance = fill("B3:B4", "=B~-A#") + "B5 =B4-A5+7\n" + fill("B6:B7", "=B~-A#")
   expect stage_of("B3:B7", [balance]) == :final
   expect stage_of("B3:B7", [balance, "D9 =B5*2"]) == :calculation
+}
+
+test "however a balance is edited, it's final unless another formula reads it" (seed: u64) {
+  var rng = random.new(seed)
+  direction = Direction.all[rng.below(2)]
+  first = Address { sheet: 0, row: 3, column: 3 }
+  cells = Area.between(first, first.step(direction, 11)).cells()
+
+  // Two edits may be side by side, and may be the same.
+  edits = Map.of_pairs(List.filled_by(2, _ => (cells[1 + rng.below(11)], 1 + rng.below(2))))
+  lines = cells.map(at => {
+    (previous, entry) = (at.step(direction, -1), at.step(direction.sideways(), -1))
+    change = if edits.get(at) is some(amount) { "+{amount}" } else { "" }
+    "{entry.a1()} 5\n{at.a1()} ={previous.a1()}-{entry.a1()}{change}"
+  })
+
+  balance = Area.around(cells).a1()
+  expect stage_of(balance, lines) == :final
+  for read in cells {
+    expect stage_of(balance, lines + ["Z99 ={read.a1()}"]) == :calculation
+  }
 }

@@ -74,7 +74,8 @@ Blocks and arrows
 - A running balance is a range that stretches as it's copied, or a reference to another row (or
   column) of its own block, or of a block that's calculated from it.
 - Any other range is a total, unless a lookup function, MATCH, INDEX or `@` takes it.
-- A final figure is a formula block that no other block reads.
+- A final figure is a formula block that no other block reads. Its own edited cells don't count as
+  reading it, unless a block from outside reads one that does, or an edited cell that leads to one.
 
 The picture
 - A column is named by the nearest text or year above it, and a row or a cell by the text to its left.

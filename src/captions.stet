@@ -63,15 +63,14 @@ fn counted(count: Int, noun: Str) -> Text {
 pub fn of_blocks(map: FormulaMap) -> List<Caption> {
   book = map.book
   names = Headings(book)
-  sources =
-    Set.of(map.arrows.filter(arrow => arrow.source != arrow.reader).map(arrow => arrow.source))
-  odd = Set.of(map.blocks.flat_map(block => copy block.odd_cells))
+  hosts = hosts_of(map.blocks)
+  sources = read_blocks(map, hosts)
   circles_from = Map.of(map.circles, circle => (circle.chain[0], circle_callout(book, circle)))
   List.filled_by(map.blocks.size, index => {
     block = map.blocks[index]
     circular = block.cells.filter_map(cell => copy circles_from.get(cell))
     Caption {
-      stage: stage(block, sources.has(index), odd),
+      stage: stage(block, sources.has(index), hosts[index] != index),
       name: name(block, names),
       place: book.locate(block.area),
       tally: tally(block),
@@ -81,11 +80,38 @@ pub fn of_blocks(map: FormulaMap) -> List<Caption> {
   })
 }
 
-fn stage(block: Block, is_read: Bool, odd: Set<Address>) -> Stage {
+// For each block, the index of the one that it interrupts, or else its own.
+fn hosts_of(all: [Block]) -> List<Int> {
+  var hosts = Map<Address, Int>()
+  for index, block in all {
+    for cell in block.odd_cells { hosts[cell] = index }
+  }
+
+  List.filled_by(all.size, index => {
+    first = all[index].cells.first() else return index
+    hosts.get(first) else index
+  })
+}
+
+// The blocks that another one reads. A block's own edited cell only counts if it's read in turn.
+fn read_blocks(map: FormulaMap, hosts: [Int]) -> Set<Int> {
+  arrows_to = map.arrows.group_by(arrow => arrow.reader)
+  var found = Set<Int>()
+  var pending = map.arrows.filter(arrow => hosts[arrow.source] != hosts[arrow.reader])
+  while pending.pop() is some(arrow) {
+    if found.has(arrow.source) { continue }
+    found.add(arrow.source)
+    if arrows_to.get(arrow.source) is some(earlier) { pending.extend(earlier) }
+  }
+
+  found
+}
+
+fn stage(block: Block, is_read: Bool, is_odd: Bool) -> Stage {
   match block.kind {
     :input => :input
     :empty | :untraced(_) => :missing
-    :formula(_) if odd.has(block.cells[0]) => :odd
+    :formula(_) if is_odd => :odd
     :formula(_) => if is_read { :calculation } else { :final }
   }
 }

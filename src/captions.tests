@@ -21,8 +21,9 @@ test "however a balance is edited, it's final unless another formula reads it" (
   first = Address { sheet: 0, row: 3, column: 3 }
   cells = Area.between(first, first.step(direction, 11)).cells()
 
-  // Two edits may be side by side, and may be the same.
-  edits = Map.of_pairs(List.filled_by(2, _ => (cells[1 + rng.below(11)], 1 + rng.below(2))))
+  // Two edits that are side by side differ, or they'd be a balance of their own and not odd cells.
+  (a, b) = (1 + rng.below(11), 1 + rng.below(11))
+  edits = Map.of_pairs([(cells[a], 1), (cells[b], if (a - b).abs() == 1 { 2 } else { each(1, 2) })])
   lines = cells.map(at => {
     (previous, entry) = (at.step(direction, -1), at.step(direction.sideways(), -1))
     change = if edits.get(at) is some(amount) { "+{amount}" } else { "" }

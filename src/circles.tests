@@ -48,3 +48,9 @@ test "nor is one that takes its own row of a column" {
 }
 
 expect chains(`A1 =CELL("filename",A1)`) == ""
+
+test "a circle through the cells that a lookup searches is found" {
+  lookup = each("VLOOKUP(A2,D2:E3,2)", "HLOOKUP(A2,D3:E4,2)", "LOOKUP(A2,D2:D3,E2:E3)")
+  expect chains("B2 ={lookup}\nD3 =B2*1000") == "B2>D3>B2"
+  expect chains("B2 ={lookup}\nE4 =B2*1000\nE2 =B2*1000") == ""
+}

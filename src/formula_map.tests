@@ -1,7 +1,8 @@
 // Checks the rules in NOTES.md a cell at a time, on random workbooks.
+import random
 import ./grid { Address }
 import ./listing
-import ./model { Model }
+import ./model { Call, Ends, Model, Part, Range }
 import ./spelling
 
 fn random_map(seed: u64) -> (Model, FormulaMap) {
@@ -28,7 +29,7 @@ test "every cell and reference is read as it was meant, however it's spelled" (s
         pattern = book.patterns[book.pattern_at(cell) else panic("a formula wasn't read as one")]
         expect pattern.untraced().size == terms.count(term => term.is_untraced())
         expect pattern.operands().map(found => (found.reference.at(cell), found.role.is_dependence))
-          == sample.references(cell).map(((call, range)) => (range.area(), call.depends_on_cells))
+          == sample.references(cell).map(((call, range)) => (range.area(), call.needs != :nothing))
       }
     }
   }
@@ -139,4 +140,31 @@ test "the random workbooks often have odd cells, circles and running balances" {
   expect maps.count(map => map.blocks.any(block => not block.odd_cells.is_empty())) >= 30
   expect 30 <= maps.count(map => map.circles.is_empty()) <= 270
   expect maps.count(map => map.arrows.any(arrow => arrow.use is :running)) >= 30
+}
+
+test "a lookup is circular exactly when a cell that it searches reads it" (seed: u64) {
+  var rng = random.new(seed)
+  parts = List.filled_by(4, _ => Part { position: 1 + rng.below(4), is_fixed: rng.below(2) == 0 })
+  [rows, columns] = [parts[..2], parts[2..]].map(pair => {
+    ends = pair.sorted_by(part => part.position)
+    Ends { low: ends[0], high: ends[1] }
+  }) else panic("a range has rows and columns")
+
+  range = Range { sheet: 0, rows, columns }
+  call = each(Call.keys, Call.tall_table, Call.wide_table, Call.lookup_table, Call.results)
+  home = Address { sheet: 0, row: 5, column: 5 }
+  own = Ends {
+    low: Part { position: 5, is_fixed: false },
+    high: Part { position: 5, is_fixed: false },
+  }
+
+  for target in range.area().cells() {
+    var sample = Model { entries: Map() }
+    sample.entries[home] = :formula([:range(call, range)])
+    sample.entries[target] = :formula([:range(:bare, Range { sheet: 0, rows: own, columns: own })])
+    map = FormulaMap.of(listing.parse(spelling.listing_of(sample, seed)))
+    is_circular = sample.precedents(home).has(home)
+    expect map.circles.size == Int(is_circular)
+    expect map.arrows.count(arrow => arrow.use is :circular) == 2 * Int(is_circular)
+  }
 }

@@ -14,18 +14,33 @@ pub data Range { sheet: Int, rows: Ends?, columns: Ends? }
 
 // What's done with a range. A formula is only known to depend on a cell if it needs that cell's
 // value whatever the other cells hold, so it isn't if it picks one out, or only asks where it is.
-pub table Call | depends_on_cells: Bool {
-  sum          | true
-  bare         | true
-  lookup       | true
-  keys         | true
-  wanted       | true
-  contents     | true
-  index        | false
-  lookup_table | false
-  results      | false
-  rows         | false
-  about        | false
+// A lookup does need the cells that it searches.
+pub table Call | needs: Needs {
+  sum          | :all
+  bare         | :all
+  lookup       | :all
+  keys         | :all
+  wanted       | :all
+  contents     | :all
+  tall_table   | :left_edge
+  wide_table   | :top_edge
+  index        | :nothing
+  lookup_table | :nothing
+  results      | :nothing
+  rows         | :nothing
+  about        | :nothing
+}
+
+pub type Needs = all | left_edge | top_edge | nothing
+
+pub fn Call.needed(self, range: Range) -> Area? {
+  whole = range.area()
+  match @needs {
+    :all => whole
+    :left_edge => Area { ..whole, columns: Span { ..whole.columns, last: whole.columns.first } }
+    :top_edge => Area { ..whole, rows: Span { ..whole.rows, last: whole.rows.first } }
+    :nothing => none
+  }
 }
 
 // A `decoy` only looks like a reference, and an `unknown` is a name that isn't defined. `elsewhere`
@@ -186,8 +201,8 @@ pub fn Model.is_column_heading(self, cell: Address) -> Bool {
 // The cells that aren't empty and that this one's value is calculated from.
 pub fn Model.dependencies(self, at: Address) -> List<Address> {
   @references(at)
-    .filter(((call, _)) => call.depends_on_cells)
-    .flat_map(((_, range)) => @cells_in(range.area()))
+    .filter_map(((call, range)) => call.needed(range))
+    .flat_map(area => @cells_in(area))
 }
 
 // Every cell that this one depends on, however indirectly.

@@ -96,11 +96,13 @@ table templates(call: Call) -> Str {
   :sum          => "SUM ( # )"
   :bare         => "2 * #"
   :lookup       => "MATCH ( 0 , # )"
-  :keys         => "XLOOKUP ( 1 , # , 2 )|_xlfn.XLOOKUP ( MAX ( 1 , 2 ) , # , 2 )"
+  :keys         => "XLOOKUP ( 1 , # , 2 )|_xlfn.XLOOKUP ( MAX ( 1 , 2 ) , # , 2 )|LOOKUP ( 1 , # , 2 )"
   :wanted       => "VLOOKUP ( # , 1 , 2 )|VLOOKUP ( 0 , \{1,2} , # )|INDEX ( \{1,2} , # )"
   :contents     => `CELL ( "contents" , # )|CELL ( "type" , # )`
   :index        => "INDEX ( # , 1 )"
-  :lookup_table => "VLOOKUP ( MAX ( 1 , 2 ) , # , 2 )|HLOOKUP ( \{1,2} ; # ; 2 )|LOOKUP ( 1 , # )"
+  :tall_table   => "VLOOKUP ( MAX ( 1 , 2 ) , # , 2 )|VLOOKUP ( 1 , ( # ) , 2 , FALSE )"
+  :wide_table   => "HLOOKUP ( \{1,2} ; # ; 2 )"
+  :lookup_table => "LOOKUP ( 1 , # )|MAX ( LOOKUP ( \{1,2} , # ) , 2 )"
   :results      => "XLOOKUP ( 1 , 2 , # )|_xlfn.XLOOKUP ( 1 , 2 , ( # ) , 0 )|LOOKUP ( 1 , 2 , # )"
   :rows         => "ROWS ( # )|COLUMN ( # )|AREAS ( # )|_xlfn.SHEET ( # )"
   :about        => `CELL ( "Row" , # )|CELL ( "filename" , # )|ISFORMULA ( # )|ISREF ( # )`

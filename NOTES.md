@@ -4,9 +4,12 @@
 - SPEC.md gives no format for the listing. This program reads one cell on each line.
 - SPEC.md merges cells "only when their formulas match", but a column of typed inputs has no
   formulas. It's shown as one input block, and never as a copied one.
+- `LOOKUP(A2,D2:E9)` searches its table's first column or row, but the owner named LOOKUP's keys only
+  "where its results are given separately". So with two arguments none of its table counts, and a
+  circle through it isn't reported. Should that edge count too?
 - Without calculating, it isn't always known what a cell depends on. SPEC.md only forbids false
-  alarms, so a range doesn't count where a formula picks one cell out of it (INDEX, a lookup's table
-  or results, `@B:B`) or only asks where it is (ROW, ROWS, OFFSET, CELL and the like). So a real
+  alarms, so a range doesn't count where a formula picks one cell out of it (INDEX, a lookup's
+  results, `@B:B`) or only asks where it is (ROW, ROWS, OFFSET, CELL and the like). So a real
   circle that closes only through those, or through something that can't be traced, isn't reported,
   even `=INDEX(B1:B3,2)` in B2. Should such a case be shown as "may be circular"?
 - Both branches of an IF or a CHOOSE do count, and so do all of SUMIF's ranges, so a circle may be
@@ -27,7 +30,9 @@
 2. Every formula is in exactly one block.
 3. Every reference is an arrow or a loop on its block, and no arrow is made up.
 4. My running balance is never called circular unless actual cells depend on themselves, and cells
-   that are known to (see the open questions) are always called circular.
+   that are known to are always called circular. That includes a circle through the cells that a
+   lookup searches: VLOOKUP's first column, HLOOKUP's first row, and the keys of MATCH, XLOOKUP and a
+   LOOKUP with separate results.
 5. A number typed inside a block's rectangle is called out, and never counted as a copy.
 6. The picture can be read: no card hides another, no arrow runs through a card, and nothing in my
    workbook's text can break it.

@@ -29,12 +29,10 @@ pub spec fn Arrow.carries(self, link: Link, source: Int) -> Bool {
 
 // Whether the link takes a cell of its reader to a cell of the source that's in the same circle.
 pub spec fn stays_in_circle(link: Link, reader: Block, source: Block, circular: [Circle]) -> Bool {
-  link.operand.role.is_dependence and any circle in circular {
+  any circle in circular {
     any home in reader.cells {
       any target in source.cells {
-        circle.members.has(home)
-          and circle.members.has(target)
-          and link.operand.reference.covers(home, target)
+        circle.members.has(home) and circle.members.has(target) and link.operand.needs(home, target)
       }
     }
   }
@@ -126,7 +124,7 @@ fn use_of(link: Link, copies: Area, feeds_back: Bool) -> Use {
   })
 
   if role is :position { return :position }
-  if is_range and role is :searched | :indexed { return :lookup }
+  if is_range and role is not :value { return :lookup }
   if is_running { return :running }
   if is_range { return :total }
   match moving.first() {
@@ -186,15 +184,15 @@ fn caught_in(
 // Whether this link takes a cell of the reader to a cell of the source that's in the same circle.
 fn is_circular(link: Link, in_reader: Map<Int, CellIndex>, in_source: Map<Int, CellIndex>) -> Bool {
   claim if result {
-    link.operand.role.is_dependence and any number, readers in in_reader {
+    any number, readers in in_reader {
       in_source.get(number) is some(targets) and any home in readers.cells {
-        any target in targets.cells { link.operand.reference.covers(home, target) }
+        any target in targets.cells { link.operand.needs(home, target) }
       }
     }
   }
 
-  link.operand.role.is_dependence and in_reader.any((circle, readers) => {
+  in_reader.any((circle, readers) => {
     targets = in_source.get(circle) else return false
-    readers.cells.any(cell => targets.has_any_in(link.operand.reference.at(cell)))
+    readers.cells.any(cell => link.operand.needed(cell) is some(area) and targets.has_any_in(area))
   })
 }

@@ -99,10 +99,8 @@ fn dependency_graph(book: Workbook, index: CellIndex) -> Graph {
     cell = index.cells[node - first_leaf]
     pattern = book.pattern_at(cell) else panic("only formulas are in the index")
     for operand in book.patterns[pattern].operands() {
-      if not operand.role.is_dependence { continue }
-      for span in index.spans_in(operand.reference.at(cell)) {
-        add_range(edit edges, span, first_leaf)
-      }
+      needed = operand.needed(cell) else continue
+      for span in index.spans_in(needed) { add_range(edit edges, span, first_leaf) }
     }
   })
 }

@@ -54,3 +54,7 @@ test "a circle through the cells that a lookup searches is found" {
   expect chains("B2 ={lookup}\nD3 =B2*1000") == "B2>D3>B2"
   expect chains("B2 ={lookup}\nE4 =B2*1000\nE2 =B2*1000") == ""
 }
+
+test "a table's corner isn't known to be searched if its other end is calculated" {
+  expect chains("C1 =VLOOKUP(1,C1:INDEX(A:A,9),2)") == ""
+}

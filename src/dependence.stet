@@ -5,11 +5,7 @@ import ./workbook { Workbook }
 pub spec fn depends_directly(book: Workbook, cell: Address, other: Address) -> Bool {
   book.content(cell) is some(:formula(number))
     and book.patterns.get(number) is some(pattern)
-    and any token in pattern.tokens {
-      token is :operand(operand)
-        and operand.role.is_dependence
-        and operand.reference.covers(cell, other)
-    }
+    and any token in pattern.tokens { token is :operand(operand) and operand.needs(cell, other) }
 }
 
 // Each cell depends directly on the next.
@@ -49,9 +45,7 @@ fn reads(book: Workbook, cell: Address, other: Address) -> Bool {
 
   pattern = book.pattern_at(cell) else return false
   book.patterns[pattern].tokens.any(token => {
-    token is :operand(operand)
-      and operand.role.is_dependence
-      and operand.reference.at(cell).has(other)
+    token is :operand(operand) and operand.needed(cell) is some(area) and area.has(other)
   })
 }
 

@@ -2,21 +2,46 @@
 // so a list of tokens is enough, and there's no syntax tree.
 import scan { Scanner }
 import unicode
-import ./grid { Address }
+import ./grid { Address, Area }
 import ./notation { digits, is_word_char }
 import ./reference { Reference }
 import ./scope { Scope }
 
 // What a formula does with a reference. ROWS and OFFSET only use its position, and INDEX or a
 // lookup picks out one of its cells, so the formula isn't known to depend on any one of them.
+// VLOOKUP and HLOOKUP search one edge of their table, and only pick from the rest.
 pub table Role | is_dependence: Bool {
   value        | true
   searched     | true
+  first_column | true
+  first_row    | true
   indexed      | false
   position     | false
 }
 
 pub data Operand { reference: Reference, role: Role }
+
+// Whether a formula at `home` depends on `target` by this operand.
+pub spec fn Operand.needs(self, home: Address, target: Address) -> Bool {
+  @role.is_dependence
+    and @reference.covers(home, target)
+    and (@role is not :first_column or @reference.columns.starts_from(home.column, target.column))
+    and (@role is not :first_row or @reference.rows.starts_from(home.row, target.row))
+}
+
+pub fn Operand.needed(self, home: Address) -> Area? {
+  claim every target: Address {
+    @needs(home, target) == (result is some(area) and area.has(target))
+  }
+
+  if not @role.is_dependence { return none }
+  whole = @reference.at(home)
+  match @role {
+    :first_column => Area { ..whole, columns: whole.first().area().columns }
+    :first_row => Area { ..whole, rows: whole.first().area().rows }
+    else => whole
+  }
+}
 
 // `untraced` refers to cells that the listing can't identify, as an undefined name, #REF! and
 // INDIRECT do. An `address` follows untraced sheets, as B2 does in Jan:Dec!B2, and changes when
@@ -155,21 +180,23 @@ table argument_role(function: Str, argument: Int) -> Role? {
   "ISREF" or "ISFORMULA" or "FORMULATEXT"  | 0      => :position
   "CELL"                                   | 1      => :position
   "INDEX" or "SINGLE"                      | 0      => :indexed
-  "VLOOKUP" or "HLOOKUP"                   | 1      => :indexed
+  "VLOOKUP"                                | 1      => :first_column
+  "HLOOKUP"                                | 1      => :first_row
   "LOOKUP"                                 | 1 or 2 => :indexed
   "XLOOKUP"                                | 2      => :indexed
   _                                        | _      => none
 }
 
-// A bracket that's open, and which of its arguments has been reached.
-data OpenCall { function: Text, argument: Int = 0 }
+// A bracket that's open, and the token that each of its arguments so far starts at.
+data OpenCall { function: Text, starts: List<Int> }
 
 fn mark_arguments(edit tokens: [Token]) {
   var calls = List<OpenCall>()
   for at in 0..tokens.size {
     match tokens[at] {
-      :plain("(" | "\{") => calls.push(OpenCall { function: function_before(tokens, at) })
-      :plain("," | ";") => if edit calls.last() is some(call) { call.argument += 1 }
+      :plain("(" | "\{") =>
+        calls.push(OpenCall { function: function_before(tokens, at), starts: [at + 1] })
+      :plain("," | ";") => if edit calls.last() is some(call) { call.starts.push(at + 1) }
       :plain(")" | "}") => {
         _ = calls.pop()
         continue
@@ -178,9 +205,26 @@ fn mark_arguments(edit tokens: [Token]) {
     }
 
     call = calls.last() else continue
-    role = argument_role(call.function, call.argument) else continue
-    for edit token in tokens[at + 1..at + 1 + bare_length(tokens[at + 1..])] {
-      if edit token is :operand(operand) { operand.role = role }
+    role = argument_role(call.function, call.starts.size - 1) else continue
+    mark_argument(edit tokens[at + 1..], role)
+
+    // LOOKUP's results are given separately, so what came before them was only its keys.
+    if call.function == "LOOKUP" and call.starts is [_, keys, _] {
+      mark_argument(edit tokens[keys..], :searched)
+    }
+  }
+}
+
+fn mark_argument(edit argument: [Token], role: Role) {
+  length = bare_length(argument)
+
+  // If a table has a calculated end, its other end may not be on the edge that's searched.
+  is_edge_unknown = role is :first_column | :first_row
+    and argument.get(length) is some(:untraced(colon))
+    and colon == unknown_range
+  for edit token in argument[..length] {
+    if edit token is :operand(operand) {
+      operand.role = if is_edge_unknown { :indexed } else { role }
     }
   }
 }

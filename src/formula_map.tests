@@ -28,8 +28,8 @@ test "every cell and reference is read as it was meant, however it's spelled" (s
       :formula(terms) => {
         pattern = book.patterns[book.pattern_at(cell) else panic("a formula wasn't read as one")]
         expect pattern.untraced().size == terms.count(term => term.is_untraced())
-        expect pattern.operands().map(found => (found.reference.at(cell), found.role.is_dependence))
-          == sample.references(cell).map(((call, range)) => (range.area(), call.needs != :nothing))
+        expect pattern.operands().map(found => (found.reference.at(cell), found.needed(cell)))
+          == sample.references(cell).map(((call, range)) => (range.area(), call.needed(range)))
       }
     }
   }

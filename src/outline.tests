@@ -110,3 +110,64 @@ test "a balance with an edited cell" {
 
     """
 }
+
+test "a circle through the column that a lookup searches" {
+  sheet: List<Text> = [
+    "A1 Income\nB1 Rate\nD1 From\nE1 Percent",
+    "A2 50,000\nB2 =VLOOKUP(A2,D2:E3,2)\nD2 0\nE2 10%",
+    "D3 =B2*1000\nE3 12%",
+  ]
+  expect outlined(sheet) == """
+    3 references in 2 formulas: 4 blocks, 0 odd cells, 1 circular reference
+
+    Income (A2): input, 1 typed value
+      50,000
+
+    Rate (B2): calculation, 1 formula
+      =VLOOKUP(A2,D2:E3,2)
+      one cell: Income (A2)
+      lookup: From … Percent (D2:E3)
+      circular: From (D3)
+      ! B2 depends on itself, B2 ← D3 ← B2
+
+    From … Percent (D2:E3): input, 3 typed values
+      0 … 12%
+
+    From (D3): calculation, 1 formula
+      =B2*1000
+      circular: Rate (B2)
+
+    """
+}
+
+test "a balance that looks up its own earlier row" {
+  sheet: List<Text> = [
+    "A1 Period\nB1 Paid\nC1 Balance",
+    "A2 0\nC2 900",
+    "A3 1\nB3 30\nC3 =VLOOKUP(A3-1,$A$2:$C$5,3,FALSE)-B3",
+    "A4 2\nB4 40\nC4 =VLOOKUP(A4-1,$A$2:$C$5,3,FALSE)-B4",
+    "A5 3\nB5 50\nC5 =VLOOKUP(A5-1,$A$2:$C$5,3,FALSE)-B5",
+  ]
+  expect outlined(sheet) == """
+    9 references in 3 formulas: 4 blocks, 0 odd cells, 0 circular references
+
+    Period … Balance (A2:C2): input, 2 typed values
+      0 … 900
+
+    Period (A3:A5): input, 3 typed values
+      1 … 3
+
+    Paid (B3:B5): input, 3 typed values
+      30 … 50
+
+    Balance (C3:C5): final figure, 3 copies
+      =VLOOKUP(A3-1,$A$2:$C$5,3,FALSE)-B3
+      row by row: Period (A3:A5)
+      lookup: Period … Balance (A2:C2)
+      lookup: Period (A3:A5)
+      lookup: Paid (B3:B5)
+      lookup: itself
+      row by row: Paid (B3:B5)
+
+    """
+}

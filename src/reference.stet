@@ -90,6 +90,11 @@ pub spec fn Reference.covers(self, home: Address, target: Address) -> Bool {
     and @columns.covers(home.column, target.column)
 }
 
+// Whether neither of its ends comes before the target.
+pub spec fn Extent.starts_from(self, home: Int, target: Int) -> Bool {
+  target <= @start.position(home) and target <= @end.position(home)
+}
+
 // The cells that it refers to from a formula at `home`.
 pub fn Reference.at(self, home: Address) -> Area {
   claim every target: Address { result.has(target) == @covers(home, target) }

@@ -171,3 +171,34 @@ test "a balance that looks up its own earlier row" {
 
     """
 }
+
+test "a dash and a number stored as text are called out" {
+  sheet: List<Text> = [
+    "A1 Pay\nB1 Tax",
+    "A2 200\nB2 =A2*0.06",
+    "A3 300\nB3 -",
+    "A4 400\nB4 =A4*0.06",
+    "A5 500\nB5 =A5*0.06",
+    "A6 600\nB6 \"45.00\"",
+    "A7 700\nB7 =A7*0.06",
+    "A8 800\nB8 =A8*0.06",
+    "B9 =SUM(B2:B8)",
+  ]
+  expect outlined(sheet) == """
+    6 references in 6 formulas: 3 blocks, 2 odd cells, 0 circular references
+
+    Pay (A2:A8): input, 7 typed values
+      200 … 800
+
+    Tax (B2:B8): calculation, 5 copies
+      =A2*0.06
+      row by row: Pay (A2:A8)
+      ! B3 is typed: -, instead of =A3*0.06
+      ! B6 is typed: 45.00, instead of =A6*0.06
+
+    Tax (B9): final figure, 1 formula
+      =SUM(B2:B8)
+      total: Tax (B2:B8)
+
+    """
+}

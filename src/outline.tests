@@ -1,4 +1,5 @@
 import random
+import ./grid { Address, Direction }
 import ./helpers { fill }
 import ./listing
 
@@ -201,4 +202,47 @@ test "a dash and a number stored as text are called out" {
       total: Tax (B2:B8)
 
     """
+}
+
+type Entry = copied | edited | number | stand_in | words
+
+// Whether these entries, which lead away from a cell, reach a copy before any words.
+fn reach_a_copy(entries: [Entry]) -> Bool {
+  entries.first_where(entry => entry is :copied | :words) is some(:copied)
+}
+
+test "a dash or a quoted number is a typed number between copies, and else text" (seed: u64) {
+  var rng = random.new(seed)
+  direction = Direction.all[rng.below(2)]
+  choices: List<Entry> = [:copied, :copied, :copied, :stand_in, :stand_in, :number, :words]
+  var entries = List.filled_by(3 + rng.below(8), _ => choices[rng.below(choices.size)])
+  if rng.below(2) == 0 { entries[rng.below(entries.size)] = :edited }
+
+  // Each copy reads the input beside it, or the cell before it.
+  (read_direction, written) = (Direction.all[rng.below(2)], each("-", `"-"`, `"45.00"`, `"($3)"`))
+  shown = written.trim_chars("\"")
+  var lines = List<Text>(), plain_lines = List<Text>()
+  for index, entry in entries {
+    at = Address { sheet: 0, row: 3, column: 3 }.step(direction, index)
+    formula = "={at.step(read_direction, -1).a1()}*2"
+    is_between = reach_a_copy(entries[..index].reversed()) and reach_a_copy(entries[index..])
+    (content, plain): (Text, Text) = match entry {
+      :copied => (formula, formula)
+      :edited => ("{formula}+1", "{formula}+1")
+      :number => ("12", "12")
+      :stand_in => (written, if is_between { "7777" } else { "~{shown}" })
+      :words => ("Other", "Other")
+    }
+
+    input = "{at.step(direction.sideways(), -1).a1()} 5"
+    lines.push("{input}\n{at.a1()} {content}")
+    plain_lines.push("{input}\n{at.a1()} {plain}")
+  }
+
+  expect outlined(lines) == outlined(plain_lines).replace("7777", shown).replace("~", "")
+}
+
+test "a quoted year between the copies in a row doesn't name its column" {
+  text = outlined([fill("A1:B1", "=Old!@1"), `C1 "2026"`, "D1 =Old!D1", fill("C2:C3", "=Z#")])
+  expect text.contains(each("C1 is typed: 2026", "\nC2:C3 (Sheet1!C2:C3): final figure"))
 }

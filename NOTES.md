@@ -16,8 +16,6 @@
   reported that today's values never take. Should it be? Leaving them out would hide real mistakes.
 - Should a block reach across empty rows? Today each one ends it, so a double-spaced ledger has a card
   for every cell, and its running total an arrow from every earlier row: 60 MB of SVG for 500 rows.
-- Should text typed over a copy be called out? Today it isn't, even a number stored as text or the `-`
-  that an accountant's format shows for zero.
 - Is the order of the listing's sheets that of the workbook? If so, `Jan:Dec!B2` could be traced.
   Today it isn't, so the months' cells may look unread, or like final figures.
 - SPEC.md has "simple formulas", which is taken to leave out these. A variable of LET or LAMBDA is
@@ -33,7 +31,7 @@
    that are known to are always called circular. That includes a circle through the cells that a
    lookup searches: VLOOKUP's first column, HLOOKUP's first row, and the keys of MATCH, XLOOKUP and a
    LOOKUP with separate results.
-5. A number typed inside a block's rectangle is called out, and never counted as a copy.
+5. A number or a dash typed inside a block's rectangle is called out, and never counted as a copy.
 6. The picture can be read: no card hides another, no arrow runs through a card, and nothing in my
    workbook's text can break it.
 7. My listing is never overwritten.
@@ -46,7 +44,7 @@ Reading
 - Lines end in LF or CR LF, or else all in CR.
 - A word before a bracket is a function, even if it's also a defined name, or a cell such as LOG10.
 - A number may have a sign or brackets, any currency's symbol or `%`, and commas, spaces or
-  apostrophes between its thousands. A date is all digits. `USD 5`, `15-Apr-26` and `-` are text.
+  apostrophes between its thousands. A date is all digits. `USD 5` and `15-Apr-26` are text.
 - A cell that's listed twice is refused. So is a formula with an unclosed bracket or quote, a final
   operator, a stray character or an intersection (`B:B 1:1`). Its grammar isn't otherwise checked.
 - A defined name counts as its cells, so `Rate` matches `$B$1`, and `First:Last` is the range between.
@@ -58,6 +56,8 @@ Reading
 
 Odd cells
 - Typed numbers between copies in a row or a column are odd. `=1200+300` counts as a typed number.
+- Between copies in a row or a column, a lone `-` or a quoted number or date counts as a typed number,
+  and names nothing. Anywhere else it's text, as it is if a subtotal also lies between the copies.
 - Cells that the copies around them read are inputs and aren't odd, unless the copies read each other.
 - If a line has only two copies, they bridge a gap of one cell, and not one that the next line shares.
 - Neither of those two exceptions holds if the next line has copies all along the gap and past both
@@ -67,7 +67,7 @@ Odd cells
 - Past a block's end, a cell is odd only if a copy there would read the same sorts of cell as the last
   one does. Opening balances, year headings and zeros beside a grid aren't, and nor are cells that
   are more than half as many as the copies.
-- Text or an empty cell divides a block in two, and isn't called out.
+- Other text or an empty cell divides a block in two, and isn't called out.
 
 Blocks and arrows
 - Typed cells are grouped by the ranges that read them. Those that nothing reads aren't shown, except

@@ -7,7 +7,8 @@ to final figures. It calculates nothing.
 - Arrows show how a block is read: row by row, as a total, as a running balance, by a lookup or a
   cell at a time. Rest the pointer on one to see its range.
 - A typed number or an edited formula that interrupts a block is called out in orange, with the
-  formula that a copy would have there. Cells that really depend on themselves are called out in red.
+  formula that a copy would have there. So is a `-`, or a number stored as text, between two copies.
+- Cells that really depend on themselves are called out in red.
 
 ## Running it
 

@@ -34,3 +34,8 @@ test "a year is a heading at the very top of a column, or in a row of years" {
   expect named("B2:B3", ["B1 2026", fill("B2:B3", "1")]) == "2026|"
   expect named("C3:C4", ["B1 Plan\nC1 Plan\nB2 2026\nC2 2027", fill("B3:C4", "1")]) == "2027|"
 }
+
+test "a quoted year after a subtotal is a heading" {
+  sections: List<Text> = [fill("B2:B4", "=A#"), "B5 =SUM(B2:B4)", `B6 "2027"`, fill("B7:B9", "=A#")]
+  expect named("B7:B9", sections) == "2027|"
+}

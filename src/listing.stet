@@ -4,6 +4,7 @@ import ./amounts
 import ./formula { Pattern }
 import ./grid { Address }
 import ./notation
+import ./odd_cells
 import ./scope { Scope }
 import ./workbook { Cell, Workbook }
 
@@ -50,7 +51,24 @@ pub fn parse(listing: [u8]) -> Workbook {
     }
   }
 
+  count_stand_ins(edit reader.book)
   reader.book
+}
+
+// A dash or a quoted number is a number between copies, and text anywhere else. To see which, each
+// is first tried as a number.
+fn count_stand_ins(edit book: Workbook) {
+  var candidates = List<Address>()
+  for address, edit cell in book.cells {
+    if cell.content is :text and (cell.source.trim() == "-" or is_number(cell.source)) {
+      cell = Cell { ..cell, content: :number, is_stand_in: true }
+      candidates.push(address)
+    }
+  }
+
+  for address in odd_cells.not_between_copies(book, candidates) {
+    book.cells[address] = Cell { content: :text, source: book.source(address) }
+  }
 }
 
 fn Reader.read_line(edit self, bytes: [u8], pass: Pass) {

@@ -1,7 +1,7 @@
 // A plain model of a workbook, which is edited as a person would: by typing cells and by filling
 // rectangles with copies. It uses none of the program's logic.
 import random { Rng }
-import ./grid { Address, Area, Span }
+import ./grid { Address, Area, Direction, Span }
 
 pub const sheet_rows = 1_048_576
 pub const sheet_columns = 16_384
@@ -181,6 +181,17 @@ pub fn Model.is_copy(self, from: Address, to: Address) -> Bool {
   original = @entries.get(from) else return false
   original is :formula(_)
     and @entries.get(to) == original.copied(to.row - from.row, to.column - from.column)
+}
+
+// Whether there's a formula on one side of the cell and its copy on the other, each within `reach`.
+pub fn Model.has_copies_around(self, at: Address, reach: Int) -> Bool {
+  any direction in Direction.all {
+    any before in 1..=reach {
+      any after in 1..=reach {
+        @is_copy(at.step(direction, -before), at.step(direction, after))
+      }
+    }
+  }
 }
 
 pub fn Model.terms(self, at: Address) -> List<Term> {

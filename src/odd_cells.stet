@@ -22,7 +22,7 @@ data End { cell: Address, pattern: Int, direction: Direction, outward: Int }
 
 // Returns each odd cell, with the number of the pattern that it interrupts.
 pub fn find(book: Workbook) -> Map<Address, Int> {
-  stretches = Direction.all.flat_map(direction => stretches_of(book, direction))
+  stretches = Direction.all.flat_map(direction => stretches_of(book, book.cells.keys(), direction))
   var odd = Map<Address, Int>()
   for stretch in stretches {
     for index, run in stretch.runs {
@@ -42,15 +42,36 @@ pub fn find(book: Workbook) -> Map<Address, Int> {
   odd
 }
 
+// Those of the cells that aren't in a gap between two copies, in their row or in their column.
+pub fn not_between_copies(book: Workbook, cells: [Address]) -> List<Address> {
+  if cells.is_empty() { return [] }
+
+  var between = Set<Address>()
+  for direction in Direction.all {
+    lines = Set.of(cells.map(cell => (cell.sheet, cell.line(direction))))
+    in_lines = book.cells.keys().filter(cell => lines.has((cell.sheet, cell.line(direction))))
+    for stretch in stretches_of(book, in_lines, direction) {
+      for index, run in stretch.runs {
+        pattern = host_pattern(book, run, Map()) else continue
+        next = stretch.next_copies(book, index, pattern) else continue
+        between.extend(stretch.gap(index, next).cells())
+      }
+    }
+  }
+
+  cells.filter(cell => not between.has(cell))
+}
+
 // The run's pattern, if it's one that a cell could interrupt.
 fn host_pattern(book: Workbook, run: Run, odd: Map<Address, Int>) -> Int? {
   first = run.area.first()
   if book.is_typed_number(first) or odd.has(first) { none } else { book.pattern_at(first) }
 }
 
-fn stretches_of(book: Workbook, direction: Direction) -> List<Stretch> {
+// `cells` are all those of some lines.
+fn stretches_of(book: Workbook, cells: [Address], direction: Direction) -> List<Stretch> {
   var stretches = List<Stretch>(), runs = List<Run>()
-  for cell in book.addresses(direction) {
+  for cell in cells.sorted_by(address => address.order(direction)) {
     content = book.content(cell) else panic("a listed cell has content")
     if content is :text { continue }
 
@@ -96,9 +117,9 @@ fn Run.cells_read(self, book: Workbook, area: Area) -> Int {
 
 // The cells between this run and the next copy of its formula, if they interrupt it.
 fn Stretch.gap_after(self, book: Workbook, index: Int, pattern: Int) -> List<Address> {
-  next = @next_copies(book, index) else return []
+  next = @next_copies(book, index, pattern) else return []
   (before, after) = (@runs[index], @runs[next])
-  gap = @runs[index + 1].area.hull(@runs[next - 1].area)
+  gap = @gap(index, next)
   usage = @usage(pattern)
 
   is_read = before.cells_read(book, gap) + after.cells_read(book, gap) > 0
@@ -107,17 +128,21 @@ fn Stretch.gap_after(self, book: Workbook, index: Int, pattern: Int) -> List<Add
   // Just two matching formulas are often a coincidence.
   is_chance =
     usage.copies == 2 and (gap.count() > 1 or @repeats_sideways(book, gap.first(), pattern))
-  if (is_input or is_chance) and not @is_notch(book, gap, pattern) { return [] }
-
-  is_odd = @runs[index + 1..next].all(run => @may_interrupt(book, run, pattern))
-  if is_odd { gap.cells() } else { [] }
+  if (is_input or is_chance) and not @is_notch(book, gap, pattern) { [] } else { gap.cells() }
 }
 
-fn Stretch.next_copies(self, book: Workbook, index: Int) -> Int? {
+// The cells between two runs.
+fn Stretch.gap(self, before: Int, after: Int) -> Area {
+  @runs[before + 1].area.hull(@runs[after - 1].area)
+}
+
+// The next run of the same copies, unless something such as a subtotal divides it from this one.
+fn Stretch.next_copies(self, book: Workbook, index: Int, pattern: Int) -> Int? {
   var formulas = 0
   for next in index + 1..@runs.size {
     run = @runs[next]
     if run.content == @runs[index].content { return next }
+    if not @may_interrupt(book, run, pattern) { return none }
     if not book.is_typed_number(run.area.first()) { formulas += run.area.count() }
     if formulas > max_formulas_in_gap { return none }
   }

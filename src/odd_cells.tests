@@ -139,3 +139,11 @@ test "numbers typed over any one or two cells of a grid are found" {
     }
   }
 }
+
+test "a dash or a quoted number is odd between copies, but not past their ends" {
+  written = each("-", `"45.00"`)
+  expect column_with("=B#*2", written) == "C5"
+  expect odd([fill("B2:B9", "7"), "C2 {written}", fill("C3:C8", "=B#*2"), "C9 {written}"]) == ""
+}
+
+expect column_with("=B#*2", each("--", "n/a", `"45 due"`)) == ""

@@ -231,7 +231,7 @@ test "a dash or a quoted number is a typed number between copies, and else text"
       :edited => ("{formula}+1", "{formula}+1")
       :number => ("12", "12")
       :stand_in => (written, if is_between { "7777" } else { "~{shown}" })
-      :words => ("Other", "Other")
+      :words => ("Heading", "Heading")
     }
 
     input = "{at.step(direction.sideways(), -1).a1()} 5"

@@ -27,8 +27,12 @@ pub fn listing_of(sample: Model, seed: u64) -> Text {
 
     prefix = if at.sheet == sheet and writer.flip() { "" } else { "{writer.sheet(at.sheet)}!" }
     content = match sample.entries.get(at) {
+      some(:number) if sample.has_copies_around(at, 1) => writer.one_of(["12", "-", `"12"`])
+      some(:heading) if sample.has_copies_around(at, 12) =>
+        writer.one_of(["Heading", "--", `"=A1"`])
       some(:number) => writer.one_of(["12", "1,200.50", "($3)", "6%", "2026-04-15"])
-      some(:heading) => writer.one_of(["Heading", "Line 7", `"12"`, `"=A1"`, `"{=A1}"`, "\{Note}"])
+      some(:heading) =>
+        writer.one_of(["Heading", "Line 7", "-", `"12"`, `"=A1"`, `"{=A1}"`, "\{Note}"])
       else => {
         formula = "={sample.terms(at).map(term => writer.term(term, at)).join("+")}"
         writer.one_of([formula, formula, "\{{formula}}"])

@@ -6,8 +6,9 @@ import ./scope { Scope }
 // `formula` holds an index into the workbook's patterns. A date counts as a number.
 pub type Content = number | text | formula(Int)
 
-// `source` is the cell as the listing has it.
-pub data Cell { content: Content, source: Text }
+// `source` is the cell as the listing has it. A stand-in is a dash or a quoted number that lies
+// between copies, and so counts as a number.
+pub data Cell { content: Content, source: Text, is_stand_in: Bool = false }
 
 pub data Workbook { names: Scope, patterns: List<Pattern>, cells: Map<Address, Cell> }
 
@@ -49,7 +50,9 @@ pub fn Workbook.is_year_heading(self, address: Address) -> Bool {
 }
 
 fn Workbook.could_be_year(self, address: Address) -> Bool {
-  @source(address).to_int() is some(1900..=2100)
+  @cells.get(address) is some(cell)
+    and not cell.is_stand_in
+    and cell.source.to_int() is some(1900..=2100)
 }
 
 // Every cell that isn't empty, a line at a time.

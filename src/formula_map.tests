@@ -1,6 +1,6 @@
 // Checks the rules in NOTES.md a cell at a time, on random workbooks.
 import random
-import ./grid { Address }
+import ./grid { Address, Direction }
 import ./listing
 import ./model { Call, Ends, Model, Part, Range }
 import ./spelling
@@ -56,7 +56,23 @@ test "only copies merge, and every formula is in exactly one block" (seed: u64) 
 
     for cell in block.area.cells() {
       expect block.cells.has(cell) == sample.is_copy(block.cells[0], cell)
-      expect block.cells.has(cell) != block.odd_cells.has(cell)
+      expect block.odd_cells.has(cell) == (sample.entries.has(cell) and not block.cells.has(cell))
+      expect sample.entries.has(cell) or sample.is_on_empty_line(cell)
+    }
+  }
+}
+
+// The rows, or the columns, that hold a block's cells and its odd cells.
+fn lines_of(block: Block, direction: Direction) -> List<Int> {
+  Set.of((block.cells + block.odd_cells).map(cell => cell.line(direction))).keys().sorted()
+}
+
+test "a block of copies is double-spaced throughout or not at all" (seed: u64) {
+  direction = each(Direction.all)
+  for block in random_map(seed).1.blocks.filter(block => block.kind is :formula(_)) {
+    lines = lines_of(block, direction)
+    expect any step in 1..=2 {
+      every i in 1..lines.size { lines[i] - lines[i - 1] == step }
     }
   }
 }
@@ -140,6 +156,12 @@ test "the random workbooks often have odd cells, circles and running balances" {
   expect maps.count(map => map.blocks.any(block => not block.odd_cells.is_empty())) >= 30
   expect 30 <= maps.count(map => map.circles.is_empty()) <= 270
   expect maps.count(map => map.arrows.any(arrow => arrow.use is :running)) >= 30
+}
+
+test "the random workbooks often have double-spaced copies" {
+  expect List.filled_by(300, seed => random_map(u64(seed)).1).count(map => map.blocks.any(block => {
+    block.kind is :formula(_) and block.cells.size + block.odd_cells.size < block.area.count()
+  })) >= 30
 }
 
 test "a lookup is circular exactly when a cell that it searches reads it" (seed: u64) {

@@ -62,11 +62,15 @@ const column_origins = [0, 0, 22, 698, sheet_columns - 9]
 pub fn Model.random(seed: u64) -> Model {
   var rng = random.new(seed), entries = Map<Address, Entry>()
   origin = (row_origins[rng.below(4)], column_origins[rng.below(5)])
+
+  // Some workbooks leave every other row, or column, empty for most of their fills.
+  spacing = (1 + rng.below(3) / 2, 1 + rng.below(3) / 2)
   for _ in 0..1 + rng.below(14) {
+    (row_step, column_step) = if rng.below(8) == 0 { (1, 1) } else { spacing }
     corner = Address {
       sheet: random_sheet(edit rng),
-      row: origin.0 + 1 + rng.below(6),
-      column: origin.1 + 1 + rng.below(5),
+      row: origin.0 + 1 + rng.below(6) / row_step * row_step,
+      column: origin.1 + 1 + rng.below(5) / column_step * column_step,
     }
 
     (height, width) = if rng.below(2) == 0 { (1, 1) } else { (1 + rng.below(6), 1 + rng.below(3)) }
@@ -76,8 +80,8 @@ pub fn Model.random(seed: u64) -> Model {
       else => :formula(List.filled_by(1 + rng.below(2), _ => random_term(edit rng, origin)))
     }
 
-    for down in 0..height {
-      for across in 0..width {
+    for down in 0..height by row_step {
+      for across in 0..width by column_step {
         at = Address { ..corner, row: corner.row + down, column: corner.column + across }
         entries[at] = entry.copied(down, across)
       }
@@ -170,6 +174,14 @@ pub fn Model.cells_in(self, area: Area) -> List<Address> {
     at.sheet == area.sheet
       and area.rows.first <= at.row <= area.rows.last
       and area.columns.first <= at.column <= area.columns.last
+  })
+}
+
+// Whether the cell's row, or its column, is empty across the whole sheet.
+pub fn Model.is_on_empty_line(self, at: Address) -> Bool {
+  Direction.all.any(direction => {
+    @entries.keys()
+      .all(other => other.sheet != at.sheet or other.line(direction) != at.line(direction))
   })
 }
 

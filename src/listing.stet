@@ -23,18 +23,20 @@ table Problem   | message: Str {
 const default_sheet = "Sheet1"
 
 type Reader {
-  book: Workbook,
+  names: Scope = Scope.new(),
+  patterns: List<Pattern> = [],
+  cells: Map<Address, Cell> = Map(),
   pattern_numbers: Map<Pattern, Int> = Map(),
   sheet_name: Text = default_sheet,
 }
   // Two different patterns never get the same number.
-  claim every pattern, number in @pattern_numbers { @book.patterns.get(number) == pattern }
+  claim every pattern, number in @pattern_numbers { @patterns.get(number) == pattern }
 
 // Names are read in a pass of their own, so that a formula may come before a name that it uses.
 type Pass = names | cells
 
 pub fn parse(listing: [u8]) -> Workbook {
-  var reader = Reader { book: Workbook { names: Scope.new(), patterns: [], cells: Map() } }
+  var reader = Reader {}
   text = listing.strip_prefix("\u{feff}") else listing
   lines = text.split(if text.trim_end().has('\n') { '\n' } else { '\r' }).list()
   for pass in Pass.all {
@@ -51,23 +53,24 @@ pub fn parse(listing: [u8]) -> Workbook {
     }
   }
 
-  count_stand_ins(edit reader.book)
-  reader.book
+  var book = Workbook(reader.names, reader.patterns, reader.cells)
+  count_stand_ins(edit book)
+  book
 }
 
 // A dash or a quoted number is a number between copies, and text anywhere else. To see which, each
 // is first tried as a number.
 fn count_stand_ins(edit book: Workbook) {
   var candidates = List<Address>()
-  for address, edit cell in book.cells {
+  for address, cell in book.cells {
     if cell.content is :text and (cell.source.trim() == "-" or is_number(cell.source)) {
-      cell = Cell { ..cell, content: :number, is_stand_in: true }
       candidates.push(address)
     }
   }
 
+  for address in candidates { book.set_stand_in(address, true) }
   for address in odd_cells.not_between_copies(book, candidates) {
-    book.cells[address] = Cell { content: :text, source: book.source(address) }
+    book.set_stand_in(address, false)
   }
 }
 
@@ -93,12 +96,12 @@ fn Reader.start_sheet(edit self, line: Str) {
   name = line.trim_prefix("[").strip_suffix("]") else fail Problem.bad_sheet
   if name.is_blank() { fail Problem.bad_sheet }
   @sheet_name = name.trim()
-  _ = @book.names.sheet_number(@sheet_name)
+  _ = @names.sheet_number(@sheet_name)
 }
 
 // Returns the sheet that's named next, as in Rates!B2, or else the current one.
 fn Reader.read_sheet(edit self, edit input: scan.Scanner) -> Int {
-  @book.names.sheet_number(notation.read_sheet_prefix(edit input) else @sheet_name)
+  @names.sheet_number(notation.read_sheet_prefix(edit input) else @sheet_name)
 }
 
 fn Reader.define_name(edit self, definition: Str) {
@@ -106,10 +109,10 @@ fn Reader.define_name(edit self, definition: Str) {
   tight = formula.close_up(target.trim_prefix("=").trim())
   var input = scan.new(tight), prefix = scan.new(tight)
   home = Address { sheet: @read_sheet(edit prefix), row: 1, column: 1 }
-  cells = notation.read_reference(edit input, edit @book.names, home) else fail Problem.bad_name
+  cells = notation.read_reference(edit input, edit @names, home) else fail Problem.bad_name
   if not input.is_at_end() or cells.rows.moves() or cells.columns.moves() { fail Problem.bad_name }
   if name.is_empty() or grid.parse_address(home.sheet, name) is not none { fail Problem.bad_name }
-  if not @book.names.define(name, cells) { fail Problem.repeated_name }
+  if not @names.define(name, cells) { fail Problem.repeated_name }
 }
 
 fn Reader.add_cell(edit self, line: Str) {
@@ -117,16 +120,16 @@ fn Reader.add_cell(edit self, line: Str) {
   sheet = @read_sheet(edit input)
   (place, source) = split_first_word(input.rest)
   address = grid.parse_address(sheet, place.trim_suffix(":")) else fail Problem.not_a_cell
-  if @book.cells.has(address) { fail Problem.repeated_cell }
+  if @cells.has(address) { fail Problem.repeated_cell }
   if source.is_empty() { return }
 
   cell = @read_cell(address, source)
-  @book.cells[address] = cell
+  @cells[address] = cell
 }
 
 fn Reader.read_cell(edit self, address: Address, source: Str) -> Cell {
   if expression_in(source) is some(expression) {
-    pattern = formula.parse(expression, edit @book.names, address)
+    pattern = formula.parse(expression, edit @names, address)
     return Cell { content: :formula(@number_pattern(pattern)), source }
   }
 
@@ -145,9 +148,9 @@ fn expression_in(source: Str) -> Str? {
 
 fn Reader.number_pattern(edit self, take pattern: Pattern) -> Int {
   if @pattern_numbers.get(pattern) is some(number) { return number }
-  @pattern_numbers[pattern] = @book.patterns.size
-  @book.patterns.push(pattern)
-  @book.patterns.size - 1
+  @pattern_numbers[pattern] = @patterns.size
+  @patterns.push(pattern)
+  @patterns.size - 1
 }
 
 fn is_number(source: Str) -> Bool { amounts.is_amount(source) or is_date(source) }

@@ -1,7 +1,9 @@
 // The cells of a workbook. Formulas that are copies of each other share one numbered pattern.
 import ./formula { Pattern }
 import ./grid { Address, Area, Direction }
+import ./lattice { Lattice, Series }
 import ./scope { Scope }
+import ./spacing { Crossing }
 
 // `formula` holds an index into the workbook's patterns. A date counts as a number.
 pub type Content = number | text | formula(Int)
@@ -10,7 +12,32 @@ pub type Content = number | text | formula(Int)
 // between copies, and so counts as a number.
 pub data Cell { content: Content, source: Text, is_stand_in: Bool = false }
 
-pub data Workbook { names: Scope, patterns: List<Pattern>, cells: Map<Address, Cell> }
+pub type Workbook {
+  pub readonly names: Scope,
+  pub readonly patterns: List<Pattern>,
+  pub readonly cells: Map<Address, Cell>,
+  spacers: Set<Crossing>,
+}
+  // A spacer is empty across the whole sheet.
+  claim every cell: Address, direction: Direction {
+    if @cells.has(cell) { not @spacers.has(Crossing.at(cell, direction)) }
+  }
+
+pub fn Workbook.new(
+  take names: Scope,
+  take patterns: List<Pattern>,
+  take cells: Map<Address, Cell>,
+) -> Workbook {
+  spacers = spacing.spacers(cells.keys())
+  Workbook { names, patterns, cells, spacers }
+}
+
+// Has a cell that was read as text count as a number, or as text again.
+pub fn Workbook.set_stand_in(edit self, address: Address, is_stand_in: Bool) {
+  edit cell = @cells.get(address) else panic("an empty cell stands in for nothing")
+  cell.content = if is_stand_in { :number } else { :text }
+  cell.is_stand_in = is_stand_in
+}
 
 // None for an empty cell.
 pub fn Workbook.content(self, address: Address) -> Content? { @cells.get(address)?.content }
@@ -37,6 +64,49 @@ pub fn Workbook.is_typed_number(self, address: Address) -> Bool {
     some(:formula(pattern)) => @patterns[pattern].is_arithmetic()
     some(:text) | none => false
   }
+}
+
+// Whether the cell's row is a spacer, when going down, or its column is, when going across.
+pub fn Workbook.is_spacer(self, address: Address, direction: Direction) -> Bool {
+  claim if result { not @cells.has(address) }
+
+  @spacers.has(Crossing.at(address, direction))
+}
+
+// The area's cells, with every other line left out if it's double-spaced from its first cell on.
+pub fn Workbook.lattice(self, area: Area) -> Lattice {
+  Lattice {
+    sheet: area.sheet,
+    rows: Series { span: area.rows, is_spaced: @is_spaced(area, :down) },
+    columns: Series { span: area.columns, is_spaced: @is_spaced(area, :across) },
+  }
+}
+
+fn Workbook.is_spaced(self, area: Area, direction: Direction) -> Bool {
+  length = area.length(direction)
+  length > 1 and length % 2 == 1 and @is_spacer(area.first().step(direction, 1), direction)
+}
+
+// The cell on the other side of a spacer, where `side` is -1 or 1. Adjacent copies are a
+// single-spaced block, which has no neighbor there.
+pub fn Workbook.beyond_spacer(self, address: Address, direction: Direction, side: Int) -> Address? {
+  if not @is_spacer(address.step(direction, side), direction) { return none }
+  beyond = address.step(direction, 2 * side)
+  if [address, beyond].any(cell => @has_adjacent_copy(cell, direction)) { none } else { beyond }
+}
+
+fn Workbook.has_adjacent_copy(self, address: Address, direction: Direction) -> Bool {
+  pattern = @pattern_at(address) else return false
+  address.neighbors(direction).any(beside => @pattern_at(beside) == pattern)
+}
+
+// The cell before or after this one, passing over a spacer.
+pub fn Workbook.neighbor(self, address: Address, direction: Direction, side: Int) -> Address {
+  @beyond_spacer(address, direction, side) else address.step(direction, side)
+}
+
+pub fn Workbook.neighbors(self, address: Address, direction: Direction) -> [Address; 2] {
+  [@neighbor(address, direction, -1), @neighbor(address, direction, 1)]
 }
 
 // Whether the cell is a number such as 2026 at the top of a column of figures. Right under a

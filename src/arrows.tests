@@ -70,3 +70,14 @@ test "no card is off the sheet" {
   expect drawn(["D3 5", "E3 =A$5+H5", "F3 =B$5+I5", "G5 1", "H5 1"])
     == ["empty A5:B5 > E3:F3: column by column", "H5 > E3:F3: column by column"]
 }
+
+test "copies that read only spacers have no arrow from the cells between those" {
+  ledger = [2, 4, 6].map(row => "A{row} 5\nB{row} =A{row}+A{row + 1}+C{row}").join("\n")
+  expect drawn([ledger]) == [
+    "A2:A6 > B2:B6: row by row",
+    "empty A3 > B2:B6: row by row",
+    "empty A5 > B2:B6: row by row",
+    "empty A7 > B2:B6: row by row",
+    "empty C2:C6 > B2:B6: row by row",
+  ]
+}

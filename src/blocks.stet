@@ -2,6 +2,7 @@
 import ./formula { Token }
 import ./grid { Address, Area }
 import ./inputs { Reading }
+import ./lattice { Lattice }
 import ./odd_cells
 import ./reference { Reference }
 import ./tiling
@@ -35,19 +36,20 @@ pub fn Block.shown_cells(self, book: Workbook) -> List<Address> {
 }
 
 // A formula block's own cells, as a few rectangles that go around its odd cells.
-pub fn Block.pieces(self) -> List<Area> {
+pub fn Block.pieces(self, book: Workbook) -> List<Lattice> {
   claim @cells.is_empty() or not result.is_empty()
 
-  if @odd_cells.is_empty() { [@area] } else { tiling.rectangles(@cells) }
+  if @odd_cells.is_empty() { [book.lattice(@area)] } else { tiling.rectangles(book, @cells) }
 }
 
 // Each cell in a formula block's area is merged into it if it has the block's pattern, and is an
-// odd cell if it hasn't. No other cell is either.
+// odd cell if it has anything else. No other cell is either, and so no empty one.
 pub spec fn Block.merges_only_copies(self, book: Workbook) -> Bool {
   :formula(pattern) = @kind else return true
   every cell: Address {
     @cells.has(cell) == (@area.has(cell) and book.content(cell) == :formula(pattern))
-      and @odd_cells.has(cell) == (@area.has(cell) and book.content(cell) != :formula(pattern))
+      and @odd_cells.has(cell)
+        == (@area.has(cell) and book.cells.has(cell) and book.content(cell) != :formula(pattern))
   }
 }
 
@@ -145,19 +147,19 @@ fn tile(book: Workbook, cells: [Address], pattern: Int) -> List<Block> {
     homes(result, cell) == Int(cells.has(cell) and book.pattern_at(cell) == pattern)
   }
 
-  areas = tiling.rectangles(cells)
+  rectangles = tiling.rectangles(book, cells)
   var blocks = List<Block>()
-  for at, area in areas {
+  for at, rectangle in rectangles {
     invariant every cell: Address {
       homes(blocks, cell)
         == if book.pattern_at(cell) == pattern {
-          areas[..at].count(done => done.has(cell))
+          rectangles[..at].count(done => done.has(cell))
         } else {
           0
         }
     }
 
-    block = block_in(book, area, pattern)
+    block = block_in(book, rectangle.area(), pattern)
     if not block.cells.is_empty() { blocks.push(block) }
   }
 
@@ -173,7 +175,7 @@ fn block_in(book: Workbook, area: Area, pattern: Int) -> Block {
     kind: :formula(pattern),
     area,
     cells: cells.filter(cell => book.pattern_at(cell) == pattern),
-    odd_cells: cells.filter(cell => book.pattern_at(cell) != pattern),
+    odd_cells: cells.filter(cell => book.pattern_at(cell) != pattern and book.cells.has(cell)),
   }
 }
 
@@ -187,11 +189,11 @@ fn input_blocks(book: Workbook, formulas: [Block]) -> List<Block> {
   for block in formulas {
     :formula(pattern) = block.kind else continue
     odd.extend(block.odd_cells)
-    pieces = block.pieces()
+    pieces = block.pieces(book)
     for reference in book.patterns[pattern].references() {
       readings.push(Reading {
         reader: block.area,
-        area: reference.sweep(block.area),
+        whole: reference.sweep(book.lattice(block.area)),
         parts: pieces.map(piece => reference.sweep(piece)),
       })
     }

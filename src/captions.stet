@@ -146,7 +146,8 @@ fn sample(book: Workbook, block: Block) -> Text {
 // Typed numbers that are side by side share a callout.
 fn odd_callouts(book: Workbook, block: Block) -> List<Callout> {
   :formula(pattern) = block.kind else return []
-  typed = tiling.rectangles(block.odd_cells.filter(cell => book.is_typed_number(cell)))
+  typed = tiling.rectangles(book, block.odd_cells.filter(cell => book.is_typed_number(cell)))
+    .map(rectangle => rectangle.area())
   edited = block.odd_cells.filter(cell => not book.is_typed_number(cell)).map(cell => cell.area())
   (typed + edited).map(area => {
     first = area.first()

@@ -132,9 +132,12 @@ fn add_empty_blocks(book: Workbook, edit all: List<Block>, edit found: List<Link
   claim found.size == (old found).size
   claim every at, link in found { is_filled_in((old found)[at], link, all) }
 
-  // A range may hold a cell that no copy reads, because the one that would have was overwritten.
-  has_doubt =
-    found.any(link => link.sources.is_empty() and not all[link.reader].odd_cells.is_empty())
+  // A range may hold a cell that no copy reads, because the one that would have was overwritten, or
+  // would be on a spacer.
+  has_doubt = found.any(link => {
+    link.sources.is_empty() and all[link.reader].cells.size < all[link.reader].area.count()
+  })
+
   filled = CellIndex(if has_doubt { book.cells.keys() } else { [] }, :down)
   var added = Map<Area, Int>()
   for at in 0..found.size {
@@ -143,7 +146,10 @@ fn add_empty_blocks(book: Workbook, edit all: List<Block>, edit found: List<Link
     link = found[at]
     if not link.sources.is_empty() { continue }
     areas: List<Area> = if filled.has_any_in(link.range) {
-      all[link.reader].pieces().map(piece => link.operand.reference.sweep(piece))
+      all[link.reader].pieces(book).flat_map(piece => {
+        swept = link.operand.reference.sweep(piece)
+        if filled.has_any_in(swept.area()) { swept.solid_parts() } else { [swept.area()] }
+      })
     } else {
       [link.range]
     }

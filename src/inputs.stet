@@ -2,11 +2,30 @@
 // even if it has gaps, while three rates that are listed together but read one at a time are three.
 import ./cell_index { CellIndex }
 import ./grid { Address, Area, Direction, Span }
+import ./lattice { Lattice, Series }
 import ./workbook { Workbook }
 
-// What one reference reads, from all the copies in the `reader` area. `area` counts the copies that
-// were overwritten, so that they don't split an input, and `parts` is what the others read.
-pub data Reading { reader: Area, area: Area, parts: List<Area> }
+// What one reference reads, from all the copies in the `reader` area. `whole` counts the copies
+// that were overwritten, so that they don't split an input, and `parts` is what the others read.
+pub data Reading { reader: Area, whole: Lattice, parts: List<Lattice> }
+
+// Ranges whose cells make one input, and the area around them.
+data Zone { area: Area, ranges: List<Lattice> }
+
+fn Zone.of(range: Lattice) -> Zone { Zone { area: range.area(), ranges: [range] } }
+
+fn Zone.add(edit self, range: Lattice) {
+  @area = @area.hull(range.area())
+  if @ranges.last() != range { @ranges.push(range) }
+}
+
+// Double-spaced copies may read every other cell of a table that isn't spaced.
+fn Zone.cells(self, index: CellIndex) -> List<Address> {
+  claim every cell in result { index.cells.has(cell) }
+
+  is_solid = @ranges.all(range => not range.rows.is_spaced and not range.columns.is_spaced)
+  index.cells_in(@area).filter(cell => is_solid or @ranges.any(range => range.has(cell)))
+}
 
 // Each of the `typed` cells that's read is in one group. A group is in reading order.
 pub fn group(book: Workbook, typed: [Address], readings: [Reading]) -> List<List<Address>> {
@@ -17,10 +36,11 @@ pub fn group(book: Workbook, typed: [Address], readings: [Reading]) -> List<List
   index = CellIndex(typed, :down)
   read_in_full = Set.of(readings.flat_map(reading => copy reading.parts))
   var taken = Set<Address>(), groups = List<List<Address>>()
-  for zone in zones(without_headings(book, readings)) {
-    cells = index.cells_in(zone).filter(cell => not taken.has(cell))
+  for zone in zones(book, without_headings(book, readings)) {
+    cells = zone.cells(index).filter(cell => not taken.has(cell))
     taken.extend(cells)
-    if not cells.is_empty() and (read_in_full.has(zone) or is_any_read(cells, readings)) {
+    is_all_read = zone.ranges.all(range => read_in_full.has(range))
+    if not cells.is_empty() and (is_all_read or is_any_read(cells, readings)) {
       groups.push(cells.sorted_by(cell => cell.order(:across)))
     }
   }
@@ -31,44 +51,59 @@ pub fn group(book: Workbook, typed: [Address], readings: [Reading]) -> List<List
 fn is_any_read(cells: [Address], readings: [Reading]) -> Bool {
   bounds = Area.around(cells)
   readings.any(reading => {
-    reading.area.overlaps(bounds) and reading.parts.any(part => cells.any(cell => part.has(cell)))
+    reading.whole.area().overlaps(bounds)
+      and reading.parts.any(part => cells.any(cell => part.has(cell)))
   })
 }
 
 // A cell goes to the first zone that holds it. Columns come first, so that a check total over a
 // whole table doesn't lump its columns together.
-fn zones(readings: [Reading]) -> List<Area> {
-  areas = Set.of(readings.map(reading => reading.area)).keys()
-  tables = areas.filter(area => area.is_grid()).sorted_by(area => area.count())
-  lines(readings, :down)
-    + lines(readings, :across)
-    + tables
-    + areas.filter(area => area.count() == 1)
+fn zones(book: Workbook, readings: [Reading]) -> List<Zone> {
+  ranges = Set.of(readings.map(reading => reading.whole)).keys()
+  tables = ranges
+    .filter(range => range.area().is_grid())
+    .sorted_by(range => book.lattice(range.area()).count())
+  lines(book, readings, :down)
+    + lines(book, readings, :across)
+    + (tables + ranges.filter(range => range.count() == 1)).map(Zone.of)
 }
 
 // The parts of single lines that are read, joined where they mostly overlap.
-fn lines(readings: [Reading], direction: Direction) -> List<Area> {
+fn lines(book: Workbook, readings: [Reading], direction: Direction) -> List<Zone> {
   // A running balance's first row has a formula of its own, but its entry belongs with the others.
   first_entries =
-    Set.of(readings.filter(reading => reading.is_level(direction)).map(reading => reading.area))
+    Set.of(readings.filter(reading => reading.is_level(direction)).map(reading => reading.whole))
 
-  parts = readings.map(reading => reading.area).filter(area => area.is_line(direction))
-  var joined = List<Area>()
-  for part in parts.sorted_by(area => area.first().order(direction)) {
+  parts = readings.map(reading => reading.whole).filter(part => part.area().is_line(direction))
+  var joined = List<Zone>()
+  for part in parts.sorted_by(range => range.area().first().order(direction)) {
+    area = part.area()
     if edit joined.last() is some(line)
-        and 2 * line.shared_count(part) > min(line.count(), part.count()) {
-      line = line.hull(part)
+        and 2 * line.area.shared_count(area) > min(line.area.count(), area.count()) {
+      line.add(part)
     } else {
-      before = part.first().step(direction, -1).area()
-      joined.push(if first_entries.has(before) { part.hull(before) } else { part })
+      var line = Zone.of(part)
+      if entry_before(book, part, direction) is some(entry) and first_entries.has(entry) {
+        line.add(entry)
+      }
+
+      joined.push(line)
     }
   }
 
   joined
 }
 
+// The cell that would come first if the line began one entry sooner, and kept its spacing.
+fn entry_before(book: Workbook, line: Lattice, direction: Direction) -> Lattice? {
+  first = line.area().first()
+  is_spaced = first.neighbors(direction).all(beside => book.is_spacer(beside, direction))
+  if line.series(direction).is_spaced and not is_spaced { return none }
+  Lattice.of(first.step(direction, if is_spaced { -2 } else { -1 }).area())
+}
+
 fn Reading.is_level(self, direction: Direction) -> Bool {
-  @reader.first().along(direction) == @area.first().along(direction)
+  @reader.first().along(direction) == @whole.area().first().along(direction)
 }
 
 // B:B takes in the column's heading, which is no input. So start it at the first row where it has a
@@ -76,21 +111,19 @@ fn Reading.is_level(self, direction: Direction) -> Bool {
 fn without_headings(book: Workbook, readings: [Reading]) -> List<Reading> {
   var first_rows = Map<(Int, Int), Int>()
   for cell, _ in book.cells {
-    if book.is_figure(cell) or cell.neighbors(:across).any(beside => book.is_figure(beside)) {
+    if book.is_figure(cell) or book.neighbors(cell, :across).any(beside => book.is_figure(beside)) {
       edit first_row = first_rows.get_or_insert((cell.sheet, cell.column), cell.row)
       first_row = min(first_row, cell.row)
     }
   }
 
   readings.map(reading => {
-    Area { sheet, rows, columns } = reading.area
+    Lattice { sheet, rows, columns } = reading.whole
     if rows.count() < grid.last_row { return reading }
     starts = List
-      .filled_by(columns.count(), i => columns.first + i)
+      .filled_by(columns.count(), i => columns.span.first + i * columns.step())
       .filter_map(column => first_rows.get((sheet, column)))
-    Reading {
-      ..reading,
-      area: Area { sheet, rows: Span.between(starts.min() else 1, rows.last), columns },
-    }
+    span = Span.between(starts.min() else 1, rows.span.last)
+    Reading { ..reading, whole: Lattice { sheet, rows: Series { span }, columns } }
   })
 }

@@ -40,3 +40,16 @@ test "a whole column of text is read in full, wherever the sheet's figures start
   expect found(["A1 CO\nA2 NM\nA3 UT", `D9 =COUNTIF(A:A,"CO")`]) == "A1:A3"
   expect found(["A1 State\nA2 NM\nB2 5\nA3 UT", `D9 =COUNTIF(A:A,"CO")`]) == "A2:A3"
 }
+
+test "double-spaced copies take just the cells that they read from a table that isn't spaced" {
+  copies = [2, 4, 6].map(row => fill("B{row}", "=Old!A#")).join("")
+  book = listing.parse(copies + "D2 =Old!A3\n[Old]\n" + fill("A2:A6", "5"))
+  groups = blocks.find(book).filter(block => block.kind is :input)
+  expect groups.map(block => block.cells.map(cell => cell.row)) == [[2, 4, 6], [3]]
+}
+
+test "a first entry joins double-spaced ones only if it's spaced as they are" {
+  entries = [5, 7, 9].map(row => "A{row} 5\nB{row} =A{row}*2\n").join("")
+  expect found([entries, "A3 5\nB3 =A3"]) == "A3:A9"
+  expect found([entries, "A4 5\nB4 =A4"]) == "A4 A5:A9"
+}

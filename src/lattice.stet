@@ -62,6 +62,14 @@ pub fn Lattice.series(self, direction: Direction) -> Series {
   if direction is :down { @rows } else { @columns }
 }
 
+pub fn Lattice.with_series(self, direction: Direction, series: Series) -> Lattice {
+  if direction is :down {
+    Lattice { ..self, rows: series }
+  } else {
+    Lattice { ..self, columns: series }
+  }
+}
+
 pub fn Lattice.count(self) -> Int { @rows.count() * @columns.count() }
 
 pub fn Lattice.has(self, cell: Address) -> Bool {

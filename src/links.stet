@@ -2,6 +2,7 @@
 import ./blocks { Block }
 import ./formula { Operand }
 import ./grid { Address, Area }
+import ./lattice { Lattice }
 import ./reference { Reference }
 import ./tiling
 import ./workbook { Workbook }
@@ -11,7 +12,7 @@ import ./workbook { Workbook }
 pub data Link { reader: Int, operand: Operand, range: Area, sources: List<Int> }
 
 // A set of cells as a few rectangles, so that a block costs no more to follow than a cell does.
-data Footprint { bounds: Area, pieces: List<Area> }
+data Footprint { bounds: Area, pieces: List<Lattice> }
 
 spec fn Footprint.holds(self, cell: Address) -> Bool {
   any piece in @pieces { piece.has(cell) }
@@ -31,13 +32,13 @@ spec fn Footprint.refers_to(self, reference: Reference, source: Footprint) -> Bo
   }
 }
 
-fn Footprint.of(cells: [Address]) -> Footprint {
+fn Footprint.of(book: Workbook, cells: [Address]) -> Footprint {
   // allow(slow-guard): tiling visits every cell anyway
   require every cell in cells { cell.sheet == cells[0].sheet }
   claim every cell: Address { result.holds(cell) == cells.has(cell) }
   claim result.is_bounded()
 
-  Footprint { bounds: Area.around(cells), pieces: tiling.rectangles(cells) }
+  Footprint { bounds: Area.around(cells), pieces: tiling.rectangles(book, cells) }
 }
 
 fn Footprint.reads(self, reference: Reference, source: Footprint) -> Bool {
@@ -45,16 +46,11 @@ fn Footprint.reads(self, reference: Reference, source: Footprint) -> Bool {
 
   for piece in @pieces {
     swept = reference.sweep(piece)
-    if source.pieces.first_where(other => other.overlaps(swept)) is some(other) {
-      spec target = Address {
-        sheet: swept.sheet,
-        row: max(swept.rows.first, other.rows.first),
-        column: max(swept.columns.first, other.columns.first),
-      }
-
+    for other in source.pieces {
+      target = swept.first_shared(other) else continue
       prove swept.has(target) and other.has(target) and source.holds(target)
 
-      // A sweep has no gaps, so one of the piece's copies reads that cell.
+      // A sweep is exact, so one of the piece's copies reads that cell.
       spec home = reference.home_for(piece, target)
       prove piece.has(home) and @holds(home) and reference.covers(home, target)
       return true
@@ -86,7 +82,7 @@ pub fn find(book: Workbook, all: [Block]) -> List<Link> {
     }
   }
 
-  footprints = all.map(block => Footprint.of(block.shown_cells(book)))
+  footprints = all.map(block => Footprint.of(book, block.shown_cells(book)))
   var links = List<Link>()
   for reader in 0..all.size { links.append(links_of(book, all, footprints, reader)) }
 
@@ -108,10 +104,10 @@ fn links_of(book: Workbook, all: [Block], footprints: [Footprint], reader: Size)
   }
 
   :formula(pattern) = all[reader].kind else return []
-  copies = Footprint.of(all[reader].cells)
+  copies = Footprint.of(book, all[reader].cells)
   var links = List<Link>()
   for operand in book.patterns[pattern].operands() {
-    range = operand.reference.sweep(copies.bounds)
+    range = operand.reference.sweep(Lattice.of(copies.bounds)).area()
     link = Link { reader, operand, range, sources: sources(copies, operand.reference, footprints) }
     prove every index, source in all {
       copies.refers_to(operand.reference, footprints[index])
@@ -132,7 +128,7 @@ fn sources(copies: Footprint, reference: Reference, footprints: [Footprint]) -> 
     result.has(index) == copies.refers_to(reference, source)
   }
 
-  reach = reference.sweep(copies.bounds)
+  reach = reference.sweep(Lattice.of(copies.bounds)).area()
   var found = List<Int>()
   for index, source in footprints {
     if source.bounds.overlaps(reach) and copies.reads(reference, source) { found.push(index) }

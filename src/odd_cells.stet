@@ -112,7 +112,8 @@ fn Stretch.usage(self, pattern: Int) -> Usage {
 // How many of the area's cells the run reads. A cell counts once for each different reference.
 fn Run.cells_read(self, book: Workbook, area: Area) -> Int {
   :formula(pattern) = @content else return 0
-  book.patterns[pattern].references().sum(reference => reference.sweep(@area).shared_count(area))
+  (copies, cells) = (book.lattice(@area), book.lattice(area))
+  book.patterns[pattern].references().sum(reference => reference.sweep(copies).shared_count(cells))
 }
 
 // The cells between this run and the next copy of its formula, if they interrupt it.

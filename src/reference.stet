@@ -1,5 +1,6 @@
 // References in a form that copying doesn't change, like Excel's R1C1.
 import ./grid { Address, Area, Direction, Span }
+import ./lattice { Lattice, Series }
 
 // A row or a column as a formula has it: the 5 of B5, or the $5 of B$5.
 pub data Written { position: Int, is_fixed: Bool }
@@ -135,16 +136,18 @@ pub fn Reference.joined(self, other: Reference) -> Reference? {
 }
 
 // One of the copies that covers `target`, if any does.
-spec fn Extent.home_for(self, copies: Span, target: Int) -> Int {
-  if @covers(copies.first, target) { return copies.first }
-  if @start is :relative(distance) and copies.first <= target - distance <= copies.last {
-    return target - distance
+spec fn Extent.home_for(self, copies: Series, target: Int) -> Int {
+  if @covers(copies.span.first, target) { return copies.span.first }
+  if @start is :relative(distance) and copies.span.first <= target - distance <= copies.span.last {
+    level = target - distance
+    if not copies.is_spaced or (level - copies.span.first) % 2 == 0 { return level }
+    return if @covers(level - 1, target) { level - 1 } else { level + 1 }
   }
 
-  copies.last
+  copies.span.last
 }
 
-pub spec fn Reference.home_for(self, copies: Area, target: Address) -> Address {
+pub spec fn Reference.home_for(self, copies: Lattice, target: Address) -> Address {
   Address {
     sheet: copies.sheet,
     row: @rows.home_for(copies.rows, target.row),
@@ -152,8 +155,16 @@ pub spec fn Reference.home_for(self, copies: Area, target: Address) -> Address {
   }
 }
 
+// Double-spaced copies of a single row read every other row. Those of a range leave no gaps.
+fn Extent.sweep(self, copies: Series) -> Series {
+  Series {
+    span: @at(copies.span.first).hull(@at(copies.span.last)),
+    is_spaced: copies.is_spaced and @start == @end and @moves(),
+  }
+}
+
 // The cells that it refers to from anywhere in a rectangle of copies.
-pub fn Reference.sweep(self, copies: Area) -> Area {
+pub fn Reference.sweep(self, copies: Lattice) -> Lattice {
   claim every home: Address, target: Address {
     if copies.has(home) and @covers(home, target) { result.has(target) }
   }
@@ -164,7 +175,7 @@ pub fn Reference.sweep(self, copies: Area) -> Area {
     }
   }
 
-  @at(copies.first()).hull(@at(copies.last()))
+  Lattice { sheet: @sheet, rows: @rows.sweep(copies.rows), columns: @columns.sweep(copies.columns) }
 }
 
 // How a formula at `home` writes it, without the sheet.

@@ -20,7 +20,7 @@ test "a running total's range stretches as it's copied" {
   expect so_far.rows.stretches() and not so_far.columns.stretches()
   expect so_far.a1(cell("C9")) == "B$2:B9"
   expect so_far.a1(cell("A9")) == "#REF!"
-  expect so_far.sweep(area("C2:D9")) == area("B2:C9")
+  expect so_far.sweep(Lattice.of(area("C2:D9"))) == Lattice.of(area("B2:C9"))
 }
 
 test "a range is written from its top left, and reads back as itself" {
@@ -41,7 +41,12 @@ test "a sweep is exactly the cells that some copy refers to" {
   rows = Extent.of(ends[each(0..6)], ends[each(0..6)], 4)
   columns = Extent.of(ends[each(0..6)], ends[each(0..6)], 4)
   range = Reference { sheet: 0, rows, columns }
-  copies = area("D4:F7")
+  copies = each(Lattice.of(area("D4:F7")), Lattice {
+    sheet: 0,
+    rows: Series { span: Span { first: 4, last: 8 }, is_spaced: true },
+    columns: Series { span: Span { first: 4, last: 6 }, is_spaced: true },
+  })
+
   expect Set.of(range.sweep(copies).cells())
     == Set.of(copies.cells().flat_map(home => range.at(home).cells()))
 }

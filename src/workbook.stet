@@ -68,7 +68,13 @@ pub fn Workbook.is_typed_number(self, address: Address) -> Bool {
 
 // Whether the cell's row is a spacer, when going down, or its column is, when going across.
 pub fn Workbook.is_spacer(self, address: Address, direction: Direction) -> Bool {
-  claim if result { not @cells.has(address) }
+  claim every cell: Address {
+    if result
+        and cell.sheet == address.sheet
+        and cell.along(direction) == address.along(direction) {
+      not @cells.has(cell)
+    }
+  }
 
   @spacers.has(Crossing.at(address, direction))
 }

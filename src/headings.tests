@@ -39,3 +39,11 @@ test "a quoted year after a subtotal is a heading" {
   sections: List<Text> = [fill("B2:B4", "=A#"), "B5 =SUM(B2:B4)", `B6 "2027"`, fill("B7:B9", "=A#")]
   expect named("B7:B9", sections) == "2027|"
 }
+
+test "a year still heads a single-spaced table that comes after a spacer" {
+  first_table = "B1 Tax\n" + fill("B2:B3", "1")
+  expect named("B8:B9", [first_table, "B5 =SUM(B2:B3)\nB7 2027", fill("B8:B9", "1")]) == "2027|"
+  expect named("B7:B9", [first_table, "B5 2027", fill("B7:B9", "1")]) == "2027|"
+}
+
+expect named("B8", ["B1 Tax\nB2 5\nB4 2000\nB6 5\nB8 2000\nB9 =SUM(B2:B8)"]) == "Tax|"

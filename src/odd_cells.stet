@@ -3,19 +3,26 @@
 // as inputs, opening balances and subtotals.
 import ./amounts
 import ./grid { Address, Area, Direction }
+import ./lattice { Lattice }
 import ./workbook { Content, Workbook }
 
 // More different formulas than this in one gap are a calculation of their own.
 const max_formulas_in_gap = 2
 
 // Neighboring cells in a line that are all numbers, or all copies of one formula.
-data Run { area: Area, content: Content }
+data Run { area: Area, content: Content, count: Int = 1 }
 
 // How one formula is used in a stretch. It carries forward if a copy reads one next to it.
 data Usage { copies: Int = 0, carries_forward: Bool = false }
 
-// Part of a line that has no text and no empty cell in it.
-data Stretch { direction: Direction, runs: List<Run>, usages: Map<Int, Usage> }
+// Part of a line that has no text and no empty cell in it, or else has a spacer between each pair
+// of its cells. A cell at the end of a double-spaced stretch may be in a single-spaced one too.
+data Stretch {
+  direction: Direction,
+  is_spaced: Bool,
+  runs: List<Run> = [],
+  usages: Map<Int, Usage> = Map(),
+}
 
 // A run's first or last copy. `outward` is the step, -1 or 1, that leads away from the run.
 data End { cell: Address, pattern: Int, direction: Direction, outward: Int }
@@ -54,7 +61,7 @@ pub fn not_between_copies(book: Workbook, cells: [Address]) -> List<Address> {
       for index, run in stretch.runs {
         pattern = host_pattern(book, run, Map()) else continue
         next = stretch.next_copies(book, index, pattern) else continue
-        between.extend(stretch.gap(index, next).cells())
+        between.extend(stretch.gap(book, index, next).cells())
       }
     }
   }
@@ -70,20 +77,30 @@ fn host_pattern(book: Workbook, run: Run, odd: Map<Address, Int>) -> Int? {
 
 // `cells` are all those of some lines.
 fn stretches_of(book: Workbook, cells: [Address], direction: Direction) -> List<Stretch> {
+  in_order = cells.sorted_by(cell => cell.order(direction))
+  by_spacers = in_order.filter(
+    cell => cell.neighbors(direction).any(beside => book.is_spacer(beside, direction))
+  )
+  stretches_like(book, in_order, Stretch { direction, is_spaced: false })
+    + stretches_like(book, by_spacers, Stretch { direction, is_spaced: true })
+}
+
+fn stretches_like(book: Workbook, cells: [Address], empty: Stretch) -> List<Stretch> {
   var stretches = List<Stretch>(), runs = List<Run>()
-  for cell in cells.sorted_by(address => address.order(direction)) {
+  for cell in cells {
     content = book.content(cell) else panic("a listed cell has content")
     if content is :text { continue }
 
     if edit runs.last() is some(run) and run.content == content {
       run.area = run.area.hull(cell.area())
+      run.count += 1
     } else {
       runs.push(Run { area: cell.area(), content })
     }
 
-    if not book.is_figure(cell.step(direction, 1)) {
+    if not (empty.next(book, cell, 1) is some(next) and book.is_figure(next)) {
       if runs.size > 1 {
-        stretches.push(Stretch { direction, runs, usages: usages_in(book, runs) })
+        stretches.push(Stretch { ..empty, runs, usages: usages_in(book, runs) })
       }
 
       runs.clear()
@@ -93,12 +110,21 @@ fn stretches_of(book: Workbook, cells: [Address], direction: Direction) -> List<
   stretches
 }
 
+fn Stretch.step(self, cell: Address, places: Int) -> Address {
+  cell.step(@direction, if @is_spaced { 2 * places } else { places })
+}
+
+// Where the stretch would go on from this cell, on the side that's -1 or 1.
+fn Stretch.next(self, book: Workbook, cell: Address, side: Int) -> Address? {
+  if @is_spaced { book.beyond_spacer(cell, @direction, side) } else { cell.step(@direction, side) }
+}
+
 fn usages_in(book: Workbook, runs: [Run]) -> Map<Int, Usage> {
   var usages = Map<Int, Usage>()
   for run in runs {
     :formula(pattern) = run.content else continue
     edit usage = usages.get_or_insert(pattern, Usage {})
-    usage.copies += run.area.count()
+    usage.copies += run.count
     if run.cells_read(book, run.area) > 0 { usage.carries_forward = true }
   }
 
@@ -120,21 +146,25 @@ fn Run.cells_read(self, book: Workbook, area: Area) -> Int {
 fn Stretch.gap_after(self, book: Workbook, index: Int, pattern: Int) -> List<Address> {
   next = @next_copies(book, index, pattern) else return []
   (before, after) = (@runs[index], @runs[next])
-  gap = @gap(index, next)
+  gap = @gap(book, index, next)
   usage = @usage(pattern)
 
-  is_read = before.cells_read(book, gap) + after.cells_read(book, gap) > 0
+  is_read = before.cells_read(book, gap.area()) + after.cells_read(book, gap.area()) > 0
   is_input = is_read and not usage.carries_forward
 
   // Just two matching formulas are often a coincidence.
   is_chance =
-    usage.copies == 2 and (gap.count() > 1 or @repeats_sideways(book, gap.first(), pattern))
-  if (is_input or is_chance) and not @is_notch(book, gap, pattern) { [] } else { gap.cells() }
+    usage.copies == 2 and (gap.count() > 1 or @repeats_sideways(book, gap.area().first(), pattern))
+  if (is_input or is_chance) and not @is_notch(book, before.area.last(), gap, pattern) {
+    []
+  } else {
+    gap.cells()
+  }
 }
 
 // The cells between two runs.
-fn Stretch.gap(self, before: Int, after: Int) -> Area {
-  @runs[before + 1].area.hull(@runs[after - 1].area)
+fn Stretch.gap(self, book: Workbook, before: Int, after: Int) -> Lattice {
+  book.lattice(@runs[before + 1].area.hull(@runs[after - 1].area))
 }
 
 // The next run of the same copies, unless something such as a subtotal divides it from this one.
@@ -144,7 +174,7 @@ fn Stretch.next_copies(self, book: Workbook, index: Int, pattern: Int) -> Int? {
     run = @runs[next]
     if run.content == @runs[index].content { return next }
     if not @may_interrupt(book, run, pattern) { return none }
-    if not book.is_typed_number(run.area.first()) { formulas += run.area.count() }
+    if not book.is_typed_number(run.area.first()) { formulas += run.count }
     if formulas > max_formulas_in_gap { return none }
   }
 
@@ -152,17 +182,16 @@ fn Stretch.next_copies(self, book: Workbook, index: Int, pattern: Int) -> Int? {
 }
 
 // Whether the next line has copies all along the gap and past both its ends.
-fn Stretch.is_notch(self, book: Workbook, gap: Area, pattern: Int) -> Bool {
-  [-1, 1].any(side => {
-    first = gap.first().step(@direction, -1).step(@direction.sideways(), side)
-    every at in 0..gap.count() + 2 { book.pattern_at(first.step(@direction, at)) == pattern }
+fn Stretch.is_notch(self, book: Workbook, before: Address, gap: Lattice, pattern: Int) -> Bool {
+  book.neighbors(before, @direction.sideways()).any(first => {
+    every at in 0..gap.count() + 2 { book.pattern_at(@step(first, at)) == pattern }
   })
 }
 
 // Whether the next line has the same gap, as where a column of inputs lies between two of formulas.
 fn Stretch.repeats_sideways(self, book: Workbook, gap: Address, pattern: Int) -> Bool {
-  gap.neighbors(@direction.sideways()).any(beside => {
-    book.is_typed_number(beside) and book.pattern_at(beside.step(@direction, 1)) == pattern
+  book.neighbors(gap, @direction.sideways()).any(beside => {
+    book.is_typed_number(beside) and book.pattern_at(@step(beside, 1)) == pattern
   })
 }
 
@@ -189,7 +218,7 @@ fn Stretch.overwritten_ends(
   odd: Map<Address, Int>,
 ) -> List<Address> {
   copies = @usage(pattern).copies
-  if run.area.count() == 1 and copies <= 2 { return [] }
+  if run.count == 1 and copies <= 2 { return [] }
 
   var found = List<Address>()
   for (cell, outward) in [(run.area.first(), -1), (run.area.last(), 1)] {
@@ -209,7 +238,7 @@ fn Stretch.overhang(
 ) -> List<Address> {
   var cells = List<Address>(), cell = end.cell
   loop {
-    cell = cell.step(@direction, end.outward)
+    cell = @next(book, cell, end.outward) else return cells
     content = book.content(cell) else return cells
     if odd.get(cell) == end.pattern { continue }
 
@@ -230,7 +259,7 @@ fn End.is_squared_off_by(self, book: Workbook, cell: Address) -> Bool {
 }
 
 fn has_beside(book: Workbook, cell: Address, direction: Direction, pattern: Int) -> Bool {
-  cell.neighbors(direction).any(beside => book.pattern_at(beside) == pattern)
+  book.neighbors(cell, direction).any(beside => book.pattern_at(beside) == pattern)
 }
 
 // Whether a copy in this cell would read the same sorts of cell as the last real copy does.

@@ -147,3 +147,21 @@ test "a dash or a quoted number is odd between copies, but not past their ends" 
 }
 
 expect column_with("=B#*2", each("--", "n/a", `"45 due"`)) == ""
+
+test "a number or a dash is odd anywhere inside a double-spaced column" {
+  (typed, written) = (each(4, 6, 8), each("14", "2000", "-", `"45.00"`))
+  lines = [2, 4, 6, 8, 10].map(
+    row => "B{row} 7\nC{row} {if row == typed { written } else { "=B{row}*2" }}"
+  )
+  expect odd(lines) == "C{typed}"
+}
+
+test "a number between two single-spaced tables isn't odd in either" {
+  tables: List<Text> = [
+    fill("B2:B4", "7"),
+    fill("C2:C4", "=B#*2"),
+    fill("B8:B9", "7"),
+    fill("C8:C9", "=B#*2"),
+  ]
+  expect odd(tables + ["B6 7\nC6 14"]) == ""
+}

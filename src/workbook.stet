@@ -116,13 +116,29 @@ pub fn Workbook.neighbors(self, address: Address, direction: Direction) -> [Addr
 }
 
 // Whether the cell is a number such as 2026 at the top of a column of figures. Right under a
-// heading it's more likely to be an amount, unless it's in a row of years.
+// heading it's more likely to be an amount, unless it's in a row of years. Over a single-spaced
+// table, a spacer above it is just an empty row.
 pub fn Workbook.is_year_heading(self, address: Address) -> Bool {
-  @could_be_year(address) and match @content(address.step(:down, -1)) {
+  if not @could_be_year(address) { return false }
+  above = @beyond_spacer(address, :down, -1)
+  if above is not none and @is_over_adjacent_rows(address) { return true }
+  match @content(above else address.step(:down, -1)) {
     none => true
-    some(:text) => address.neighbors(:across).any(beside => @could_be_year(beside))
+    some(:text) => @neighbors(address, :across).any(beside => @could_be_year(beside))
     some(:number | :formula(_)) => false
   }
+}
+
+// Whether the figures that come next in the column have two adjacent numbers, or copies.
+fn Workbook.is_over_adjacent_rows(self, address: Address) -> Bool {
+  var cell = address.step(:down, if @is_spacer(address.step(:down, 1), :down) { 2 } else { 1 })
+  while @is_figure(cell) {
+    below = cell.step(:down, 1)
+    if @content(below) == @content(cell) { return true }
+    cell = below
+  }
+
+  false
 }
 
 fn Workbook.could_be_year(self, address: Address) -> Bool {

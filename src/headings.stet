@@ -69,19 +69,27 @@ pub fn Headings.name(self, area: Area) -> Name {
 // The heading of the area's first line, followed by that of its last if that differs.
 fn Headings.span(self, axis: Axis, area: Area) -> Text {
   nearest = axis.heading(area.first()) else return ""
-  first = if axis.direction is :across { @longest_label(nearest) } else { nearest }
+  first = if axis.direction is :across { @longest_label(area, nearest) } else { nearest }
   sideways = axis.direction.sideways()
   last = first.step(sideways, area.length(sideways) - 1)
   (from, to) = (@book.source(first), @book.source(last))
   if from == to or @book.content(first) != @book.content(last) { from } else { "{from} … {to}" }
 }
 
+// The cell before or after another, when naming this area. That's across a spacer, unless the area
+// itself is single-spaced that way.
+fn Headings.next_to(self, area: Area, cell: Address, direction: Direction, side: Int) -> Address {
+  is_single_spaced =
+    area.length(direction) > 1 and not @book.is_spacer(area.first().step(direction, 1), direction)
+  if is_single_spaced { cell.step(direction, side) } else { @book.neighbor(cell, direction, side) }
+}
+
 // A row may begin with several texts, such as a line number, a description and a code.
-fn Headings.longest_label(self, nearest: Address) -> Address {
+fn Headings.longest_label(self, area: Area, nearest: Address) -> Address {
   var best = nearest, cell = nearest
   while is_label(@book, cell) {
     if @book.source(cell).size >= @book.source(best).size { best = cell }
-    cell = cell.step(:across, -1)
+    cell = @next_to(area, cell, :across, -1)
   }
 
   best
@@ -89,17 +97,18 @@ fn Headings.longest_label(self, nearest: Address) -> Address {
 
 // A line of a form is named by its label alone, and a cell of a table by its column too.
 fn Headings.cell_title(self, cell: Address, row_label: Str, column_heading: Str) -> Text {
-  is_in_table = cell.neighbors(:across).any(beside => @book.is_figure(beside))
+  is_in_table = @book.neighbors(cell, :across).any(beside => @book.is_figure(beside))
     or row_label.lower_ascii() is "total" | "totals" | "subtotal"
-  is_nearer_to_heading =
-    is_label(@book, cell.step(:down, -1)) and not is_label(@book, cell.step(:across, -1))
+  is_nearer_to_heading = is_label(@book, @book.neighbor(cell, :down, -1))
+    and not is_label(@book, @book.neighbor(cell, :across, -1))
   if is_in_table or is_nearer_to_heading { "{row_label} · {column_heading}" } else { row_label }
 }
 
 // A title that has the row above a grid's column headings to itself.
 fn Headings.banner(self, area: Area) -> Text? {
-  over_first = (try @above.heading(area.first())).step(:down, -1)
+  over_first = @next_to(area, try @above.heading(area.first()), :down, -1)
   title = try @left.heading(over_first.step(:across, area.columns.count()))
-  is_alone = title.column <= over_first.column and not is_label(@book, title.step(:across, -1))
-  if is_alone and not @book.is_figure(title.step(:across, 1)) { @book.source(title) } else { none }
+  (before, after) = (@next_to(area, title, :across, -1), @next_to(area, title, :across, 1))
+  is_alone = title.column <= over_first.column and not is_label(@book, before)
+  if is_alone and not @book.is_figure(after) { @book.source(title) } else { none }
 }

@@ -47,3 +47,9 @@ test "a year still heads a single-spaced table that comes after a spacer" {
 }
 
 expect named("B8", ["B1 Tax\nB2 5\nB4 2000\nB6 5\nB8 2000\nB9 =SUM(B2:B8)"]) == "Tax|"
+
+test "a title is across a spacer from a double-spaced grid's headings, but not a single-spaced one's" {
+  top = "B1 Vans\nB3 Cost\nC3 Tax"
+  expect named("B5:C7", [top, fill("B5:C5", "1"), fill("B7:C7", "1")]) == "Vans|Cost … Tax"
+  expect named("B5:C6", [top, fill("B5:C6", "1")]) == "Cost … Tax|"
+}

@@ -30,6 +30,13 @@ test "however a balance is edited, it's final unless another formula reads it" (
     "{entry.a1()} 5\n{at.a1()} ={previous.a1()}-{entry.a1()}{change}"
   })
 
+  // With the last two edited, the very last is no longer taken for part of the balance.
+  if min(a, b) == 10 and max(a, b) == 11 {
+    expect stage_of(Area.around(cells[..11]).a1(), lines) == :calculation
+    expect stage_of(cells[11].a1(), lines) == :final
+    return
+  }
+
   balance = Area.around(cells).a1()
   expect stage_of(balance, lines) == :final
   for read in cells {

@@ -19,13 +19,19 @@ pub fn spacers(cells: [Address]) -> Set<Crossing> {
   }
 
   var used = Set<Crossing>()
-  for cell in cells {
+  for at, cell in cells {
+    invariant every done in cells[..at] {
+      used.has(Crossing.at(done, :down)) and used.has(Crossing.at(done, :across))
+    }
+
     used.add(Crossing.at(cell, :down))
     used.add(Crossing.at(cell, :across))
   }
 
   var found = Set<Crossing>()
   for middle in used {
+    invariant every line: Crossing { not (found.has(line) and used.has(line)) }
+
     (before, after) = (middle.step(-1), middle.step(1))
     if used.has(before) or used.has(after) { continue }
     if used.has(middle.step(-2)) and used.has(middle.step(2)) {

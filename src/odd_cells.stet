@@ -203,8 +203,13 @@ fn Stretch.may_interrupt(self, book: Workbook, run: Run, pattern: Int) -> Bool {
 
   :formula(own) = run.content else return false
   whole = @runs[0].area.hull(@runs[@runs.size - 1].area)
+
+  // On the edge of a single-spaced grid, what's beyond a spacer doesn't count.
+  adjacent = first.neighbors(@direction.sideways())
+  is_in_grid = adjacent.any(cell => book.pattern_at(cell) == pattern)
+  beside = if is_in_grid { adjacent } else { book.neighbors(first, @direction.sideways()) }
   2 * @usage(own).copies <= @usage(pattern).copies
-    and not has_beside(book, first, @direction.sideways(), own)
+    and not beside.any(cell => book.pattern_at(cell) == own)
     and run.cells_read(book, whole) < 2
 }
 

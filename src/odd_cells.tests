@@ -165,3 +165,8 @@ test "a number between two single-spaced tables isn't odd in either" {
   ]
   expect odd(tables + ["B6 7\nC6 14"]) == ""
 }
+
+test "an edit on a single-spaced grid's edge is odd, though it's copied beyond a spacer" {
+  board: List<Text> = [fill("B2:D3", "=$A#"), "B4 =$A4\nC4 =-$A4\nD4 =$A4"]
+  expect odd(board + ["C6 =-$A6\nC8 =-$A8"]) == "C4"
+}

@@ -58,3 +58,16 @@ expect_exit 0 "$PROGRAM" ledger --text
 expect_text out '1 circular reference'
 expect_text out 'C1 depends on itself'
 expect_text out 'running balance: B2:B100001'
+
+# A double-spaced ledger has the blocks that a single-spaced one has, and as small a picture.
+awk 'BEGIN {
+  for (row = 2; row <= 200000; row += 2) {
+    print "A" row, row
+    print "B" row, (row == 778 ? "-" : "=A" row "*0.7")
+    print "C" row, "=SUM(B$2:B" row ")"
+  }
+}' > spaced
+expect_exit 0 "$PROGRAM" spaced
+expect_text out '199,999 references in 199,999 formulas: 3 blocks, 1 odd cell, 0 circular references'
+expect_text out 'B778 is typed: -'
+[ "$(wc -c < out)" -lt 20000 ]

@@ -1,37 +1,25 @@
 # Notes
 
 ## Open questions
-- SPEC.md gives no format for the listing. This program reads one cell on each line.
-- SPEC.md merges cells "only when their formulas match", but a column of typed inputs has no
-  formulas. It's shown as one input block, and never as a copied one.
 - `LOOKUP(A2,D2:E9)` searches its table's first column or row, but the owner named LOOKUP's keys only
   "where its results are given separately". So with two arguments none of its table counts, and a
   circle through it isn't reported. Should that edge count too?
-- Without calculating, it isn't always known what a cell depends on. SPEC.md only forbids false
-  alarms, so a range doesn't count where a formula picks one cell out of it (INDEX, a lookup's
-  results, `@B:B`) or only asks where it is (ROW, ROWS, OFFSET, CELL and the like). So a real
-  circle that closes only through those, or through something that can't be traced, isn't reported,
-  even `=INDEX(B1:B3,2)` in B2. Should such a case be shown as "may be circular"?
-- Both branches of an IF or a CHOOSE do count, and so do all of SUMIF's ranges, so a circle may be
-  reported that today's values never take. Should it be? Leaving them out would hide real mistakes.
-- Should a block reach across empty rows? Today each one ends it, so a double-spaced ledger has a card
-  for every cell, and its running total an arrow from every earlier row: 60 MB of SVG for 500 rows.
-- Is the order of the listing's sheets that of the workbook? If so, `Jan:Dec!B2` could be traced.
-  Today it isn't, so the months' cells may look unread, or like final figures.
-- SPEC.md has "simple formulas", which is taken to leave out these. A variable of LET or LAMBDA is
-  shown as an undefined name. A range counts as it's written, even where SUMIF would stretch it, or
-  an older spreadsheet would take one cell of it without an `@`.
+- Copies on double-spaced rows are one block, but "blocks of adjacent copies stay as they are". Those
+  clash for B2:D2, B4:D4 and B6:D6. Rows and columns are judged separately, so that's one block, B2:D6.
+  Should it be three?
 
 ## Rules that must always hold
 1. Two cells are shown as copies only if copying one's formula onto the other gives the other's
    formula, allowing for relative and fixed references.
 2. Every formula is in exactly one block.
-3. Every reference is an arrow or a loop on its block, and no arrow is made up.
+3. Every reference is an arrow or a loop on its block, and no arrow is made up, however the sheet is
+   spaced.
 4. My running balance is never called circular unless actual cells depend on themselves, and cells
    that are known to are always called circular. That includes a circle through the cells that a
    lookup searches: VLOOKUP's first column, HLOOKUP's first row, and the keys of MATCH, XLOOKUP and a
    LOOKUP with separate results.
 5. A number or a dash typed inside a block's rectangle is called out, and never counted as a copy.
+   An empty spacer is never called out.
 6. The picture can be read: no card hides another, no arrow runs through a card, and nothing in my
    workbook's text can break it.
 7. My listing is never overwritten.
@@ -54,6 +42,15 @@ Reading
 - `-o` is refused if it names the listing's file. If the listing comes from standard input or a pipe,
   its source isn't known, so `-o` only replaces an empty file, an SVG or an earlier outline.
 
+Spacing
+- Where three or more rows that aren't empty follow each other with one row between each pair, and
+  those between are empty across the whole sheet, they're spacers. The rows on either side of one are
+  neighbors in all the rules below. The same goes for columns.
+- A block of copies is double-spaced throughout or not at all, in its rows and in its columns. Copies
+  on adjacent rows don't join any across a spacer row, and their titles and labels aren't sought
+  across one.
+- A block's place runs from its first cell to its last, and its count leaves out the empty cells.
+
 Odd cells
 - Typed numbers between copies in a row or a column are odd. `=1200+300` counts as a typed number.
 - Between copies in a row or a column, a lone `-` or a quoted number or date counts as a typed number,
@@ -67,7 +64,7 @@ Odd cells
 - Past a block's end, a cell is odd only if a copy there would read the same sorts of cell as the last
   one does. Opening balances, year headings and zeros beside a grid aren't, and nor are cells that
   are more than half as many as the copies.
-- Other text or an empty cell divides a block in two, and isn't called out.
+- Other text, or an empty cell that isn't on a spacer, divides a block in two, and isn't called out.
 
 Blocks and arrows
 - Typed cells are grouped by the ranges that read them. Those that nothing reads aren't shown, except
@@ -76,17 +73,20 @@ Blocks and arrows
   several if one card would take in a cell that isn't empty.
 - `B:B` has no arrow from the column's heading.
 - References with the same use between the same two blocks share an arrow.
+- A range isn't a dependence where a formula only asks where it is (ROW, ROWS, CELL and the like), or
+  takes its own row of it (`@B:B`).
 - A running balance is a range that stretches as it's copied, or a reference to another row (or
   column) of its own block, or of a block that's calculated from it.
 - Any other range is a total, unless a lookup function, MATCH, INDEX or `@` takes it.
-- A final figure is a formula block that no other block reads. Its own edited cells don't count as
-  reading it, unless a block from outside reads one that does, or an edited cell that leads to one.
+- A final figure is a formula block that no other block reads. Its own edited cell doesn't count as
+  reading it, unless some other block reads that cell. Edited cells that only read each other don't.
 
 The picture
 - A column is named by the nearest text or year above it, and a row or a cell by the text to its left.
   A heading doesn't reach across three empty rows or columns. A block with none shows its address.
 - A whole number from 1900 to 2100 is a year heading if the cell above it is empty, or if it has
-  text above it and another such number beside it.
+  text above it and another such number beside it. A spacer above it counts as an empty cell if the
+  figures below it are single-spaced.
 - An input sits just above the first step that needs it, so not all inputs are in the top row.
 - Text that's too long is shortened, and a control character or a direction mark is shown as �.
 - A card shows three callouts, and the list at the foot shows them all.

@@ -4,6 +4,8 @@ Turns a listing of a workbook's cells into an SVG of a few connected blocks, flo
 to final figures. It calculates nothing.
 
 - A rectangle that was filled by copying one formula is one card, named after nearby headings.
+  It may be double-spaced: three or more rows count as neighbors if each pair has one row between
+  that's empty across the whole sheet. The same goes for columns.
 - Arrows show how a block is read: row by row, as a total, as a running balance, by a lookup or a
   cell at a time. Rest the pointer on one to see its range.
 - A typed number or an edited formula that interrupts a block is called out in orange, with the
@@ -46,6 +48,20 @@ formula, a number or a date, or else text. Put text in double quotes if it looks
 others. Formulas use Excel's A1 notation, with any functions, `$`, ranges, whole rows and columns,
 and other sheets.
 
+## Limits
+
+- The listing has one cell on each line. Typed inputs are grouped: a column of them that's read
+  together is one card, though it has no formula.
+- There's no "may be circular". A circle that closes only through INDEX, OFFSET, INDIRECT or a
+  lookup's results isn't reported, and nor is one through a LOOKUP that has its keys and results in
+  one range. Both branches of an IF count, so a circle may be reported that today's values never take.
+- The listing's order of sheets isn't trusted, so `Jan:Dec!B2` isn't traced. The months' cells may
+  look unread, or like final figures.
+- LET's variables show as undefined names. SUMIF's ranges count as they're written, even where a
+  spreadsheet would stretch one to match the other.
+- Typed cells that are clustered in a grid's corner, or in a very small grid, may be missed. So may a
+  zero in a corner.
+
 ## What's proved and what's tested
 
 The proofs start once the listing has been read, and stop at the finished map of blocks and arrows,
@@ -54,7 +70,8 @@ before it's put into words or drawn. They don't say that the program finishes, o
 Proved:
 - Two references' rows, or columns, count as the same exactly when copying one gives the other.
 - A formula block merges just those cells of its rectangle that were read as the same formula. Each
-  other cell in the rectangle is recorded as odd.
+  other cell in the rectangle is recorded as odd, unless it's empty. An empty one never is.
+- A row or a column that's taken for a spacer is empty across the whole sheet.
 - Every formula is merged into exactly one block, and never into an input.
 - Every reference has an arrow or a loop whose range holds all that its copies refer to. It has one
   from each block where they read a merged cell or a typed odd one. A name or a run of sheets that
@@ -72,10 +89,13 @@ reference all depend on each other, and the way around that's shown is a chain o
 Only tested:
 - Against a plain model, on random workbooks that are spelled in many ways: reading cells and
   formulas, that two formulas match exactly when they're copies, which references count as depending
-  on their cells, that no circle through those is missed, that each typed cell that's read is in a
+  on their cells (a lookup's keys among them), that no circle through those is missed, that each typed cell that's read is in a
   block (other than a whole column's heading), that an "empty" card is empty, and that each range
   that's shown is on the sheet.
-- On random grids and formats: that numbers typed between the copies on one line are found.
+- On random grids and formats: that numbers typed between the copies on one line are found, and that
+  a dash or a quoted number counts as one there and nowhere else.
+- On random sheets: which empty lines a block reaches across, that spacing out a whole sheet changes
+  nothing in its map but addresses, and that editing a balance doesn't hide its final figure.
 - On random maps: that everything is drawn, that each arrow joins its own cards, that no card or
   arrow crosses a card, and that each number typed in a block is called out.
 - With awkward and random text in sheet names, defined names, cells, formulas and the title: that the
@@ -83,7 +103,8 @@ Only tested:
 - By examples: how far a rectangle reaches (and so which cells are odd), the kind of each arrow, the
   names, the outline and saving. The first three are rules of thumb, which NOTES.md gives.
 
-Four full columns (4 million cells) took about 20 s and 1 GB, and 20,000 unrelated formulas 2 s. A
-circle through 600,000 cells took 3 s and 350 MB. Time and size grow much faster when thousands of
-cards read each other: 4,000 different formulas with references far apart took 18 s, and a running
-total down 2,000 double-spaced rows took 13 s and 4.5 GB, for an SVG of 1.4 GB.
+Four full columns (4 million cells) took about 10 s and 1.1 GB, or 6 s and 600 MB with every other
+row empty, and 20,000 unrelated formulas 2 s. A circle through 600,000 cells took 3 s and 350 MB. Time
+and size grow much faster when thousands of cards read each other: 4,000 different formulas with
+references far apart took 18 s. A running total down rows that are two empty rows apart is such a
+case, since each of its cells has a card.

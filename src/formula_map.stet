@@ -65,7 +65,7 @@ pub fn FormulaMap.of(take book: Workbook) -> FormulaMap {
   spec linked_arrows = traced
   add_untraced_blocks(book, edit all, edit traced)
   proof untraced_blocks_fit(book, linked, linked_arrows, all, traced)
-  proof homes_are_kept(linked, all)
+  proof homes_are_kept(linked, all)  // The new cards have no cells, so rule 2 still holds.
   FormulaMap { book, blocks: all, arrows: traced, circles: circular }
 }
 

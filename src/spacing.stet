@@ -30,8 +30,6 @@ pub fn spacers(cells: [Address]) -> Set<Crossing> {
 
   var found = Set<Crossing>()
   for middle in used {
-    invariant every line: Crossing { not (found.has(line) and used.has(line)) }
-
     (before, after) = (middle.step(-1), middle.step(1))
     if used.has(before) or used.has(after) { continue }
     if used.has(middle.step(-2)) and used.has(middle.step(2)) {

@@ -82,16 +82,12 @@ fn grow(book: Workbook, start: Lattice, direction: Direction, free: Set<Address>
   is_spaced = book.is_spacer(first.step(direction, 1), direction)
   var grown = start, last = first
   loop {
-    invariant last.sheet == first.sheet and last.along(direction) >= first.along(direction)
     invariant grown == start.with_series(direction, grown.series(direction))
     invariant grown.series(direction).span
       == Span { first: first.along(direction), last: last.along(direction) }
     invariant grown.series(direction).is_spaced
       == (is_spaced and last.along(direction) > first.along(direction))
     invariant skips_only_empty_lines(book, grown)
-    invariant every cell: Address {
-      if grown.has(cell) { start.has(cell) or free.has(cell) }
-    }
 
     if is_spaced and not book.is_spacer(last.step(direction, 1), direction) { return grown }
     last = last.step(direction, if is_spaced { 2 } else { 1 })

@@ -1,28 +1,33 @@
 # Notes
 
 ## Open questions
-- `LOOKUP(A2,D2:E9)` searches its table's first column or row, but the owner named LOOKUP's keys only
-  "where its results are given separately". So with two arguments none of its table counts, and a
-  circle through it isn't reported. Should that edge count too?
-- Copies on double-spaced rows are one block, but "blocks of adjacent copies stay as they are". Those
-  clash for B2:D2, B4:D4 and B6:D6. Rows and columns are judged separately, so that's one block, B2:D6.
-  Should it be three?
+- `--from B2:B4` starts from the cells that are listed there, since an empty place is refused. So a
+  formula that reads only an empty B3 isn't kept, though it would move if B3 were filled. Should it be?
+- A trace's "empty" card is for "just those cells". So if the traced copies read an empty B2 and B4,
+  and none of them reads B3, there are two cards, even where the whole map has one. Is one better?
 
 ## Rules that must always hold
 1. Two cells are shown as copies only if copying one's formula onto the other gives the other's
    formula, allowing for relative and fixed references.
 2. Every formula is in exactly one block.
 3. Every reference is an arrow or a loop on its block, and no arrow is made up, however the sheet is
-   spaced.
+   spaced. A trace has just those by which a traced cell reads a traced cell, and with `--to` alone,
+   those from "empty" and "can't be traced" cards.
 4. My running balance is never called circular unless actual cells depend on themselves, and cells
    that are known to are always called circular. That includes a circle through the cells that a
-   lookup searches: VLOOKUP's first column, HLOOKUP's first row, and the keys of MATCH, XLOOKUP and a
-   LOOKUP with separate results.
+   lookup searches: VLOOKUP's first column, HLOOKUP's first row, and the keys of MATCH, XLOOKUP and
+   LOOKUP. A two-argument LOOKUP's keys are its table's first row if the table is wider than it's tall,
+   or else its first column.
 5. A number or a dash typed inside a block's rectangle is called out, and never counted as a copy.
    An empty spacer is never called out.
 6. The picture can be read: no card hides another, no arrow runs through a card, and nothing in my
    workbook's text can break it.
 7. My listing is never overwritten.
+8. A trace has every cell on the map that's known to feed my figure, or be fed by my input, and no
+   other.
+9. In a trace, every odd cell and every circle is either called out or counted as left out. That's the
+   only exception to rules 4 and 5.
+10. Nothing in a trace is called circular unless traced cells depend on themselves.
 
 ## Other rules
 Reading
@@ -48,7 +53,7 @@ Spacing
   neighbors in all the rules below. The same goes for columns.
 - A block of copies is double-spaced throughout or not at all, in its rows and in its columns. Copies
   on adjacent rows don't join any across a spacer row, and their titles and labels aren't sought
-  across one.
+  across one. Rows and columns are judged separately, so B2:D2, B4:D4 and B6:D6 are one block.
 - A block's place runs from its first cell to its last, and its count leaves out the empty cells.
 
 Odd cells
@@ -91,3 +96,27 @@ The picture
 - Text that's too long is shortened, and a control character or a direction mark is shown as �.
 - A card shows three callouts, and the list at the foot shows them all.
 - Cells that all depend on each other count as one circular reference, and one way around is shown.
+
+Traces
+- An address needs its sheet if the listing starts, or has cells on, several. A sheet that only a
+  formula or a name mentions doesn't count.
+- A place may hold only cells that have no card, such as headings. It isn't refused, and they aren't
+  shown.
+- Every reference counts in full: a lookup's whole table, and the range of INDEX, ROWS or `@`. That
+  makes no new circle. A number typed over a copy reads nothing.
+- A card is shown if it has a traced cell, with the name, place, stage, count and order that it has on
+  the whole map. Its cells include the numbers typed over its copies, but not an odd cell that has its
+  own card.
+- A card's formula, or its first and last values, come from its traced cells. With no traced copy it has
+  no formula. If only some cells are traced, it says how many, and the smallest rectangle around them.
+- An arrow keeps its kind, its order and its range. If it's circular only through cells that are left
+  out, it has its ordinary kind.
+- With `--to` alone, whatever a traced formula can't trace keeps its card. A reference that finds only
+  empty cells from a card's traced copies gets an "empty" card for just those cells, or several if they
+  aren't a rectangle. As on the whole map, one card does for double-spaced copies if it would be empty.
+- Only traced cells are called out. An edited cell's callout moves to its own card if the block that it
+  interrupts isn't shown.
+- The summary counts the traced formulas, all their references, and the cards, odd cells and circles
+  that are shown. "May be incomplete" counts the formulas with a reference that can't be traced, among
+  those that `--to` alone would keep, or in the whole workbook if there's no `--to`.
+- The picture puts a yellow border around each card that has a cell in a place that was asked for.

@@ -53,8 +53,8 @@ and other sheets.
 - The listing has one cell on each line. Typed inputs are grouped: a column of them that's read
   together is one card, though it has no formula.
 - There's no "may be circular". A circle that closes only through INDEX, OFFSET, INDIRECT or a
-  lookup's results isn't reported, and nor is one through a LOOKUP that has its keys and results in
-  one range. Both branches of an IF count, so a circle may be reported that today's values never take.
+  lookup's results isn't reported. Both branches of an IF count, so a circle may be reported that
+  today's values never take.
 - The listing's order of sheets isn't trusted, so `Jan:Dec!B2` isn't traced. The months' cells may
   look unread, or like final figures.
 - LET's variables show as undefined names. SUMIF's ranges count as they're written, even where a

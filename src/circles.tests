@@ -55,6 +55,20 @@ test "a circle through the cells that a lookup searches is found" {
   expect chains("B2 ={lookup}\nE4 =B2*1000\nE2 =B2*1000") == ""
 }
 
+test "a two-argument LOOKUP searches a wide table's first row, and any other's first column" {
+  (table_cells, searched, picked) =
+    each(("D2:F3", "E2", "D3"), ("D2:E3", "D3", "E2"), ("D:F", "D3", "E1"))
+  expect chains("B2 =LOOKUP(A2,{table_cells})\n{searched} =B2") == "B2>{searched}>B2"
+  expect chains("B2 =LOOKUP(A2,{table_cells})\n{picked} =B2") == ""
+}
+
+test "each copy of a LOOKUP goes by the shape of its own table" {
+  copies = fill("A2:A3", "=LOOKUP(1,$D$1:$F#)")
+  expect chains(copies + "E1 =A2\nD2 =A3") == "A2>E1>A2 A3>D2>A3"
+  expect chains(copies + "E1 =A3\nD2 =A2") == "A2>E1>A3>D2>A2"
+}
+
 test "a table's corner isn't known to be searched if its other end is calculated" {
   expect chains("C1 =VLOOKUP(1,C1:INDEX(A:A,9),2)") == ""
+  expect chains("C1 =LOOKUP(1,C1:INDEX(A:A,9))") == ""
 }

@@ -9,12 +9,14 @@ import ./scope { Scope }
 
 // What a formula does with a reference. ROWS and OFFSET only use its position, and INDEX or a
 // lookup picks out one of its cells, so the formula isn't known to depend on any one of them.
-// VLOOKUP and HLOOKUP search one edge of their table, and only pick from the rest.
+// VLOOKUP and HLOOKUP search one edge of their table, and only pick from the rest. So does a
+// two-argument LOOKUP, whose edge depends on the shape that the table has in each copy.
 pub table Role | is_dependence: Bool {
   value        | true
   searched     | true
   first_column | true
   first_row    | true
+  longer_edge  | true
   indexed      | false
   position     | false
 }
@@ -23,10 +25,14 @@ pub data Operand { reference: Reference, role: Role }
 
 // Whether a formula at `home` depends on `target` by this operand.
 pub spec fn Operand.needs(self, home: Address, target: Address) -> Bool {
-  @role.is_dependence
-    and @reference.covers(home, target)
-    and (@role is not :first_column or @reference.columns.starts_from(home.column, target.column))
-    and (@role is not :first_row or @reference.rows.starts_from(home.row, target.row))
+  in_first_column = @reference.columns.starts_from(home.column, target.column)
+  in_first_row = @reference.rows.starts_from(home.row, target.row)
+  @role.is_dependence and @reference.covers(home, target) and match @role {
+    :first_column => in_first_column
+    :first_row => in_first_row
+    :longer_edge => if @reference.is_wide_at(home) { in_first_row } else { in_first_column }
+    else => true
+  }
 }
 
 pub fn Operand.needed(self, home: Address) -> Area? {
@@ -36,9 +42,12 @@ pub fn Operand.needed(self, home: Address) -> Area? {
 
   if not @role.is_dependence { return none }
   whole = @reference.at(home)
+  first_column = Area { ..whole, columns: whole.first().area().columns }
+  first_row = Area { ..whole, rows: whole.first().area().rows }
   match @role {
-    :first_column => Area { ..whole, columns: whole.first().area().columns }
-    :first_row => Area { ..whole, rows: whole.first().area().rows }
+    :first_column => first_column
+    :first_row => first_row
+    :longer_edge => if whole.is_wide() { first_row } else { first_column }
     else => whole
   }
 }
@@ -175,16 +184,16 @@ table role_within(function: Str) -> Role {
 
 // Arguments count from 0.
 table argument_role(function: Str, argument: Int) -> Role? {
-  "ROW" or "ROWS" or "COLUMN" or "COLUMNS" | 0      => :position
-  "OFFSET" or "AREAS" or "SHEET" or "SHEETS" | 0    => :position
-  "ISREF" or "ISFORMULA" or "FORMULATEXT"  | 0      => :position
-  "CELL"                                   | 1      => :position
-  "INDEX" or "SINGLE"                      | 0      => :indexed
-  "VLOOKUP"                                | 1      => :first_column
-  "HLOOKUP"                                | 1      => :first_row
-  "LOOKUP"                                 | 1 or 2 => :indexed
-  "XLOOKUP"                                | 2      => :indexed
-  _                                        | _      => none
+  "ROW" or "ROWS" or "COLUMN" or "COLUMNS" | 0   => :position
+  "OFFSET" or "AREAS" or "SHEET" or "SHEETS" | 0 => :position
+  "ISREF" or "ISFORMULA" or "FORMULATEXT"  | 0   => :position
+  "CELL"                                   | 1   => :position
+  "INDEX" or "SINGLE"                      | 0   => :indexed
+  "VLOOKUP"                                | 1   => :first_column
+  "HLOOKUP"                                | 1   => :first_row
+  "LOOKUP"                                 | 1   => :longer_edge
+  "LOOKUP" or "XLOOKUP"                    | 2   => :indexed
+  _                                        | _   => none
 }
 
 // A bracket that's open, and the token that each of its arguments so far starts at.
@@ -219,7 +228,7 @@ fn mark_argument(edit argument: [Token], role: Role) {
   length = bare_length(argument)
 
   // If a table has a calculated end, its other end may not be on the edge that's searched.
-  is_edge_unknown = role is :first_column | :first_row
+  is_edge_unknown = role is :first_column | :first_row | :longer_edge
     and argument.get(length) is some(:untraced(colon))
     and colon == unknown_range
   for edit token in argument[..length] {

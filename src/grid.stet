@@ -108,6 +108,8 @@ pub fn Area.is_line(self, direction: Direction) -> Bool {
 
 pub fn Area.is_grid(self) -> Bool { @rows.count() > 1 and @columns.count() > 1 }
 
+pub fn Area.is_wide(self) -> Bool { @columns.count() > @rows.count() }
+
 pub fn Area.has(self, cell: Address) -> Bool {
   @sheet == cell.sheet and @rows.has(cell.row) and @columns.has(cell.column)
 }

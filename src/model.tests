@@ -25,20 +25,24 @@ pub table Call | needs: Needs {
   tall_table   | :left_edge
   wide_table   | :top_edge
   index        | :nothing
-  lookup_table | :nothing
+  lookup_table | :edge_by_shape
   results      | :nothing
   rows         | :nothing
   about        | :nothing
 }
 
-pub type Needs = all | left_edge | top_edge | nothing
+pub type Needs = all | left_edge | top_edge | edge_by_shape | nothing
 
 pub fn Call.needed(self, range: Range) -> Area? {
   whole = range.area()
+  left = Area { ..whole, columns: Span { ..whole.columns, last: whole.columns.first } }
+  top = Area { ..whole, rows: Span { ..whole.rows, last: whole.rows.first } }
+  is_wider = whole.columns.last - whole.columns.first > whole.rows.last - whole.rows.first
   match @needs {
     :all => whole
-    :left_edge => Area { ..whole, columns: Span { ..whole.columns, last: whole.columns.first } }
-    :top_edge => Area { ..whole, rows: Span { ..whole.rows, last: whole.rows.first } }
+    :left_edge => left
+    :top_edge => top
+    :edge_by_shape => if is_wider { top } else { left }
     :nothing => none
   }
 }

@@ -141,6 +141,30 @@ test "a circle through the column that a lookup searches" {
     """
 }
 
+test "a circle through the edge that a two-argument LOOKUP searches" {
+  expect outlined(["A2 5\nB2 =LOOKUP(A2,D2:E3)\nD2 1\nE2 10\nD3 =B2*1000\nE3 20"]) == """
+    3 references in 2 formulas: 4 blocks, 0 odd cells, 1 circular reference
+
+    A2: input, 1 typed value
+      5
+
+    B2: calculation, 1 formula
+      =LOOKUP(A2,D2:E3)
+      one cell: A2
+      lookup: D2:E3
+      circular: D3
+      ! B2 depends on itself, B2 ← D3 ← B2
+
+    D2:E3: input, 3 typed values
+      1 … 20
+
+    D3: calculation, 1 formula
+      =B2*1000
+      circular: B2
+
+    """
+}
+
 test "a balance that looks up its own earlier row" {
   sheet: List<Text> = [
     "A1 Period\nB1 Paid\nC1 Balance",

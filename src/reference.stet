@@ -96,6 +96,15 @@ pub spec fn Extent.starts_from(self, home: Int, target: Int) -> Bool {
   target <= @start.position(home) and target <= @end.position(home)
 }
 
+spec fn Extent.distance(self, home: Int) -> Int {
+  max(@start.position(home), @end.position(home)) - min(@start.position(home), @end.position(home))
+}
+
+// Whether it covers more columns than rows from a formula at `home`.
+pub spec fn Reference.is_wide_at(self, home: Address) -> Bool {
+  @columns.distance(home.column) > @rows.distance(home.row)
+}
+
 // The cells that it refers to from a formula at `home`.
 pub fn Reference.at(self, home: Address) -> Area {
   claim every target: Address { result.has(target) == @covers(home, target) }

@@ -22,6 +22,10 @@ test "a typed number stays out of the block that it interrupts, and doesn't spli
 
 expect found("B1 =A1\nB2 =A2\nB3 =A3+1\nB4 =A4") == "B1:B4 B3"
 
+test "double-spaced rows of adjacent copies are one block" {
+  expect found([2, 4, 6].map(row => fill("B{row}:D{row}", "=$A#*2")).join("")) == "B2:D6"
+}
+
 test "a total over a run of sheets is copied like any other formula" {
   expect found(fill("C2:C4", "=SUM(Jan:Dec!B2)")) == "C2 C3 C4"
   expect found(fill("C2:C4", "=SUM(Jan:Dec!B#)")) == "C2:C4"

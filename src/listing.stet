@@ -96,7 +96,7 @@ fn Reader.start_sheet(edit self, line: Str) {
   name = line.trim_prefix("[").strip_suffix("]") else fail Problem.bad_sheet
   if name.is_blank() { fail Problem.bad_sheet }
   @sheet_name = name.trim()
-  _ = @names.sheet_number(@sheet_name)
+  @names.mark_listed(@names.sheet_number(@sheet_name))
 }
 
 // Returns the sheet that's named next, as in Rates!B2, or else the current one.
@@ -121,6 +121,7 @@ fn Reader.add_cell(edit self, line: Str) {
   (place, source) = split_first_word(input.rest)
   address = grid.parse_address(sheet, place.trim_suffix(":")) else fail Problem.not_a_cell
   if @cells.has(address) { fail Problem.repeated_cell }
+  @names.mark_listed(sheet)
   if source.is_empty() { return }
 
   cell = @read_cell(address, source)

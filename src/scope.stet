@@ -5,6 +5,7 @@ import ./reference { Reference }
 pub type Scope {
   pub readonly sheet_names: List<Text> = [],
   sheet_numbers: Map<Text, Int> = Map(),
+  listed_sheets: Set<Int> = Set(),
   defined_names: Map<Text, Reference> = Map(),
 }
 
@@ -23,6 +24,14 @@ pub fn Scope.sheet_number(edit self, name: Str) -> Int {
   @sheet_numbers[key] = @sheet_names.size
   @sheet_names.push(name)
   @sheet_names.size - 1
+}
+
+// Records that the listing has this sheet, and doesn't just mention it in a formula or a name.
+pub fn Scope.mark_listed(edit self, sheet: Int) { @listed_sheets.add(sheet) }
+
+// None unless the listing has exactly one sheet.
+pub fn Scope.only_sheet(self) -> Int? {
+  if @listed_sheets.keys() is [sheet] { sheet } else { none }
 }
 
 // What comes before an address on this sheet, such as `Rates!` or `'Form 4562'!`.

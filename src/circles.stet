@@ -3,7 +3,8 @@
 import graph { Graph }
 import ./cell_index { CellIndex }
 import ./dependence { Evidence, Step }
-import ./grid { Address, Span }
+import ./grid { Address }
+import ./segment_tree { SegmentTree }
 import ./workbook { Workbook }
 
 pub data Circle {
@@ -87,30 +88,18 @@ fn steps_from(
   steps
 }
 
-// An edge from each cell to each cell of its ranges would be quadratic for SUM(B$2:B2) copied down.
-// So the n formula cells are the leaves n..2n of a segment tree, whose node i leads to 2i and 2i+1,
-// and a range is a few edges into that tree. Node 0 is unused.
+// The n formula cells are the nodes n..2n, which are the leaves of a segment tree.
 fn dependency_graph(book: Workbook, index: CellIndex) -> Graph {
-  first_leaf = index.cells.size
-  Graph.filled_by(2 * first_leaf, (edges, node) => {
-    if node == 0 { return }
-    if node < first_leaf { return edges.add_all([2 * node, 2 * node + 1]) }
-
-    cell = index.cells[node - first_leaf]
+  tree = SegmentTree { leaf_count: index.cells.size }
+  var dependencies = Graph.new()
+  tree.add_to(edit dependencies, (edges, at) => {
+    cell = index.cells[at]
     pattern = book.pattern_at(cell) else panic("only formulas are in the index")
     for operand in book.patterns[pattern].operands() {
       needed = operand.needed(cell) else continue
-      for span in index.spans_in(needed) { add_range(edit edges, span, first_leaf) }
+      for span in index.spans_in(needed) { tree.add_span(edit edges, span) }
     }
   })
-}
 
-fn add_range(edit edges: Graph, span: Span, first_leaf: Int) {
-  var start = first_leaf + span.first, end = first_leaf + span.last + 1
-  while start < end {
-    if start % 2 == 1 { edges.add(start) }
-    if end % 2 == 1 { edges.add(end - 1) }
-    start = (start + 1) / 2
-    end /= 2
-  }
+  dependencies
 }

@@ -244,3 +244,35 @@ pub fn Model.precedents(self, at: Address) -> Set<Address> {
 
   seen
 }
+
+// The cells that aren't empty and that this one refers to, whatever it does with them.
+pub fn Model.reads(self, at: Address) -> List<Address> {
+  @references(at).flat_map(((_, range)) => @cells_in(range.area()))
+}
+
+// What `--to` keeps.
+pub fn Model.traced_to(self, place: Area) -> Set<Address> {
+  var kept = Set.of(@cells_in(place))
+  loop {
+    more = kept.keys().flat_map(at => @reads(at)).filter(at => not kept.has(at))
+    if more.is_empty() { return kept }
+    kept.extend(more)
+  }
+}
+
+// What `--from` keeps.
+pub fn Model.traced_from(self, place: Area) -> Set<Address> {
+  var kept = Set.of(@cells_in(place))
+  loop {
+    more = @formulas().filter(at => not kept.has(at) and @reads(at).any(read => kept.has(read)))
+    if more.is_empty() { return kept }
+    kept.extend(more)
+  }
+}
+
+// One of its cells, or the rectangle from one to another.
+pub fn Model.random_place(self, edit rng: Rng) -> Area {
+  cells = @entries.keys()
+  (a, b) = (cells[rng.below(cells.size)], cells[rng.below(cells.size)])
+  Area.between(a, if rng.below(3) == 0 { b } else { a })
+}

@@ -3,6 +3,7 @@ import graph { Graph }
 import ./blocks { Block }
 import ./cell_index { CellIndex }
 import ./circles { Circle }
+import ./formula_map { FormulaMap }
 import ./grid { Address, Area, Direction }
 import ./links { Link }
 
@@ -56,7 +57,7 @@ pub fn of_links(all: [Block], found: [Link], circular: [Circle]) -> List<Arrow> 
 
   claim every arrow in result { arrow.has_cause(all, found, circular) }
 
-  components = block_components(all, found)
+  usual = usual_uses(all, found)
   caught = circular_cells(all, circular)
   var arrows = Map<Route, Arrow>()
   for done, link in found {
@@ -69,8 +70,6 @@ pub fn of_links(all: [Block], found: [Link], circular: [Circle]) -> List<Arrow> 
     }
 
     reader = link.reader
-    feeds_back = link.sources.any(source => components[source] == components[reader])
-    usual = use_of(link, all[reader].area, feeds_back)
     for at, source in link.sources {
       invariant every route, arrow in arrows {
         route == (arrow.source, arrow.reader, arrow.use) and arrow.has_cause(all, found, circular)
@@ -82,7 +81,12 @@ pub fn of_links(all: [Block], found: [Link], circular: [Circle]) -> List<Arrow> 
 
       invariant every other in link.sources[..at] { is_drawn(arrows, link, other) }
 
-      use = if is_circular(link, caught[reader], caught[source]) { Use.circular } else { usual }
+      use = if is_circular(link, caught[reader], caught[source]) {
+        Use.circular
+      } else {
+        usual[done]
+      }
+
       prove use is not :circular or stays_in_circle(link, all[reader], all[source], circular)
       add_range(edit arrows, (source, reader, use), link.range)
       prove is_drawn(arrows, link, source)
@@ -90,6 +94,35 @@ pub fn of_links(all: [Block], found: [Link], circular: [Circle]) -> List<Arrow> 
   }
 
   arrows.values()
+}
+
+// The arrows of a trace, in the order and with the uses that they have on the whole map. `kept` has
+// each of the map's links, with the sources that it has among the trace's `parts`.
+pub fn of_trace(map: FormulaMap, parts: [Block], kept: [Link], circular: [Circle]) -> List<Arrow> {
+  usual = usual_uses(map.blocks, map.links)
+  caught = circular_cells(map.blocks, map.circles)
+  closing = Set.of(
+    of_links(parts, kept, circular)
+      .filter(arrow => arrow.use is :circular)
+      .map(arrow => (arrow.source, arrow.reader))
+  )
+
+  var arrows = Map<Route, Arrow>()
+  for at, link in kept {
+    reader = link.reader
+    is_kept = Set.of(link.sources)
+    for source in map.links[at].sources + link.sources {
+      stays_circular =
+        closing.has((source, reader)) and is_circular(link, caught[reader], caught[source])
+      use = if stays_circular { Use.circular } else { usual[at] }
+
+      // An arrow has the place of its first reference, even if it's only shown for a later one.
+      edit arrow = arrows.get_or_insert((source, reader, use), Arrow { source, reader, use })
+      if is_kept.has(source) { arrow.ranges.push_unique(link.range) }
+    }
+  }
+
+  arrows.values().filter(arrow => not arrow.ranges.is_empty())
 }
 
 // An arrow's source, reader and use.
@@ -105,6 +138,17 @@ fn add_range(edit arrows: Map<Route, Arrow>, route: Route, range: Area) {
   (source, reader, use) = route
   edit arrow = arrows.get_or_insert(route, Arrow { source, reader, use })
   arrow.ranges.push_unique(range)
+}
+
+// Each link's use wherever it isn't circular.
+fn usual_uses(all: [Block], found: [Link]) -> List<Use> {
+  claim result.size == found.size and every use in result { use != :circular }
+
+  components = block_components(all, found)
+  found.map(link => {
+    feeds_back = link.sources.any(source => components[source] == components[link.reader])
+    use_of(link, all[link.reader].area, feeds_back)
+  })
 }
 
 // `feeds_back` is whether the link reads its own block, or one that's calculated from that. So an

@@ -1,4 +1,3 @@
-import ./formula_map { FormulaMap }
 import ./helpers { fill }
 import ./listing
 

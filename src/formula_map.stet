@@ -14,6 +14,7 @@ import ./workbook { Workbook }
 pub data FormulaMap {
   book: Workbook,
   blocks: List<Block>,
+  links: List<Link>,
   arrows: List<Arrow>,
   circles: List<Circle>,
 }
@@ -66,7 +67,7 @@ pub fn FormulaMap.of(take book: Workbook) -> FormulaMap {
   add_untraced_blocks(book, edit all, edit traced)
   proof untraced_blocks_fit(book, linked, linked_arrows, all, traced)
   proof homes_are_kept(linked, all)  // The new cards have no cells, so rule 2 still holds.
-  FormulaMap { book, blocks: all, arrows: traced, circles: circular }
+  FormulaMap { book, blocks: all, links: found, arrows: traced, circles: circular }
 }
 
 // Each reference has an arrow with a range that holds it, and one from every block that it reads.

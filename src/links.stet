@@ -41,6 +41,11 @@ fn Footprint.of(book: Workbook, cells: [Address]) -> Footprint {
   Footprint { bounds: Area.around(cells), pieces: tiling.rectangles(book, cells) }
 }
 
+// A part may have no cells, so it's bounded by its block's area.
+fn Footprint.of_part(book: Workbook, part: Block, cells: [Address]) -> Footprint {
+  Footprint { bounds: part.area, pieces: tiling.rectangles(book, cells) }
+}
+
 fn Footprint.reads(self, reference: Reference, source: Footprint) -> Bool {
   claim result == @refers_to(reference, source)
 
@@ -135,4 +140,17 @@ fn sources(copies: Footprint, reference: Reference, footprints: [Footprint]) -> 
   }
 
   found
+}
+
+// The same links, each with just the sources that are still read once the blocks are cut down to
+// these parts.
+pub fn narrow(book: Workbook, parts: [Block], found: [Link]) -> List<Link> {
+  copies = parts.map(part => Footprint.of_part(book, part, part.cells))
+  footprints = parts.map(part => Footprint.of_part(book, part, part.shown_cells(book)))
+  found.map(link => Link {
+    ..link,
+    sources: link.sources.filter(
+      source => copies[link.reader].reads(link.operand.reference, footprints[source])
+    ),
+  })
 }

@@ -1,9 +1,11 @@
 // Narrows a map to the cells that feed one place, or that another feeds.
+import ./arrows { Arrow }
 import ./blocks { Block }
 import ./circles { Circle }
 import ./flow { Flow }
 import ./formula_map { FormulaMap }
 import ./grid { Address, Area }
+import ./links
 import ./workbook { Workbook }
 
 // The places that were asked for.
@@ -15,6 +17,7 @@ pub data Trace {
   cells: Set<Address>,
   // Each of the map's blocks, at the same index, with only its traced cells. It may have none.
   parts: List<Block>,
+  arrows: List<Arrow>,
   circles: List<Circle>,
   // How many formulas have a reference that can't be traced, and so could belong in the trace, or
   // bring more into it.
@@ -40,7 +43,9 @@ pub fn Trace.of(map: FormulaMap, ends: Ends) -> Trace {
 
   // A circle's cells all feed each other, so it's traced whole or not at all.
   circular = map.circles.filter(circle => circle.members.all(cell => cells.has(cell)))
-  Trace { ends, cells, parts, circles: circular, doubtful_count }
+  kept = links.narrow(book, parts, map.links)
+  drawn = arrows.of_trace(map, parts, kept, circular)
+  Trace { ends, cells, parts, arrows: drawn, circles: circular, doubtful_count }
 }
 
 fn count_doubtful(book: Workbook, cells: Set<Address>) -> Int {

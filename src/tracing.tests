@@ -1,5 +1,6 @@
 // Checks a trace a cell at a time, against the model's, on random workbooks.
 import random
+import ./helpers { area, fill }
 import ./listing
 import ./model { Model }
 import ./spelling
@@ -49,4 +50,82 @@ test "doubtful formulas are counted among those that --to alone would keep" (see
   among = if ends.to is some(to) { sample.traced_to(to).keys() } else { sample.formulas() }
   expect Trace.of(map, ends).doubtful_count
     == among.count(cell => sample.terms(cell).any(term => term.is_untraced()))
+}
+
+// The block that a cell is merged into, or else the one that it interrupts.
+fn home(map: FormulaMap, cell: Address) -> Int? {
+  map.blocks.find_where(block => block.cells.has(cell))
+    else map.blocks.find_where(block => block.odd_cells.has(cell))
+}
+
+fn between_cells(traced: Trace) -> List<Arrow> {
+  traced.arrows.filter(arrow => traced.parts[arrow.source].kind is :formula(_) | :input)
+}
+
+test "two cards have an arrow exactly when a traced cell reads a traced cell" (seed: u64) {
+  Case { sample, map, ends, kept } = Case.random(seed, each(Asking.all))
+  var expected = Set<(Int?, Int?)>(), circular = Set<(Int?, Int?)>()
+  for cell in kept {
+    for target in sample.reads(cell).filter(at => kept.has(at) and home(map, at) is not none) {
+      step = (home(map, target), home(map, cell))
+      expected.add(step)
+      if sample.dependencies(cell).has(target) and sample.precedents(target).has(cell) {
+        circular.add(step)
+      }
+    }
+  }
+
+  drawn = between_cells(Trace.of(map, ends))
+  expect Set.of(drawn.map(arrow => (some(arrow.source), some(arrow.reader)))) == expected
+  closing = drawn.filter(arrow => arrow.use is :circular)
+  expect Set.of(closing.map(arrow => (some(arrow.source), some(arrow.reader)))) == circular
+}
+
+test "arrows keep their kinds and their order, unless they're no longer circular" (seed: u64) {
+  Case { map, ends, .. } = Case.random(seed, each(Asking.all))
+  circular = map.arrows.filter(arrow => arrow.use is :circular)
+  positions = between_cells(Trace.of(map, ends))
+    .filter(arrow => {
+      arrow.use is :circular
+        or not circular.any(other => (other.source, other.reader) == (arrow.source, arrow.reader))
+    })
+    .map(arrow => map.arrows.find_where(whole => Arrow { ..whole, ranges: arrow.ranges } == arrow))
+  expect positions.filter_map(position => position).size == positions.size
+  expect positions.filter_map(position => position).is_sorted()
+}
+
+fn arrows_of(text: Str, ends: Ends) -> List<Text> {
+  traced = Trace.of(FormulaMap.of(listing.parse(text)), ends)
+  places = traced.parts.map(part => match part.kind {
+    :untraced(name) => copy name
+    :empty => "empty {part.area.a1()}"
+    :input | :formula(_) => part.area.a1()
+  })
+
+  traced.arrows.map(arrow => "{places[arrow.source]} > {places[arrow.reader]}: {arrow.use.label}")
+}
+
+test "of two arrows between the same cards, only the one that's read by is shown" {
+  text = fill("A1:A3", "1") + fill("B1:B3", "=A#/SUM($A$1:$A$3)")
+  expect arrows_of(text, Ends { from: area("A1"), to: area("B2") }) == ["A1:A3 > B1:B3: total"]
+}
+
+test "a balance through two blocks is still running where only one step is traced" {
+  text = "A1 900\n" + fill("A2:A9", "=B~") + fill("B1:B9", "=A#-100")
+  expect arrows_of(text, Ends { from: area("B4"), to: area("A5") })
+    == ["B1:B9 > A2:A9: running balance"]
+}
+
+test "an arrow that's circular only through cells that are left out has its ordinary kind" {
+  text = "A1 1\nA2 2\nA3 =C3\n" + fill("B1:B3", "=A#") + fill("C1:C3", "=B#*2")
+  expect arrows_of(text, Ends { to: area("C2") })
+    == ["A1:A2 > B1:B3: row by row", "B1:B3 > C1:C3: row by row"]
+  expect arrows_of(text, Ends { to: area("C2:C3") }).has("B1:B3 > C1:C3: circular")
+}
+
+test "an arrow stays circular while any of its circles is traced" {
+  // One circle goes through each of the two references, and only C1's is traced.
+  text = "A1 =C1\nA4 =C3\n" + fill("B1:B4", "=A#") + "C1 =B1+B2\nC2 =B2+B3\nC3 =B3+B4"
+  expect arrows_of(text, Ends { to: area("C1") }).filter(arrow => arrow.starts_with("B1:B4"))
+    == ["B1:B4 > C1:C3: circular"]
 }

@@ -72,3 +72,5 @@ fn Flow.search(self, edges: Graph, place: Area) -> Set<Address> {
 
   found
 }
+
+pub fn Flow.listed_cells(self) -> read CellIndex { @columns.index }

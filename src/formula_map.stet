@@ -8,6 +8,7 @@ import ./circles { Circle }
 import ./dependence { depends, depends_directly }
 import ./formula { Operand }
 import ./grid { Address, Area }
+import ./lattice { Lattice }
 import ./links { Link }
 import ./workbook { Workbook }
 
@@ -147,10 +148,7 @@ fn add_empty_blocks(book: Workbook, edit all: List<Block>, edit found: List<Link
     link = found[at]
     if not link.sources.is_empty() { continue }
     areas: List<Area> = if filled.has_any_in(link.range) {
-      all[link.reader].pieces(book).flat_map(piece => {
-        swept = link.operand.reference.sweep(piece)
-        if filled.has_any_in(swept.area()) { swept.solid_parts() } else { [swept.area()] }
-      })
+      all[link.reader].pieces(book).flat_map(piece => empty_areas(link, piece, filled))
     } else {
       [link.range]
     }
@@ -159,8 +157,16 @@ fn add_empty_blocks(book: Workbook, edit all: List<Block>, edit found: List<Link
   }
 }
 
+// What a rectangle of copies reads by the link: one area, unless that would take in a filled cell.
+pub fn empty_areas(link: Link, copies: Lattice, filled: CellIndex) -> List<Area> {
+  claim not result.is_empty()
+
+  swept = link.operand.reference.sweep(copies)
+  if filled.has_any_in(swept.area()) { swept.solid_parts() } else { [swept.area()] }
+}
+
 // Returns the index of a block for each area. `added` has those that were made earlier.
-fn empty_cards(areas: [Area], edit all: List<Block>, edit added: Map<Area, Int>) -> List<Int> {
+pub fn empty_cards(areas: [Area], edit all: List<Block>, edit added: Map<Area, Int>) -> List<Int> {
   proved require every _, index in added { is_empty_card(all, index) }
   claim only_adds_cards(old all, all)
   claim every _, index in added { is_empty_card(all, index) }

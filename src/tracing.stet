@@ -1,11 +1,13 @@
 // Narrows a map to the cells that feed one place, or that another feeds.
 import ./arrows { Arrow }
 import ./blocks { Block }
+import ./cell_index { CellIndex }
 import ./circles { Circle }
 import ./flow { Flow }
 import ./formula_map { FormulaMap }
 import ./grid { Address, Area }
-import ./links
+import ./links { Link }
+import ./tiling
 import ./workbook { Workbook }
 
 // The places that were asked for.
@@ -16,6 +18,7 @@ pub data Trace {
   // Some of these may be on no card, as a column's heading isn't.
   cells: Set<Address>,
   // Each of the map's blocks, at the same index, with only its traced cells. It may have none.
+  // The trace's own empty cards come after them.
   parts: List<Block>,
   arrows: List<Arrow>,
   circles: List<Circle>,
@@ -39,12 +42,22 @@ pub fn Trace.of(map: FormulaMap, ends: Ends) -> Trace {
   feeding = if ends.to is some(to) { paths.feeding(to) } else { Set.of(book.cells.keys()) }
   doubtful_count = count_doubtful(book, feeding)
   cells = if ends.from is some(from) { paths.fed_by(from).intersection(feeding) } else { feeding }
-  parts = map.blocks.map(block => part_of(block, cells))
+  var parts = map.blocks.map(block => part_of(block, cells))
 
   // A circle's cells all feed each other, so it's traced whole or not at all.
   circular = map.circles.filter(circle => circle.members.all(cell => cells.has(cell)))
-  kept = links.narrow(book, parts, map.links)
-  drawn = arrows.of_trace(map, parts, kept, circular)
+  var kept = links.narrow(book, parts, map.links)
+
+  // Neither an empty cell nor one that can't be traced is known to be fed by anything.
+  is_to_alone = ends.from is none
+  if is_to_alone {
+    add_empty_cards(book, paths.listed_cells(), edit parts, edit kept)
+  }
+
+  unknown = map.arrows.filter(
+    arrow => is_to_alone and arrow.use is :unknown and not parts[arrow.reader].cells.is_empty()
+  )
+  drawn = arrows.of_trace(map, parts, kept, circular) + unknown
   Trace { ends, cells, parts, arrows: drawn, circles: circular, doubtful_count }
 }
 
@@ -69,4 +82,45 @@ fn part_of(block: Block, traced: Set<Address>) -> Block {
     cells: block.cells.filter(cell => traced.has(cell)),
     odd_cells: block.odd_cells.filter(cell => traced.has(cell)),
   }
+}
+
+// Gives cards to each reference that finds only empty cells from its block's traced copies.
+fn add_empty_cards(book: Workbook, filled: CellIndex, edit parts: List<Block>, edit kept: [Link]) {
+  var added = Map<Area, Int>()
+  for edit link in kept {
+    if not link.sources.is_empty() { continue }
+    areas = tiling.rectangles(book, parts[link.reader].cells)
+      .flat_map(copies => formula_map.empty_areas(link, copies, filled))
+
+    // B:B may find just the column's heading, which is on no card.
+    if areas.any(area => filled.has_any_in(area)) { continue }
+    link.sources = formula_map.empty_cards(joined(areas), edit parts, edit added)
+  }
+}
+
+// The same cells, with neighbors joined where they make a rectangle between them.
+fn joined(areas: [Area]) -> List<Area> {
+  var found = List<Area>()
+  for area in areas.sorted_by(each => each.first().order(:across)) {
+    var grown = area
+    while found.last() is some(last)
+        and last.hull(grown).count() == last.count() + grown.count() - last.shared_count(grown) {
+      grown = last.hull(grown)
+      _ = found.pop()
+    }
+
+    found.push(grown)
+  }
+
+  found
+}
+
+// The indexes of the parts that are shown, in the whole map's order. That has the empty cards
+// before those for what can't be traced.
+pub fn Trace.cards(self, book: Workbook) -> List<Int> {
+  sources = Set.of(@arrows.map(arrow => arrow.source))
+  List
+    .filled_by(@parts.size, index => index)
+    .filter(index => sources.has(index) or not @parts[index].shown_cells(book).is_empty())
+    .sorted_by(index => @parts[index].kind is :untraced(_))
 }

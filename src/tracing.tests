@@ -1,5 +1,6 @@
 // Checks a trace a cell at a time, against the model's, on random workbooks.
 import random
+import ./grid { Span }
 import ./helpers { area, fill }
 import ./listing
 import ./model { Model }
@@ -128,4 +129,86 @@ test "an arrow stays circular while any of its circles is traced" {
   text = "A1 =C1\nA4 =C3\n" + fill("B1:B4", "=A#") + "C1 =B1+B2\nC2 =B2+B3\nC3 =B3+B4"
   expect arrows_of(text, Ends { to: area("C1") }).filter(arrow => arrow.starts_with("B1:B4"))
     == ["B1:B4 > C1:C3: circular"]
+}
+
+test "a card is shown if it has a traced cell, which an edited cell isn't of its host" (seed: u64) {
+  Case { map, ends, kept, .. } = Case.random(seed, each(Asking.all))
+  traced = Trace.of(map, ends)
+  expect traced.cards(map.book).filter(card => traced.parts[card].kind is :formula(_) | :input)
+    == Set.of(kept.keys().filter_map(cell => home(map, cell))).keys().sorted()
+}
+
+test "with --from, there's no card without cells" (seed: u64) {
+  Case { map, ends, .. } = Case.random(seed, each(Asking.from, Asking.both))
+  traced = Trace.of(map, ends)
+  expect traced.cards(map.book).all(card => traced.parts[card].kind is :formula(_) | :input)
+}
+
+test "with --to alone, what a traced formula can't trace keeps its card" (seed: u64) {
+  Case { sample, map, ends, kept } = Case.random(seed, :to)
+  readers = kept.keys()
+    .filter(cell => sample.terms(cell).any(term => term.is_untraced()))
+    .filter_map(cell => home(map, cell))
+  expect Trace.of(map, ends).arrows.filter(arrow => arrow.use is :unknown)
+    == map.arrows.filter(arrow => arrow.use is :unknown and readers.has(arrow.reader))
+}
+
+// A few positions from each end of the span.
+fn near_ends(span: Span) -> List<Int> {
+  List.filled_by(min(span.count(), 8), i => i).flat_map(i => [span.first + i, span.last - i])
+}
+
+test "with --to alone, empty cards have just what a reference finds only empty" (seed: u64) {
+  Case { sample, map, ends, .. } = Case.random(seed, :to)
+  traced = Trace.of(map, ends)
+  for reader, part in traced.parts {
+    first = part.cells.first() else continue
+    wanted = List
+      .filled_by(
+        sample.references(first).size,
+        at => part.cells.map(cell => sample.references(cell)[at].1.area()),
+      )
+      .filter(areas => areas.all(read => sample.cells_in(read).is_empty()))
+      .flat_map(areas => copy areas)
+    cards = traced.arrows
+      .filter(arrow => arrow.reader == reader and traced.parts[arrow.source].kind is :empty)
+      .map(arrow => traced.parts[arrow.source].area)
+    for read in wanted {
+      expect cards.any(card => card.hull(read) == card and card.overlaps(read))
+    }
+
+    // One card does for double-spaced copies, and so takes in the lines between.
+    is_spaced = map.blocks[reader].area.cells().any(cell => not sample.entries.has(cell))
+    for card in cards {
+      expect sample.cells_in(card).is_empty()
+      for row in near_ends(card.rows) {
+        for column in near_ends(card.columns) {
+          expect is_spaced
+            or wanted.any(read => read.has(Address { sheet: card.sheet, row, column }))
+        }
+      }
+
+      expect [card.first(), card.last()].all(corner => wanted.any(read => read.has(corner)))
+    }
+  }
+}
+
+test "an empty card leaves out what only untraced copies read" {
+  text = fill("B1:B4", "=A#+$D$1+SUM(E$1:E#)") + "C9 =B1+B3"
+  expect arrows_of(text, Ends { to: area("C9") }).filter(arrow => arrow.starts_with("empty")) == [
+    "empty A1 > B1:B4: row by row",
+    "empty A3 > B1:B4: row by row",
+    "empty D1 > B1:B4: one cell",
+    "empty E1:E3 > B1:B4: running balance",
+  ]
+}
+
+test "double-spaced copies share an empty card" {
+  text = [2, 4, 6, 8].map(row => "B{row} =A{row}").join("\n")
+  expect arrows_of(text, Ends { to: area("B2:B6") }) == ["empty A2:A6 > B2:B8: row by row"]
+}
+
+test "a column that has only a heading isn't called empty" {
+  text = "A1 Pay\nB1 Tips\nA2 5\nD4 =SUM(A:A)\nE4 =SUM(B:B)"
+  expect arrows_of(text, Ends { to: area("E4") }).is_empty()
 }

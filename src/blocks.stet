@@ -35,6 +35,11 @@ pub fn Block.shown_cells(self, book: Workbook) -> List<Address> {
   )
 }
 
+// Whether it shows any cell.
+pub fn Block.has_cells(self, book: Workbook) -> Bool {
+  not @cells.is_empty() or @odd_cells.any(cell => book.pattern_at(cell) is none)
+}
+
 // A formula block's own cells, as a few rectangles that go around its odd cells.
 pub fn Block.pieces(self, book: Workbook) -> List<Lattice> {
   claim @cells.is_empty() or not result.is_empty()

@@ -3,9 +3,10 @@ import ./blocks { Block }
 import ./circles { Circle }
 import ./formula
 import ./formula_map { FormulaMap }
-import ./grid { Address }
+import ./grid { Address, Area }
 import ./headings { Headings, Name }
 import ./tiling
+import ./tracing { Trace }
 import ./workbook { Workbook }
 
 // A longer way around a circle is shortened to this many cells.
@@ -30,6 +31,8 @@ pub data Caption {
   tally: Text,
   // The first cell's formula, or an input's first and last values.
   sample: Text,
+  // Such as "traced: 4 of 5 cells, in C2:C5". It's empty unless a trace leaves some cells out.
+  coverage: Text,
   callouts: List<Callout>,
 }
 
@@ -41,41 +44,33 @@ pub fn label(title: Str, place: Str) -> Text {
 
 pub fn Caption.label(self) -> Text { label(@name.title, @place) }
 
-pub fn summary(map: FormulaMap) -> Text {
-  var formulas = 0, references = 0
-  for block in map.blocks {
-    :formula(number) = block.kind else continue
-    pattern = map.book.patterns[number]
-    formulas += block.cells.size
-    references += block.cells.size * (pattern.operands().size + pattern.untraced().size)
-  }
-
-  odd = counted(map.blocks.sum(block => block.odd_cells.size), "odd cell")
-  "{counted(references, "reference")} in {counted(formulas, "formula")}: "
-    + "{counted(map.blocks.size, "block")}, {odd}, {counted(map.circles.size, "circular reference")}"
-}
-
-fn counted(count: Int, noun: Str) -> Text {
+pub fn counted(count: Int, noun: Str) -> Text {
   "{count.with_commas()} {noun}{if count == 1 { "" } else { "s" }}"
 }
 
-// A caption for each of the map's blocks.
-pub fn of_blocks(map: FormulaMap) -> List<Caption> {
+// A caption for each of the map's blocks, or for each of a trace's parts. A part is named and
+// counted as its whole block is.
+pub fn of_blocks(map: FormulaMap, traced: Trace? = none) -> List<Caption> {
   book = map.book
+  parts = if traced is some(found) { found.parts } else { map.blocks }
   names = Headings(book)
   hosts = hosts_of(map.blocks)
   sources = read_blocks(map, hosts)
+  strays = stray_cells(book, parts)
   circles_from = Map.of(map.circles, circle => (circle.chain[0], circle_callout(book, circle)))
-  List.filled_by(map.blocks.size, index => {
-    block = map.blocks[index]
-    circular = block.cells.filter_map(cell => copy circles_from.get(cell))
+  List.filled_by(parts.size, index => {
+    part = parts[index]
+    block = map.blocks.get(index) else part  // A trace's own empty card is whole.
+    is_odd = hosts.get(index) is some(host) and host != index
+    circular = part.cells.filter_map(cell => copy circles_from.get(cell))
     Caption {
-      stage: stage(block, sources.has(index), hosts[index] != index),
+      stage: stage(block, sources.has(index), is_odd),
       name: name(block, names),
       place: book.locate(block.area),
       tally: tally(block),
-      sample: sample(book, block),
-      callouts: circular + odd_callouts(book, block),
+      sample: sample(book, part),
+      coverage: if traced is none { "" } else { coverage(book, block, part) },
+      callouts: circular + own_callouts(book, part) + moved_callouts(book, part, strays),
     }
   })
 }
@@ -143,12 +138,45 @@ fn sample(book: Workbook, block: Block) -> Text {
   }
 }
 
+fn coverage(book: Workbook, block: Block, part: Block) -> Text {
+  (all, traced) = (block.shown_cells(book), part.shown_cells(book))
+  if traced.is_empty() or traced.size == all.size { return "" }
+  "traced: {traced.size.with_commas()} of {counted(all.size, "cell")}, in {Area.around(traced).a1()}"
+}
+
+// The edited cells of the blocks that a trace doesn't show, each with the pattern that it
+// interrupts.
+fn stray_cells(book: Workbook, parts: [Block]) -> Map<Address, Int> {
+  var strays = Map<Address, Int>()
+  for part in parts {
+    :formula(pattern) = part.kind else continue
+    if part.has_cells(book) { continue }
+    for cell in part.odd_cells { strays[cell] = pattern }
+  }
+
+  strays
+}
+
+fn own_callouts(book: Workbook, part: Block) -> List<Callout> {
+  if part.kind is :formula(pattern) { odd_callouts(book, pattern, part.odd_cells) } else { [] }
+}
+
+fn moved_callouts(book: Workbook, part: Block, strays: Map<Address, Int>) -> List<Callout> {
+  var callouts = List<Callout>()
+  for host, cells in part.cells
+      .filter(cell => strays.has(cell))
+      .group_by(cell => strays.get(cell)) {
+    if host is some(pattern) { callouts.append(odd_callouts(book, pattern, cells)) }
+  }
+
+  callouts
+}
+
 // Typed numbers that are side by side share a callout.
-fn odd_callouts(book: Workbook, block: Block) -> List<Callout> {
-  :formula(pattern) = block.kind else return []
-  typed = tiling.rectangles(book, block.odd_cells.filter(cell => book.is_typed_number(cell)))
+fn odd_callouts(book: Workbook, pattern: Int, odd: [Address]) -> List<Callout> {
+  typed = tiling.rectangles(book, odd.filter(cell => book.is_typed_number(cell)))
     .map(rectangle => rectangle.area())
-  edited = block.odd_cells.filter(cell => not book.is_typed_number(cell)).map(cell => cell.area())
+  edited = odd.filter(cell => not book.is_typed_number(cell)).map(cell => cell.area())
   (typed + edited).map(area => {
     first = area.first()
     headline = if area.count() > 1 {

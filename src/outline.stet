@@ -1,16 +1,19 @@
 // The map as plain text, a block at a time in reading order.
 import printf
-import ./captions
 import ./formula_map { FormulaMap }
+import ./tracing { Trace }
+import ./view { View }
 
-pub fn write(map: FormulaMap) -> Text {
-  all = captions.of_blocks(map)
-  arrows_to = map.arrows.group_by(arrow => arrow.reader)
-  var lines: List<Text> = [captions.summary(map)]
+pub fn write(map: FormulaMap, traced: Trace? = none) -> Text {
+  shown = View.of(map, traced)
+  all = shown.captions
+  arrows_to = shown.arrows.group_by(arrow => arrow.reader)
+  var lines: List<Text> = [shown.summary] + shown.remarks
   for index, caption in all {
     lines.push("")
     lines.push("{caption.label()}: {caption.stage.label}, {caption.tally}")
     if not caption.sample.is_empty() { lines.push("  {caption.sample}") }
+    if not caption.coverage.is_empty() { lines.push("  {caption.coverage}") }
     if arrows_to.get(index) is some(arrows) {
       for arrow in arrows {
         source = if arrow.source == index { "itself" } else { all[arrow.source].label() }

@@ -8,6 +8,7 @@ import ./layers { Edge }
 import ./layout { Point }
 import ./lettering { Font }
 import ./strokes
+import ./view { View }
 
 const style: Html = embed "style.svg"
 const margin = 32
@@ -21,7 +22,8 @@ data Page { width: Int, height: Int = margin, parts: List<Html> = [] }
 data KeyEntry { sample: Html, label: Str }
 
 pub fn draw(map: FormulaMap, title: Str) -> Text {
-  all = captions.of_blocks(map)
+  shown = View.of(map, none)
+  all = shown.captions
   deck = List.filled_by(all.size, index => cards.draw(map.blocks[index], all[index]))
   placed = layout.place(deck.map(card => card.height), map.arrows.map(edge_of))
 
@@ -32,7 +34,7 @@ pub fn draw(map: FormulaMap, title: Str) -> Text {
   }
 
   var page = Page { width: max(placed.width + 2 * margin, min_width) }
-  page.add_heading(title, captions.summary(map))
+  page.add_heading(title, shown.summary)
   page.add_key(Stage.all.filter(stage => all.any(caption => caption.stage == stage)).map(stage_key))
   page.add_key(Use.all.filter(use => map.arrows.any(arrow => arrow.use == use)).map(use_key))
   page.height += margin / 2

@@ -121,6 +121,6 @@ pub fn Trace.cards(self, book: Workbook) -> List<Int> {
   sources = Set.of(@arrows.map(arrow => arrow.source))
   List
     .filled_by(@parts.size, index => index)
-    .filter(index => sources.has(index) or not @parts[index].shown_cells(book).is_empty())
+    .filter(index => sources.has(index) or @parts[index].has_cells(book))
     .sorted_by(index => @parts[index].kind is :untraced(_))
 }

@@ -1,0 +1,82 @@
+// What both the picture and the outline show, for a whole map or for a trace of it.
+import ./arrows { Arrow }
+import ./blocks { Block }
+import ./captions { Caption, counted }
+import ./formula_map { FormulaMap }
+import ./tracing { Trace }
+import ./workbook { Workbook }
+
+pub data View {
+  summary: Text,
+  // The lines that follow a trace's summary.
+  remarks: List<Text> = [],
+  // There's one for each card, and the arrows' ends are indexes into these.
+  captions: List<Caption>,
+  arrows: List<Arrow>,
+  // Each card's index among the map's blocks, or among the trace's parts.
+  origins: List<Int>,
+}
+
+pub fn View.of(map: FormulaMap, traced: Trace?) -> View {
+  all = captions.of_blocks(map, traced)
+  found = traced else return View {
+    summary: summary(map.book, map.blocks, all.size, map.circles.size),
+    origins: List.filled_by(all.size, index => index),
+    captions: all,
+    arrows: map.arrows,
+  }
+
+  origins = found.cards(map.book)
+  View {
+    summary: summary(map.book, found.parts, origins.size, found.circles.size),
+    remarks: remarks(map, found),
+    captions: origins.map(index => copy all[index]),
+    arrows: between_cards(found.arrows, origins),
+    origins,
+  }
+}
+
+fn between_cards(drawn: [Arrow], origins: [Int]) -> List<Arrow> {
+  var cards = Map<Int, Int>()
+  for card, origin in origins { cards[origin] = card }
+  drawn.map(arrow => {
+    (some(source), some(reader)) =
+      (cards.get(arrow.source), cards.get(arrow.reader)) else panic("an arrow's ends are shown")
+    Arrow { ..arrow, source, reader }
+  })
+}
+
+fn summary(book: Workbook, parts: [Block], card_count: Int, circle_count: Int) -> Text {
+  var formulas = 0, references = 0
+  for part in parts {
+    :formula(number) = part.kind else continue
+    pattern = book.patterns[number]
+    formulas += part.cells.size
+    references += part.cells.size * (pattern.operands().size + pattern.untraced().size)
+  }
+
+  "{counted(references, "reference")} in {counted(formulas, "formula")}: "
+    + "{counted(card_count, "block")}, {findings(odd_count(parts), circle_count)}"
+}
+
+fn odd_count(parts: [Block]) -> Int { parts.sum(part => part.odd_cells.size) }
+
+fn findings(odd: Int, circles: Int) -> Text {
+  "{counted(odd, "odd cell")}, {counted(circles, "circular reference")}"
+}
+
+fn remarks(map: FormulaMap, traced: Trace) -> List<Text> {
+  var route = "Traced"
+  if traced.ends.from is some(from) { route.add(" from {map.book.locate(from)}") }
+  if traced.ends.to is some(to) { route.add(" to {map.book.locate(to)}") }
+
+  var lines: List<Text> = [route]
+  odd = odd_count(map.blocks) - odd_count(traced.parts)
+  circles = map.circles.size - traced.circles.size
+  if odd > 0 or circles > 0 { lines.push("Left out: {findings(odd, circles)}") }
+  if traced.doubtful_count > 0 {
+    lines.push("May be incomplete: {counted(traced.doubtful_count, "formula")} can't be traced")
+  }
+
+  lines
+}

@@ -33,6 +33,8 @@ pub data Caption {
   sample: Text,
   // Such as "traced: 4 of 5 cells, in C2:C5". It's empty unless a trace leaves some cells out.
   coverage: Text,
+  // Whether it has a cell in a place that a trace was asked for.
+  is_asked_for: Bool,
   callouts: List<Callout>,
 }
 
@@ -70,6 +72,8 @@ pub fn of_blocks(map: FormulaMap, traced: Trace? = none) -> List<Caption> {
       tally: tally(block),
       sample: sample(book, part),
       coverage: if traced is none { "" } else { coverage(book, block, part) },
+      is_asked_for: traced is some(found)
+        and block.shown_cells(book).any(cell => found.ends.has(cell)),
       callouts: circular + own_callouts(book, part) + moved_callouts(book, part, strays),
     }
   })

@@ -9,6 +9,7 @@ import ./lettering { Font }
 // The list at the foot of the picture has the rest.
 const max_callouts = 3
 const padding = 10
+pub const border_width = 6
 
 // A card's corner has a miniature of its block, in at most this many squares each way.
 const miniature_rows = 7
@@ -28,6 +29,7 @@ pub fn draw(block: Block, caption: Caption) -> Card {
   card.write("tally", :plain, caption.tally, x: heading_x)
   card.height += 4
   card.write("code", :code, caption.sample, max_lines: 3)
+  card.write("place", :plain, caption.coverage, max_lines: 3)
   card.height += padding
 
   for callout in caption.callouts.first_items(max_callouts) { card.add_callout(callout) }
@@ -40,12 +42,21 @@ pub fn draw(block: Block, caption: Caption) -> Card {
   }
 
   hint = "{caption.name.title} ({caption.place}) {caption.sample}"
+  border: Html = if caption.is_asked_for { highlight(card_width, card.height) } else { "" }
   drawing: Html = """
-    <g class="card {caption.stage.name}"><title>{hint}</title>
+    <g class="card {caption.stage.name}"><title>{hint}</title>{border}
     <rect class="face" width="{card_width}" height="{card.height}" rx="4"/>{card.parts}
     <rect class="frame" width="{card_width}" height="{card.height}" rx="4"/></g>
     """
   Card { height: card.height, parts: [drawing] }
+}
+
+// A border to go behind the rectangle at the origin. It has no rule in style.svg, since every
+// picture has all of those, and only a trace needs this.
+pub fn highlight(width: Int, height: Int) -> Html {
+  """
+    <rect class="asked" x="{-border_width}" y="{-border_width}" width="{width + 2 * border_width}" height="{height + 2 * border_width}" rx="8" fill="#f5c400"/>
+    """
 }
 
 fn Card.write(edit self, class: Str, font: Font, text: Str, x: Int = padding, max_lines: Int = 1) {

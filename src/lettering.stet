@@ -7,6 +7,7 @@ import unicode
 pub table Font | pixels: Int | line_height: Int {
   large        | 22          | 26
   bold         | 14          | 17
+  medium       | 13          | 19
   plain        | 11          | 15
   code         | 11          | 15
 }

@@ -8,6 +8,7 @@ import ./layers { Edge }
 import ./layout { Point }
 import ./lettering { Font }
 import ./strokes
+import ./tracing { Trace }
 import ./view { View }
 
 const style: Html = embed "style.svg"
@@ -21,22 +22,23 @@ data Page { width: Int, height: Int = margin, parts: List<Html> = [] }
 
 data KeyEntry { sample: Html, label: Str }
 
-pub fn draw(map: FormulaMap, title: Str) -> Text {
-  shown = View.of(map, none)
+pub fn draw(map: FormulaMap, title: Str, traced: Trace? = none) -> Text {
+  shown = View.of(map, traced)
   all = shown.captions
-  deck = List.filled_by(all.size, index => cards.draw(map.blocks[index], all[index]))
-  placed = layout.place(deck.map(card => card.height), map.arrows.map(edge_of))
+  parts = if traced is some(found) { found.parts } else { map.blocks }
+  deck = List.filled_by(all.size, index => cards.draw(parts[shown.origins[index]], all[index]))
+  placed = layout.place(deck.map(card => card.height), shown.arrows.map(edge_of))
 
   var diagram = List<Html>()
   for index, card in deck { diagram.push(moved(placed.corners[index], card.parts)) }
-  for index, arrow in map.arrows {
+  for index, arrow in shown.arrows {
     diagram.push(strokes.draw(placed.routes[index], arrow.use, hint(map, all, arrow)))
   }
 
   var page = Page { width: max(placed.width + 2 * margin, min_width) }
-  page.add_heading(title, shown.summary)
-  page.add_key(Stage.all.filter(stage => all.any(caption => caption.stage == stage)).map(stage_key))
-  page.add_key(Use.all.filter(use => map.arrows.any(arrow => arrow.use == use)).map(use_key))
+  page.add_heading(title, shown.summary, shown.remarks)
+  page.add_key(card_keys(all))
+  page.add_key(Use.all.filter(use => shown.arrows.any(arrow => arrow.use == use)).map(use_key))
   page.height += margin / 2
   page.parts.push(moved(Point { x: (page.width - placed.width) / 2, y: page.height }, diagram))
   page.height += placed.height
@@ -66,6 +68,21 @@ fn moved(to: Point, parts: [Html]) -> Html {
   "<g transform='translate({to.x} {to.y})'>{parts}</g>\n"
 }
 
+fn card_keys(all: [Caption]) -> List<KeyEntry> {
+  var entries = Stage.all.filter(stage => all.any(caption => caption.stage == stage)).map(stage_key)
+  if all.any(caption => caption.is_asked_for) { entries.push(asked_key()) }
+  entries
+}
+
+fn asked_key() -> KeyEntry {
+  width = key_sample_width - 2 * cards.border_width
+  face: Html = "<rect class='face' width='{width}' height='8'/>"
+  KeyEntry {
+    sample: moved(Point { x: cards.border_width, y: -4 }, [cards.highlight(width, 8), face]),
+    label: "asked for",
+  }
+}
+
 fn stage_key(stage: Stage) -> KeyEntry {
   sample: Html = """
     <g class="{stage.name}"><rect class="face" y="-8" width="{key_sample_width}" height="16" rx="3"/>
@@ -88,11 +105,17 @@ fn Page.add_line(edit self, class: Str, font: Font, text: Str) {
   @parts.push(font.line(class, text, margin, @height, @width - margin))
 }
 
-fn Page.add_heading(edit self, title: Str, summary: Str) {
+fn Page.add_heading(edit self, title: Str, summary: Str, remarks: [Text]) {
   for line in Font.large.wrap(title, @width - 2 * margin, 2) { @add_line("title", :large, line) }
 
   @height += 22
   @add_text("summary", margin, summary)
+  for remark in remarks {
+    for line in Font.medium.wrap(remark, @width - 2 * margin, 3) {
+      @add_line("summary", :medium, line)
+    }
+  }
+
   @height += key_line_height + 4
 }
 

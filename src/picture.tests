@@ -1,8 +1,11 @@
+import ./grid { Area }
 import ./helpers { area, fill }
 import ./listing
 import ./model { Model }
+import ./outline
 import ./spelling
 import ./strict_xml { Element }
+import ./tracing { Asking, Case, Ends }
 
 fn drawn(text: Str) -> Text { draw(FormulaMap.of(listing.parse(text)), "Test") }
 
@@ -52,7 +55,17 @@ fn Frame.cuts(self, other: Frame) -> Bool {
 
 test "in the SVG, cards are apart and each arrow runs from its source to its reader" (seed: u64) {
   map = random_map(seed)
-  picture = strict_xml.elements(draw(map, "Test"))
+  expect_joined(strict_xml.elements(draw(map, "Test")), map.arrows)
+}
+
+test "and so it is in a trace" (seed: u64) {
+  Case { map, ends, .. } = Case.random(seed, each(Asking.all))
+  traced = Trace.of(map, ends)
+  expect_joined(strict_xml.elements(draw(map, "Test", traced)), View.of(map, traced).arrows)
+}
+
+fn expect_joined(picture: [Element], drawn_arrows: [Arrow]) {
+  expect with_class(picture, "arrow").size == drawn_arrows.size
   frames = with_class(picture, "card").map(card => {
     frame = child(picture, card, "frame")
     corner = first_point(picture[picture[card].parent else panic("it's placed")], "transform")
@@ -61,7 +74,7 @@ test "in the SVG, cards are apart and each arrow runs from its source to its rea
 
   for frame in frames { expect frames.count(other => other.cuts(frame)) == 1 }
   for index, at in with_class(picture, "arrow") {
-    arrow = map.arrows[index]
+    arrow = drawn_arrows[index]
     expect picture[at].has_class(arrow.use.name)
     expect frames[arrow.source].touches(first_point(child(picture, at, "shaft"), "d"))
     expect frames[arrow.reader].touches(first_point(child(picture, at, "head"), "d"))
@@ -203,6 +216,62 @@ test "no awkward text, wherever it's put, can break the picture" {
 
 test "nor can any other text" (before: Text, choice: u8, after: Text) {
   expect_harmless(before + awkward[choice % awkward.size] + after)
+}
+
+test "nor can a sheet's name in a trace's heading" {
+  heading = traced_picture(awkward[each(0..awkward.size)])
+  expect skeleton(heading) == skeleton(traced_picture(""))
+  for line in heading.filter(element => element.has_class("summary") and element.text.has('x')) {
+    expect heading[line.parent else panic("a line has a parent")].name == "svg"
+    expect not line.text.char_list().any(c => c.is_unsafe_to_print())
+  }
+}
+
+fn traced_picture(text: Str) -> List<Element> {
+  map = FormulaMap.of(listing.parse(listing_with(text)))
+  sheet =
+    map.book.names.sheet_names.find_where(name => name.starts_with("x")) else panic("no sheet")
+  place = Area { ..area("A1"), sheet }
+  strict_xml.elements(draw(map, "Test", Trace.of(map, Ends { from: place, to: place })))
+}
+
+test "a trace's picture has the outline's heading, counts and callouts" (seed: u64) {
+  Case { map, ends, .. } = Case.random(seed, each(Asking.all))
+  traced = Trace.of(map, ends)
+  picture = strict_xml.elements(draw(map, "Test", traced))
+  text = outline.write(map, traced)
+  expect with_class(picture, "summary").map(at => copy picture[at].text).join(" ")
+    == text.cut_text("\n\n").0.trim().replace("\n", " ")
+  expect with_class(picture, "card").size == text.count("\n\n")
+  expect findings(picture).size == text.count("\n  ! ")
+
+  // A line may be broken anywhere.
+  written = picture.filter(element => element.name == "text").map(element => copy element.text)
+  for line in text.lines().filter(each => each.starts_with("  traced: ")) {
+    expect written.join("").replace(" ", "").contains(line.replace(" ", ""))
+  }
+}
+
+test "the cards that hold the places asked for are marked, and no others" {
+  map = FormulaMap.of(
+    listing.parse(fill("A1:A3", "1") + fill("B1:B3", "=A#*2") + "C5 =B2\nC7 =-C5")
+  )
+  (ends, places) = each(
+    (Ends { from: area("A2"), to: area("C7") }, "A1:A3 C7"),
+    (Ends { to: area("C1:C9") }, "C5 C7"),
+    (Ends { from: area("B2") }, "B1:B3"),
+  )
+  picture = strict_xml.elements(draw(map, "Test", Trace.of(map, ends)))
+  marked = with_class(picture, "card")
+    .filter(card => picture.any(element => element.parent == card and element.has_class("asked")))
+  expect marked.map(card => copy picture[card + 1].text.cut(' ').0).join(" ") == places
+  expect picture.any(element => element.text == "asked for")
+  expect not draw(map, "Test").contains("asked")
+}
+
+test "a card's miniature flags only the odd cells that are traced" {
+  map = FormulaMap.of(listing.parse("B1 =A1\nB2 5\nB3 =A3\nB4 6\nB5 =A5"))
+  expect draw(map, "Test", Trace.of(map, Ends { to: area("B1:B2") })).count("square flagged") == 1
 }
 
 test "text comes out of the picture as it went in" {

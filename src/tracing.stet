@@ -13,6 +13,10 @@ import ./workbook { Workbook }
 // The places that were asked for.
 pub data Ends { from: Area? = none, to: Area? = none }
 
+pub fn Ends.has(self, cell: Address) -> Bool {
+  (@from is some(from) and from.has(cell)) or (@to is some(to) and to.has(cell))
+}
+
 pub data Trace {
   ends: Ends,
   // Some of these may be on no card, as a column's heading isn't.

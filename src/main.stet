@@ -3,9 +3,13 @@ import cli
 import io
 import system
 import ./formula_map { FormulaMap }
+import ./grid { Area }
 import ./listing
 import ./outline
 import ./picture
+import ./place
+import ./tracing { Ends, Trace }
+import ./workbook { Workbook }
 
 const program = "formula-map"
 
@@ -19,9 +23,13 @@ data Options {
   out: cli.File?,               // save to this file, and print nothing
   text: Bool,                   // write an outline in plain text, and not an SVG
   title: Text = "Formula map",  // the picture's heading
+  to: Text?,                    // keep only this cell, range or name, and all that it reads
+  from: Text?,                  // keep only this cell, range or name, and all that reads it
 }
 
-Options is cli.Cli { file as "LISTING", out as "-o --out FILE" }
+Options is cli.Cli {
+  file as "LISTING", out as "-o --out FILE", to as "--to PLACE", from as "--from PLACE"
+}
 
 table Trouble  | exit_code: u8 {
   bad_listing  | 1
@@ -55,6 +63,13 @@ fn read_listing(file: Path?, out: Path?) -> List<u8> {
   io.reader_or_stdin(file).read_all()
 }
 
+fn read_place(book: Workbook, option: Str, text: Text?) -> Area? {
+  written = try text
+  place.parse(book, written) catch problem {
+    fail Failure { trouble: :bad_option, message: "{option}: {problem.message}" }
+  }
+}
+
 fn run(options: Options) {
   out = options.out?.path()
   input = read_listing(options.file?.path(), out) catch io.Error(e) {
@@ -65,8 +80,19 @@ fn run(options: Options) {
     fail Failure { trouble: :bad_listing, message: "line {e.line_number}: {e.message}" }
   }
 
+  ends = Ends {
+    from: read_place(book, "--from", options.from),
+    to: read_place(book, "--to", options.to),
+  }
+
   map = FormulaMap.of(book)
-  output = if options.text { outline.write(map) } else { picture.draw(map, options.title) }
+  traced = if ends == Ends {} { none } else { some(Trace.of(map, ends)) }
+  output = if options.text {
+    outline.write(map, traced)
+  } else {
+    picture.draw(map, options.title, traced)
+  }
+
   io.save_or_print(out, add => add(output)) catch e {
     fail Failure { trouble: :write_failed, message: "{e}" }
   }

@@ -64,6 +64,8 @@ fn Flow.search(self, edges: Graph, place: Area) -> Set<Address> {
   Lines { index, tree } = @columns
   starts = index.spans_in(place)
     .flat_map(span => List.filled_by(span.count(), i => tree.first_leaf() + span.first + i))
+
+  // allow(slow-guard): it's checked once, and takes less time than the search
   is_reached = edges.reached(starts)
   var found = Set<Address>()
   for at, cell in index.cells {

@@ -3,8 +3,8 @@
 ## Open questions
 - `--from B2:B4` starts from the cells that are listed there, since an empty place is refused. So a
   formula that reads only an empty B3 isn't kept, though it would move if B3 were filled. Should it be?
-- A trace's "empty" card is for "just those cells". So if the traced copies read an empty B2 and B4,
-  and none of them reads B3, there are two cards, even where the whole map has one. Is one better?
+- A trace's "empty" card is for "just those cells". So if C2 and C4 read an empty B2 and B4, and the
+  copy in C3 isn't traced, there are two cards where the whole map has one. Would one, B2:B4, be better?
 
 ## Rules that must always hold
 1. Two cells are shown as copies only if copying one's formula onto the other gives the other's
@@ -113,7 +113,8 @@ Traces
   out, it has its ordinary kind.
 - With `--to` alone, whatever a traced formula can't trace keeps its card. A reference that finds only
   empty cells from a card's traced copies gets an "empty" card for just those cells, or several if they
-  aren't a rectangle. As on the whole map, one card does for double-spaced copies if it would be empty.
+  aren't a rectangle. As on the whole map, odd cells and spacers between the copies don't divide the
+  card, so long as it's empty.
 - Only traced cells are called out. An edited cell's callout moves to its own card if the block that it
   interrupts isn't shown.
 - The summary counts the traced formulas, all their references, and the cards, odd cells and circles

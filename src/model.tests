@@ -142,7 +142,7 @@ fn Ends.moved(self, distance: Int) -> Ends {
   if is_in_order { Ends { low: a, high: b } } else { Ends { low: b, high: a } }
 }
 
-fn Range.copied(self, down: Int, across: Int) -> Range {
+pub fn Range.copied(self, down: Int, across: Int) -> Range {
   Range {
     sheet: @sheet,
     rows: @rows.map(ends => ends.moved(down)),

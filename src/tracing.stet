@@ -6,6 +6,7 @@ import ./circles { Circle }
 import ./flow { Flow }
 import ./formula_map { FormulaMap }
 import ./grid { Address, Area }
+import ./lattice { Lattice }
 import ./links { Link }
 import ./tiling
 import ./workbook { Workbook }
@@ -55,7 +56,7 @@ pub fn Trace.of(map: FormulaMap, ends: Ends) -> Trace {
   // Neither an empty cell nor one that can't be traced is known to be fed by anything.
   is_to_alone = ends.from is none
   if is_to_alone {
-    add_empty_cards(book, paths.listed_cells(), edit parts, edit kept)
+    add_empty_cards(map, paths.listed_cells(), edit parts, edit kept)
   }
 
   unknown = map.arrows.filter(
@@ -89,17 +90,29 @@ fn part_of(block: Block, traced: Set<Address>) -> Block {
 }
 
 // Gives cards to each reference that finds only empty cells from its block's traced copies.
-fn add_empty_cards(book: Workbook, filled: CellIndex, edit parts: List<Block>, edit kept: [Link]) {
+fn add_empty_cards(map: FormulaMap, filled: CellIndex, edit parts: List<Block>, edit kept: [Link]) {
   var added = Map<Area, Int>()
   for edit link in kept {
     if not link.sources.is_empty() { continue }
-    areas = tiling.rectangles(book, parts[link.reader].cells)
-      .flat_map(copies => formula_map.empty_areas(link, copies, filled))
-
-    // B:B may find just the column's heading, which is on no card.
-    if areas.any(area => filled.has_any_in(area)) { continue }
-    link.sources = formula_map.empty_cards(joined(areas), edit parts, edit added)
+    areas = empty_ranges(map, link, parts[link.reader].cells, filled)
+    link.sources = formula_map.empty_cards(areas, edit parts, edit added)
   }
+}
+
+fn empty_ranges(map: FormulaMap, link: Link, copies: [Address], filled: CellIndex) -> List<Area> {
+  if copies.is_empty() { return [] }
+
+  // Odd cells and spacers don't divide a card, any more than on the whole map. Untraced copies do.
+  bounds = Area.around(copies)
+  range = link.operand.reference.sweep(Lattice.of(bounds)).area()
+  is_unbroken = map.blocks[link.reader].cells.count(cell => bounds.has(cell)) == copies.size
+  if is_unbroken and not filled.has_any_in(range) { return [range] }
+
+  areas = tiling.rectangles(map.book, copies)
+    .flat_map(piece => formula_map.empty_areas(link, piece, filled))
+
+  // B:B may find just the column's heading, which is on no card.
+  if areas.any(area => filled.has_any_in(area)) { [] } else { joined(areas) }
 }
 
 // The same cells, with neighbors joined where they make a rectangle between them.

@@ -177,20 +177,34 @@ test "with --to alone, empty cards have just what a reference finds only empty" 
       expect cards.any(card => card.hull(read) == card and card.overlaps(read))
     }
 
-    // One card does for double-spaced copies, and so takes in the lines between.
-    is_spaced = map.blocks[reader].area.cells().any(cell => not sample.entries.has(cell))
+    // A card may also take in what a copy would read from an odd cell, or a spacer, between them.
+    holes = Area.around(part.cells).cells().filter(cell => not map.blocks[reader].cells.has(cell))
+    allowed = wanted + holes.flat_map(hole => {
+      sample.references(first)
+        .map(((_, range)) => range.copied(hole.row - first.row, hole.column - first.column).area())
+    })
+
     for card in cards {
       expect sample.cells_in(card).is_empty()
       for row in near_ends(card.rows) {
         for column in near_ends(card.columns) {
-          expect is_spaced
-            or wanted.any(read => read.has(Address { sheet: card.sheet, row, column }))
+          expect allowed.any(read => read.has(Address { sheet: card.sheet, row, column }))
         }
       }
 
-      expect [card.first(), card.last()].all(corner => wanted.any(read => read.has(corner)))
+      expect wanted.any(read => read.rows.first == card.rows.first)
+      expect wanted.any(read => read.rows.last == card.rows.last)
+      expect wanted.any(read => read.columns.first == card.columns.first)
+      expect wanted.any(read => read.columns.last == card.columns.last)
     }
   }
+}
+
+test "a typed number doesn't divide an empty card, unless it would have read a filled cell" {
+  text = fill("B1:B3", "=A#") + "B4 5\n" + fill("B5:B7", "=A#")
+  expect arrows_of(text, Ends { to: area("B2:B6") }) == ["empty A2:A6 > B1:B7: row by row"]
+  expect arrows_of(text + "A4 7", Ends { to: area("B2:B6") })
+    == ["empty A2:A3 > B1:B7: row by row", "empty A5:A6 > B1:B7: row by row"]
 }
 
 test "an empty card leaves out what only untraced copies read" {

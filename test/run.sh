@@ -71,3 +71,24 @@ expect_exit 0 "$PROGRAM" spaced
 expect_text out '199,999 references in 199,999 formulas: 3 blocks, 1 odd cell, 0 circular references'
 expect_text out 'B778 is typed: -'
 [ "$(wc -c < out)" -lt 20000 ]
+
+# A long running total is traced either way, a cell at a time.
+awk 'BEGIN {
+  for (row = 2; row <= 100001; row++) {
+    print "B" row, row
+    print "C" row, "=SUM(B$2:B" row ")"
+  }
+}' > totals
+expect_exit 0 timeout 30 "$PROGRAM" totals --to C100000
+expect_text out '1 reference in 1 formula: 2 blocks'
+expect_exit 0 timeout 30 "$PROGRAM" totals --text --to C100000
+expect_text out 'traced: 99,999 of 100,000 cells, in B2:B100000'
+expect_exit 0 timeout 30 "$PROGRAM" totals --text --from B3
+expect_text out 'traced: 99,999 of 100,000 cells, in C3:C100001'
+expect_exit 0 timeout 30 "$PROGRAM" totals --text --from B:B --to C2:C50001
+expect_text out 'traced: 50,000 of 100,000 cells, in B2:B50001'
+
+# So is the long ledger, whose circle takes in every row, and whose typed number reads nothing.
+expect_exit 0 timeout 60 "$PROGRAM" ledger --text --to C5
+expect_text out '1 odd cell, 1 circular reference'
+expect_text out 'traced: 99,999 of 100,000 cells, in A2:A100001'

@@ -99,6 +99,14 @@ pub fn of_links(all: [Block], found: [Link], circular: [Circle]) -> List<Arrow> 
 // The arrows of a trace, in the order and with the uses that they have on the whole map. `kept` has
 // each of the map's links, with the sources that it has among the trace's `parts`.
 pub fn of_trace(map: FormulaMap, parts: [Block], kept: [Link], circular: [Circle]) -> List<Arrow> {
+  claim every link in kept {
+    every source in link.sources {
+      any arrow in result { arrow.carries(link, source) }
+    }
+  }
+
+  claim every arrow in result { arrow.has_cause(parts, kept, circular) }
+
   usual = usual_uses(map.blocks, map.links)
   caught = circular_cells(map.blocks, map.circles)
   closing = Set.of(
@@ -107,22 +115,48 @@ pub fn of_trace(map: FormulaMap, parts: [Block], kept: [Link], circular: [Circle
       .map(arrow => (arrow.source, arrow.reader))
   )
 
-  var arrows = Map<Route, Arrow>()
+  var arrows = Map<Route, Arrow>(), ranks = Map<Route, Int>()
   for at, link in kept {
+    invariant every route, arrow in arrows {
+      route == (arrow.source, arrow.reader, arrow.use) and arrow.has_cause(parts, kept, circular)
+    }
+
+    invariant every earlier in kept[..at] {
+      every other in earlier.sources { is_drawn(arrows, earlier, other) }
+    }
+
     reader = link.reader
     is_kept = Set.of(link.sources)
-    for source in map.links[at].sources + link.sources {
+    candidates = map.links[at].sources + link.sources
+    for done, source in candidates {
+      invariant every route, arrow in arrows {
+        route == (arrow.source, arrow.reader, arrow.use) and arrow.has_cause(parts, kept, circular)
+      }
+
+      invariant every earlier in kept[..at] {
+        every other in earlier.sources { is_drawn(arrows, earlier, other) }
+      }
+
+      invariant every other in candidates[..done] {
+        not link.sources.has(other) or is_drawn(arrows, link, other)
+      }
+
       stays_circular =
         closing.has((source, reader)) and is_circular(link, caught[reader], caught[source])
       use = if stays_circular { Use.circular } else { usual[at] }
 
-      // An arrow has the place of its first reference, even if it's only shown for a later one.
-      edit arrow = arrows.get_or_insert((source, reader, use), Arrow { source, reader, use })
-      if is_kept.has(source) { arrow.ranges.push_unique(link.range) }
+      // An arrow is ranked by its first reference, even if it's only shown for a later one.
+      _ = ranks.get_or_insert((source, reader, use), ranks.size)
+      if is_kept.has(source) {
+        add_range(edit arrows, (source, reader, use), link.range)
+        prove is_drawn(arrows, link, source)
+      }
     }
   }
 
-  arrows.values().filter(arrow => not arrow.ranges.is_empty())
+  arrows.values().sorted_by(arrow => {
+    ranks.get((arrow.source, arrow.reader, arrow.use)) else panic("every route is ranked")
+  })
 }
 
 // An arrow's source, reader and use.

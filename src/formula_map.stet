@@ -47,6 +47,8 @@ pub fn FormulaMap.of(take book: Workbook) -> FormulaMap {
     if arrow.use is :circular { closes_a_circle(arrow, book, result.blocks) }
   }
 
+  claim result.can_be_traced()
+
   var all = blocks.find(book)
   var found = links.find(book, all)
   spec merged = all
@@ -68,7 +70,16 @@ pub fn FormulaMap.of(take book: Workbook) -> FormulaMap {
   add_untraced_blocks(book, edit all, edit traced)
   proof untraced_blocks_fit(book, linked, linked_arrows, all, traced)
   proof homes_are_kept(linked, all)  // The new cards have no cells, so rule 2 still holds.
+  proof links_still_fit(book, linked, all, found)
   FormulaMap { book, blocks: all, links: found, arrows: traced, circles: circular }
+}
+
+// What a trace relies on.
+pub spec fn FormulaMap.can_be_traced(self) -> Bool {
+  (every block in @blocks { block.merges_only_copies(@book) })
+    and (every circle in @circles { circle.is_real(@book) })
+    and (every link in @links { fits(link, @book, @blocks) })
+    and has_every_link(@book, @blocks, @links)
 }
 
 // Each reference has an arrow with a range that holds it, and one from every block that it reads.
@@ -108,7 +119,7 @@ spec fn has_card(all: [Block], drawn: [Arrow], reader: Int, name: Text) -> Bool 
 }
 
 // The reader's formula has what the arrow stands for. That an empty card is empty is only tested.
-spec fn is_true(arrow: Arrow, book: Workbook, all: [Block]) -> Bool {
+pub spec fn is_true(arrow: Arrow, book: Workbook, all: [Block]) -> Bool {
   (some(reader), some(source)) = (all.get(arrow.reader), all.get(arrow.source)) else return false
   (source.kind is :untraced(name) and reader.mentions(book, :untraced(name)))
     or any operand: Operand {
@@ -118,7 +129,7 @@ spec fn is_true(arrow: Arrow, book: Workbook, all: [Block]) -> Bool {
 }
 
 // A cell of the reader depends directly on a cell of the source, which depends on it in turn.
-spec fn closes_a_circle(arrow: Arrow, book: Workbook, all: [Block]) -> Bool {
+pub spec fn closes_a_circle(arrow: Arrow, book: Workbook, all: [Block]) -> Bool {
   (some(reader), some(source)) = (all.get(arrow.reader), all.get(arrow.source)) else return false
   any home: Address, target: Address {
     reader.cells.has(home)

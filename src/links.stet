@@ -43,6 +43,8 @@ fn Footprint.of(book: Workbook, cells: [Address]) -> Footprint {
 
 // A part may have no cells, so it's bounded by its block's area.
 fn Footprint.of_part(book: Workbook, part: Block, cells: [Address]) -> Footprint {
+  claim every cell: Address { result.holds(cell) == cells.has(cell) }
+
   Footprint { bounds: part.area, pieces: tiling.rectangles(book, cells) }
 }
 
@@ -142,15 +144,51 @@ fn sources(copies: Footprint, reference: Reference, footprints: [Footprint]) -> 
   found
 }
 
+pub spec fn Link.is_narrowed(self, whole: Link, book: Workbook, parts: [Block]) -> Bool {
+  @reader == whole.reader
+    and @operand == whole.operand
+    and 0 <= @reader < parts.size
+    and (every index in @sources { 0 <= index < parts.size })
+    and every index, source in parts {
+      @sources.has(index)
+        == (whole.sources.has(index) and parts[@reader].reads(book, @operand.reference, source))
+    }
+}
+
 // The same links, each with just the sources that are still read once the blocks are cut down to
 // these parts.
 pub fn narrow(book: Workbook, parts: [Block], found: [Link]) -> List<Link> {
+  claim result.size == found.size
+  claim every at, link in result { link.is_narrowed(found[at], book, parts) }
+
   copies = parts.map(part => Footprint.of_part(book, part, part.cells))
   footprints = parts.map(part => Footprint.of_part(book, part, part.shown_cells(book)))
-  found.map(link => Link {
+  found.map(link => narrowed(book, parts, link, copies[link.reader], footprints))
+}
+
+fn narrowed(
+  book: Workbook,
+  parts: [Block],
+  link: Link,
+  copies: Footprint,
+  footprints: [Footprint],
+) -> Link {
+  proved require 0 <= link.reader < parts.size and footprints.size == parts.size
+  proved require every cell: Address { copies.holds(cell) == parts[link.reader].cells.has(cell) }
+  proved require every index, footprint in footprints {
+    every cell: Address { footprint.holds(cell) == parts[index].shows(book, cell) }
+  }
+
+  claim result.is_narrowed(link, book, parts)
+
+  reference = link.operand.reference
+  prove every index, source in parts {
+    copies.refers_to(reference, footprints[index])
+      == parts[link.reader].reads(book, reference, source)
+  }
+
+  Link {
     ..link,
-    sources: link.sources.filter(
-      source => copies[link.reader].reads(link.operand.reference, footprints[source])
-    ),
-  })
+    sources: link.sources.filter(source => copies.reads(reference, footprints[source])),
+  }
 }

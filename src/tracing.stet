@@ -1,10 +1,13 @@
 // Narrows a map to the cells that feed one place, or that another feeds.
+part proofs/tracing
+
 import ./arrows { Arrow }
 import ./blocks { Block }
 import ./cell_index { CellIndex }
 import ./circles { Circle }
 import ./flow { Flow }
-import ./formula_map { FormulaMap }
+import ./formula { Operand }
+import ./formula_map { FormulaMap, closes_a_circle, is_true }
 import ./grid { Address, Area }
 import ./lattice { Lattice }
 import ./links { Link }
@@ -32,7 +35,11 @@ pub data Trace {
   doubtful_count: Int,
 }
 
+// The numbers are those of the rules in NOTES.md.
 pub fn Trace.of(map: FormulaMap, ends: Ends) -> Trace {
+  proved require map.can_be_traced()
+
+  // 8 and 9, given the traced cells
   claim every index, block in map.blocks {
     result.parts.get(index) is some(part) and is_part_of(part, block, result.cells)
   }
@@ -40,6 +47,18 @@ pub fn Trace.of(map: FormulaMap, ends: Ends) -> Trace {
   claim every circle in result.circles { map.circles.has(circle) }
   claim every circle in map.circles {
     result.circles.has(circle) == every cell in circle.members { result.cells.has(cell) }
+  }
+
+  // 3
+  claim shows_readings(map.book, result.parts, result.arrows)
+  claim every arrow in result.arrows {
+    arrow.use is :unknown or is_true(arrow, map.book, result.parts)
+  }
+
+  // 10
+  claim every circle in result.circles { circle.is_real(map.book) }
+  claim every arrow in result.arrows {
+    if arrow.use is :circular { closes_a_circle(arrow, map.book, result.parts) }
   }
 
   book = map.book
@@ -53,6 +72,9 @@ pub fn Trace.of(map: FormulaMap, ends: Ends) -> Trace {
   circular = map.circles.filter(circle => circle.members.all(cell => cells.has(cell)))
   var kept = links.narrow(book, parts, map.links)
 
+  spec cut = parts
+  spec exact = kept
+
   // Neither an empty cell nor one that can't be traced is known to be fed by anything.
   is_to_alone = ends.from is none
   if is_to_alone {
@@ -62,8 +84,24 @@ pub fn Trace.of(map: FormulaMap, ends: Ends) -> Trace {
   unknown = map.arrows.filter(
     arrow => is_to_alone and arrow.use is :unknown and not parts[arrow.reader].cells.is_empty()
   )
-  drawn = arrows.of_trace(map, parts, kept, circular) + unknown
-  Trace { ends, cells, parts, arrows: drawn, circles: circular, doubtful_count }
+  proof links_fit_parts(map, cells, cut, exact)
+  proof empty_cards_fit(map.book, cut, exact, parts, kept)
+  drawn = arrows.of_trace(map, parts, kept, circular)
+  proof arrows_fit_parts(map.book, parts, kept, circular, drawn)
+  Trace { ends, cells, parts, arrows: drawn + unknown, circles: circular, doubtful_count }
+}
+
+// There's an arrow wherever a traced copy refers to a traced cell of a card.
+spec fn shows_readings(book: Workbook, parts: [Block], drawn: [Arrow]) -> Bool {
+  every reader, part in parts {
+    every operand: Operand {
+      every index, source in parts {
+        if part.mentions(book, :operand(operand)) and part.reads(book, operand.reference, source) {
+          any arrow in drawn { arrow.reader == reader and arrow.source == index }
+        }
+      }
+    }
+  }
 }
 
 fn count_doubtful(book: Workbook, cells: Set<Address>) -> Int {
@@ -90,12 +128,24 @@ fn part_of(block: Block, traced: Set<Address>) -> Block {
 }
 
 // Gives cards to each reference that finds only empty cells from its block's traced copies.
-fn add_empty_cards(map: FormulaMap, filled: CellIndex, edit parts: List<Block>, edit kept: [Link]) {
+fn add_empty_cards(
+  map: FormulaMap,
+  filled: CellIndex,
+  edit parts: List<Block>,
+  edit kept: List<Link>,
+) {
+  claim formula_map.only_adds_cards(old parts, parts)
+  claim kept.size == (old kept).size
+  claim every at, link in kept { may_be_filled_in((old kept)[at], link, parts) }
+
   var added = Map<Area, Int>()
-  for edit link in kept {
+  for at in 0..kept.size {
+    invariant every i in 0..at { may_be_filled_in((old kept)[i], kept[i], parts) }
+
+    link = kept[at]
     if not link.sources.is_empty() { continue }
     areas = empty_ranges(map, link, parts[link.reader].cells, filled)
-    link.sources = formula_map.empty_cards(areas, edit parts, edit added)
+    kept[at].sources = formula_map.empty_cards(areas, edit parts, edit added)
   }
 }
 

@@ -111,6 +111,12 @@ test "of two arrows between the same cards, only the one that's read by is shown
   expect arrows_of(text, Ends { from: area("A1"), to: area("B2") }) == ["A1:A3 > B1:B3: total"]
 }
 
+test "an arrow keeps its order, though it's only shown for its second reference" {
+  text = "A1 =NOW()\n" + fill("A2:A4", "1") + fill("D2:D4", "1") + fill("B2:B4", "=A~+D#+A#")
+  expect arrows_of(text, Ends { to: area("B2") })
+    == ["A1 > B2:B4: row by row", "A2:A4 > B2:B4: row by row", "D2:D4 > B2:B4: row by row"]
+}
+
 test "a balance through two blocks is still running where only one step is traced" {
   text = "A1 900\n" + fill("A2:A9", "=B~") + fill("B1:B9", "=A#-100")
   expect arrows_of(text, Ends { from: area("B4"), to: area("A5") })

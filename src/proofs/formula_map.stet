@@ -1,7 +1,7 @@
 // Why the cards that have no cells, and the step from links to arrows, keep a map's rules.
 part of formula_map
 
-spec fn only_adds_cards(before: [Block], after: [Block]) -> Bool {
+pub spec fn only_adds_cards(before: [Block], after: [Block]) -> Bool {
   before.size <= after.size
     and (every i in 0..before.size { after[i] == before[i] })
     and every i in before.size..after.size {
@@ -11,7 +11,7 @@ spec fn only_adds_cards(before: [Block], after: [Block]) -> Bool {
     }
 }
 
-spec fn is_empty_card(all: [Block], index: Int) -> Bool {
+pub spec fn is_empty_card(all: [Block], index: Int) -> Bool {
   0 <= index < all.size and all[index].kind is :empty
 }
 
@@ -43,7 +43,7 @@ spec fn only_adds_unknowns(book: Workbook, all: [Block], before: [Arrow], after:
 }
 
 // What's left of `Link.is_exact` once the empty cards are there.
-spec fn fits(link: Link, book: Workbook, all: [Block]) -> Bool {
+pub spec fn fits(link: Link, book: Workbook, all: [Block]) -> Bool {
   reader = all.get(link.reader) else return false
   reader.mentions(book, :operand(link.operand))
     and reader.stays_within(link.operand.reference, link.range)
@@ -57,7 +57,7 @@ spec fn fits(link: Link, book: Workbook, all: [Block]) -> Bool {
     }
 }
 
-spec fn has_every_link(book: Workbook, all: [Block], found: [Link]) -> Bool {
+pub spec fn has_every_link(book: Workbook, all: [Block], found: [Link]) -> Bool {
   every reader, block in all {
     every operand: Operand {
       if block.mentions(book, :operand(operand)) {
@@ -131,4 +131,11 @@ proof fn untraced_blocks_fit(
   claim every arrow in drawn {
     if arrow.use is :circular { closes_a_circle(arrow, book, all) }
   }
+}
+
+proof fn links_still_fit(book: Workbook, linked: [Block], all: [Block], found: [Link]) {
+  require only_adds_cards(linked, all), has_every_link(book, linked, found)
+  require every link in found { fits(link, book, linked) }
+  claim every link in found { fits(link, book, all) }
+  claim has_every_link(book, all, found)
 }

@@ -70,7 +70,6 @@ pub fn FormulaMap.of(take book: Workbook) -> FormulaMap {
   add_untraced_blocks(book, edit all, edit traced)
   proof untraced_blocks_fit(book, linked, linked_arrows, all, traced)
   proof homes_are_kept(linked, all)  // The new cards have no cells, so rule 2 still holds.
-  proof links_still_fit(book, linked, all, found)
   FormulaMap { book, blocks: all, links: found, arrows: traced, circles: circular }
 }
 

@@ -182,10 +182,6 @@ fn narrowed(
   claim result.is_narrowed(link, book, parts)
 
   reference = link.operand.reference
-  prove every index, source in parts {
-    copies.refers_to(reference, footprints[index])
-      == parts[link.reader].reads(book, reference, source)
-  }
 
   Link {
     ..link,

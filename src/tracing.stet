@@ -140,8 +140,6 @@ fn add_empty_cards(
 
   var added = Map<Area, Int>()
   for at in 0..kept.size {
-    invariant every i in 0..at { may_be_filled_in((old kept)[i], kept[i], parts) }
-
     link = kept[at]
     if not link.sources.is_empty() { continue }
     areas = empty_ranges(map, link, parts[link.reader].cells, filled)

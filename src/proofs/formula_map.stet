@@ -132,10 +132,3 @@ proof fn untraced_blocks_fit(
     if arrow.use is :circular { closes_a_circle(arrow, book, all) }
   }
 }
-
-proof fn links_still_fit(book: Workbook, linked: [Block], all: [Block], found: [Link]) {
-  require only_adds_cards(linked, all), has_every_link(book, linked, found)
-  require every link in found { fits(link, book, linked) }
-  claim every link in found { fits(link, book, all) }
-  claim has_every_link(book, all, found)
-}

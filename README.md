@@ -24,6 +24,20 @@ prints. It exits with 1 for a mistake in the listing, whose line it names, with 
 a file that can't be read, and with 3 if the output can't be written. When the listing comes from
 standard input, `-o` replaces only an earlier map or an empty file.
 
+## Tracing a figure or an input
+
+    tmp/main examples/bakery.txt --to 'Return!B5' -o tmp/owed.svg
+    tmp/main examples/bakery.txt --from FederalRate --text
+
+`--to` keeps a place's cells and all that they read, directly or through others. `--from` keeps them
+and all that read them. Together they keep only the cells that both would, which may be none. A place
+is a cell, a range or a defined name, written as in a formula, with its sheet if the listing has
+several. One that can't be read, or has nothing listed in it, is refused with exit code 2.
+
+A trace follows actual cells, so a card may say `traced: 4 of 5 cells, in C2:C5`. The heading counts
+the odd cells and circles that were left out, and the formulas that can't be traced, which may make the
+trace incomplete. In the picture, the cards that hold the places have a yellow border.
+
 ## The listing
 
 Each line has a cell's address, a space or a tab, and what's in the cell. Any order will do.
@@ -57,6 +71,7 @@ and other sheets.
   today's values never take.
 - The listing's order of sheets isn't trusted, so `Jan:Dec!B2` isn't traced. The months' cells may
   look unread, or like final figures.
+- A trace counts every reference in full, so all of a lookup's table feeds it, whichever row it finds.
 - LET's variables show as undefined names. SUMIF's ranges count as they're written, even where a
   spreadsheet would stretch one to match the other.
 - Typed cells that are clustered in a grid's corner, or in a very small grid, may be missed. So may a
@@ -82,6 +97,12 @@ Proved:
   only tested.
 - No file is written until a check has said that this very file doesn't hold the listing. The check
   itself is only tested.
+- A trace keeps just the traced cells and odd cells of each block, and just the circles whose cells are
+  all traced. Finding which cells are traced is only tested.
+- In a trace, two blocks of cells have an arrow if a traced copy in one refers to a traced cell of the
+  other. They have none otherwise, leaving aside arrows labelled "unknown cells", which are only
+  tested. An arrow is labelled circular only if a traced cell at its head reads a traced cell at its
+  tail that depends on it in turn.
 
 Checked on every run, by proved code that stops the program if it fails: the cells of a circular
 reference all depend on each other, and the way around that's shown is a chain of actual cells.
@@ -92,6 +113,10 @@ Only tested:
   on their cells (a lookup's keys among them), that no circle through those is missed, that each typed cell that's read is in a
   block (other than a whole column's heading), that an "empty" card is empty, and that each range
   that's shown is on the sheet.
+- Against the same model, from random places: that a trace has every cell that feeds the figure or is
+  fed by the input and no other, which cards are shown, the "empty" cards, the heading's counts, and
+  that each odd cell and circle is called out or counted as left out. Also that cards and arrows are
+  named, labelled and ordered as on the whole map, and that the picture has the outline's heading.
 - On random grids and formats: that numbers typed between the copies on one line are found, and that
   a dash or a quoted number counts as one there and nowhere else.
 - On random sheets: which empty lines a block reaches across, that spacing out a whole sheet changes
@@ -101,10 +126,15 @@ Only tested:
 - With awkward and random text in sheet names, defined names, cells, formulas and the title: that the
   SVG is well formed, gains no markup, and cuts each line off at the edge of its card.
 - By examples: how far a rectangle reaches (and so which cells are odd), the kind of each arrow, the
-  names, the outline and saving. The first three are rules of thumb, which NOTES.md gives.
+  names, the outline, saving, reading a place and marking its cards. The first three are rules of
+  thumb, which NOTES.md gives.
 
 Four full columns (4 million cells) took about 10 s and 1.1 GB, or 6 s and 600 MB with every other
 row empty, and 20,000 unrelated formulas 2 s. A circle through 600,000 cells took 3 s and 350 MB. Time
 and size grow much faster when thousands of cards read each other: 4,000 different formulas with
 references far apart took 18 s. A running total down rows that are two empty rows apart is such a
 case, since each of its cells has a card.
+
+Tracing 100,000 rows of `=SUM(B$2:B2)` took under a second, either way. Tracing all of four full columns
+took half as long again as their whole map, and up to 1.5 GB. A trace through every other one of
+100,000 copies, each reading an empty cell, has 50,000 "empty" cards, and took 5 s and 1.5 GB to draw.

@@ -135,6 +135,7 @@ and size grow much faster when thousands of cards read each other: 4,000 differe
 references far apart took 18 s. A running total down rows that are two empty rows apart is such a
 case, since each of its cells has a card.
 
-Tracing 100,000 rows of `=SUM(B$2:B2)` took under a second, either way. Tracing all of four full columns
-took half as long again as their whole map, and up to 1.5 GB. A trace through every other one of
-100,000 copies, each reading an empty cell, has 50,000 "empty" cards, and took 5 s and 1.5 GB to draw.
+Tracing 100,000 rows of `=SUM(B$2:B2)` took about a second, either way. Tracing all of four full
+columns took nearly twice as long as their whole map, and up to 1.5 GB. A trace through every other
+one of 100,000 copies, each reading an empty cell, has 50,000 "empty" cards, and took 5 s and 1.5 GB
+to draw.

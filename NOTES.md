@@ -1,10 +1,9 @@
 # Notes
 
 ## Open questions
-- `--from B2:B4` starts from the cells that are listed there, since an empty place is refused. So a
-  formula that reads only an empty B3 isn't kept, though it would move if B3 were filled. Should it be?
-- A trace's "empty" card is for "just those cells". So if C2 and C4 read an empty B2 and B4, and the
-  copy in C3 isn't traced, there are two cards where the whole map has one. Would one, B2:B4, be better?
+- Every arrow for a run of sheets is to be labelled "total", but rule 4 has cells that depend on
+  themselves called circular. So where a run closes a circle, as `=SUM(Jan:Year!B2)` does in Year!B2,
+  that one arrow is labelled "circular", and the others "total". Is that what's wanted?
 
 ## Rules that must always hold
 1. Two cells are shown as copies only if copying one's formula onto the other gives the other's
@@ -28,6 +27,8 @@
 9. In a trace, every odd cell and every circle is either called out or counted as left out. That's the
    only exception to rules 4 and 5.
 10. Nothing in a trace is called circular unless traced cells depend on themselves.
+11. A run of sheets reads every sheet from one end to the other on my `sheets` line, and no other sheet.
+12. Without a `sheets` line, no order of sheets is guessed, so no run is traced.
 
 ## Other rules
 Reading
@@ -41,11 +42,24 @@ Reading
 - A cell that's listed twice is refused. So is a formula with an unclosed bracket or quote, a final
   operator, a stray character or an intersection (`B:B 1:1`). Its grammar isn't otherwise checked.
 - A defined name counts as its cells, so `Rate` matches `$B$1`, and `First:Last` is the range between.
-- An undefined name, `#REF!`, INDIRECT, OFFSET, a table's column, a run of sheets and a range with a
-  calculated end (`A1:INDEX(A:A,9)`) each get an arrow from a "can't be traced" card. The card
-  for `Jan:Dec!B2` is named after the sheets, and the address moves with each copy like any other.
+- An undefined name, `#REF!`, INDIRECT, OFFSET, a table's column, a run with an end that isn't on the
+  `sheets` line and a range with a calculated end (`A1:INDEX(A:A,9)`) each get an arrow from a "can't be
+  traced" card. The card for such a `Jan:Dec!B2` is named after the sheets, and the address moves with
+  each copy like any other.
 - `-o` is refused if it names the listing's file. If the listing comes from standard input or a pipe,
   its source isn't known, so `-o` only replaces an empty file, an SVG or an earlier outline.
+
+The `sheets` line and runs
+- The line is also refused if a name can't be read as a formula's would be, such as `K-1` without quotes.
+- Cells that come before any sheet is started are on Sheet1, so the line has to name that. It needn't
+  name a sheet that only a formula or a name mentions.
+- A sheet is spelled as it is where the listing first starts it or has a cell on it, or else as the line
+  has it. If the line names several sheets, each card's place has its sheet, even if only one has cells.
+- A run's ends may be quoted separately, as in `'Elm St':'Oak St'!B2`.
+- `Mar:Jan!B2` matches `Jan:Mar!B2`, and a callout has the ends in the line's order. `Jan:Jan!B2` is a
+  run too, and doesn't match `Jan!B2`.
+- A run is a total whatever takes it, and even if it stretches. It's a dependence just where a
+  reference to one sheet would be, so `SHEETS(Jan:Dec!A1)` makes no circle.
 
 Spacing
 - Where three or more rows that aren't empty follow each other with one row between each pair, and
@@ -99,7 +113,7 @@ The picture
 
 Traces
 - An address needs its sheet if the listing starts, or has cells on, several. A sheet that only a
-  formula or a name mentions doesn't count.
+  formula, a name or the `sheets` line mentions doesn't count.
 - A place may hold only cells that have no card, such as headings. It isn't refused, and they aren't
   shown.
 - Every reference counts in full: a lookup's whole table, and the range of INDEX, ROWS or `@`. That

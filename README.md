@@ -72,6 +72,10 @@ and other sheets.
 - The listing's order of sheets isn't trusted, so `Jan:Dec!B2` isn't traced. The months' cells may
   look unread, or like final figures.
 - A trace counts every reference in full, so all of a lookup's table feeds it, whichever row it finds.
+- `--from` starts only from listed cells. So `--from B2:B4` doesn't keep a formula that reads just an
+  empty B3, though it would move if B3 were filled.
+- A trace's separate "empty" cards stay apart. If C2 and C4 read an empty B2 and B4, and the copy in C3
+  isn't traced, there are two cards where the whole map has one.
 - LET's variables show as undefined names. SUMIF's ranges count as they're written, even where a
   spreadsheet would stretch one to match the other.
 - Typed cells that are clustered in a grid's corner, or in a very small grid, may be missed. So may a

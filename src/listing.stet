@@ -10,13 +10,16 @@ import ./workbook { Cell, Workbook }
 
 pub data BadLine { line_number: Int, message: Text }
 
-table Problem   | message: Str {
-  not_utf8      | "the line isn't UTF-8"
-  not_a_cell    | "expected a cell and its content, such as B2 =A2*2"
-  bad_sheet     | "expected a sheet's name in square brackets"
-  bad_name      | "expected a name and fixed cells, such as name Rate Rates!$B$2"
-  repeated_cell | "this cell is already listed"
-  repeated_name | "this name is already defined"
+table Problem    | message: Str {
+  not_utf8       | "the line isn't UTF-8"
+  not_a_cell     | "expected a cell and its content, such as B2 =A2*2"
+  bad_sheet      | "expected a sheet's name in square brackets"
+  bad_name       | "expected a name and fixed cells, such as name Rate Rates!$B$2"
+  repeated_cell  | "this cell is already listed"
+  repeated_name  | "this name is already defined"
+  bad_order      | "expected the sheets' names, such as sheets Jan Feb 'Sch C'"
+  repeated_sheet | "this line names a sheet twice"
+  repeated_order | "there's already a sheets line"
 }
 
 // Where cells go until a line names a sheet.
@@ -32,8 +35,9 @@ type Reader {
   // Two different patterns never get the same number.
   claim every pattern, number in @pattern_numbers { @patterns.get(number) == pattern }
 
-// Names are read in a pass of their own, so that a formula may come before a name that it uses.
-type Pass = names | cells
+// The order of sheets and the names are read in passes of their own, so that a formula may come
+// before a line that it relies on.
+type Pass = order | names | cells
 
 pub fn parse(listing: [u8]) -> Workbook {
   var reader = Reader {}
@@ -51,6 +55,11 @@ pub fn parse(listing: [u8]) -> Workbook {
         fail BadLine { line_number: index + 1, message }
       }
     }
+  }
+
+  if lines.find_where(is_sheets_line) is some(index)
+      and reader.names.unordered_sheet() is some(name) {
+    fail BadLine { line_number: index + 1, message: "this line leaves out the sheet {name}" }
   }
 
   var book = Workbook(reader.names, reader.patterns, reader.cells)
@@ -75,16 +84,25 @@ fn count_stand_ins(edit book: Workbook) {
 }
 
 fn Reader.read_line(edit self, bytes: [u8], pass: Pass) {
+  // The first pass reads just the `sheets` line, and the others skip it.
+  if is_sheets_line(bytes) != (pass is :order) { return }
+
   line = bytes.trim().utf8() else fail Problem.not_utf8
   if line.is_empty() or line.starts_with("#") { return }
   if line.starts_with("[") { return @start_sheet(line) }
 
   (first_word, rest) = split_first_word(line)
   match (pass, first_word == "name") {
+    (:order, _) => @order_sheets(rest)
     (:names, true) => @define_name(rest)
     (:cells, false) => @add_cell(line)
     else => {}
   }
+}
+
+fn is_sheets_line(line: [u8]) -> Bool {
+  rest = line.trim_start().strip_prefix("sheets") else return false
+  rest.is_empty() or rest[0].is_space()
 }
 
 fn split_first_word(text: Str) -> (Str, Str) {
@@ -92,23 +110,40 @@ fn split_first_word(text: Str) -> (Str, Str) {
   (text[..end], text[end..].trim())
 }
 
+fn Reader.order_sheets(edit self, list: Str) {
+  if @names.has_order() { fail Problem.repeated_order }
+
+  var input = scan.new(list), sheets = List<Text>()
+  while input.skip_to_token() is not none {
+    name = notation.read_sheet_name(edit input) else fail Problem.bad_order
+    if name.is_blank() or (input.peek_byte() is some(next) and not next.is_space()) {
+      fail Problem.bad_order
+    }
+
+    sheets.push(name)
+  }
+
+  if sheets.is_empty() { fail Problem.bad_order }
+  @names = Scope.with_order(sheets) else fail Problem.repeated_sheet
+}
+
 fn Reader.start_sheet(edit self, line: Str) {
   name = line.trim_prefix("[").strip_suffix("]") else fail Problem.bad_sheet
   if name.is_blank() { fail Problem.bad_sheet }
   @sheet_name = name.trim()
-  @names.mark_listed(@names.sheet_number(@sheet_name))
+  _ = @names.listed_sheet(@sheet_name)
 }
 
 // Returns the sheet that's named next, as in Rates!B2, or else the current one.
-fn Reader.read_sheet(edit self, edit input: scan.Scanner) -> Int {
-  @names.sheet_number(notation.read_sheet_prefix(edit input) else @sheet_name)
+fn Reader.read_sheet(self, edit input: scan.Scanner) -> Text {
+  notation.read_sheet_prefix(edit input) else @sheet_name
 }
 
 fn Reader.define_name(edit self, definition: Str) {
   (name, target) = split_first_word(definition)
   tight = formula.close_up(target.trim_prefix("=").trim())
   var input = scan.new(tight), prefix = scan.new(tight)
-  home = Address { sheet: @read_sheet(edit prefix), row: 1, column: 1 }
+  home = Address { sheet: @names.sheet_number(@read_sheet(edit prefix)), row: 1, column: 1 }
   cells = notation.read_reference(edit input, edit @names, home) else fail Problem.bad_name
   if not input.is_at_end() or cells.rows.moves() or cells.columns.moves() { fail Problem.bad_name }
   if name.is_empty() or grid.parse_address(home.sheet, name) is not none { fail Problem.bad_name }
@@ -117,11 +152,10 @@ fn Reader.define_name(edit self, definition: Str) {
 
 fn Reader.add_cell(edit self, line: Str) {
   var input = scan.new(line)
-  sheet = @read_sheet(edit input)
+  sheet = @names.listed_sheet(@read_sheet(edit input))
   (place, source) = split_first_word(input.rest)
   address = grid.parse_address(sheet, place.trim_suffix(":")) else fail Problem.not_a_cell
   if @cells.has(address) { fail Problem.repeated_cell }
-  @names.mark_listed(sheet)
   if source.is_empty() { return }
 
   cell = @read_cell(address, source)

@@ -56,3 +56,47 @@ expect parse("\nA1 =(1") fails BadLine { line_number: 2, message: "the brackets 
 expect parse("B1 \{=SUM(A1:A2*2)}").pattern_at(cell("B1")) == 0
 expect parse("A1 5\rA2 =A1\r").pattern_at(cell("A2")) == 0
 expect parse("[Jan ]\nA1 5\n[Total]\nA1 ='Jan '!A1").names.sheet_names.size == 2
+
+test "the sheets line numbers the sheets, wherever it is" {
+  var lines: List<Text> = ["name Rate Old!$A$1", "[Year]", "A1 =Other!A1", "'Bob''s K-1'!A1 5"]
+  lines.insert(each(0..=4), "  sheets 2026\t'Bob''s K-1'  Année 'Year' ")
+  book = parse(lines.join("\n"))
+  expect book.names.sheet_names == ["2026", "Bob's K-1", "Année", "Year", "Old", "Other"]
+  expect book.cells.keys().map(at => at.sheet) == [3, 1]
+}
+
+test "a sheet keeps the listing's spelling" {
+  expect parse("sheets jan FEB Mar\n[Jan]\nFeb!A1 =MAR!A1\n[JAN]").names.sheet_names
+    == ["Jan", "Feb", "Mar"]
+}
+
+test "a bad sheets line is reported with its number" {
+  (line, problem) = each(
+    ("sheets", Problem.bad_order),
+    ("sheets Jan ''", Problem.bad_order),
+    ("sheets Jan ' '", Problem.bad_order),
+    ("sheets Jan 'Feb", Problem.bad_order),
+    ("sheets Jan, Feb", Problem.bad_order),
+    ("sheets Jan K-1", Problem.bad_order),
+    ("sheets Jan'Feb'", Problem.bad_order),
+    ("sheets Jan:Mar", Problem.bad_order),
+    ("sheets Jan Feb JAN", Problem.repeated_sheet),
+    ("sheets Jan 'Jan '", Problem.repeated_sheet),
+  )
+  expect parse("[Jan]\n{line}\nA1 5") fails BadLine { line_number: 2, message }
+    and message == problem.message
+}
+
+expect parse("sheets Jan\n[Jan]\nsheets Jan") fails BadLine {
+  line_number: 3,
+  message: "there's already a sheets line",
+}
+
+test "the sheets line has to name each sheet that the listing starts or has cells on" {
+  (lines, name) = each(("[Feb]", "Feb"), ("Feb!A1 5", "Feb"), ("Feb!A1", "Feb"), ("A1 5", "Sheet1"))
+  expect parse("#\nsheets Jan Mar\n{lines}") fails BadLine { line_number: 2, message }
+    and message == "this line leaves out the sheet {name}"
+  expect parse("{lines}\n#\nsheets Jan Mar") fails BadLine { line_number: 3, .. }
+}
+
+expect parse("sheets!A1 5\nA2 sheets Jan").cells.size == 2

@@ -53,12 +53,7 @@ fn extent_between(first: Written?, last: Written?, home: Int, sheet_end: Int) ->
 // sheets, as in 'Jan 26:Dec 26'!B2, isn't a sheet.
 pub fn read_sheet_prefix(edit input: Scanner) -> Text? {
   var ahead = input
-  name = if ahead.peek() == '\'' {
-    try read_quoted(edit ahead, "'")
-  } else {
-    read_sheet_word(edit ahead)
-  }
-
+  name = try read_sheet_name(edit ahead)
   if name.is_empty() or not ahead.eat("!") { return none }
   if (name.cut_last(']').1 else name).has(':') { return none }
 
@@ -72,6 +67,11 @@ pub fn starts_run_of_sheets(input: Scanner) -> Bool {
   not read_sheet_word(edit ahead).is_empty()
     and ahead.eat(":")
     and read_sheet_prefix(edit ahead) is not none
+}
+
+// Returns none if its quote isn't closed, and an empty name if there isn't one.
+pub fn read_sheet_name(edit input: Scanner) -> Text? {
+  if input.peek() == '\'' { read_quoted(edit input, "'") } else { read_sheet_word(edit input) }
 }
 
 fn read_sheet_word(edit input: Scanner) -> Text {

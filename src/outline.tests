@@ -363,3 +363,11 @@ test "a lone empty row divides two accounts" {
 
     """
 }
+
+test "the sheets line gives the order of the cards" {
+  map = FormulaMap.of(
+    listing.parse("[Year]\nB2 =Feb!B2+Jan!B2\nFeb!B2 5\nJan!B2 6\nsheets Jan Feb Year")
+  )
+  expect View.of(map, none).captions.map(caption => copy caption.place)
+    == ["Jan!B2", "Feb!B2", "Year!B2"]
+}

@@ -15,6 +15,7 @@ test "a place is written as it would be in a formula" {
 
 test "an address needs its sheet only if the listing has several" {
   expect located(each("B2 5", "[Tax]\nB2 5", "Tax!B2 5"), "B2") == "B2"
+  expect located("sheets Spare Tax\n[Tax]\nB2 5", "B2") == "Tax!B2"
   expect located("name Rate Rates!$B$1\n[Tax]\nB2 =Rate*Old!A1", "B2") == "Tax!B2"
   expect located(each(two_sheets, "B2 5\nTax!A1 6", "B2 5\n[Tax]"), "B2") fails Problem.no_sheet
 }

@@ -6,10 +6,24 @@ pub type Scope {
   pub readonly sheet_names: List<Text> = [],
   sheet_numbers: Map<Text, Int> = Map(),
   listed_sheets: Set<Int> = Set(),
+  // How many sheets the `sheets` line names. They have the first numbers, in its order.
+  ordered_count: Int = 0,
   defined_names: Map<Text, Reference> = Map(),
 }
 
 pub fn Scope.new() -> Scope { Scope {} }
+
+// Starts from the sheets that the `sheets` line names. Returns none if one is repeated.
+pub fn Scope.with_order(sheets: [Text]) -> Scope? {
+  var names = Scope { ordered_count: sheets.size }
+  for position, name in sheets {
+    if names.sheet_number(name) != position { return none }
+  }
+
+  names
+}
+
+pub fn Scope.has_order(self) -> Bool { @ordered_count > 0 }
 
 // A listing's [Jan ] can't be told from [Jan], so neither can a formula's 'Jan '!B2 from Jan!B2.
 fn sheet_key(name: Str) -> Text { unicode.fold_full(name.trim()) }
@@ -26,8 +40,20 @@ pub fn Scope.sheet_number(edit self, name: Str) -> Int {
   @sheet_names.size - 1
 }
 
-// Records that the listing has this sheet, and doesn't just mention it in a formula or a name.
-pub fn Scope.mark_listed(edit self, sheet: Int) { @listed_sheets.add(sheet) }
+// The number of a sheet that the listing has, and doesn't just mention. The `sheets` line only
+// gives its order, so this spelling replaces the line's.
+pub fn Scope.listed_sheet(edit self, name: Str) -> Int {
+  sheet = @sheet_number(name)
+  if sheet < @ordered_count and not @listed_sheets.has(sheet) { @sheet_names[sheet] = name }
+  @listed_sheets.add(sheet)
+  sheet
+}
+
+// The name of a sheet that the listing has, but that isn't on the `sheets` line.
+pub fn Scope.unordered_sheet(self) -> Str? {
+  sheet = try @listed_sheets.keys().first_where(listed => listed >= @ordered_count)
+  @sheet_names[sheet]
+}
 
 // None unless the listing has exactly one sheet.
 pub fn Scope.only_sheet(self) -> Int? {

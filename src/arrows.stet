@@ -190,6 +190,9 @@ fn usual_uses(all: [Block], found: [Link]) -> List<Use> {
 // previous month isn't.
 fn use_of(link: Link, copies: Area, feeds_back: Bool) -> Use {
   claim result != :circular
+  claim if link.operand.run is not none { result == :total }
+
+  if link.operand.run is not none { return :total }
 
   (reference, role) = (link.operand.reference, link.operand.role)
   is_range = reference.at(copies.first()).count() > 1 or reference.at(copies.last()).count() > 1

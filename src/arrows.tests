@@ -80,3 +80,20 @@ test "copies that read only spacers have no arrow from the cells between those" 
     "empty C2:C6 > B2:B6: row by row",
   ]
 }
+
+test "a run is a total, whatever takes it and however it's copied" {
+  formula =
+    each("Jan:Feb!A#", "SUM(Jan:Feb!A$1:A#)", "ROWS(Jan:Feb!A#)", "MATCH(1,Jan:Feb!$A$1:$A$2)")
+  expect drawn([
+    "sheets Jan Feb Year\n[Jan]",
+    fill("A1:A2", "1"),
+    "[Year]",
+    fill("B1:B2", "={formula}"),
+  ]) == ["A1:A2 > B1:B2: total", "empty A1:A2 > B1:B2: total"]
+}
+
+test "a run that takes in its own cell is circular, unless it only asks where it is" {
+  start: Text = "sheets Jan Year\nJan!B2 5"
+  expect drawn([start, "Year!B2 =SUM(Jan:Year!B2)"]) == ["B2 > B2: total", "B2 > B2: circular"]
+  expect drawn([start, "Year!B2 =SHEETS(Jan:Year!B2)"]) == ["B2 > B2: total", "B2 > B2: total"]
+}

@@ -62,7 +62,7 @@ pub spec fn Block.merges_only_copies(self, book: Workbook) -> Bool {
 pub spec fn Block.mentions(self, book: Workbook, token: Token) -> Bool {
   @kind is :formula(number)
     and book.patterns.get(number) is some(pattern)
-    and pattern.tokens.has(token)
+    and pattern.mentions(token)
 }
 
 // Whether some copy in this block refers, by this reference, to a cell that the source stands for.

@@ -1,11 +1,14 @@
 // What it means for one actual cell to depend on another, and checks of evidence that it does.
+import ./formula { Operand }
 import ./grid { Address }
 import ./workbook { Workbook }
 
 pub spec fn depends_directly(book: Workbook, cell: Address, other: Address) -> Bool {
   book.content(cell) is some(:formula(number))
     and book.patterns.get(number) is some(pattern)
-    and any token in pattern.tokens { token is :operand(operand) and operand.needs(cell, other) }
+    and any operand: Operand {
+      pattern.mentions(:operand(operand)) and operand.needs(cell, other)
+    }
 }
 
 // Each cell depends directly on the next.
@@ -45,7 +48,10 @@ fn reads(book: Workbook, cell: Address, other: Address) -> Bool {
 
   pattern = book.pattern_at(cell) else return false
   book.patterns[pattern].tokens.any(token => {
-    token is :operand(operand) and operand.needed(cell) is some(area) and area.has(other)
+    token is :operand(written)
+      and written.sheets().has(other.sheet)
+      and written.on(other.sheet).needed(cell) is some(area)
+      and area.has(other)
   })
 }
 

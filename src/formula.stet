@@ -2,7 +2,7 @@
 // so a list of tokens is enough, and there's no syntax tree.
 import scan { Scanner }
 import unicode
-import ./grid { Address, Area }
+import ./grid { Address, Area, Span }
 import ./notation { digits, is_word_char }
 import ./reference { Reference }
 import ./scope { Scope }
@@ -21,7 +21,26 @@ pub table Role | is_dependence: Bool {
   position     | false
 }
 
-pub data Operand { reference: Reference, role: Role }
+// `run` is the sheets of a run such as Jan:Mar!B2. Its token has the reference on the first of
+// them, and stands for an operand on each.
+pub data Operand { reference: Reference, role: Role, run: Span? = none }
+
+// Whether `operand` is this token's, or is one of those that its run stands for.
+spec fn Operand.stands_for(self, operand: Operand) -> Bool {
+  sheets = @run else return operand == self
+  sheets.first <= operand.reference.sheet <= sheets.last
+    and operand.reference.rows == @reference.rows
+    and operand.reference.columns == @reference.columns
+    and operand.role == @role
+    and operand.run == @run
+}
+
+// The sheets that this token reads.
+pub fn Operand.sheets(self) -> Span { @run else Span.between(@reference.sheet, @reference.sheet) }
+
+pub fn Operand.on(self, sheet: Int) -> Operand {
+  Operand { ..self, reference: Reference { ..@reference, sheet } }
+}
 
 // Whether a formula at `home` depends on `target` by this operand.
 pub spec fn Operand.needs(self, home: Address, target: Address) -> Bool {
@@ -53,7 +72,7 @@ pub fn Operand.needed(self, home: Address) -> Area? {
 }
 
 // `untraced` refers to cells that the listing can't identify, as an undefined name, #REF! and
-// INDIRECT do. An `address` follows untraced sheets, as B2 does in Jan:Dec!B2, and changes when
+// INDIRECT do. An `address` follows untraced sheets, as B2 does in #REF!B2, and changes when
 // it's copied. `plain` is a number, a string, a function, an operator or a bracket.
 pub type Token = plain(Text) | operand(Operand) | untraced(Text) | address(Reference)
 
@@ -61,6 +80,12 @@ pub type Token = plain(Text) | operand(Operand) | untraced(Text) | address(Refer
 pub const unknown_range = ":"
 
 pub data Pattern { tokens: List<Token> }
+
+// Whether it has the token. A run counts as an operand on each of its sheets, and on no other.
+pub spec fn Pattern.mentions(self, token: Token) -> Bool {
+  :operand(operand) = token else return @tokens.has(token)
+  any own in @tokens { own is :operand(written) and written.stands_for(operand) }
+}
 
 pub table Problem | message: Str {
   unfinished      | "the formula is unfinished"
@@ -87,6 +112,11 @@ pub fn parse(source: Str, edit names: Scope, home: Address) -> Pattern {
         add_operand(edit tokens, Operand { reference, role: role_within(calls.last() else "") })
       }
 
+      continue
+    }
+
+    if notation.read_run(edit input, names, home) is some((run, reference)) {
+      add_operand(edit tokens, Operand { reference, role: role_within(calls.last() else ""), run })
       continue
     }
 
@@ -119,6 +149,7 @@ pub fn parse(source: Str, edit names: Scope, home: Address) -> Pattern {
 fn add_operand(edit tokens: List<Token>, operand: Operand) {
   if tokens is [.., :operand(first), :untraced(colon)]
       and colon == unknown_range
+      and first.run == operand.run
       and first.reference.joined(operand.reference) is some(reference) {
     _ = tokens.pop()
     tokens[tokens.size - 1] = :operand(Operand { ..first, reference })
@@ -329,7 +360,7 @@ fn skip_name_on_sheet(edit input: Scanner) {
   _ = input.eat_chars_while(c => is_word_char(c) or c is '#' | '!')
 }
 
-// Reads a function, a name, a table's column such as Assets[Cost], or a run of sheets.
+// Reads a function, a name, a table's column such as Assets[Cost], or a run that can't be traced.
 fn read_name(edit input: Scanner) -> Token {
   start = input.offset()
   if notation.starts_run_of_sheets(input) { _ = input.eat_until('!') }
@@ -359,10 +390,23 @@ fn skip_square_brackets(edit input: Scanner) {
   }
 }
 
+// A run gives one for each of its sheets, in their order.
 pub fn Pattern.operands(self) -> List<Operand> {
-  claim every operand: Operand { result.has(operand) == @tokens.has(:operand(operand)) }
+  claim every operand: Operand { result.has(operand) == @mentions(:operand(operand)) }
 
-  @tokens.filter_map(token => if token is :operand(operand) { some(operand) } else { none })
+  var found = List<Operand>()
+  for token in @tokens {
+    :operand(written) = token else continue
+    sheets = written.sheets()
+    for sheet in sheets.first..=sheets.last { found.push(written.on(sheet)) }
+  }
+
+  found
+}
+
+// How many references are written, traced or not. A run is one.
+pub fn Pattern.reference_count(self) -> Int {
+  @tokens.count(token => token is :operand(_) | :untraced(_))
 }
 
 // A reference that's repeated is returned once.
@@ -390,8 +434,13 @@ pub fn Pattern.formula_at(self, home: Address, names: Scope) -> Text {
     match token {
       :plain(text) | :untraced(text) => formula.add(text)
       :address(reference) => formula.add(reference.a1(home))
-      :operand(Operand { reference, .. }) => {
-        if reference.sheet != home.sheet { formula.add(names.sheet_prefix(reference.sheet)) }
+      :operand(Operand { reference, run, .. }) => {
+        if run is some(sheets) {
+          formula.add(names.run_prefix(sheets))
+        } else if reference.sheet != home.sheet {
+          formula.add(names.sheet_prefix(reference.sheet))
+        }
+
         formula.add(reference.a1(home))
       }
     }

@@ -127,3 +127,44 @@ test "an intersection is refused, however its sides are written" {
 }
 
 expect pattern("C2", "LAMBDA(x,x+1)(A1)+B1#").operands().size == 2
+
+fn months() -> Scope {
+  Scope.with_order(["Jan", "Feb", "Q1", "Bob's K-1", "2026"]) else panic("no sheet is repeated")
+}
+
+fn with_months(source: Str) -> Pattern {
+  var names = months()
+  parse(source, edit names, cell("C2"))
+}
+
+test "a run reads each sheet from one end to the other, however it's written" {
+  found = with_months(each("Feb:2026!B2", "2026 : feb ! b2", "'Feb:2026'!B2", "'2026':'Feb'!B2"))
+  expect found.operands().map(operand => operand.reference.at(cell("C2")))
+    == List.filled_by(4, i => Area { ..cell("B2").area(), sheet: 1 + i })
+  expect found == with_months("Feb:2026!B2") and found.reference_count() == 1
+}
+
+test "runs match only if they have the same sheets" {
+  expect with_months("Jan:Feb!B2") != with_months(each("Jan:Q1!B2", "Feb:Q1!B2", "Jan!B2"))
+  expect with_months("Jan:Jan!B2") != with_months("Jan!B2")
+}
+
+test "a run is spelled as a run" {
+  (written, copied) = each(
+    ("q1:JAN!B2", "Jan:Q1!C3"),
+    ("Jan:Jan!B:B", "Jan:Jan!C:C"),
+    ("Jan:'Bob''s K-1'!B$2:B9", "'Jan:Bob''s K-1'!C$2:C10"),
+    ("Jan:Feb!B2:Jan:Feb!B9", "Jan:Feb!C3:C10"),
+  )
+  expect with_months(written).formula_at(cell("D3"), months()) == "={copied}"
+}
+
+test "a run with an end that isn't on the line can't be traced, even if that sheet is mentioned" {
+  sheets = each("JAN:DEC!", "DEC:JAN!", "'JAN:FEB:Q1'!", "[2025.XLSX]JAN:FEB!")
+  found = with_months("Dec!A1+SUM({sheets}B2)")
+  expect found.untraced() == [sheets] and found.operands().size == 1
+}
+
+expect with_months("SUM(Jan:Feb!Rate)").untraced() == ["JAN:FEB!RATE"]
+expect with_months(each("Jan:Feb!B2:Jan!B9", "Jan!B2:Jan:Feb!$B$9")).untraced() != []
+expect with_months("Jan:Feb!B:B 1:1") fails Problem.intersection

@@ -100,3 +100,7 @@ test "the sheets line has to name each sheet that the listing starts or has cell
 }
 
 expect parse("sheets!A1 5\nA2 sheets Jan").cells.size == 2
+
+expect parse(
+  "sheets Jan Feb\nname Both {each("Jan:Feb", "'Jan:Feb'", "'Jan':'Feb'")}!$B$2"
+) fails BadLine { line_number: 2, message } and message == Problem.bad_name.message

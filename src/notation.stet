@@ -1,7 +1,7 @@
 // Reads references in A1 notation: B2, $B$2:B9, B:D, 3:3 and 'Form 4562'!B2.
 import scan { Scanner }
 import unicode
-import ./grid { Address }
+import ./grid { Address, Span }
 import ./reference { Extent, Reference, Written }
 import ./scope { Scope }
 
@@ -20,11 +20,36 @@ pub fn read_reference(edit input: Scanner, edit names: Scope, home: Address) -> 
 
   (first, last) = try read_corners(edit ahead, sheet_name)
   input = ahead
+  sheet = if sheet_name is some(name) { names.sheet_number(name) } else { home.sheet }
+  reference_between(first, last, sheet, home)
+}
+
+fn reference_between(first: Corner, last: Corner, sheet: Int, home: Address) -> Reference {
   Reference {
-    sheet: if sheet_name is some(name) { names.sheet_number(name) } else { home.sheet },
+    sheet,
     rows: extent_between(first.row, last.row, home.row, grid.last_row),
     columns: extent_between(first.column, last.column, home.column, grid.last_column),
   }
+}
+
+// Reads a run such as Jan:Mar!B2, as its sheets and its cells on the first of them. It consumes
+// nothing unless one comes next, and both its ends are on the `sheets` line.
+pub fn read_run(edit input: Scanner, names: Scope, home: Address) -> (Span, Reference)? {
+  if not names.has_order() { return none }
+
+  var ahead = input
+  written = try read_sheet_name(edit ahead)
+  sheets = if ahead.eat(":") {
+    try names.run_between(written, try read_sheet_name(edit ahead))
+  } else {
+    (one_end, other_end) = written.cut(':')  // One pair of quotes holds both, as in 'Jan:Sch C'.
+    try names.run_between(one_end, try other_end)
+  }
+
+  if not ahead.eat("!") { return none }
+  (first, last) = try read_corners(edit ahead, none)
+  input = ahead
+  (sheets, reference_between(first, last, sheets.first, home))
 }
 
 // Whether a cell or a range comes next, with no sheet before it.

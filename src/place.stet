@@ -12,7 +12,7 @@ pub table Problem | message: Str {
 // No sheet has this number.
 const unknown_sheet = -1
 
-// A place is written as a formula that's nothing but one reference.
+// A place is written as a formula that's nothing but one reference, to one sheet.
 pub fn parse(book: Workbook, text: Str) -> Area {
   claim if succeeds {
     any cell in book.cells.keys() { result.has(cell) }
@@ -22,6 +22,7 @@ pub fn parse(book: Workbook, text: Str) -> Area {
   home = Address { sheet: names.only_sheet() else unknown_sheet, row: 1, column: 1 }
   pattern = formula.parse(text, edit names, home) catch _ { fail Problem.unreadable }
   [:operand(operand)] = pattern.tokens else fail Problem.unreadable
+  if operand.run is not none { fail Problem.unreadable }
   area = operand.reference.at(home)
   if area.sheet == unknown_sheet and not book.cells.is_empty() { fail Problem.no_sheet }
   if not book.cells.keys().any(cell => area.has(cell)) { fail Problem.nothing_listed }

@@ -39,3 +39,8 @@ test "any text is a place that has a listed cell, or is refused" (text: Text) {
   area = parse(book, each("", "Assets!", "Assets!B2", "Costs") + text) catch _ { return }
   expect book.cells.keys().any(cell => area.has(cell))
 }
+
+expect located(
+  "sheets Jan Feb\nJan!B2 5\nFeb!B2 6",
+  each("Jan:Feb!B2", "'Jan:Feb'!B2", "Jan:Jan!B2"),
+) fails Problem.unreadable

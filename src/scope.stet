@@ -1,5 +1,6 @@
 // What the names in a workbook's formulas stand for. Their case doesn't matter.
 import unicode
+import ./grid { Span }
 import ./reference { Reference }
 
 pub type Scope {
@@ -40,6 +41,13 @@ pub fn Scope.sheet_number(edit self, name: Str) -> Int {
   @sheet_names.size - 1
 }
 
+// The sheets from one end of a run to the other. Returns none unless both are on the `sheets` line.
+pub fn Scope.run_between(self, one_end: Str, other_end: Str) -> Span? {
+  a = try @sheet_numbers.get(sheet_key(one_end))
+  b = try @sheet_numbers.get(sheet_key(other_end))
+  if max(a, b) < @ordered_count { Span.between(a, b) } else { none }
+}
+
 // The number of a sheet that the listing has, and doesn't just mention. The `sheets` line only
 // gives its order, so this spelling replaces the line's.
 pub fn Scope.listed_sheet(edit self, name: Str) -> Int {
@@ -61,10 +69,18 @@ pub fn Scope.only_sheet(self) -> Int? {
 }
 
 // What comes before an address on this sheet, such as `Rates!` or `'Form 4562'!`.
-pub fn Scope.sheet_prefix(self, sheet: Int) -> Text {
-  name = @sheet_names[sheet]
-  is_plain = name.bytes.all(byte => byte.is_letter() or byte.is_digit() or byte == '_')
-  if is_plain { "{name}!" } else { "'{name.replace("'", "''")}'!" }
+pub fn Scope.sheet_prefix(self, sheet: Int) -> Text { @prefix([sheet]) }
+
+// The same for a run of sheets, such as `Jan:Mar!` or `'Jan:Sch C'!`.
+pub fn Scope.run_prefix(self, run: Span) -> Text { @prefix([run.first, run.last]) }
+
+fn Scope.prefix(self, ends: [Int]) -> Text {
+  is_plain = ends.all(sheet => {
+    @sheet_names[sheet].bytes.all(byte => byte.is_letter() or byte.is_digit() or byte == '_')
+  })
+
+  written = ends.map(sheet => copy @sheet_names[sheet]).join(":")
+  if is_plain { "{written}!" } else { "'{written.replace("'", "''")}'!" }
 }
 
 // Returns false if the name is already defined.

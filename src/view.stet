@@ -50,9 +50,8 @@ fn summary(book: Workbook, parts: [Block], card_count: Int, circle_count: Int) -
   var formulas = 0, references = 0
   for part in parts {
     :formula(number) = part.kind else continue
-    pattern = book.patterns[number]
     formulas += part.cells.size
-    references += part.cells.size * (pattern.operands().size + pattern.untraced().size)
+    references += part.cells.size * book.patterns[number].reference_count()
   }
 
   "{counted(references, "reference")} in {counted(formulas, "formula")}: "

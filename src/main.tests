@@ -104,7 +104,7 @@ test "a reader that goes away ends the tool with 141" with scenarios {
   })
 }
 
-fn expect_trace(options: Str, input: Str, outlined: Text) {
+fn expect_outline(options: Str, input: Str, outlined: Text) {
   with_tool(() => {
     expect run_command("--text {options}", input) == CommandResult { stdout: outlined }
   })
@@ -145,7 +145,7 @@ const assets = """
   """
 
 test "one figure is traced back" with scenarios {
-  expect_trace("--to Return!B3", assets, """
+  expect_outline("--to Return!B3", assets, """
     9 references in 5 formulas: 6 blocks, 1 odd cell, 0 circular references
     Traced to Return!B3
 
@@ -179,7 +179,7 @@ test "one figure is traced back" with scenarios {
 }
 
 test "two inputs are traced forward, and a typed number doesn't pass one on" with scenarios {
-  expect_trace("--from Assets!B3:B4", assets, """
+  expect_outline("--from Assets!B3:B4", assets, """
     6 references in 4 formulas: 5 blocks, 0 odd cells, 0 circular references
     Traced from Assets!B3:B4
     Left out: 1 odd cell, 0 circular references
@@ -209,7 +209,7 @@ test "two inputs are traced forward, and a typed number doesn't pass one on" wit
 }
 
 test "a name is traced to a total" with scenarios {
-  expect_trace("--from Rate --to Assets!C7", assets, """
+  expect_outline("--from Rate --to Assets!C7", assets, """
     7 references in 4 formulas: 3 blocks, 0 odd cells, 0 circular references
     Traced from Return!B1 to Assets!C7
     Left out: 1 odd cell, 0 circular references
@@ -239,7 +239,7 @@ test "an edited cell is called out on its own card when its block isn't shown" w
     "A6 400\nB6 =A6*0.06\nC6 =C5+B6",
     "A7 500\nB7 =A7*0.06\nC7 =C6+B7",
   ]
-  expect_trace("--from A5", rows.join("\n"), """
+  expect_outline("--from A5", rows.join("\n"), """
     7 references in 4 formulas: 3 blocks, 1 odd cell, 0 circular references
     Traced from A5
 
@@ -268,7 +268,7 @@ test "a circle that's left out is counted, and makes no arrow circular" with sce
     "A3 200\nB3 =A3*0.1\nC3 =A3+B3",
     "A4 =C4-50\nB4 =A4*0.1\nC4 =A4+B4",
   ]
-  expect_trace("--to C3", rows.join("\n"), """
+  expect_outline("--to C3", rows.join("\n"), """
     3 references in 2 formulas: 3 blocks, 0 odd cells, 0 circular references
     Traced to C3
     Left out: 0 odd cells, 1 circular reference
@@ -298,7 +298,7 @@ test "a trace back shows empty cells, and what can't be traced" with scenarios {
     "A3 200\nC3 =A3-B3-Prior",
     "A4 300\nB4 30\nC4 =A4-B4-Prior",
   ]
-  expect_trace("--to C3", rows.join("\n"), """
+  expect_outline("--to C3", rows.join("\n"), """
     3 references in 1 formula: 4 blocks, 0 odd cells, 0 circular references
     Traced to C3
     May be incomplete: 1 formula can't be traced
@@ -322,7 +322,7 @@ test "a trace back shows empty cells, and what can't be traced" with scenarios {
 }
 
 test "with nothing between two places, the heading stands alone" with scenarios {
-  expect_trace("--from Assets!B6 --to Return!B4", assets, """
+  expect_outline("--from Assets!B6 --to Return!B4", assets, """
     0 references in 0 formulas: 0 blocks, 0 odd cells, 0 circular references
     Traced from Assets!B6 to Return!B4
     Left out: 1 odd cell, 0 circular references
@@ -351,5 +351,249 @@ test "a trace can be saved, and replaces an earlier one" with scenarios {
       expect read_file("map") is some(saved) and saved.contains("Traced ")
       expect read_file("map") == run_command(options, input: doubling).stdout
     }
+  })
+}
+
+fn month(name: Str, receipts: Int) -> Text {
+  "[{name}]\nA2 Receipts\nB2 {receipts}\nA3 Tax\nB3 =B2*0.06\n"
+}
+
+const jan = month("Jan", 100)
+const feb = month("Feb", 200)
+const mar = month("Mar", 300)
+const year = "[Year]\nA2 Receipts\nB2 =SUM(Jan:Mar!B2)\nA3 Tax\nB3 =SUM(Jan:Mar!B3)\n"
+const year_tax = "[Year]\nA3 Tax\nB3 =SUM(Jan:Mar!B3)\n"
+
+test "a run reads each of its sheets, and counts as one reference" with scenarios {
+  expect_outline(
+    "",
+    "sheets Jan Feb Mar Year\n{jan}{feb}{mar}{year}",
+    """
+      5 references in 5 formulas: 7 blocks, 0 odd cells, 0 circular references
+
+      Receipts (Jan!B2): input, 1 typed value
+        100
+
+      Tax (Jan!B3): calculation, 1 formula
+        =B2*0.06
+        one cell: Receipts (Jan!B2)
+
+      Receipts (Feb!B2): input, 1 typed value
+        200
+
+      Tax (Feb!B3): calculation, 1 formula
+        =B2*0.06
+        one cell: Receipts (Feb!B2)
+
+      Receipts (Mar!B2): input, 1 typed value
+        300
+
+      Tax (Mar!B3): calculation, 1 formula
+        =B2*0.06
+        one cell: Receipts (Mar!B2)
+
+      Receipts … Tax (Year!B2:B3): final figure, 2 copies
+        =SUM(Jan:Mar!B2)
+        total: Receipts (Jan!B2)
+        total: Tax (Jan!B3)
+        total: Receipts (Feb!B2)
+        total: Tax (Feb!B3)
+        total: Receipts (Mar!B2)
+        total: Tax (Mar!B3)
+
+      """,
+  )
+}
+
+test "the line may come last, and a run's ends in either order" with scenarios {
+  so_far = "[Year]\nA2 Tax so far\nB2 =SUM(feb:jan!B3)\n"
+  expect_outline(
+    "",
+    "{so_far}{mar}{jan}{feb}sheets Jan Feb Mar Year\n",
+    """
+      4 references in 4 formulas: 7 blocks, 0 odd cells, 0 circular references
+
+      Receipts (Jan!B2): input, 1 typed value
+        100
+
+      Tax (Jan!B3): calculation, 1 formula
+        =B2*0.06
+        one cell: Receipts (Jan!B2)
+
+      Receipts (Feb!B2): input, 1 typed value
+        200
+
+      Tax (Feb!B3): calculation, 1 formula
+        =B2*0.06
+        one cell: Receipts (Feb!B2)
+
+      Receipts (Mar!B2): input, 1 typed value
+        300
+
+      Tax (Mar!B3): final figure, 1 formula
+        =B2*0.06
+        one cell: Receipts (Mar!B2)
+
+      Tax so far (Year!B2): final figure, 1 formula
+        =SUM(feb:jan!B3)
+        total: Tax (Jan!B3)
+        total: Tax (Feb!B3)
+
+      """,
+  )
+}
+
+test "a run's ends may be in quotes" with scenarios {
+  parts: List<Text> = [
+    "sheets 'Elm St' 'Oak St' 'Sch E'",
+    "[Elm St]\nB1 Repairs\nB2 90\nB3 120",
+    "[Oak St]\nB1 Repairs\nB2 40\nB3 75",
+    "[Sch E]\nA1 Share\nB1 50%\nA2 My repairs\nB2 =SUM('Elm St:Oak St'!B2:B3)*B1",
+  ]
+  expect_outline("", parts.join("\n"), """
+    2 references in 1 formula: 4 blocks, 0 odd cells, 0 circular references
+
+    Repairs ('Elm St'!B2:B3): input, 2 typed values
+      90 … 120
+
+    Repairs ('Oak St'!B2:B3): input, 2 typed values
+      40 … 75
+
+    Share ('Sch E'!B1): input, 1 typed value
+      50%
+
+    My repairs ('Sch E'!B2): final figure, 1 formula
+      =SUM('Elm St:Oak St'!B2:B3)*B1
+      total: Repairs ('Elm St'!B2:B3)
+      total: Repairs ('Oak St'!B2:B3)
+      one cell: Share ('Sch E'!B1)
+
+    """)
+}
+
+test "a callout spells a run as a run" with scenarios {
+  parts: List<Text> = [
+    "sheets Jan Feb Year",
+    "[Jan]\nA2 Receipts\nB2 100\nA3 Wages\nB3 40\nA4 Rent\nB4 10\nA5 Fuel\nB5 5",
+    "[Feb]\nA2 Receipts\nB2 200\nA3 Wages\nB3 50\nA4 Rent\nB4 10\nA5 Fuel\nB5 6",
+    "[Year]\nB1 Year\nA2 Receipts\nB2 =SUM(Jan:Feb!B2)\nA3 Wages\nB3 95\nA4 Rent\nB4 =SUM(Jan:Feb!B4)\nA5 Fuel\nB5 =SUM(Jan:Feb!B5)",
+  ]
+  expect_outline("", parts.join("\n"), """
+    3 references in 3 formulas: 3 blocks, 1 odd cell, 0 circular references
+
+    Receipts … Fuel (Jan!B2:B5): input, 4 typed values
+      100 … 5
+
+    Receipts … Fuel (Feb!B2:B5): input, 4 typed values
+      200 … 6
+
+    Year (Year!B2:B5): final figure, 3 copies
+      =SUM(Jan:Feb!B2)
+      total: Receipts … Fuel (Jan!B2:B5)
+      total: Receipts … Fuel (Feb!B2:B5)
+      ! B3 is typed: 95, instead of =SUM(Jan:Feb!B3)
+
+    """)
+}
+
+test "a month is traced forward through a run" with scenarios {
+  expect_outline(
+    "--from Feb!B2",
+    "sheets Jan Feb Mar Year\n{jan}{feb}{mar}{year_tax}",
+    """
+      2 references in 2 formulas: 3 blocks, 0 odd cells, 0 circular references
+      Traced from Feb!B2
+
+      Receipts (Feb!B2): input, 1 typed value
+        200
+
+      Tax (Feb!B3): calculation, 1 formula
+        =B2*0.06
+        one cell: Receipts (Feb!B2)
+
+      Tax (Year!B3): final figure, 1 formula
+        =SUM(Jan:Mar!B3)
+        total: Tax (Feb!B3)
+
+      """,
+  )
+}
+
+test "a run is traced back, and a sheet with nothing listed gets an empty card" with scenarios {
+  expect_outline(
+    "--to Year!B3",
+    "sheets Jan Feb Mar Year\n{jan}{mar}{year_tax}",
+    """
+      3 references in 3 formulas: 6 blocks, 0 odd cells, 0 circular references
+      Traced to Year!B3
+
+      Receipts (Jan!B2): input, 1 typed value
+        100
+
+      Tax (Jan!B3): calculation, 1 formula
+        =B2*0.06
+        one cell: Receipts (Jan!B2)
+
+      Receipts (Mar!B2): input, 1 typed value
+        300
+
+      Tax (Mar!B3): calculation, 1 formula
+        =B2*0.06
+        one cell: Receipts (Mar!B2)
+
+      Tax (Year!B3): final figure, 1 formula
+        =SUM(Jan:Mar!B3)
+        total: Tax (Jan!B3)
+        total: B3 (Feb!B3)
+        total: Tax (Mar!B3)
+
+      B3 (Feb!B3): not in the listing, empty
+
+      """,
+  )
+}
+
+test "a run with an end that isn't on the line can't be traced" with scenarios {
+  whole_year = "[Year]\nA3 Tax\nB3 =SUM(Jan:Dec!B3)\n"
+  expect_outline(
+    "",
+    "sheets Jan Feb Year\n{jan}{feb}{whole_year}",
+    """
+      3 references in 3 formulas: 6 blocks, 0 odd cells, 0 circular references
+
+      Receipts (Jan!B2): input, 1 typed value
+        100
+
+      Tax (Jan!B3): final figure, 1 formula
+        =B2*0.06
+        one cell: Receipts (Jan!B2)
+
+      Receipts (Feb!B2): input, 1 typed value
+        200
+
+      Tax (Feb!B3): final figure, 1 formula
+        =B2*0.06
+        one cell: Receipts (Feb!B2)
+
+      Tax (Year!B3): final figure, 1 formula
+        =SUM(Jan:Dec!B3)
+        unknown cells: JAN:DEC! (Year!B3)
+
+      JAN:DEC! (Year!B3): not in the listing, can't be traced
+
+      """,
+  )
+}
+
+test "a sheets line that leaves out a sheet is refused" with scenarios {
+  with_tool(() => {
+    expect run_command(
+      "--text",
+      input: "# First quarter\nsheets Jan Mar Year\n{jan}{feb}{mar}{year}",
+    )
+      == CommandResult {
+        exit_code: 1,
+        stderr: "formula-map: line 2: this line leaves out the sheet Feb\n",
+      }
   })
 }

@@ -2,7 +2,7 @@
 import random
 import ./grid { Address, Direction }
 import ./listing
-import ./model { Call, Ends, Model, Part, Range }
+import ./model { Call, Ends, Model, Part, Range, Term }
 import ./spelling
 
 fn random_map(seed: u64) -> (Model, FormulaMap) {
@@ -20,7 +20,8 @@ fn FormulaMap.home(self, cell: Address) -> Int? {
 test "every cell and reference is read as it was meant, however it's spelled" (seed: u64) {
   (sample, map) = random_map(seed)
   book = map.book
-  expect book.cells.size == sample.entries.size and book.names.sheet_names.size == 2
+  expect book.cells.size == sample.entries.size
+    and book.names.sheet_names.size == sample.sheet_count()
   for cell, entry in sample.entries {
     match entry {
       :number => expect book.content(cell) == :number
@@ -158,6 +159,15 @@ test "the random workbooks often have odd cells, circles and running balances" {
   expect maps.count(map => map.arrows.any(arrow => arrow.use is :running)) >= 30
 }
 
+test "the random workbooks often have a run that reads cells between its ends" {
+  expect List.filled_by(300, seed => Model.random(u64(seed))).count(sample => {
+    sample.formulas().any(cell => sample.terms(cell).any(term => {
+      term.references() is [_, (_, between), _, ..]
+        and not sample.cells_in(between.area()).is_empty()
+    }))
+  }) >= 20
+}
+
 test "the random workbooks often have double-spaced copies" {
   expect List.filled_by(300, seed => random_map(u64(seed)).1).count(map => map.blocks.any(block => {
     block.kind is :formula(_) and block.cells.size + block.odd_cells.size < block.area.count()
@@ -189,4 +199,50 @@ test "a lookup is circular exactly when a cell that it searches reads it" (seed:
     expect map.circles.size == Int(is_circular)
     expect map.arrows.count(arrow => arrow.use is :circular) == 2 * Int(is_circular)
   }
+}
+
+test "each arrow for a run is a total, unless it closes a circle" (seed: u64) {
+  (sample, map) = random_map(seed)
+  for cell in sample.formulas() {
+    for term in sample.terms(cell).filter(term => term is :run(_, _, _)) {
+      for (_, range) in term.references() {
+        expect map.arrows.any(arrow => {
+          arrow.reader == map.home(cell)
+            and arrow.use is :total | :circular
+            and arrow.ranges.any(shown => shown.has(range.area().first()))
+        })
+      }
+    }
+  }
+}
+
+// The decoys keep it from matching a formula that had no run.
+fn written_out(term: Term) -> List<Term> {
+  if term is not :run(_, _, _) { return [term] }
+  ranges = term.references().map(((call, range)) => Term.range(call, range))
+  [Term.decoy] + ranges + [Term.decoy]
+}
+
+// All but the numbers of the patterns, and the arrows' labels.
+fn shape_of(map: FormulaMap) -> (List<Block>, List<(Int, Int)>, List<Circle>) {
+  (
+    map.blocks.map(block => Block {
+      ..block,
+      kind: if block.kind is :formula(_) { :formula(0) } else { block.kind },
+    }),
+    Set.of(map.arrows.map(arrow => (arrow.source, arrow.reader))).keys(),
+    map.circles,
+  )
+}
+
+test "a run has the blocks, odd cells, arrows and circles of a reference to each sheet" (
+  seed: u64,
+) {
+  (sample, map) = random_map(seed)
+  var plain = copy sample
+  for cell in sample.formulas() {
+    plain.entries[cell] = :formula(sample.terms(cell).flat_map(written_out))
+  }
+
+  expect shape_of(map) == shape_of(FormulaMap.of(listing.parse(spelling.listing_of(plain, seed))))
 }

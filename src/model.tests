@@ -48,15 +48,31 @@ pub fn Call.needed(self, range: Range) -> Area? {
 }
 
 // A `decoy` only looks like a reference, and an `unknown` is a name that isn't defined. `elsewhere`
-// is a range that follows one of the `untraced_sheets`.
-pub type Term = range(Call, Range) | decoy | unknown | elsewhere(Text, Range)
+// is a range that follows one of the `untraced_sheets`. A `run` goes from its range's sheet to the
+// other one that it names, which isn't an earlier one.
+pub type Term =
+  | range(Call, Range)
+  | run(Call, Range, Int)
+  | decoy
+  | unknown
+  | elsewhere(Text, Range)
 
 const untraced_sheets: List<Text> = ["Jan:Dec!", "Q1:Q4!", "'Jan 26:Dec 26'!", "#REF!"]
 
 pub fn Term.is_untraced(self) -> Bool { self is :unknown | :elsewhere(_, _) }
 
 pub type Entry = number | heading | formula(List<Term>)
-pub data Model { entries: Map<Address, Entry> }
+
+// Sheets are numbered in the order of their tabs. `has_line` is whether the listing gives that.
+pub data Model { entries: Map<Address, Entry>, has_line: Bool = false }
+
+pub fn Model.sheet_count(self) -> Int {
+  if @has_line { 5 } else { 2 }
+}
+
+// Where a random workbook's cells go. Most are on the first of `sheets`, and none is past the
+// third.
+data Site { origin: (Int, Int), sheets: List<Int>, has_line: Bool }
 
 // A workbook is built just after one of these: at the sheet's edges, or where its addresses get
 // longer.
@@ -64,15 +80,19 @@ const row_origins = [0, 0, 95, sheet_rows - 12]
 const column_origins = [0, 0, 22, 698, sheet_columns - 9]
 
 pub fn Model.random(seed: u64) -> Model {
-  var rng = random.new(seed), entries = Map<Address, Entry>()
+  var rng = random.new(seed)
+  var sample = Model { entries: Map(), has_line: rng.below(2) == 0 }
+  var sheets = List.filled_by(sample.sheet_count(), sheet => Int(sheet))
+  rng.shuffle(edit sheets)
   origin = (row_origins[rng.below(4)], column_origins[rng.below(5)])
+  site = Site { origin, sheets, has_line: sample.has_line }
 
   // Some workbooks leave every other row, or column, empty for most of their fills.
   spacing = (1 + rng.below(3) / 2, 1 + rng.below(3) / 2)
   for _ in 0..1 + rng.below(14) {
     (row_step, column_step) = if rng.below(8) == 0 { (1, 1) } else { spacing }
     corner = Address {
-      sheet: random_sheet(edit rng),
+      sheet: random_sheet(edit rng, site),
       row: origin.0 + 1 + rng.below(6) / row_step * row_step,
       column: origin.1 + 1 + rng.below(5) / column_step * column_step,
     }
@@ -81,41 +101,52 @@ pub fn Model.random(seed: u64) -> Model {
     entry: Entry = match rng.below(8) {
       0 => :heading
       1..=3 => :number
-      else => :formula(List.filled_by(1 + rng.below(2), _ => random_term(edit rng, origin)))
+      else => :formula(List.filled_by(1 + rng.below(2), _ => random_term(edit rng, site)))
     }
 
     for down in 0..height by row_step {
       for across in 0..width by column_step {
         at = Address { ..corner, row: corner.row + down, column: corner.column + across }
-        entries[at] = entry.copied(down, across)
+        sample.entries[at] = entry.copied(down, across)
       }
     }
   }
 
-  Model { entries }
+  sample
 }
 
-fn random_sheet(edit rng: Rng) -> Int {
-  if rng.below(6) == 0 { 1 } else { 0 }
-}
-
-fn random_term(edit rng: Rng, origin: (Int, Int)) -> Term {
-  match rng.below(16) {
-    0 => :decoy
-    1 => :unknown
-    2..=6 => :range(Call.all[rng.below(Call.all.size)], random_range(edit rng, origin))
-    7 => :elsewhere(untraced_sheets[rng.below(untraced_sheets.size)], Range {
-      ..random_range(edit rng, origin),
-      sheet: 0,
-    })
-    else => :range(:sum, random_range(edit rng, origin))
+fn random_sheet(edit rng: Rng, site: Site) -> Int {
+  match rng.below(6) {
+    0 => site.sheets[1]
+    1 if site.has_line => site.sheets[2]
+    else => site.sheets[0]
   }
 }
 
-fn random_range(edit rng: Rng, origin: (Int, Int)) -> Range {
-  (sheet, shape) = (random_sheet(edit rng), rng.below(18))
-  rows = random_ends(edit rng, origin.0, is_long: shape < 7)
-  columns = random_ends(edit rng, origin.1, is_long: shape < 4)
+fn random_term(edit rng: Rng, site: Site) -> Term {
+  if site.has_line and rng.below(3) == 0 { return random_run(edit rng, site) }
+  match rng.below(16) {
+    0 => :decoy
+    1 => :unknown
+    2..=6 => :range(Call.all[rng.below(Call.all.size)], random_range(edit rng, site))
+    7 => :elsewhere(untraced_sheets[rng.below(untraced_sheets.size)], Range {
+      ..random_range(edit rng, site),
+      sheet: 0,
+    })
+    else => :range(:sum, random_range(edit rng, site))
+  }
+}
+
+fn random_run(edit rng: Rng, site: Site) -> Term {
+  call = if rng.below(2) == 0 { Call.sum } else { Call.all[rng.below(Call.all.size)] }
+  (a, b) = (rng.below(site.sheets.size), rng.below(site.sheets.size))
+  :run(call, Range { ..random_range(edit rng, site), sheet: min(a, b) }, max(a, b))
+}
+
+fn random_range(edit rng: Rng, site: Site) -> Range {
+  (sheet, shape) = (random_sheet(edit rng, site), rng.below(18))
+  rows = random_ends(edit rng, site.origin.0, is_long: shape < 7)
+  columns = random_ends(edit rng, site.origin.1, is_long: shape < 4)
   match shape {
     0 | 17 => Range { sheet, rows: none, columns }
     6 => Range { sheet, rows, columns: none }
@@ -154,6 +185,7 @@ fn Entry.copied(self, down: Int, across: Int) -> Entry {
   :formula(terms) = self else return self
   :formula(terms.map(term => match term {
     :range(call, range) => :range(call, range.copied(down, across))
+    :run(call, range, last) => :run(call, range.copied(down, across), last)
     :elsewhere(sheets, range) => :elsewhere(sheets, range.copied(down, across))
     :decoy | :unknown => term
   }))
@@ -214,9 +246,18 @@ pub fn Model.terms(self, at: Address) -> List<Term> {
   if @entries.get(at) is some(:formula(terms)) { terms } else { [] }
 }
 
+// Each sheet of a run is read as if it had a reference of its own.
+pub fn Term.references(self) -> List<(Call, Range)> {
+  match self {
+    :range(call, range) => [(call, range)]
+    :run(call, range, last) =>
+      List.filled_by(last - range.sheet + 1, i => (call, Range { ..range, sheet: range.sheet + i }))
+    :decoy | :unknown | :elsewhere(_, _) => []
+  }
+}
+
 pub fn Model.references(self, at: Address) -> List<(Call, Range)> {
-  @terms(at)
-    .filter_map(term => if term is :range(call, range) { some((call, range)) } else { none })
+  @terms(at).flat_map(term => term.references())
 }
 
 // Whether it's text with no number or formula above it, which a whole column needn't count.

@@ -16,8 +16,17 @@ data Writer { rng: Rng, variant: Size, sheet_names: List<Text>, definitions: Lis
 
 pub fn listing_of(sample: Model, seed: u64) -> Text {
   var rng = random.stream(seed, 1)
-  var writer = Writer { variant: rng.below(12), sheet_names: rng.sample(sheet_choices, 2), rng }
-  var lines = writer.sheet_names.map(name => "[{name}]"), sheet = 1, cells = sample.entries.keys()
+  sheet_names = rng.sample(sheet_choices, sample.sheet_count())
+  var writer = Writer { variant: rng.below(12), sheet_names, rng }
+
+  // With a `sheets` line, the listing may start its sheets in any order, or not at all.
+  var started = List.filled_by(sheet_names.size, sheet => Int(sheet))
+  if sample.has_line {
+    started = writer.rng.sample(started, 1 + writer.rng.below(started.size))
+  }
+
+  var lines = started.map(sheet => "[{sheet_names[sheet]}]")
+  var sheet = started[started.size - 1], cells = sample.entries.keys()
   writer.rng.shuffle(edit cells)
   for at in cells {
     if writer.flip() {
@@ -42,7 +51,13 @@ pub fn listing_of(sample: Model, seed: u64) -> Text {
     lines.push("{prefix}{writer.any_case(letters(at.column))}{at.row} {content}")
   }
 
-  (lines + writer.definitions).join(writer.one_of(["\n", "\r\n", "\r"]))
+  lines.extend(writer.definitions)
+  if sample.has_line {
+    tabs = List.filled_by(sheet_names.size, tab => writer.sheet(tab))
+    lines.insert(writer.rng.below(lines.size + 1), "sheets {tabs.join(" ")}")
+  }
+
+  lines.join(writer.one_of(["\n", "\r\n", "\r"]))
 }
 
 fn letters(column: Int) -> Text {
@@ -72,7 +87,18 @@ fn Writer.spaced(edit self, words: [Text]) -> Text {
 
 fn Writer.sheet(edit self, sheet: Int) -> Text {
   name = @any_case(@sheet_names[sheet])
+  @quoted(name)
+}
+
+fn Writer.quoted(edit self, name: Str) -> Text {
   if name.has(' ') or @flip() { "'{name.replace("'", "''")}'" } else { name }
+}
+
+// Either end may come first, and they may be quoted together or apart.
+fn Writer.run(edit self, first: Int, last: Int) -> List<Text> {
+  (a, b) = if @flip() { (first, last) } else { (last, first) }
+  if @flip() { return [@sheet(a), ":", @sheet(b), "!"] }
+  [@quoted("{@sheet_names[a]}:{@sheet_names[b]}"), "!"]
 }
 
 fn Writer.term(edit self, term: Term, home: Address) -> Text {
@@ -80,19 +106,21 @@ fn Writer.term(edit self, term: Term, home: Address) -> Text {
     :decoy => @spaced(["LOG10", "(", "1E5", ")", "&"]) + `"say ""A1 : B2"""`
     :unknown => @spaced(["Q1_total"])
     :elsewhere(sheets, range) => @spaced(["SUM", "(", sheets] + @corners(range, []) + [")"])
-    :range(call, range) => {
-      choices = templates(call).split('|').list()
-      words = choices[@variant % choices.size].words().list()
-      cells = @reference(range, home.sheet)
-      words
-        .map(word => match word {
-          "#" => @spaced(cells)
-          _ if word.starts_with("\"") => copy word
-          else => @spaced([word])
-        })
-        .join("")
-    }
+    :range(call, range) => @call(call, @reference(range, home.sheet))
+    :run(call, range, last) => @call(call, @run(range.sheet, last) + @corners(range, []))
   }
+}
+
+fn Writer.call(edit self, call: Call, cells: [Text]) -> Text {
+  choices = templates(call).split('|').list()
+  words = choices[@variant % choices.size].words().list()
+  words
+    .map(word => match word {
+      "#" => @spaced(cells)
+      _ if word.starts_with("\"") => copy word
+      else => @spaced([word])
+    })
+    .join("")
 }
 
 // The ways to write a call, with # in place of the range.

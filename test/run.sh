@@ -92,3 +92,19 @@ expect_text out 'traced: 50,000 of 100,000 cells, in B2:B50001'
 expect_exit 0 timeout 60 "$PROGRAM" ledger --text --to C5
 expect_text out '1 odd cell, 1 circular reference'
 expect_text out 'traced: 99,999 of 100,000 cells, in A2:A100001'
+
+# A year's totals over twelve long months, one of which has nothing listed.
+awk 'BEGIN {
+  count = split("Jan Feb Mar Apr May Jun Jul Aug Sep Oct Nov", months)
+  for (row = 2; row <= 20001; row++) {
+    for (month = 1; month <= count; month++) print months[month] "!B" row, row
+    print "Year!B" row, (row == 777 ? "12.50" : "=SUM(Jan:Dec!B$2:B" row ")")
+  }
+  print "sheets Jan Feb Mar Apr May Jun Jul Aug Sep Oct Nov Dec Year"
+}' > months
+expect_exit 0 timeout 60 "$PROGRAM" months
+expect_text out '19,999 references in 19,999 formulas: 13 blocks, 1 odd cell, 0 circular references'
+expect_text out 'Year!B2:B20001 reads Dec!B2:B20001: total'
+expect_text out 'instead of =SUM(Jan:Dec!B$2:B777)'
+expect_exit 0 timeout 60 "$PROGRAM" months --text --from 'Jun!B20000'
+expect_text out 'traced: 2 of 20,000 cells, in B20000:B20001'

@@ -395,13 +395,32 @@ pub fn Pattern.operands(self) -> List<Operand> {
   claim every operand: Operand { result.has(operand) == @mentions(:operand(operand)) }
 
   var found = List<Operand>()
-  for token in @tokens {
-    :operand(written) = token else continue
-    sheets = written.sheets()
-    for sheet in sheets.first..=sheets.last { found.push(written.on(sheet)) }
+  for at, token in @tokens {
+    invariant every operand: Operand {
+      found.has(operand)
+        == any own in @tokens[..at] { own is :operand(earlier) and earlier.stands_for(operand) }
+    }
+
+    if token is :operand(written) { written.add_each_sheet(edit found) }
   }
 
   found
+}
+
+fn Operand.add_each_sheet(self, edit found: List<Operand>) {
+  claim every operand: Operand {
+    found.has(operand) == ((old found).has(operand) or @stands_for(operand))
+  }
+
+  sheets = @sheets()
+  for sheet in sheets.first..sheets.last + 1 {
+    invariant every operand: Operand {
+      found.has(operand)
+        == ((old found).has(operand) or (@stands_for(operand) and operand.reference.sheet < sheet))
+    }
+
+    found.push(@on(sheet))
+  }
 }
 
 // How many references are written, traced or not. A run is one.

@@ -395,12 +395,7 @@ pub fn Pattern.operands(self) -> List<Operand> {
   claim every operand: Operand { result.has(operand) == @mentions(:operand(operand)) }
 
   var found = List<Operand>()
-  for at, token in @tokens {
-    invariant every operand: Operand {
-      found.has(operand)
-        == any own in @tokens[..at] { own is :operand(earlier) and earlier.stands_for(operand) }
-    }
-
+  for token in @tokens {
     if token is :operand(written) { written.add_each_sheet(edit found) }
   }
 

@@ -62,6 +62,22 @@ formula, a number or a date, or else text. Put text in double quotes if it looks
 others. Formulas use Excel's A1 notation, with any functions, `$`, ranges, whole rows and columns,
 and other sheets.
 
+## Totals across sheets
+
+To have `=SUM(Jan:Dec!B2)` followed, give the order of the workbook's tabs in one line, anywhere in the
+listing. The cards then come in that order too.
+
+    sheets Jan Feb Mar 'Sch C' Year
+
+Names are quoted and matched as in a formula, and may include sheets that have nothing listed. The line
+is refused if it names no sheet, repeats one, leaves out one that the listing starts or has cells on,
+or is a second such line.
+
+A run such as `Jan:Mar!B2` or `'Jan:Sch C'!B2:B9` reads those cells on both ends, which may come in
+either order, and on every sheet between. A sheet where it finds only empty cells gets an "empty" card.
+It counts as one reference, and its arrows are labelled "total", other than one that closes a circle.
+`--to` and `--from` follow it, but it can't be a place, or be given a defined name.
+
 ## Limits
 
 - The listing has one cell on each line. Typed inputs are grouped: a column of them that's read
@@ -69,8 +85,8 @@ and other sheets.
 - There's no "may be circular". A circle that closes only through INDEX, OFFSET, INDIRECT or a
   lookup's results isn't reported. Both branches of an IF count, so a circle may be reported that
   today's values never take.
-- The listing's order of sheets isn't trusted, so `Jan:Dec!B2` isn't traced. The months' cells may
-  look unread, or like final figures.
+- The listing's own order of sheets isn't trusted, so `Jan:Dec!B2` is only traced if both its ends are
+  on a `sheets` line. Otherwise the months' cells may look unread, or like final figures.
 - A trace counts every reference in full, so all of a lookup's table feeds it, whichever row it finds.
 - `--from` starts only from listed cells. So `--from B2:B4` doesn't keep a formula that reads just an
   empty B3, though it would move if B3 were filled.
@@ -96,6 +112,8 @@ Proved:
   from each block where they read a merged cell or a typed odd one. A name or a run of sheets that
   can't be traced has instead an arrow from a card that stands for it.
 - No arrow from a block of cells is made up: some copy really refers to one of those cells.
+- In those two rules, and in those below, a run refers to its cells on every sheet from one end to the
+  other, and on no other. Reading the `sheets` line, and finding a run's ends on it, are only tested.
 - An arrow is labelled circular only if a cell at its head reads a cell at its tail that depends on
   it in turn. This rests on the check below, and on which references count as dependences, which is
   only tested.
@@ -117,6 +135,9 @@ Only tested:
   on their cells (a lookup's keys among them), that no circle through those is missed, that each typed cell that's read is in a
   block (other than a whole column's heading), that an "empty" card is empty, and that each range
   that's shown is on the sheet.
+- Against the same model, half of whose workbooks have a `sheets` line: which sheets a run reads, that
+  its arrows are totals unless they're circular, and that it gives the same blocks, odd cells, arrows
+  and circles as a reference to each sheet.
 - Against the same model, from random places: that a trace has every cell that feeds the figure or is
   fed by the input and no other, which cards are shown, the "empty" cards, the heading's counts, and
   that each odd cell and circle is called out or counted as left out. Also that cards and arrows are
@@ -130,8 +151,8 @@ Only tested:
 - With awkward and random text in sheet names, defined names, cells, formulas and the title: that the
   SVG is well formed, gains no markup, and cuts each line off at the edge of its card.
 - By examples: how far a rectangle reaches (and so which cells are odd), the kind of each arrow, the
-  names, the outline, saving, reading a place and marking its cards. The first three are rules of
-  thumb, which NOTES.md gives.
+  names, the outline, saving, reading a place and marking its cards, refusing a `sheets` line and
+  spelling a run. The first three are rules of thumb, which NOTES.md gives.
 
 Four full columns (4 million cells) took about 10 s and 1.1 GB, or 6 s and 600 MB with every other
 row empty, and 20,000 unrelated formulas 2 s. A circle through 600,000 cells took 3 s and 350 MB. Time
@@ -143,3 +164,6 @@ Tracing 100,000 rows of `=SUM(B$2:B2)` took about a second, either way. Tracing 
 columns took nearly twice as long as their whole map, and up to 1.5 GB. A trace through every other
 one of 100,000 copies, each reading an empty cell, has 50,000 "empty" cards, and took 5 s and 1.5 GB
 to draw.
+
+A run costs about as much as a reference to each of its sheets. Totals over twelve months of 100,000
+rows took 3 s and 300 MB, or 5 s and 450 MB to trace. One over 10,000 sheets took under a second.

@@ -102,29 +102,39 @@ It counts as one reference, and its arrows are labelled "total", other than one 
 The proofs start once the listing has been read, and stop at the finished map of blocks and arrows,
 before it's put into words or drawn. They don't say that the program finishes, or never crashes.
 
-Proved:
+Proved, about blocks:
 - Two references' rows, or columns, count as the same exactly when copying one gives the other.
-- A formula block merges just those cells of its rectangle that were read as the same formula. Each
-  other cell in the rectangle is recorded as odd, unless it's empty. An empty one never is.
+- A formula block merges just those cells of its rectangle that were read as the same formula. Every
+  other cell in the rectangle is recorded as odd, unless it's empty. An empty cell is never odd.
+  How far the rectangle reaches is only tested, so a typed number may be left outside it, and missed.
 - A row or a column that's taken for a spacer is empty across the whole sheet.
 - Every formula is merged into exactly one block, and never into an input.
-- Every reference has an arrow or a loop whose range holds all that its copies refer to. It has one
-  from each block where they read a merged cell or a typed odd one. A name or a run of sheets that
-  can't be traced has instead an arrow from a card that stands for it.
+
+Proved, about arrows:
+- Every reference has an arrow or a loop, whose range holds all that its copies refer to.
+- A block has an arrow from each block whose cells it reads, counting numbers typed over copies.
+  Putting the inputs that it reads into blocks is only tested, so an input may be missing.
 - No arrow from a block of cells is made up: some copy really refers to one of those cells.
-- In those two rules, and in those below, a run refers to its cells on every sheet from one end to the
-  other, and on no other. Reading the `sheets` line, and finding a run's ends on it, are only tested.
+- Whatever was read as "can't be traced" has an arrow from a card that stands for it.
 - An arrow is labelled circular only if a cell at its head reads a cell at its tail that depends on
   it in turn. This rests on the check below, and on which references count as dependences, which is
   only tested.
-- No file is written until a check has said that this very file doesn't hold the listing. The check
-  itself is only tested.
-- A trace keeps just the traced cells and odd cells of each block, and just the circles whose cells are
-  all traced. Finding which cells are traced is only tested.
-- In a trace, two blocks of cells have an arrow if a traced copy in one refers to a traced cell of the
-  other. They have none otherwise, leaving aside arrows labelled "unknown cells", which are only
-  tested. An arrow is labelled circular only if a traced cell at its head reads a traced cell at its
-  tail that depends on it in turn.
+
+Proved, about traces:
+- Each block keeps just those of its cells, odd or not, that are traced. A circle is kept just when all
+  its cells are. Finding which cells are traced is only tested.
+- Two blocks of cells have an arrow exactly when a traced copy in one refers to a traced cell of the
+  other. This leaves aside arrows labelled "unknown cells", which are only tested.
+- An arrow is labelled circular only if a traced cell at its head reads a traced cell at its tail that
+  depends on it in turn.
+
+In these rules, a run refers to its cells on every sheet from one end to the other, and on no other.
+Reading the `sheets` line, and finding a run's ends on it, are only tested. So is which cells an "empty"
+card stands for, and on which sheet.
+
+Proved, about saving: no file is written until it has passed a check that it isn't the listing. The
+check itself is only tested. When the listing comes from standard input, the check looks at just the
+first line of the file to be replaced, and can mistake a listing for an earlier map.
 
 Checked on every run, by proved code that stops the program if it fails: the cells of a circular
 reference all depend on each other, and the way around that's shown is a chain of actual cells.
@@ -132,9 +142,10 @@ reference all depend on each other, and the way around that's shown is a chain o
 Only tested:
 - Against a plain model, on random workbooks that are spelled in many ways: reading cells and
   formulas, that two formulas match exactly when they're copies, which references count as depending
-  on their cells (a lookup's keys among them), that no circle through those is missed, that each typed cell that's read is in a
-  block (other than a whole column's heading), that an "empty" card is empty, and that each range
-  that's shown is on the sheet.
+  on their cells (a lookup's keys among them), that no circle through those is missed, that each
+  typed cell that's read is in a block, that an "empty" card is empty, and that each range that's
+  shown is on the sheet. For a whole column such as `B:B`, text above the column's first figure isn't
+  checked, and may be left off the map.
 - Against the same model, half of whose workbooks have a `sheets` line: which sheets a run reads, that
   its arrows are totals unless they're circular, and that it gives the same blocks, odd cells, arrows
   and circles as a reference to each sheet.

@@ -62,6 +62,26 @@ test "nor is it saved over a listing that came through a pipe" with scenarios {
   })
 }
 
+test "a listing isn't taken for a map because it mentions a circular reference" with scenarios {
+  form = "1040!A1 Check for circular references\n1040!B2 100\n1040!B3 =B2*2\n"
+  with_tool(() => {
+    write_file("l.txt", form)
+    expect run_command("-o l.txt", input: form)
+      == CommandResult { exit_code: 2, stderr: "formula-map: --out could overwrite the listing\n" }
+    expect run_command("l.txt --text").stdout == """
+      1 reference in 1 formula: 2 blocks, 0 odd cells, 0 circular references
+
+      B2: input, 1 typed value
+        100
+
+      B3: final figure, 1 formula
+        =B2*2
+        one cell: B2
+
+      """
+  })
+}
+
 test "whatever a piped listing was made from is kept" (seed: u64, other: List<u8>) with scenarios {
   // It may be a listing, or something that the pipe turned into one.
   source = each(spelling.listing_of(Model.random(seed), seed).into_bytes(), [0xff, 0xfe] + other)

@@ -1,8 +1,10 @@
 // These tests run the real main on a simulated machine.
+import random
 import server/scenarios {
   CommandResult, check_all_or_nothing, read_file, read_file_bytes, run_command, start_command,
   write_file,
 }
+import ./helpers { fill }
 import ./model { Model }
 import ./spelling
 
@@ -92,10 +94,39 @@ test "whatever a piped listing was made from is kept" (seed: u64, other: List<u8
   })
 }
 
+test "a listing is kept, though its first line quotes a map" (seed: u64) with scenarios {
+  var rng = random.new(seed)
+  rest = spelling.listing_of(Model.random(seed), seed).replace("\r", "\n")
+  sheet = ["", "1040", "2", "svg"][rng.below(4)]
+  with_tool(() => {
+    (line, _) = run_command(each("", "--text"), input: rest).stdout.cut('\n')
+    quoted = line.last_bytes(line.size - rng.below(2) * rng.below(line.size))
+    first = ["# {quoted}", "{sheet}{if sheet == "" { "" } else { "!" }}Z99 {quoted}"][rng.below(2)]
+    source = "{first}\n{doubling}"
+    write_file("source", source)
+    expect run_command("source").exit_code == 0
+    expect run_command("-o source", input: source).exit_code == 2
+    expect read_file("source") == source
+  })
+}
+
+test "so is one that's saved while it's being piped in, as tee does" with scenarios {
+  with_tool(() => {
+    if each(true, false) { write_file("saved", "") }
+    process = start_command("-o saved")
+    expect process.wait_for_exit(1s) is none
+    write_file("saved", doubling)
+    process.type_text(doubling)
+    process.close_input()
+    expect process.wait_for_exit(1m) == 2
+    expect read_file("saved") == doubling
+  })
+}
+
 test "the map of a piped listing replaces an earlier map, or an empty file" with scenarios {
   with_tool(() => {
     write_file("map", "")
-    for input in ["", "A1 =B1", doubling] {
+    for input in ["", "A1 =B1", fill("A1:A1000", "=B#"), doubling] {
       for options in ["", "--text"] {
         expect run_command("-o map {options}".trim(), input) == CommandResult {}
         expect read_file("map") == run_command(options, input).stdout

@@ -47,7 +47,8 @@ Reading
   traced" card. The card for such a `Jan:Dec!B2` is named after the sheets, and the address moves with
   each copy like any other.
 - `-o` is refused if it names the listing's file. If the listing comes from standard input or a pipe,
-  its source isn't known, so `-o` only replaces an empty file, an SVG or an earlier outline.
+  its source isn't known, so `-o` only replaces an empty file, an SVG or an earlier outline. An outline
+  is known by a first line that's a summary to the letter. The file is judged once the listing is read.
 
 The `sheets` line and runs
 - The line is also refused if a name can't be read as a formula's would be, such as `K-1` without quotes.

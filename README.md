@@ -134,7 +134,7 @@ card stands for, and on which sheet.
 
 Proved, about saving: no file is written until it has passed a check that it isn't the listing. The
 check itself is only tested. When the listing comes from standard input, the check looks at just the
-first line of the file to be replaced, and can mistake a listing for an earlier map.
+first line of the file to be replaced. That no listing begins as a map does is tested too.
 
 Checked on every run, by proved code that stops the program if it fails: the cells of a circular
 reference all depend on each other, and the way around that's shown is a chain of actual cells.

@@ -45,9 +45,8 @@ data Failure { trouble: Trouble, message: Text }
 fn may_hold_listing(out: Path?, listing_file: Path?) -> Bool {
   path = out else return false
   existing = io.stat(path) else return false
-  if listing_file is some(named) {
-    source = io.stat(named) else return false  // Reading it will fail, and say why.
-    if source.kind is :file { return existing.is_same_file(source) }
+  if listing_file is some(named) and io.stat(named) is some(source) and source.kind is :file {
+    return existing.is_same_file(source)
   }
 
   existing.kind is :file and io.reader(path).read_line() is some(line) and not begins_map(line)
@@ -56,11 +55,13 @@ fn may_hold_listing(out: Path?, listing_file: Path?) -> Bool {
 fn begins_map(line: [u8]) -> Bool { picture.is_first_line(line) or outline.is_first_line(line) }
 
 fn read_listing(file: Path?, out: Path?) -> List<u8> {
+  // This comes first, since a pipe may be saving the listing as it goes through.
+  input = io.reader_or_stdin(file).read_all()
   if may_hold_listing(out, file) {
     fail Failure { trouble: :bad_option, message: "--out could overwrite the listing" }
   }
 
-  io.reader_or_stdin(file).read_all()
+  input
 }
 
 fn read_place(book: Workbook, option: Str, text: Text?) -> Area? {

@@ -28,6 +28,4 @@ pub fn write(map: FormulaMap, traced: Trace? = none) -> Text {
 }
 
 // Whether an outline could begin with this line.
-pub fn is_first_line(line: [u8]) -> Bool {
-  line.first() is some('0'..='9') and line.contains(" circular reference")
-}
+pub fn is_first_line(line: [u8]) -> Bool { line.utf8() is some(text) and view.is_summary(text) }

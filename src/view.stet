@@ -54,8 +54,19 @@ fn summary(book: Workbook, parts: [Block], card_count: Int, circle_count: Int) -
     references += part.cells.size * book.patterns[number].reference_count()
   }
 
+  summary_of(references, formulas, card_count, odd_count(parts), circle_count)
+}
+
+fn summary_of(references: Int, formulas: Int, cards: Int, odd: Int, circles: Int) -> Text {
   "{counted(references, "reference")} in {counted(formulas, "formula")}: "
-    + "{counted(card_count, "block")}, {findings(odd_count(parts), circle_count)}"
+    + "{counted(cards, "block")}, {findings(odd, circles)}"
+}
+
+// Whether the line is some map's summary, to the letter. No line of a listing is.
+pub fn is_summary(line: Str) -> Bool {
+  numbers = line.replace(",", "").words().filter_map(word => word.to_int())
+  [references, formulas, cards, odd, circles] = numbers else return false
+  line == summary_of(references, formulas, cards, odd, circles)
 }
 
 fn odd_count(parts: [Block]) -> Int { parts.sum(part => part.odd_cells.size) }

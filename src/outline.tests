@@ -371,3 +371,41 @@ test "the sheets line gives the order of the cards" {
   expect View.of(map, none).captions.map(caption => copy caption.place)
     == ["Jan!B2", "Feb!B2", "Year!B2"]
 }
+
+test "a number typed in a row that runs through a grid is called out with that row's formula" {
+  sheet: List<Text> = [
+    "B1 200\nC1 300\nD1 400\nE1 500\nF1 600\nG1 700",
+    fill("A2:A4", "#"),
+    fill("B2:G2", "=@$1*$A#"),
+    fill("B3:C3", "=@2*0.1") + "D3 999\n" + fill("E3:G3", "=@2*0.1"),
+    fill("B4:G4", "=@$1*$A#"),
+  ]
+  expect outlined(sheet) == """
+    29 references in 17 formulas: 6 blocks, 1 odd cell, 0 circular references
+
+    B1:G1: input, 6 typed values
+      200 … 700
+
+    A2: input, 1 typed value
+      2
+
+    B2:G2: calculation, 6 copies
+      =B$1*$A2
+      column by column: B1:G1
+      one cell: A2
+
+    B3:G3: final figure, 5 copies
+      =B2*0.1
+      column by column: B2:G2
+      ! D3 is typed: 999, instead of =D2*0.1
+
+    A4: input, 1 typed value
+      4
+
+    B4:G4: final figure, 6 copies
+      =B$1*$A4
+      column by column: B1:G1
+      one cell: A4
+
+    """
+}

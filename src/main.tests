@@ -101,7 +101,8 @@ test "a listing is kept, though its first line quotes a map" (seed: u64) with sc
   with_tool(() => {
     (line, _) = run_command(each("", "--text"), input: rest).stdout.cut('\n')
     quoted = line.last_bytes(line.size - rng.below(2) * rng.below(line.size))
-    first = ["# {quoted}", "{sheet}{if sheet == "" { "" } else { "!" }}Z99 {quoted}"][rng.below(2)]
+    first =
+      ["# {quoted}", "{sheet}{if sheet == "" { "" } else { "!" }}Z99 See {quoted}"][rng.below(2)]
     source = "{first}\n{doubling}"
     write_file("source", source)
     expect run_command("source").exit_code == 0

@@ -81,6 +81,9 @@ Odd cells
   its ends.
 - Up to two other formulas in a gap are odd, unless they're subtotals, are copied sideways, or are more
   than half as many as the copies. An odd formula also has a card of its own.
+- Where a row or a column of one formula runs through copies of another, a typed or edited cell between
+  its own copies belongs to it, and those copies aren't odd. If the crossing line would have called out
+  any of them, that outranks the exceptions above. README.md says what happens where it doesn't settle it.
 - Past a block's end, a cell is odd only if a copy there would read the same sorts of cell as the last
   one does. Opening balances, year headings and zeros beside a grid aren't, and nor are cells that
   are more than half as many as the copies.

@@ -10,6 +10,8 @@ to final figures. It calculates nothing.
   cell at a time. Rest the pointer on one to see its range.
 - A typed number or an edited formula that interrupts a block is called out in orange, with the
   formula that a copy would have there. So is a `-`, or a number stored as text, between two copies.
+  Where a row or a column of one formula runs through copies of another, a cell between its own copies
+  belongs to it.
 - Cells that really depend on themselves are called out in red.
 
 ## Running it
@@ -94,6 +96,14 @@ It counts as one reference, and its arrows are labelled "total", other than one 
   isn't traced, there are two cards where the whole map has one.
 - LET's variables show as undefined names. SUMIF's ranges count as they're written, even where a
   spreadsheet would stretch one to match the other.
+- If a cell lies between copies of one formula in its row and of another in its column, the line that
+  runs through is the one whose formula is in fewer of the four corners that those copies mark out.
+  Where that doesn't settle it, the callout's formula is a guess, so check it before you restore it:
+  - With a tie, as where two such lines cross, the cell goes to its column.
+  - A cell at the very end of such a line isn't between its copies, so it goes to the copies around it.
+  - So do the cells of a line that's at most half as long as the other formula's part of that same row or
+    column. They're all taken for edits.
+  - A cell that has the other formula joins those copies, and isn't called out.
 - Typed cells that are clustered in a grid's corner, or in a very small grid, may be missed. So may a
   zero in a corner.
 
@@ -154,7 +164,8 @@ Only tested:
   that each odd cell and circle is called out or counted as left out. Also that cards and arrows are
   named, labelled and ordered as on the whole map, and that the picture has the outline's heading.
 - On random grids and formats: that numbers typed between the copies on one line are found, and that
-  a dash or a quoted number counts as one there and nowhere else.
+  a dash or a quoted number counts as one there and nowhere else. Also that a line which runs through
+  a grid stays whole, and that a cell changed inside it is called out with that line's formula.
 - On random sheets: which empty lines a block reaches across, that spacing out a whole sheet changes
   nothing in its map but addresses, and that editing a balance doesn't hide its final figure.
 - On random maps: that everything is drawn, that each arrow joins its own cards, that no card or

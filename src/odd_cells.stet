@@ -27,22 +27,45 @@ data Stretch {
 // A run's first or last copy. `outward` is the step, -1 or 1, that leads away from the run.
 data End { cell: Address, pattern: Int, direction: Direction, outward: Int }
 
+// The cells between two runs of one formula's copies. `before` and `after` are indexes of runs.
+data Gap { stretch: read Stretch, pattern: Int, before: Int, after: Int }
+
+// The gap that makes a cell odd in its column, or in its row.
+type Interruptions = Map<(Address, Direction), Gap>
+
 // Returns each odd cell, with the number of the pattern that it interrupts.
 pub fn find(book: Workbook) -> Map<Address, Int> {
   stretches = Direction.all.flat_map(direction => stretches_of(book, book.cells.keys(), direction))
-  var odd = Map<Address, Int>()
-  for stretch in stretches {
-    for index, run in stretch.runs {
-      pattern = host_pattern(book, run, odd) else continue
-      for cell in stretch.gap_after(book, index, pattern) { _ = odd.get_or_insert(cell, pattern) }
+  var gaps = List<Gap>()
+  for stretch in stretches { gaps.append(stretch.gaps(book)) }
+
+  // A cell may be in a gap of its column and one of its row. The column's comes first.
+  var odd = Map<Address, Int>(), interrupted = Interruptions()
+  for gap in gaps {
+    is_host_odd = odd.has(gap.stretch.runs[gap.before].area.first())
+    if is_host_odd or gap.is_divided(book) or gap.is_excused(book) { continue }
+    for cell in gap.cells(book) {
+      _ = odd.get_or_insert(cell, gap.pattern)
+      _ = interrupted.get_or_insert((cell, gap.stretch.direction), gap)
     }
   }
+
+  var sound = Set<Address>()  // Copies that only looked like edits
+  for gap in gaps {
+    for cell in gap.won_back(book, interrupted) {
+      if book.pattern_at(cell) == gap.pattern { sound.add(cell) } else { odd[cell] = gap.pattern }
+    }
+  }
+
+  odd.retain((cell, _) => not sound.has(cell))
 
   // The gaps come first, because the ends are judged by what the cells near them ought to hold.
   for stretch in stretches {
     for run in stretch.runs {
       pattern = host_pattern(book, run, odd) else continue
-      for cell in stretch.overwritten_ends(book, run, pattern, odd) { odd[cell] = pattern }
+      for cell in stretch.overwritten_ends(book, run, pattern, odd) {
+        if not sound.has(cell) { odd[cell] = pattern }
+      }
     }
   }
 
@@ -58,10 +81,8 @@ pub fn not_between_copies(book: Workbook, cells: [Address]) -> List<Address> {
     lines = Set.of(cells.map(cell => (cell.sheet, cell.line(direction))))
     in_lines = book.cells.keys().filter(cell => lines.has((cell.sheet, cell.line(direction))))
     for stretch in stretches_of(book, in_lines, direction) {
-      for index, run in stretch.runs {
-        pattern = host_pattern(book, run, Map()) else continue
-        next = stretch.next_copies(book, index, pattern) else continue
-        between.extend(stretch.gap(book, index, next).cells())
+      for gap in stretch.gaps(book) {
+        if not gap.is_divided(book) { between.extend(gap.cells(book)) }
       }
     }
   }
@@ -135,6 +156,11 @@ fn Stretch.usage(self, pattern: Int) -> Usage {
   @usages.get(pattern) else panic("every formula in a stretch is counted")
 }
 
+// Whether so many cells are few enough to be edits among this pattern's copies.
+fn Stretch.is_rare(self, count: Int, pattern: Int) -> Bool {
+  @usages.get(pattern) is some(usage) and 2 * count <= usage.copies
+}
+
 // How many of the area's cells the run reads. A cell counts once for each different reference.
 fn Run.cells_read(self, book: Workbook, area: Area) -> Int {
   :formula(pattern) = @content else return 0
@@ -142,40 +168,103 @@ fn Run.cells_read(self, book: Workbook, area: Area) -> Int {
   book.patterns[pattern].references().sum(reference => reference.sweep(copies).shared_count(cells))
 }
 
-// The cells between this run and the next copy of its formula, if they interrupt it.
-fn Stretch.gap_after(self, book: Workbook, index: Int, pattern: Int) -> List<Address> {
-  next = @next_copies(book, index, pattern) else return []
-  (before, after) = (@runs[index], @runs[next])
-  gap = @gap(book, index, next)
-  usage = @usage(pattern)
+fn Stretch.gaps(self, book: Workbook) -> List<Gap> {
+  var gaps = List<Gap>()
+  for before, run in @runs {
+    pattern = host_pattern(book, run, Map()) else continue
+    after = @next_copies(book, before, pattern) else continue
+    gaps.push(Gap { stretch: self, pattern, before, after })
+  }
 
-  is_read = before.cells_read(book, gap.area()) + after.cells_read(book, gap.area()) > 0
+  gaps
+}
+
+fn Gap.lattice(self, book: Workbook) -> Lattice {
+  book.lattice(@stretch.runs[@before + 1].area.hull(@stretch.runs[@after - 1].area))
+}
+
+fn Gap.cells(self, book: Workbook) -> List<Address> { @lattice(book).cells() }
+
+// The copy on each side of it.
+fn Gap.bounds(self) -> [Address; 2] {
+  [@stretch.runs[@before].area.last(), @stretch.runs[@after].area.first()]
+}
+
+// Whether it has something such as a subtotal, which ends one block of copies and starts another.
+fn Gap.is_divided(self, book: Workbook) -> Bool {
+  @stretch.runs[@before + 1..@after].any(run => not @stretch.may_interrupt(book, run, @pattern))
+}
+
+// Whether its cells differ from the copies for a good reason.
+fn Gap.is_excused(self, book: Workbook) -> Bool {
+  gap = @lattice(book)
+  usage = @stretch.usage(@pattern)
+  is_read = [@before, @after].any(run => @stretch.runs[run].cells_read(book, gap.area()) > 0)
   is_input = is_read and not usage.carries_forward
 
   // Just two matching formulas are often a coincidence.
-  is_chance =
-    usage.copies == 2 and (gap.count() > 1 or @repeats_sideways(book, gap.area().first(), pattern))
-  if (is_input or is_chance) and not @is_notch(book, before.area.last(), gap, pattern) {
-    []
-  } else {
-    gap.cells()
+  is_chance = usage.copies == 2
+    and (gap.count() > 1 or @stretch.repeats_sideways(book, gap.area().first(), @pattern))
+  (is_input or is_chance) and not @stretch.is_notch(book, @bounds()[0], gap, @pattern)
+}
+
+// A line that runs through another formula's copies seems to interrupt them at a gap of its own,
+// and at any copy that the gap leaves alone. If that has happened, this returns the cells that
+// belong to the line after all, both copies and odd ones.
+fn Gap.won_back(self, book: Workbook, interrupted: Interruptions) -> List<Address> {
+  (cells, sideways) = (@cells(book), @stretch.direction.sideways())
+  beaten = (cells + @bounds())
+      .filter_map(cell => interrupted.get((cell, sideways)))
+      .first_where(other => @runs_through(book, other))
+    else return []
+
+  // Two like edits may be on either side of a line that has none of those copies.
+  if cells.all(cell => beaten.count_level_with(book, cell, beaten.pattern) == 0) { return [] }
+
+  // A cell that would divide the line is only taken from a crossing line that has called it odd.
+  if @is_divided(book) and not cells.all(cell => interrupted.has((cell, sideways))) { return [] }
+
+  var won = cells.filter(cell => {
+    other = interrupted.get((cell, sideways)) else return true
+    @runs_through(book, other)
+  })
+
+  for run in [@before, @after] { won.append(book.lattice(@stretch.runs[run].area).cells()) }
+  for other in @bounds().filter_map(bound => interrupted.get((bound, sideways))) {
+    won.append(other.cells(book).filter(cell => book.pattern_at(cell) == @pattern))
   }
+
+  won
 }
 
-// The cells between two runs.
-fn Stretch.gap(self, book: Workbook, before: Int, after: Int) -> Lattice {
-  book.lattice(@runs[before + 1].area.hull(@runs[after - 1].area))
+// Where two gaps cross, their copies mark out a rectangle. The formula in its corners is the one
+// that's run through, unless this gap's copies are so few that they pass for edits of it.
+fn Gap.runs_through(self, book: Workbook, other: Gap) -> Bool {
+  [own_corners, other_corners] = [@pattern, other.pattern].map(pattern => {
+    @bounds().sum(cell => other.count_level_with(book, cell, pattern))
+  }) else panic("there are two patterns")
+
+  length = @stretch.usage(@pattern).copies + @lattice(book).count()
+  other_corners > own_corners and not @stretch.is_rare(length, other.pattern)
 }
 
-// The next run of the same copies, unless something such as a subtotal divides it from this one.
+// How many cells have the pattern, of the two in this cell's line that are level with the bounds.
+fn Gap.count_level_with(self, book: Workbook, cell: Address, pattern: Int) -> Int {
+  direction = @stretch.direction
+  @bounds().count(bound => {
+    book.pattern_at(cell.step(direction, bound.along(direction) - cell.along(direction))) == pattern
+  })
+}
+
+// The next run of the same copies, unless a calculation of its own comes first.
 fn Stretch.next_copies(self, book: Workbook, index: Int, pattern: Int) -> Int? {
   var formulas = 0
   for next in index + 1..@runs.size {
     run = @runs[next]
     if run.content == @runs[index].content { return next }
-    if not @may_interrupt(book, run, pattern) { return none }
-    if not book.is_typed_number(run.area.first()) { formulas += run.count }
-    if formulas > max_formulas_in_gap { return none }
+    own = host_pattern(book, run, Map()) else continue
+    formulas += run.count
+    if formulas > max_formulas_in_gap or not @is_rare(@usage(own).copies, pattern) { return none }
   }
 
   none
@@ -208,7 +297,7 @@ fn Stretch.may_interrupt(self, book: Workbook, run: Run, pattern: Int) -> Bool {
   adjacent = first.neighbors(@direction.sideways())
   is_in_grid = adjacent.any(cell => book.pattern_at(cell) == pattern)
   beside = if is_in_grid { adjacent } else { book.neighbors(first, @direction.sideways()) }
-  2 * @usage(own).copies <= @usage(pattern).copies
+  @is_rare(@usage(own).copies, pattern)
     and not beside.any(cell => book.pattern_at(cell) == own)
     and run.cells_read(book, whole) < 2
 }

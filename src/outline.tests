@@ -409,3 +409,47 @@ test "a number typed in a row that runs through a grid is called out with that r
 
     """
 }
+
+test "an edited formula is called out, though its rate is in its own column" {
+  copied = "=B~*(1+$B$1)"
+  sheet: List<Text> = [
+    "B1 5%\nB2 1000",
+    fill("B3:B6", copied),
+    fill("B7", "{copied}+50"),
+    fill("B8:B12", copied),
+  ]
+  expect outlined(sheet) == """
+    20 references in 10 formulas: 4 blocks, 1 odd cell, 0 circular references
+
+    B1: input, 1 typed value
+      5%
+
+    B2: input, 1 typed value
+      1000
+
+    B3:B12: final figure, 9 copies
+      =B2*(1+$B$1)
+      running balance: B2
+      running balance: itself
+      running balance: B7
+      one cell: B1
+      ! B7 has another formula, instead of =B6*(1+$B$1)
+
+    B7: breaks a pattern, 1 formula
+      =B6*(1+$B$1)+50
+      one cell: B3:B12
+      one cell: B1
+
+    """
+}
+
+test "so is one that reads the inputs in its own row" {
+  copied = "=SLN($B2,$C2,$D2)"
+  row: List<Text> = [
+    fill("B2:D2", "5"),
+    fill("E2:G2", copied),
+    "H2 =SLN($B2,$C2,7)",
+    fill("I2:K2", copied),
+  ]
+  expect outlined(row).contains("! H2 has another formula, instead of {copied}\n")
+}

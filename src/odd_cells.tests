@@ -1,5 +1,6 @@
 import random { Rng }
 import ./blocks
+import ./grid { Span }
 import ./helpers { area, fill }
 import ./listing
 
@@ -294,4 +295,91 @@ test "nor are two like edits in a line that runs through a grid" {
 test "a copy in the next line isn't odd for being beside one that's left alone" {
   rows = ["B2:E3", "B6:E7"].map(cells => fill(cells, "=$A#")).join("") + fill("B5:E5", "=@$1")
   expect replaced(listing.parse(rows + "B4 =B$1\nC4 9\nD4 =D$1\nE4 =E$1")) == ["C4 =C$1"]
+}
+
+// A line of four inputs and then ten copies. `ranges` are the places that a cell there reads.
+data Schedule { direction: Direction, pitch: Int, ranges: List<(Reach, Reach)> }
+
+// One end of a range: a fixed place in the line, or one that's some way back from the formula.
+type Reach = fixed(Int) | back(Int)
+
+fn Reach.random(edit rng: Rng) -> Reach {
+  if rng.below(2) == 0 { :fixed(rng.below(4)) } else { :back(1 + rng.below(4)) }
+}
+
+fn Schedule.cell(self, place: Int) -> Address {
+  Address { sheet: 0, row: 2, column: 2 }.step(@direction, @pitch * place)
+}
+
+fn Reach.place(self, home: Int) -> Int {
+  match self {
+    :fixed(place) => place
+    :back(distance) => home - distance
+  }
+}
+
+fn Schedule.written(self, end: Reach, home: Int) -> Text {
+  at = @cell(end.place(home))
+  if end is :fixed(_) { "${grid.column_letters(at.column)}${at.row}" } else { at.a1() }
+}
+
+fn Schedule.formula(self, home: Int) -> Text {
+  "=MAX({@ranges.map(((a, b)) => "{@written(a, home)}:{@written(b, home)}").join(",")})"
+}
+
+fn Schedule.reads(self, home: Int, place: Int) -> Bool {
+  @ranges.any(((a, b)) => Span.between(a.place(home), b.place(home)).has(place))
+}
+
+test "a formula is a subtotal just if it reads more of its line than a copy there would" (
+  seed: u64,
+) {
+  var rng = random.new(seed)
+  ranges = List.filled_by(1 + rng.below(3), _ => {
+    first = Reach.random(edit rng)
+    (first, if rng.below(2) == 0 { first } else { Reach.random(edit rng) })
+  })
+
+  // Each copy reads the one before it, or else just the inputs.
+  carries = ranges.any(((a, b)) => a is :back(_) or b is :back(_))
+  line = Schedule {
+    direction: each(Direction.all),
+    pitch: each(1, 2),
+    ranges: ranges + if carries { [(Reach.back(1), Reach.back(1))] } else { [] },
+  }
+
+  // The other formula adds up some cells one at a time, or as a range.
+  home = 7 + rng.below(4)
+  last = 1 + rng.below(home - 1)
+  first = max(last - 1 - rng.below(3), 0)
+  places = List.filled_by(last - first + 1, i => first + i)
+  edited = each(
+    "={places.map(place => line.cell(place).a1()).join("+")}",
+    "=SUM({line.cell(first).a1()}:{line.cell(last).a1()})",
+  )
+
+  lines = List.filled_by(14, place => {
+    content: Text = if place < 4 {
+      "5"
+    } else if place == home {
+      edited
+    } else {
+      line.formula(place)
+    }
+
+    "{line.cell(place).a1()} {content}"
+  })
+
+  is_edit = places.all(place => line.reads(home, place))
+  expect odd(lines) == if is_edit { line.cell(home).a1() } else { "" }
+}
+
+test "two edits in a row are no subtotal, though each reads a cell of the line" {
+  expect odd([fill("C2:C4", "=C~*2"), fill("C5:C6", "=C~*3"), fill("C7:C9", "=C~*2")]) == "C5 C6"
+}
+
+test "the last copy of a schedule may be edited, but a total below it is no edit" {
+  sheet: List<Text> = [fill("A3:A9", "7"), "B2 0", fill("B3:B8", "=A#-SUM(B$2:B~)")]
+  expect odd(sheet + ["B9 =A9-SUM(B$2:B8)+1"]) == "B9"
+  expect odd(sheet + [each("B9 =SUM(B3:B8)", "B9 =SUBTOTAL(9,B2:B8)")]) == ""
 }

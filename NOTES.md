@@ -81,6 +81,8 @@ Odd cells
   its ends.
 - Up to two other formulas in a gap are odd, unless they're subtotals, are copied sideways, or are more
   than half as many as the copies. An odd formula also has a card of its own.
+- A subtotal reads two or more cells of its own line. It isn't one if a copy there would read them all,
+  except that past a block's end, a formula that takes a range of its line and nothing else is a total.
 - Where a row or a column of one formula runs through copies of another, a typed or edited cell between
   its own copies belongs to it, and those copies aren't odd. If the crossing line would have called out
   any of them, that outranks the exceptions above. README.md says what happens where it doesn't settle it.

@@ -166,6 +166,8 @@ Only tested:
 - On random grids and formats: that numbers typed between the copies on one line are found, and that
   a dash or a quoted number counts as one there and nowhere else. Also that a line which runs through
   a grid stays whole, and that a cell changed inside it is called out with that line's formula.
+  And that a formula among copies is excused as a subtotal just when it reads more of its line than a
+  copy there would.
 - On random sheets: which empty lines a block reaches across, that spacing out a whole sheet changes
   nothing in its map but addresses, and that editing a balance doesn't hide its final figure.
 - On random maps: that everything is drawn, that each arrow joins its own cards, that no card or

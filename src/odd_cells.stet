@@ -291,7 +291,6 @@ fn Stretch.may_interrupt(self, book: Workbook, run: Run, pattern: Int) -> Bool {
   if book.is_typed_number(first) { return true }
 
   :formula(own) = run.content else return false
-  whole = @runs[0].area.hull(@runs[@runs.size - 1].area)
 
   // On the edge of a single-spaced grid, what's beyond a spacer doesn't count.
   adjacent = first.neighbors(@direction.sideways())
@@ -299,7 +298,39 @@ fn Stretch.may_interrupt(self, book: Workbook, run: Run, pattern: Int) -> Bool {
   beside = if is_in_grid { adjacent } else { book.neighbors(first, @direction.sideways()) }
   @is_rare(@usage(own).copies, pattern)
     and not beside.any(cell => book.pattern_at(cell) == own)
-    and run.cells_read(book, whole) < 2
+    and not @is_subtotal(book, run, own, pattern)
+}
+
+fn Stretch.area(self) -> Area { @runs[0].area.hull(@runs[@runs.size - 1].area) }
+
+// Whether the run reads two cells of the stretch, and some that a copy in its place wouldn't.
+fn Stretch.is_subtotal(self, book: Workbook, run: Run, own: Int, pattern: Int) -> Bool {
+  run.cells_read(book, @area()) >= 2 and book.lattice(run.area).cells().any(cell => {
+    (read, usual) = (@parts_read(book, own, cell), @parts_read(book, pattern, cell))
+
+    // The first cell that only the run reads starts one of its parts, or follows one of the copy's.
+    (read.map(part => part.first()) + usual.map(part => @step(part.last(), 1))).any(
+      start => read.any(part => part.has(start)) and not usual.any(part => part.has(start))
+    )
+  })
+}
+
+// What each reference reads of the stretch, if a formula at `home` has this pattern.
+fn Stretch.parts_read(self, book: Workbook, pattern: Int, home: Address) -> List<Area> {
+  line = book.lattice(@area())
+  book.patterns[pattern].references().filter_map(reference => {
+    range = Lattice.of(reference.at(home))
+    first = try line.first_shared(range)
+    Area.between(first, @step(first, line.shared_count(range) - 1))
+  })
+}
+
+// Whether the cell only sums up a range of its line, as the total at the foot of a column does.
+fn Stretch.is_plain_total(self, book: Workbook, cell: Address) -> Bool {
+  pattern = book.pattern_at(cell) else return false
+  ranges = book.patterns[pattern].references().map(reference => reference.at(cell))
+  ranges.all(range => range.hull(cell.area()).is_line(@direction) and range.sheet == cell.sheet)
+    and @parts_read(book, pattern, cell).any(part => part.count() > 1)
 }
 
 // The cells just past a run's ends that the copy seems to have covered once. There's no copy beyond
@@ -339,6 +370,7 @@ fn Stretch.overhang(
     is_opening_value = run.cells_read(book, cell.area()) > 0
     if is_opening_value or odd.has(cell) or book.is_year_heading(cell) { return cells }
     if not @may_interrupt(book, Run { area: cell.area(), content }, end.pattern) { return cells }
+    if @is_plain_total(book, cell) { return cells }
     if not end.is_squared_off_by(book, cell) or not end.would_fit(book, cell, odd) { return cells }
     cells.push(cell)
   }

@@ -1,6 +1,7 @@
 // Checks the rules in NOTES.md a cell at a time, on random workbooks.
 import random
 import ./grid { Address, Direction }
+import ./helpers { area }
 import ./listing
 import ./model { Call, Ends, Model, Part, Range, Term }
 import ./spelling
@@ -86,7 +87,7 @@ test "every reference has its arrows, and no arrow is made up" (seed: u64) {
     expect map.arrows.any(arrow => arrow.reader == reader and arrow.use is :unknown)
       == sample.terms(cell).any(term => term.is_untraced())
 
-    for (_, range) in sample.references(cell) {
+    for (call, range) in sample.references(cell) {
       area = range.area()
       expect map.arrows.any(arrow => {
         arrow.reader == reader
@@ -94,8 +95,7 @@ test "every reference has its arrows, and no arrow is made up" (seed: u64) {
       })
 
       for target in sample.cells_in(area) {
-        is_heading = range.rows is none and sample.is_column_heading(target)
-        if is_heading and map.home(target) is none { continue }
+        if sample.may_leave_out(call, range, target) and map.home(target) is none { continue }
         expected.add((map.home(target) else panic("a cell that's read has no block"), reader))
       }
     }
@@ -198,6 +198,31 @@ test "a lookup is circular exactly when a cell that it searches reads it" (seed:
     is_circular = sample.precedents(home).has(home)
     expect map.circles.size == Int(is_circular)
     expect map.arrows.count(arrow => arrow.use is :circular) == 2 * Int(is_circular)
+  }
+}
+
+test "a lookup over whole columns has an arrow from all but their first filled row" (seed: u64) {
+  var rng = random.new(seed), sample = Model { entries: Map() }
+  for at in area("A1:D6").cells().filter(_ => rng.below(3) > 0) {
+    sample.entries[Address { ..at, sheet: 1 }] = if rng.below(8) == 0 { :number } else { :heading }
+  }
+
+  ends = List.filled_by(2, _ => 1 + rng.below(4)).sorted()
+  columns = Ends {
+    low: Part { position: ends[0], is_fixed: false },
+    high: Part { position: ends[1], is_fixed: false },
+  }
+
+  // A total may read the same columns.
+  call = each(Call.all.filter(kind => kind.is_lookup()))
+  range = Range { sheet: 1, rows: none, columns }
+  home = Address { sheet: 0, row: 2, column: 2 }
+  terms: List<Term> = [:range(:sum, range), :range(call, range)]
+  sample.entries[home] = :formula(terms[rng.below(2)..])
+  map = FormulaMap.of(listing.parse(spelling.listing_of(sample, seed)))
+  for cell in sample.cells_in(range.area())
+      .filter(at => not sample.may_leave_out(call, range, at)) {
+    expect map.arrows.any(arrow => arrow.source == map.home(cell) and arrow.use is :lookup)
   }
 }
 

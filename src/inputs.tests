@@ -53,3 +53,10 @@ test "a first entry joins double-spaced ones only if it's spaced as they are" {
   expect found([entries, "A3 5\nB3 =A3"]) == "A3:A9"
   expect found([entries, "A4 5\nB4 =A4"]) == "A4 A5:A9"
 }
+
+test "over whole columns, a lookup leaves out one row of text at most, and a count may leave more" {
+  states = "A2 State\nA3 CO\nA4 NM\nB4 5\nA5 UT"
+  expect found([states, `D9 =MATCH("CO",A:A,0)`]) == "A3:A5"
+  expect found([states, `D9 =COUNTIF(A:A,"CO")`]) == "A4:A5"
+  expect found([states, "B2 7", `D9 =MATCH("CO",A:A,0)`]) == "A2:A5"
+}

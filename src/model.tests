@@ -33,6 +33,10 @@ pub table Call | needs: Needs {
 
 pub type Needs = all | left_edge | top_edge | edge_by_shape | nothing
 
+pub fn Call.is_lookup(self) -> Bool {
+  self is :lookup | :keys | :tall_table | :wide_table | :index | :lookup_table | :results
+}
+
 pub fn Call.needed(self, range: Range) -> Area? {
   whole = range.area()
   left = Area { ..whole, columns: Span { ..whole.columns, last: whole.columns.first } }
@@ -261,9 +265,16 @@ pub fn Model.references(self, at: Address) -> List<(Call, Range)> {
 }
 
 // Whether it's text with no number or formula above it, which a whole column needn't count.
-pub fn Model.is_column_heading(self, cell: Address) -> Bool {
+fn Model.is_column_heading(self, cell: Address) -> Bool {
   above = Area { ..cell.area(), rows: Span { first: 1, last: cell.row } }
   @cells_in(above).all(at => @entries.get(at) == :heading)
+}
+
+// Whether a reference may leave this cell of its range off the map. A lookup may only do that to
+// the first filled row of its columns.
+pub fn Model.may_leave_out(self, call: Call, range: Range, cell: Address) -> Bool {
+  is_in_first_row = @cells_in(range.area()).all(other => other.row >= cell.row)
+  range.rows is none and @is_column_heading(cell) and (is_in_first_row or not call.is_lookup())
 }
 
 // The cells that aren't empty and that this one's value is calculated from.

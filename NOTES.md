@@ -96,7 +96,8 @@ Blocks and arrows
   that one which an overwritten copy would have read stays with the rest of its input.
 - A reference whose copies read nothing but empty cells gets an arrow from an "empty" card, or from
   several if one card would take in a cell that isn't empty.
-- `B:B` has no arrow from the column's heading.
+- `B:B` has no arrow from the column's heading. A lookup over whole columns leaves out their first filled
+  row at most. README.md gives the limits of both.
 - References with the same use between the same two blocks share an arrow.
 - A range isn't a dependence where a formula only asks where it is (ROW, ROWS, CELL and the like), or
   takes its own row of it (`@B:B`).

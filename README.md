@@ -90,6 +90,14 @@ It counts as one reference, and its arrows are labelled "total", other than one 
 - The listing's own order of sheets isn't trusted, so `Jan:Dec!B2` is only traced if both its ends are
   on a `sheets` line. Otherwise the months' cells may look unread, or like final figures.
 - A trace counts every reference in full, so all of a lookup's table feeds it, whichever row it finds.
+- A reference to whole columns may leave out what it takes for headings, on the map and in a trace, with
+  no warning. A figure, or text that has one next to it, is never left out, and nor is any row below it.
+  If the columns have neither, nothing is left out. To keep every row, give the rows, as in `A1:B99`.
+  - A lookup (VLOOKUP, HLOOKUP, XLOOKUP, LOOKUP, MATCH, XMATCH, INDEX or `@`) leaves out only the first
+    filled row of that reference's columns. So a table with no headings can lose its first row, and so
+    can HLOOKUP its keys. Under a title, the headings count as an input.
+  - Any other, such as `COUNTIF(A:A,"CO")`, leaves out all the rows of text above the first figure or
+    text next to one. So does a range that reaches a lookup through another function, such as IF.
 - `--from` starts only from listed cells. So `--from B2:B4` doesn't keep a formula that reads just an
   empty B3, though it would move if B3 were filled.
 - A trace's separate "empty" cards stay apart. If C2 and C4 read an empty B2 and B4, and the copy in C3
@@ -155,7 +163,7 @@ Only tested:
   on their cells (a lookup's keys among them), that no circle through those is missed, that each
   typed cell that's read is in a block, that an "empty" card is empty, and that each range that's
   shown is on the sheet. For a whole column such as `B:B`, text above the column's first figure isn't
-  checked, and may be left off the map.
+  checked, and may be left off the map. For a lookup, that goes for just the first filled row.
 - Against the same model, half of whose workbooks have a `sheets` line: which sheets a run reads, that
   its arrows are totals unless they're circular, and that it gives the same blocks, odd cells, arrows
   and circles as a reference to each sheet.

@@ -205,7 +205,7 @@ fn use_of(link: Link, copies: Area, feeds_back: Bool) -> Use {
   })
 
   if role is :position { return :position }
-  if is_range and role is not :value { return :lookup }
+  if is_range and role.is_lookup { return :lookup }
   if is_running { return :running }
   if is_range { return :total }
   match moving.first() {

@@ -195,11 +195,13 @@ fn input_blocks(book: Workbook, formulas: [Block]) -> List<Block> {
     :formula(pattern) = block.kind else continue
     odd.extend(block.odd_cells)
     pieces = block.pieces(book)
+    looked_up = book.patterns[pattern].looked_up()
     for reference in book.patterns[pattern].references() {
       readings.push(Reading {
         reader: block.area,
         whole: reference.sweep(book.lattice(block.area)),
         parts: pieces.map(piece => reference.sweep(piece)),
+        is_lookup: looked_up.has(reference),
       })
     }
   }

@@ -11,14 +11,14 @@ import ./scope { Scope }
 // lookup picks out one of its cells, so the formula isn't known to depend on any one of them.
 // VLOOKUP and HLOOKUP search one edge of their table, and only pick from the rest. So does a
 // two-argument LOOKUP, whose edge depends on the shape that the table has in each copy.
-pub table Role | is_dependence: Bool {
-  value        | true
-  searched     | true
-  first_column | true
-  first_row    | true
-  longer_edge  | true
-  indexed      | false
-  position     | false
+pub table Role | is_dependence: Bool | is_lookup: Bool {
+  value        | true                | false
+  searched     | true                | true
+  first_column | true                | true
+  first_row    | true                | true
+  longer_edge  | true                | true
+  indexed      | false               | true
+  position     | false               | false
 }
 
 // `run` is the sheets of a run such as Jan:Mar!B2. Its token has the reference on the first of
@@ -426,6 +426,11 @@ pub fn Pattern.reference_count(self) -> Int {
 // A reference that's repeated is returned once.
 pub fn Pattern.references(self) -> List<Reference> {
   Set.of(@operands().map(operand => operand.reference)).keys()
+}
+
+// The references that a lookup takes.
+pub fn Pattern.looked_up(self) -> Set<Reference> {
+  Set.of(@operands().filter(operand => operand.role.is_lookup).map(operand => operand.reference))
 }
 
 pub fn Pattern.untraced(self) -> List<Text> {

@@ -7,7 +7,7 @@ import ./workbook { Workbook }
 
 // What one reference reads, from all the copies in the `reader` area. `whole` counts the copies
 // that were overwritten, so that they don't split an input, and `parts` is what the others read.
-pub data Reading { reader: Area, whole: Lattice, parts: List<Lattice> }
+pub data Reading { reader: Area, whole: Lattice, parts: List<Lattice>, is_lookup: Bool }
 
 // Ranges whose cells make one input, and the area around them.
 data Zone { area: Area, ranges: List<Lattice> }
@@ -107,23 +107,37 @@ fn Reading.is_level(self, direction: Direction) -> Bool {
 }
 
 // B:B takes in the column's heading, which is no input. So start it at the first row where it has a
-// figure, or has text with a figure beside it.
+// figure, or has text with a figure beside it. A lookup finds text as well, so it only leaves out
+// the first row that has anything.
 fn without_headings(book: Workbook, readings: [Reading]) -> List<Reading> {
-  var first_rows = Map<(Int, Int), Int>()
-  for cell, _ in book.cells {
-    if book.is_figure(cell) or book.neighbors(cell, :across).any(beside => book.is_figure(beside)) {
-      edit first_row = first_rows.get_or_insert((cell.sheet, cell.column), cell.row)
-      first_row = min(first_row, cell.row)
-    }
-  }
+  filled_rows = first_rows(book, _ => true)
+  figure_rows = first_rows(book, cell => {
+    book.is_figure(cell) or book.neighbors(cell, :across).any(beside => book.is_figure(beside))
+  })
 
   readings.map(reading => {
     Lattice { sheet, rows, columns } = reading.whole
     if rows.count() < grid.last_row { return reading }
-    starts = List
-      .filled_by(columns.count(), i => columns.span.first + i * columns.step())
-      .filter_map(column => first_rows.get((sheet, column)))
-    span = Span.between(starts.min() else 1, rows.span.last)
+    places = List.filled_by(columns.count(), i => (sheet, columns.span.first + i * columns.step()))
+    var start = places.filter_map(place => figure_rows.get(place)).min() else 1
+    if reading.is_lookup and places.filter_map(place => filled_rows.get(place)).min() is some(top) {
+      start = min(start, top + 1)
+    }
+
+    span = Span.between(start, rows.span.last)
     Reading { ..reading, whole: Lattice { sheet, rows: Series { span }, columns } }
   })
+}
+
+// For each sheet and column, the first row that has a cell which counts.
+fn first_rows(book: Workbook, counts: fn(Address) -> Bool) -> Map<(Int, Int), Int> {
+  var found = Map<(Int, Int), Int>()
+  for cell, _ in book.cells {
+    if counts(cell) {
+      edit first_row = found.get_or_insert((cell.sheet, cell.column), cell.row)
+      first_row = min(first_row, cell.row)
+    }
+  }
+
+  found
 }

@@ -453,3 +453,38 @@ test "so is one that reads the inputs in its own row" {
   ]
   expect outlined(row).contains("! H2 has another formula, instead of {copied}\n")
 }
+
+test "a variable of LET hides a defined name, other than in its own value" {
+  sheet: List<Text> = [
+    "name Tax $B$3\nname Rate $B$2",
+    "B1 50000\nB2 20%",
+    "B3 =LET(tax,B1*B2,MAX(tax,0))",
+    "D5 =LET(rate,Rate/2,B1*rate)",
+  ]
+  expect outlined(sheet) == """
+    8 references in 2 formulas: 6 blocks, 0 odd cells, 0 circular references
+
+    B1: input, 1 typed value
+      50000
+
+    B2: input, 1 typed value
+      20%
+
+    B3: final figure, 1 formula
+      =LET(tax,B1*B2,MAX(tax,0))
+      one cell: B1
+      one cell: B2
+      unknown cells: TAX (B3)
+
+    D5: final figure, 1 formula
+      =LET(rate,Rate/2,B1*rate)
+      one cell: B2
+      one cell: B1
+      unknown cells: RATE (D5)
+
+    TAX (B3): not in the listing, can't be traced
+
+    RATE (D5): not in the listing, can't be traced
+
+    """
+}

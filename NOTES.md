@@ -42,6 +42,8 @@ Reading
 - A cell that's listed twice is refused. So is a formula with an unclosed bracket or quote, a final
   operator, a stray character or an intersection (`B:B 1:1`). Its grammar isn't otherwise checked.
 - A defined name counts as its cells, so `Rate` matches `$B$1`, and `First:Last` is the range between.
+- A variable of LET or LAMBDA hides a defined name of the same spelling, in any case, and counts as an
+  undefined name. It does so only inside that function's brackets, and not before or in its own value.
 - An undefined name, `#REF!`, INDIRECT, OFFSET, a table's column, a run with an end that isn't on the
   `sheets` line and a range with a calculated end (`A1:INDEX(A:A,9)`) each get an arrow from a "can't be
   traced" card. The card for such a `Jan:Dec!B2` is named after the sheets, and the address moves with

@@ -102,8 +102,8 @@ It counts as one reference, and its arrows are labelled "total", other than one 
   empty B3, though it would move if B3 were filled.
 - A trace's separate "empty" cards stay apart. If C2 and C4 read an empty B2 and B4, and the copy in C3
   isn't traced, there are two cards where the whole map has one.
-- LET's variables show as undefined names. SUMIF's ranges count as they're written, even where a
-  spreadsheet would stretch one to match the other.
+- The variables of LET and LAMBDA show as undefined names, even if they're spelled like defined ones.
+- SUMIF's ranges count as they're written, even where a spreadsheet would stretch one to match the other.
 - If a cell lies between copies of one formula in its row and of another in its column, the line that
   runs through is the one whose formula is in fewer of the four corners that those copies mark out.
   Where that doesn't settle it, the callout's formula is a guess, so check it before you restore it:
@@ -176,6 +176,7 @@ Only tested:
   a grid stays whole, and that a cell changed inside it is called out with that line's formula.
   And that a formula among copies is excused as a subtotal just when it reads more of its line than a
   copy there would.
+- On randomly nested LETs and LAMBDAs: which words are variables, and which are defined names.
 - On random sheets: which empty lines a block reaches across, that spacing out a whole sheet changes
   nothing in its map but addresses, and that editing a balance doesn't hide its final figure.
 - On random maps: that everything is drawn, that each arrow joins its own cards, that no card or

@@ -6,6 +6,7 @@ import ./grid { Address, Area, Span }
 import ./notation { digits, is_word_char }
 import ./reference { Reference }
 import ./scope { Scope }
+import ./variables { Variables }
 
 // What a formula does with a reference. ROWS and OFFSET only use its position, and INDEX or a
 // lookup picks out one of its cells, so the formula isn't known to depend on any one of them.
@@ -104,6 +105,7 @@ pub fn parse(source: Str, edit names: Scope, home: Address) -> Pattern {
   tight = close_up(source)
   var input = scan.new(tight), tokens = List<Token>()
   var calls = List<Text>()  // The token before each bracket that's open.
+  var bound = Variables()
   while input.skip_to_token() is not none {
     if notation.read_reference(edit input, edit names, home) is some(reference) {
       if tokens.last() is some(:untraced(sheets)) and sheets.ends_with("!") {
@@ -129,9 +131,13 @@ pub fn parse(source: Str, edit names: Scope, home: Address) -> Pattern {
       else => {}
     }
 
+    if token is :plain(symbol) { bound.follow(symbol, calls.last() else "") }
+
     // A name is looked up as it's written, since some letters don't come back from upper case.
+    written = input.text_since(start).trim_end()
     is_name = token is :untraced(_) and input.peek() != '('
-    if is_name and names.lookup(input.text_since(start).trim_end()) is some(reference) {
+    is_variable = is_name and bound.take_name(written, input.peek())
+    if is_name and not is_variable and names.lookup(written) is some(reference) {
       add_operand(edit tokens, Operand { reference, role: role_within(calls.last() else "") })
     } else {
       tokens.push(token)

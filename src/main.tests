@@ -674,3 +674,26 @@ test "a lookup over whole columns keeps the rows of text under their headings" w
       .contains("  lookup: Code … Account (Codes!A2:B4)\n")
   })
 }
+
+test "another workbook's cell can't be traced, unless the listing has its sheet" with scenarios {
+  expect_outline(
+    "--to B1",
+    "A1 5\nB1 =A1+[Prior.xlsx]Return!B2\n",
+    """
+      2 references in 1 formula: 3 blocks, 0 odd cells, 0 circular references
+      Traced to B1
+      May be incomplete: 1 formula can't be traced
+
+      A1: input, 1 typed value
+        5
+
+      B1: final figure, 1 formula
+        =A1+[Prior.xlsx]Return!B2
+        one cell: A1
+        unknown cells: [PRIOR.XLSX]RETURN! (B1)
+
+      [PRIOR.XLSX]RETURN! (B1): not in the listing, can't be traced
+
+      """,
+  )
+}

@@ -61,7 +61,14 @@ pub type Term =
   | unknown
   | elsewhere(Text, Range)
 
-const untraced_sheets: List<Text> = ["Jan:Dec!", "Q1:Q4!", "'Jan 26:Dec 26'!", "#REF!"]
+const untraced_sheets: List<Text> = [
+  "Jan:Dec!",
+  "Q1:Q4!",
+  "'Jan 26:Dec 26'!",
+  "#REF!",
+  "[Prior.xlsx]Tab!",
+  `'C:\Tax\[25 (2).xlsx]Q1'!`,
+]
 
 pub fn Term.is_untraced(self) -> Bool { self is :unknown | :elsewhere(_, _) }
 

@@ -48,6 +48,9 @@ Reading
   `sheets` line and a range with a calculated end (`A1:INDEX(A:A,9)`) each get an arrow from a "can't be
   traced" card. The card for such a `Jan:Dec!B2` is named after the sheets, and the address moves with
   each copy like any other.
+- A sheet with `[…]` in its name is another workbook's. Unless the listing starts it or has cells on it,
+  a reference to it is treated like such a run, even through a defined name. Its card has the prefix as
+  it's first written, in capitals, and it doesn't give the other cards' places a sheet.
 - `-o` is refused if it names the listing's file. If the listing comes from standard input or a pipe,
   its source isn't known, so `-o` only replaces an empty file, an SVG or an earlier outline. An outline
   is known by a first line that's a summary to the letter. The file is judged once the listing is read.

@@ -89,6 +89,9 @@ It counts as one reference, and its arrows are labelled "total", other than one 
   today's values never take.
 - The listing's own order of sheets isn't trusted, so `Jan:Dec!B2` is only traced if both its ends are
   on a `sheets` line. Otherwise the months' cells may look unread, or like final figures.
+- Nothing is known of another workbook, so `[Prior.xlsx]Return!B2` gets a "can't be traced" card, and
+  makes a trace say "May be incomplete". To have it followed, start its sheet with `[[Prior.xlsx]Return]`,
+  or list a cell as `'[Prior.xlsx]Return'!B2 500`. That sheet's other cells then count as empty.
 - A trace counts every reference in full, so all of a lookup's table feeds it, whichever row it finds.
 - A reference to whole columns may leave out what it takes for headings, on the map and in a trace, with
   no warning. A figure, or text that has one next to it, is never left out, and nor is any row below it.

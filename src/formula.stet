@@ -396,6 +396,22 @@ fn skip_square_brackets(edit input: Scanner) {
   }
 }
 
+// Nothing is known of another workbook's cells unless their sheet is listed. So a reference to
+// them gets the tokens of a run that can't be traced.
+pub fn Pattern.without_unknown_sheets(self, names: Scope) -> Pattern {
+  var tokens = List<Token>()
+  for token in @tokens {
+    if token is :operand(Operand { reference, run: none, .. })
+        and names.unknown_title(reference.sheet) is some(title) {
+      tokens.append([:untraced(title), :address(reference)])
+    } else {
+      tokens.push(token)
+    }
+  }
+
+  Pattern { tokens }
+}
+
 // A run gives one for each of its sheets, in their order.
 pub fn Pattern.operands(self) -> List<Operand> {
   claim every operand: Operand { result.has(operand) == @mentions(:operand(operand)) }

@@ -62,7 +62,9 @@ pub fn parse(listing: [u8]) -> Workbook {
     fail BadLine { line_number: index + 1, message: "this line leaves out the sheet {name}" }
   }
 
-  var book = Workbook(reader.names, reader.patterns, reader.cells)
+  // A sheet may be listed after the formulas that read it, so this has to come last.
+  patterns = reader.patterns.map(pattern => pattern.without_unknown_sheets(reader.names))
+  var book = Workbook(reader.names, patterns, reader.cells)
   count_stand_ins(edit book)
   book
 }

@@ -18,9 +18,10 @@ pub fn read_reference(edit input: Scanner, edit names: Scope, home: Address) -> 
   sheet_name = read_sheet_prefix(edit ahead)
   if sheet_name is none and starts_run_of_sheets(input) { return none }
 
+  prefix = ahead.text_since(input.offset())
   (first, last) = try read_corners(edit ahead, sheet_name)
   input = ahead
-  sheet = if sheet_name is some(name) { names.sheet_number(name) } else { home.sheet }
+  sheet = if sheet_name is some(name) { names.referred_sheet(name, prefix) } else { home.sheet }
   reference_between(first, last, sheet, home)
 }
 

@@ -505,8 +505,8 @@ test "another workbook's sheet that isn't listed is like a run that can't be tra
   expect outlined([readers.replace("~", prefix)]) == expected
 
   // It's the same by a defined name, or by one for each end.
-  names = "name Costs {prefix}$B$1:$B$3\nname Top {prefix}$B$1\nname End {prefix}$B$3"
-  written = each("Costs", "Top:End")
+  names = "name Costs {prefix}$B$1:$B$3\nname First {prefix}$B$1\nname Last {prefix}$B$3"
+  written = each("Costs", "First:Last")
   expect outlined([readers.replace("~$B$1:$B$3", written).replace("~", prefix), names])
     == expected.replace("SUM({prefix}$B$1:$B$3)", "SUM({written})")
 }

@@ -9,6 +9,8 @@ pub type Scope {
   listed_sheets: Set<Int> = Set(),
   // How many sheets the `sheets` line names. They have the first numbers, in its order.
   ordered_count: Int = 0,
+  // The sheets of other workbooks that haven't been listed, each with the title of its card.
+  unknown_sheets: Map<Int, Text> = Map(),
   defined_names: Map<Text, Reference> = Map(),
 }
 
@@ -41,6 +43,24 @@ pub fn Scope.sheet_number(edit self, name: Str) -> Int {
   @sheet_names.size - 1
 }
 
+// The number of a reference's sheet. `prefix` is how it's written, as in `[Prior.xlsx]Return!`.
+pub fn Scope.referred_sheet(edit self, name: Str, prefix: Str) -> Int {
+  sheet = @sheet_number(name)
+  if name.has(']') and not @listed_sheets.has(sheet) and not @unknown_sheets.has(sheet) {
+    @unknown_sheets[sheet] = unicode.upper(prefix)
+  }
+
+  sheet
+}
+
+// None unless it's another workbook's sheet, and the listing so far doesn't have it.
+pub fn Scope.unknown_title(self, sheet: Int) -> Text? { copy @unknown_sheets.get(sheet) }
+
+// Whether a card could be on more than one sheet.
+pub fn Scope.has_several_sheets(self) -> Bool {
+  @ordered_count > 1 or @sheet_names.size - @unknown_sheets.size > 1
+}
+
 // The sheets from one end of a run to the other. Returns none unless both are on the `sheets` line.
 pub fn Scope.run_between(self, one_end: Str, other_end: Str) -> Span? {
   a = try @sheet_numbers.get(sheet_key(one_end))
@@ -54,6 +74,7 @@ pub fn Scope.listed_sheet(edit self, name: Str) -> Int {
   sheet = @sheet_number(name)
   if sheet < @ordered_count and not @listed_sheets.has(sheet) { @sheet_names[sheet] = name }
   @listed_sheets.add(sheet)
+  _ = @unknown_sheets.swap_remove(sheet)
   sheet
 }
 

@@ -156,5 +156,5 @@ pub fn Workbook.addresses(self, direction: Direction) -> List<Address> {
 
 // An area as people write it. The sheet is left out if there's only one.
 pub fn Workbook.locate(self, area: Area) -> Text {
-  if @names.sheet_names.size == 1 { area.a1() } else { @names.sheet_prefix(area.sheet) + area.a1() }
+  if @names.has_several_sheets() { @names.sheet_prefix(area.sheet) + area.a1() } else { area.a1() }
 }

@@ -526,3 +526,23 @@ test "copies match, whether or not another workbook's sheet is quoted" {
   expect outlined(["B1 =[Prior.xlsx]Return!B1\nB2 ='[prior.xlsx]return'!B2"])
     .contains("B1:B2: final figure, 2 copies\n")
 }
+
+test "an empty cell doesn't take a distant heading" {
+  expect outlined(["A1 Name\nB1 Hours\nC1 Total pay\nA2 Ann\nB2 3\nC2 =B2*2\nA4 =Z1*2"]) == """
+    2 references in 2 formulas: 4 blocks, 0 odd cells, 0 circular references
+
+    Ann · Hours (B2): input, 1 typed value
+      3
+
+    Ann · Total pay (C2): final figure, 1 formula
+      =B2*2
+      one cell: Ann · Hours (B2)
+
+    Ann (A4): final figure, 1 formula
+      =Z1*2
+      one cell: Z1
+
+    Z1: not in the listing, empty
+
+    """
+}

@@ -1,3 +1,4 @@
+import random
 import ./helpers { area, fill }
 import ./listing
 
@@ -53,3 +54,23 @@ test "a title is across a spacer from a double-spaced grid's headings, but not a
   expect named("B5:C7", [top, fill("B5:C5", "1"), fill("B7:C7", "1")]) == "Vans|Cost … Tax"
   expect named("B5:C6", [top, fill("B5:C6", "1")]) == "Cost … Tax|"
 }
+
+test "a heading reaches a cell, filled or not, unless three empty lines are between" (seed: u64) {
+  var rng = random.new(seed)
+  direction = each(Direction.all)
+  heading = Address { sheet: 0, row: 2, column: 2 }
+  distance = 1 + rng.below(12)
+  cell = heading.step(direction, distance)
+
+  // Numbers off to the side keep some of the lines from being empty.
+  used = List.filled_by(15, at => at + 1).filter(_ => rng.below(3) == 0)
+  numbers = used.map(at => "{heading.step(direction, at).step(direction.sideways(), 5).a1()} 1")
+  is_divided = any start in 1..distance - 2 {
+    every at in start..start + 3 { not used.has(at) }
+  }
+
+  sheet: List<Text> = ["B2 Tax", each("", "{cell.a1()} 1")]
+  expect named(cell.a1(), sheet + numbers) == if is_divided { "|" } else { "Tax|" }
+}
+
+expect named("B3:Z4", ["A1 Vans\nB2 Cost\nC2 Tax"]) == "Vans|Cost"

@@ -114,7 +114,8 @@ Blocks and arrows
 
 The picture
 - A column is named by the nearest text or year above it, and a row or a cell by the text to its left.
-  A heading doesn't reach across three empty rows or columns. A block with none shows its address.
+  A heading doesn't reach across three empty rows or columns, even to an empty cell. A block with none
+  shows its address.
 - A whole number from 1900 to 2100 is a year heading if the cell above it is empty, or if it has
   text above it and another such number beside it. A spacer above it counts as an empty cell if the
   figures below it are single-spaced.

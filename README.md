@@ -181,7 +181,8 @@ Only tested:
   copy there would.
 - On randomly nested LETs and LAMBDAs: which words are variables, and which are defined names.
 - On random sheets: which empty lines a block reaches across, that spacing out a whole sheet changes
-  nothing in its map but addresses, and that editing a balance doesn't hide its final figure.
+  nothing in its map but addresses, that editing a balance doesn't hide its final figure, and how far a
+  heading reaches.
 - On random maps: that everything is drawn, that each arrow joins its own cards, that no card or
   arrow crosses a card, and that each number typed in a block is called out.
 - With awkward and random text in sheet names, defined names, cells, formulas and the title: that the

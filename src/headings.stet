@@ -10,8 +10,14 @@ const dividing_gap = 3
 // `detail` says what the area runs over, such as "Jan … Dec". Either may be empty.
 pub data Name { title: Text, detail: Text = "" }
 
-// The headings for one direction, and the first row or column of each section, with its sheet.
-data Axis { direction: Direction, headings: CellIndex, section_starts: List<(Int, Int)> }
+// The headings for one direction, the rows or columns that aren't empty, and the first of those in
+// each section. Each row or column comes with its sheet.
+data Axis {
+  direction: Direction,
+  headings: CellIndex,
+  used: Set<(Int, Int)>,
+  section_starts: List<(Int, Int)>,
+}
 
 pub type Headings { book: read Workbook, above: Axis, left: Axis }
 
@@ -25,9 +31,12 @@ fn Axis.of(book: Workbook, direction: Direction) -> Axis {
     cell => is_label(book, cell) or (direction is :down and book.is_year_heading(cell))
   )
   used = Set.of(cells.map(cell => (cell.sheet, cell.along(direction))))
-  starts = used.keys()
-    .filter(((sheet, at)) => every gap in 1..=dividing_gap { not used.has((sheet, at - gap)) })
-  Axis { direction, headings: CellIndex(headings, direction), section_starts: starts.sorted() }
+  section_starts = used.keys().filter(((sheet, at)) => follows_gap(used, sheet, at)).sorted()
+  Axis { direction, headings: CellIndex(headings, direction), used, section_starts }
+}
+
+fn follows_gap(used: Set<(Int, Int)>, sheet: Int, at: Int) -> Bool {
+  every gap in 1..=dividing_gap { not used.has((sheet, at - gap)) }
 }
 
 // Text such as "n/a" or "-" stands in for a figure, and names nothing.
@@ -38,7 +47,12 @@ fn is_label(book: Workbook, cell: Address) -> Bool {
     and not text.equals_no_case_ascii("n/a")
 }
 
+// An empty row or column starts no section, however far it is from the last one.
 fn Axis.heading(self, cell: Address) -> Address? {
+  if follows_gap(@used, cell.sheet, cell.along(@direction)) { none } else { @last_in_section(cell) }
+}
+
+fn Axis.last_in_section(self, cell: Address) -> Address? {
   heading = try @headings.nearest_before(cell)
   if @section(heading) == @section(cell) { heading } else { none }
 }
@@ -107,7 +121,7 @@ fn Headings.cell_title(self, cell: Address, row_label: Str, column_heading: Str)
 // A title that has the row above a grid's column headings to itself.
 fn Headings.banner(self, area: Area) -> Text? {
   over_first = @next_to(area, try @above.heading(area.first()), :down, -1)
-  title = try @left.heading(over_first.step(:across, area.columns.count()))
+  title = try @left.last_in_section(over_first.step(:across, area.columns.count()))
   (before, after) = (@next_to(area, title, :across, -1), @next_to(area, title, :across, 1))
   is_alone = title.column <= over_first.column and not is_label(@book, before)
   if is_alone and not @book.is_figure(after) { @book.source(title) } else { none }

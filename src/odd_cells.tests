@@ -383,3 +383,22 @@ test "the last copy of a schedule may be edited, but a total below it is no edit
   expect odd(sheet + ["B9 =A9-SUM(B$2:B8)+1"]) == "B9"
   expect odd(sheet + [each("B9 =SUM(B3:B8)", "B9 =SUBTOTAL(9,B2:B8)")]) == ""
 }
+
+test "a line of subtotals keeps a typed cell, though each line that it crosses has its own formula" {
+  direction = each(Direction.all)
+  board = Stripes {
+    direction,
+    pitch: each(1, 2),
+    length: 7,
+    formulas: ["=#+1", "=^/2", "=^/3", "=^/4"],
+  }
+
+  var changes = Map<Address, Text>()
+  for line in 0..4 {
+    changes[board.cell(line, 3)] = "=SUM({board.cell(line, 0).a1()}:{board.cell(line, 2).a1()})"
+  }
+
+  typed = board.cell(each(1, 2), 3)
+  subtotal = replace(edit changes.get_or_insert(typed, ""), "999")
+  expect replaced(board.book(changes)) == ["{typed.a1()} {subtotal}"]
+}

@@ -109,6 +109,7 @@ It counts as one reference, and its arrows are labelled "total", other than one 
 - SUMIF's ranges count as they're written, even where a spreadsheet would stretch one to match the other.
 - If a cell lies between copies of one formula in its row and of another in its column, the line that
   runs through is the one whose formula is in fewer of the four corners that those copies mark out.
+  Failing that, it's the one that also cuts through the copies on either side, as a row of subtotals does.
   Where that doesn't settle it, the callout's formula is a guess, so check it before you restore it:
   - With a tie, as where two such lines cross, the cell goes to its column.
   - A cell at the very end of such a line isn't between its copies, so it goes to the copies around it.

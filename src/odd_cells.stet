@@ -219,7 +219,7 @@ fn Gap.won_back(self, book: Workbook, interrupted: Interruptions) -> List<Addres
     else return []
 
   // Two like edits may be on either side of a line that has none of those copies.
-  if cells.all(cell => beaten.count_level_with(book, cell, beaten.pattern) == 0) { return [] }
+  if not cells.any(cell => beaten.patterns_level_with(book, cell).has(beaten.pattern)) { return [] }
 
   // A cell that would divide the line is only taken from a crossing line that has called it odd.
   if @is_divided(book) and not cells.all(cell => interrupted.has((cell, sideways))) { return [] }
@@ -237,22 +237,28 @@ fn Gap.won_back(self, book: Workbook, interrupted: Interruptions) -> List<Addres
   won
 }
 
-// Where two gaps cross, their copies mark out a rectangle. The formula in its corners is the one
-// that's run through, unless this gap's copies are so few that they pass for edits of it.
+// Whether this line runs through the other's copies, and is too long to pass for edits of them.
 fn Gap.runs_through(self, book: Workbook, other: Gap) -> Bool {
-  [own_corners, other_corners] = [@pattern, other.pattern].map(pattern => {
-    @bounds().sum(cell => other.count_level_with(book, cell, pattern))
-  }) else panic("there are two patterns")
-
   length = @stretch.usage(@pattern).copies + @lattice(book).count()
-  other_corners > own_corners and not @stretch.is_rare(length, other.pattern)
+  @signs_of_crossing(book, other) > other.signs_of_crossing(book, self)
+    and not @stretch.is_rare(length, other.pattern)
 }
 
-// How many cells have the pattern, of the two in this cell's line that are level with the bounds.
-fn Gap.count_level_with(self, book: Workbook, cell: Address, pattern: Int) -> Int {
+// The copies around two gaps that cross mark out a rectangle. This counts its corners that have the
+// other's formula, and then this gap's bounds that lie between two copies of some other formula.
+fn Gap.signs_of_crossing(self, book: Workbook, other: Gap) -> (Int, Int) {
+  sides = @bounds().map(bound => other.patterns_level_with(book, bound))
+  (
+    sides.sum(side => side.count(corner => corner == other.pattern)),
+    sides.count(side => side[0] == side[1] and side[0] is some(pattern) and pattern != @pattern),
+  )
+}
+
+// Those of the two cells in this cell's line that are level with the bounds.
+fn Gap.patterns_level_with(self, book: Workbook, cell: Address) -> List<Int?> {
   direction = @stretch.direction
-  @bounds().count(bound => {
-    book.pattern_at(cell.step(direction, bound.along(direction) - cell.along(direction))) == pattern
+  @bounds().map(bound => {
+    book.pattern_at(cell.step(direction, bound.along(direction) - cell.along(direction)))
   })
 }
 

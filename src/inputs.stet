@@ -106,18 +106,22 @@ fn Reading.is_level(self, direction: Direction) -> Bool {
   @reader.first().along(direction) == @whole.area().first().along(direction)
 }
 
+fn Reading.has_whole_columns(self) -> Bool { @whole.rows.count() >= grid.last_row }
+
 // B:B takes in the column's heading, which is no input. So start it at the first row where it has a
 // figure, or has text with a figure beside it. A lookup finds text as well, so it only leaves out
 // the first row that has anything.
 fn without_headings(book: Workbook, readings: [Reading]) -> List<Reading> {
+  if not readings.any(Reading.has_whole_columns) { return readings }
+
   filled_rows = first_rows(book, _ => true)
   figure_rows = first_rows(book, cell => {
     book.is_figure(cell) or book.neighbors(cell, :across).any(beside => book.is_figure(beside))
   })
 
   readings.map(reading => {
+    if not reading.has_whole_columns() { return reading }
     Lattice { sheet, rows, columns } = reading.whole
-    if rows.count() < grid.last_row { return reading }
     places = List.filled_by(columns.count(), i => (sheet, columns.span.first + i * columns.step()))
     var start = places.filter_map(place => figure_rows.get(place)).min() else 1
     if reading.is_lookup and places.filter_map(place => filled_rows.get(place)).min() is some(top) {

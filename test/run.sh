@@ -33,6 +33,8 @@ cat listing | expect_exit 2 "$PROGRAM" -o listing
 sort -r listing | expect_exit 2 "$PROGRAM" -o listing
 sort -r listing | expect_exit 2 "$PROGRAM" /dev/stdin -o listing
 cmp listing original
+(sleep 1; cat listing) | tee saved | expect_exit 2 "$PROGRAM" -o saved
+cmp saved original
 
 expect_exit 2 "$PROGRAM" missing
 expect_text err 'no such file or folder'
@@ -108,3 +110,17 @@ expect_text out 'Year!B2:B20001 reads Dec!B2:B20001: total'
 expect_text out 'instead of =SUM(Jan:Dec!B$2:B777)'
 expect_exit 0 timeout 60 "$PROGRAM" months --text --from 'Jun!B20000'
 expect_text out 'traced: 2 of 20,000 cells, in B20000:B20001'
+
+# A long column runs through another formula's copies, beside a schedule that reads all its own rows.
+awk 'BEGIN {
+  for (row = 2; row <= 100001; row++) {
+    print "B" row, "=$A" row "*B$1"
+    print "C" row, (row == 3 ? "999" : "=B" row "*0.1")
+    print "D" row, "=$A" row "*D$1"
+    print "F" row, "=($F$1-SUM(F$1:F" (row - 1) "))*" (row == 777 ? "0.25" : "0.2")
+  }
+}' > crossing
+expect_exit 0 timeout 60 "$PROGRAM" crossing --text
+expect_text out '2 odd cells'
+expect_text out 'C3 is typed: 999, instead of =B3*0.1'
+expect_text out 'F777 has another formula'

@@ -1,9 +1,10 @@
 # Notes
 
 ## Open questions
-- Every arrow for a run of sheets is to be labelled "total", but rule 4 has cells that depend on
-  themselves called circular. So where a run closes a circle, as `=SUM(Jan:Year!B2)` does in Year!B2,
-  that one arrow is labelled "circular", and the others "total". Is that what's wanted?
+- A formula isn't a subtotal if a copy there would read all that it reads of its line, but real subtotals
+  are excused. Among copies that read a running range, such as `=($D$1-SUM(B$2:B2))*0.2`, `=SUM(B3:B6)`
+  in B7 is both. It's called out between the copies, since the later ones would count it in, and is
+  excused past their end. Is that what's wanted?
 
 ## Rules that must always hold
 1. Two cells are shown as copies only if copying one's formula onto the other gives the other's
@@ -64,8 +65,9 @@ The `sheets` line and runs
 - A run's ends may be quoted separately, as in `'Elm St':'Oak St'!B2`.
 - `Mar:Jan!B2` matches `Jan:Mar!B2`, and a callout has the ends in the line's order. `Jan:Jan!B2` is a
   run too, and doesn't match `Jan!B2`.
-- A run is a total whatever takes it, and even if it stretches. It's a dependence just where a
-  reference to one sheet would be, so `SHEETS(Jan:Dec!A1)` makes no circle.
+- A run is a total whatever takes it, and even if it stretches, but its arrow that closes a circle is
+  "circular". It's a dependence just where a reference to one sheet would be, so `SHEETS(Jan:Dec!A1)`
+  makes no circle.
 
 Spacing
 - Where three or more rows that aren't empty follow each other with one row between each pair, and

@@ -116,6 +116,8 @@ It counts as one reference, and its arrows are labelled "total", other than one 
   - So do the cells of a line that's at most half as long as the other formula's part of that same row or
     column. They're all taken for edits.
   - A cell that has the other formula joins those copies, and isn't called out.
+- An edited formula passes for a subtotal, and isn't called out, if it reads two or more cells of its own
+  line and a copy there wouldn't read them all.
 - Typed cells that are clustered in a grid's corner, or in a very small grid, may be missed. So may a
   zero in a corner.
 
@@ -189,8 +191,9 @@ Only tested:
 - With awkward and random text in sheet names, defined names, cells, formulas and the title: that the
   SVG is well formed, gains no markup, and cuts each line off at the edge of its card.
 - By examples: how far a rectangle reaches (and so which cells are odd), the kind of each arrow, the
-  names, the outline, saving, reading a place and marking its cards, refusing a `sheets` line and
-  spelling a run. The first three are rules of thumb, which NOTES.md gives.
+  names, the outline, saving, reading a place and marking its cards, refusing a `sheets` line, whether
+  another workbook's sheet is listed, and spelling a run. The first three are rules of thumb, which
+  NOTES.md gives.
 
 Four full columns (4 million cells) took about 10 s and 1.1 GB, or 6 s and 600 MB with every other
 row empty, and 20,000 unrelated formulas 2 s. A circle through 600,000 cells took 3 s and 350 MB. Time

@@ -1,11 +1,5 @@
 # Notes
 
-## Open questions
-- A formula isn't a subtotal if a copy there would read all that it reads of its line, but real subtotals
-  are excused. Among copies that read a running range, such as `=($D$1-SUM(B$2:B2))*0.2`, `=SUM(B3:B6)`
-  in B7 is both. It's called out between the copies, since the later ones would count it in, and is
-  excused past their end. Is that what's wanted?
-
 ## Rules that must always hold
 1. Two cells are shown as copies only if copying one's formula onto the other gives the other's
    formula, allowing for relative and fixed references.
@@ -13,11 +7,11 @@
 3. Every reference is an arrow or a loop on its block, and no arrow is made up, however the sheet is
    spaced. A trace has just those by which a traced cell reads a traced cell, and with `--to` alone,
    those from "empty" and "can't be traced" cards.
-4. My running balance is never called circular unless actual cells depend on themselves, and cells
-   that are known to are always called circular. That includes a circle through the cells that a
-   lookup searches: VLOOKUP's first column, HLOOKUP's first row, and the keys of MATCH, XLOOKUP and
-   LOOKUP. A two-argument LOOKUP's keys are its table's first row if the table is wider than it's tall,
-   or else its first column.
+4. Nothing, not even my running balance, is called circular unless actual cells depend on themselves,
+   and in a trace those have to be traced cells. Cells that are known to depend on themselves are always
+   called circular. That includes a circle through the cells that a lookup searches: VLOOKUP's first
+   column, HLOOKUP's first row, and the keys of MATCH, XLOOKUP and LOOKUP. A two-argument LOOKUP's keys
+   are its table's first row if the table is wider than it's tall, or else its first column.
 5. A number or a dash typed inside a block's rectangle is called out, and never counted as a copy.
    An empty spacer is never called out.
 6. The picture can be read: no card hides another, no arrow runs through a card, and nothing in my
@@ -27,9 +21,8 @@
    other.
 9. In a trace, every odd cell and every circle is either called out or counted as left out. That's the
    only exception to rules 4 and 5.
-10. Nothing in a trace is called circular unless traced cells depend on themselves.
-11. A run of sheets reads every sheet from one end to the other on my `sheets` line, and no other sheet.
-12. Without a `sheets` line, no order of sheets is guessed, so no run is traced.
+10. A run of sheets reads every sheet from one end to the other on my `sheets` line, and no other sheet.
+    Without that line, no order of sheets is guessed, so no run is traced.
 
 ## Other rules
 Reading
@@ -90,6 +83,8 @@ Odd cells
   than half as many as the copies. An odd formula also has a card of its own.
 - A subtotal reads two or more cells of its own line. It isn't one if a copy there would read them all,
   except that past a block's end, a formula that takes a range of its line and nothing else is a total.
+  So among copies of `=($D$1-SUM(B$2:B2))*0.2`, `=SUM(B3:B6)` in B7 is called out if it's between them,
+  and excused if it's past their end.
 - Where a row or a column of one formula runs through copies of another, a typed or edited cell between
   its own copies belongs to it, and those copies aren't odd. If the crossing line would have called out
   any of them, that outranks the exceptions above. README.md says what happens where it doesn't settle it.

@@ -55,7 +55,7 @@ pub fn Trace.of(map: FormulaMap, ends: Ends) -> Trace {
     arrow.use is :unknown or is_true(arrow, map.book, result.parts)
   }
 
-  // 10
+  // 4
   claim every circle in result.circles { circle.is_real(map.book) }
   claim every arrow in result.arrows {
     if arrow.use is :circular { closes_a_circle(arrow, map.book, result.parts) }

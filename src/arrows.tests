@@ -1,15 +1,8 @@
-import ./helpers { fill }
-import ./listing
+import ./helpers { fill, map_of, spelled_arrows }
 
 fn drawn(lines: [Text]) -> List<Text> {
-  map = FormulaMap.of(listing.parse(lines.join("\n")))
-  places = map.blocks.map(block => match block.kind {
-    :untraced(name) => copy name
-    :empty => "empty {block.area.a1()}"
-    :input | :formula(_) => block.area.a1()
-  })
-
-  map.arrows.map(arrow => "{places[arrow.source]} > {places[arrow.reader]}: {arrow.use.label}")
+  map = map_of(lines.join("\n"))
+  spelled_arrows(map.blocks, map.arrows)
 }
 
 test "row-by-row use, a fixed rate and a total" {

@@ -1,10 +1,9 @@
 import random
 import ./grid { Area, Direction }
-import ./helpers { area, fill }
-import ./listing
+import ./helpers { area, fill, map_of }
 
 fn stage_of(cells: Str, lines: [Text]) -> Stage {
-  map = FormulaMap.of(listing.parse(lines.join("\n")))
+  map = map_of(lines.join("\n"))
   index = map.blocks.find_where(block => block.area == area(cells)) else panic("no such block")
   of_blocks(map)[index].stage
 }

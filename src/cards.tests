@@ -1,11 +1,9 @@
-import ./formula_map { FormulaMap }
-import ./helpers { fill }
-import ./listing
+import ./helpers { fill, map_of }
 
 // The card of a column of 70 copies, with a number typed over each of these rows.
 fn card_with_typed(rows: [Int]) -> Text {
   lines = List.filled_by(70, i => fill("B{i + 1}", if rows.has(i + 1) { "12.50" } else { "=A#*2" }))
-  map = FormulaMap.of(listing.parse(lines.join("")))
+  map = map_of(lines.join(""))
   draw(map.blocks[0], captions.of_blocks(map)[0]).parts[0].text()
 }
 

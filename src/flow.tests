@@ -1,8 +1,7 @@
 import random
 import ./helpers { area, fill }
 import ./listing
-import ./model { Model }
-import ./spelling
+import ./samples { random_map }
 
 fn in_words(cells: Set<Address>) -> Text { cells.keys().map(cell => cell.a1()).sorted().join(" ") }
 
@@ -35,8 +34,8 @@ test "an empty cell in a place feeds nothing" {
 }
 
 test "either way, it finds just the cells that a plain search does" (seed: u64) {
-  sample = Model.random(seed)
-  flow = Flow(listing.parse(spelling.listing_of(sample, seed)))
+  (sample, map) = random_map(seed)
+  flow = Flow(map.book)
   var rng = random.stream(seed, 2)
   for _ in 0..3 {
     place = sample.random_place(edit rng)

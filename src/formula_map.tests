@@ -1,22 +1,9 @@
 // Checks the rules in NOTES.md a cell at a time, on random workbooks.
 import random
 import ./grid { Address, Direction }
-import ./helpers { area }
-import ./listing
+import ./helpers { area, block_of }
 import ./model { Call, Ends, Model, Part, Range, Term }
-import ./spelling
-
-fn random_map(seed: u64) -> (Model, FormulaMap) {
-  sample = Model.random(seed)
-  map = FormulaMap.of(listing.parse(spelling.listing_of(sample, seed)))
-  (sample, map)
-}
-
-// The block that a cell is merged into, or else the one that it interrupts.
-fn FormulaMap.home(self, cell: Address) -> Int? {
-  @blocks.find_where(block => block.cells.has(cell))
-    else @blocks.find_where(block => block.odd_cells.has(cell))
-}
+import ./samples { map_of_model, random_map }
 
 test "every cell and reference is read as it was meant, however it's spelled" (seed: u64) {
   (sample, map) = random_map(seed)
@@ -83,7 +70,7 @@ test "every reference has its arrows, and no arrow is made up" (seed: u64) {
   (sample, map) = random_map(seed)
   var expected = Set<(Int, Int)>()
   for cell in sample.formulas() {
-    reader = map.home(cell) else panic("a formula has no block")
+    reader = block_of(map, cell) else panic("a formula has no block")
     expect map.arrows.any(arrow => arrow.reader == reader and arrow.use is :unknown)
       == sample.terms(cell).any(term => term.is_untraced())
 
@@ -95,8 +82,8 @@ test "every reference has its arrows, and no arrow is made up" (seed: u64) {
       })
 
       for target in sample.cells_in(area) {
-        if sample.may_leave_out(call, range, target) and map.home(target) is none { continue }
-        expected.add((map.home(target) else panic("a cell that's read has no block"), reader))
+        if sample.may_leave_out(call, range, target) and block_of(map, target) is none { continue }
+        expected.add((block_of(map, target) else panic("a cell that's read has no block"), reader))
       }
     }
   }
@@ -142,7 +129,7 @@ test "cells and arrows are circular exactly when cells depend on themselves" (se
     for target in sample.dependencies(cell) {
       if precedents.get(target) is some(further) and further.has(cell) {
         cells.add(cell)
-        steps.add((map.home(target), map.home(cell)))
+        steps.add((block_of(map, target), block_of(map, cell)))
       }
     }
   }
@@ -194,7 +181,7 @@ test "a lookup is circular exactly when a cell that it searches reads it" (seed:
     var sample = Model { entries: Map() }
     sample.entries[home] = :formula([:range(call, range)])
     sample.entries[target] = :formula([:range(:bare, Range { sheet: 0, rows: own, columns: own })])
-    map = FormulaMap.of(listing.parse(spelling.listing_of(sample, seed)))
+    map = map_of_model(sample, seed)
     is_circular = sample.precedents(home).has(home)
     expect map.circles.size == Int(is_circular)
     expect map.arrows.count(arrow => arrow.use is :circular) == 2 * Int(is_circular)
@@ -219,10 +206,10 @@ test "a lookup over whole columns has an arrow from all but their first filled r
   home = Address { sheet: 0, row: 2, column: 2 }
   terms: List<Term> = [:range(:sum, range), :range(call, range)]
   sample.entries[home] = :formula(terms[rng.below(2)..])
-  map = FormulaMap.of(listing.parse(spelling.listing_of(sample, seed)))
+  map = map_of_model(sample, seed)
   for cell in sample.cells_in(range.area())
       .filter(at => not sample.may_leave_out(call, range, at)) {
-    expect map.arrows.any(arrow => arrow.source == map.home(cell) and arrow.use is :lookup)
+    expect map.arrows.any(arrow => arrow.source == block_of(map, cell) and arrow.use is :lookup)
   }
 }
 
@@ -232,7 +219,7 @@ test "each arrow for a run is a total, unless it closes a circle" (seed: u64) {
     for term in sample.terms(cell).filter(term => term is :run(_, _, _)) {
       for (_, range) in term.references() {
         expect map.arrows.any(arrow => {
-          arrow.reader == map.home(cell)
+          arrow.reader == block_of(map, cell)
             and arrow.use is :total | :circular
             and arrow.ranges.any(shown => shown.has(range.area().first()))
         })
@@ -269,5 +256,5 @@ test "a run has the blocks, odd cells, arrows and circles of a reference to each
     plain.entries[cell] = :formula(sample.terms(cell).flat_map(written_out))
   }
 
-  expect shape_of(map) == shape_of(FormulaMap.of(listing.parse(spelling.listing_of(plain, seed))))
+  expect shape_of(map) == shape_of(map_of_model(plain, seed))
 }

@@ -1,5 +1,9 @@
 // Shorthand for the tests of every module.
+import ./arrows { Arrow }
+import ./blocks { Block }
+import ./formula_map { FormulaMap }
 import ./grid { Address, Area }
+import ./listing
 
 // A cell of the first sheet, such as "B2".
 pub fn cell(text: Str) -> Address { grid.parse_address(0, text) else panic("not an address") }
@@ -20,4 +24,23 @@ pub fn fill(cells: Str, content: Str) -> Text {
   }
 
   lines
+}
+
+pub fn map_of(text: Str) -> FormulaMap { FormulaMap.of(listing.parse(text)) }
+
+// The block that a cell is merged into, or else the one that it interrupts.
+pub fn block_of(map: FormulaMap, at: Address) -> Int? {
+  map.blocks.find_where(block => block.cells.has(at))
+    else map.blocks.find_where(block => block.odd_cells.has(at))
+}
+
+// Spells each arrow between these blocks, as in "A2:A9 > B2:B9: row by row".
+pub fn spelled_arrows(all: [Block], drawn: [Arrow]) -> List<Text> {
+  places = all.map(block => match block.kind {
+    :untraced(name) => copy name
+    :empty => "empty {block.area.a1()}"
+    :input | :formula(_) => block.area.a1()
+  })
+
+  drawn.map(arrow => "{places[arrow.source]} > {places[arrow.reader]}: {arrow.use.label}")
 }

@@ -5,8 +5,7 @@ import server/scenarios {
   write_file,
 }
 import ./helpers { fill }
-import ./model { Model }
-import ./spelling
+import ./samples { random_listing }
 
 const doubling = "A1 5\nA2 6\nB1 =A1*2\nB2 =A2*2\n"
 
@@ -86,7 +85,7 @@ test "a listing isn't taken for a map because it mentions a circular reference" 
 
 test "whatever a piped listing was made from is kept" (seed: u64, other: List<u8>) with scenarios {
   // It may be a listing, or something that the pipe turned into one.
-  source = each(spelling.listing_of(Model.random(seed), seed).into_bytes(), [0xff, 0xfe] + other)
+  source = each(random_listing(seed).into_bytes(), [0xff, 0xfe] + other)
   with_tool(() => {
     write_file("source", source)
     expect run_command(each("-o source", "- -o source"), input: doubling).exit_code == 2
@@ -96,7 +95,7 @@ test "whatever a piped listing was made from is kept" (seed: u64, other: List<u8
 
 test "a listing is kept, though its first line quotes a map" (seed: u64) with scenarios {
   var rng = random.new(seed)
-  rest = spelling.listing_of(Model.random(seed), seed).replace("\r", "\n")
+  rest = random_listing(seed).replace("\r", "\n")
   sheet = ["", "1040", "2", "svg"][rng.below(4)]
   with_tool(() => {
     (line, _) = run_command(each("", "--text"), input: rest).stdout.cut('\n')

@@ -1,9 +1,8 @@
 import random
 import ./grid { Address, Direction }
-import ./helpers { fill }
-import ./listing
+import ./helpers { fill, map_of }
 
-fn outlined(lines: [Text]) -> Text { write(FormulaMap.of(listing.parse(lines.join("\n")))) }
+fn outlined(lines: [Text]) -> Text { write(map_of(lines.join("\n"))) }
 
 test "a small ledger" {
   sheet: List<Text> = [
@@ -365,9 +364,7 @@ test "a lone empty row divides two accounts" {
 }
 
 test "the sheets line gives the order of the cards" {
-  map = FormulaMap.of(
-    listing.parse("[Year]\nB2 =Feb!B2+Jan!B2\nFeb!B2 5\nJan!B2 6\nsheets Jan Feb Year")
-  )
+  map = map_of("[Year]\nB2 =Feb!B2+Jan!B2\nFeb!B2 5\nJan!B2 6\nsheets Jan Feb Year")
   expect View.of(map, none).captions.map(caption => copy caption.place)
     == ["Jan!B2", "Feb!B2", "Year!B2"]
 }

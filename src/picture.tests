@@ -1,20 +1,14 @@
 import ./grid { Area }
-import ./helpers { area, fill }
-import ./listing
-import ./model { Model }
+import ./helpers { area, fill, map_of }
 import ./outline
-import ./spelling
+import ./samples { Asking, Case, random_map }
 import ./strict_xml { Element }
-import ./tracing { Asking, Case, Ends }
+import ./tracing { Ends }
 
-fn drawn(text: Str) -> Text { draw(FormulaMap.of(listing.parse(text)), "Test") }
-
-fn random_map(seed: u64) -> FormulaMap {
-  FormulaMap.of(listing.parse(spelling.listing_of(Model.random(seed), seed)))
-}
+fn drawn(text: Str) -> Text { draw(map_of(text), "Test") }
 
 test "every block, arrow and callout is drawn" (seed: u64) {
-  map = random_map(seed)
+  (_, map) = random_map(seed)
   svg = draw(map, "Test")
   expect svg.count(`class="card `) == map.blocks.size
   expect svg.count("class='finding'")
@@ -54,7 +48,7 @@ fn Frame.cuts(self, other: Frame) -> Bool {
 }
 
 test "in the SVG, cards are apart and each arrow runs from its source to its reader" (seed: u64) {
-  map = random_map(seed)
+  (_, map) = random_map(seed)
   expect_joined(strict_xml.elements(draw(map, "Test")), map.arrows)
 }
 
@@ -82,7 +76,7 @@ fn expect_joined(picture: [Element], drawn_arrows: [Arrow]) {
 }
 
 test "the list names each number typed in a block, and each circle" (seed: u64) {
-  (sample, map) = (Model.random(seed), random_map(seed))
+  (sample, map) = random_map(seed)
   listed = findings(strict_xml.elements(draw(map, "Test")))
   for block in map.blocks.filter(block => block.kind is :formula(_)) {
     place = "{map.book.locate(block.area)}"
@@ -181,7 +175,7 @@ fn skeleton(picture: [Element]) -> Set<Text> {
 }
 
 fn expect_harmless(text: Str) {
-  picture = strict_xml.elements(draw(FormulaMap.of(listing.parse(listing_with(text))), "x{text}"))
+  picture = strict_xml.elements(draw(map_of(listing_with(text)), "x{text}"))
   expect skeleton(picture) == skeleton(strict_xml.elements(drawn(listing_with(""))))
 
   // The text stays within its own card, or the page, and reads from left to right.
@@ -228,7 +222,7 @@ test "nor can a sheet's name in a trace's heading" {
 }
 
 fn traced_picture(text: Str) -> List<Element> {
-  map = FormulaMap.of(listing.parse(listing_with(text)))
+  map = map_of(listing_with(text))
   sheet =
     map.book.names.sheet_names.find_where(name => name.starts_with("x")) else panic("no sheet")
   place = Area { ..area("A1"), sheet }
@@ -253,9 +247,7 @@ test "a trace's picture has the outline's heading, counts and callouts" (seed: u
 }
 
 test "the cards that hold the places asked for are marked, and no others" {
-  map = FormulaMap.of(
-    listing.parse(fill("A1:A3", "1") + fill("B1:B3", "=A#*2") + "C5 =B2\nC7 =-C5")
-  )
+  map = map_of(fill("A1:A3", "1") + fill("B1:B3", "=A#*2") + "C5 =B2\nC7 =-C5")
   (ends, places) = each(
     (Ends { from: area("A2"), to: area("C7") }, "A1:A3 C7"),
     (Ends { to: area("C1:C9") }, "C5 C7"),
@@ -270,13 +262,13 @@ test "the cards that hold the places asked for are marked, and no others" {
 }
 
 test "a card's miniature flags only the odd cells that are traced" {
-  map = FormulaMap.of(listing.parse("B1 =A1\nB2 5\nB3 =A3\nB4 6\nB5 =A5"))
+  map = map_of("B1 =A1\nB2 5\nB3 =A3\nB4 6\nB5 =A5")
   expect draw(map, "Test", Trace.of(map, Ends { to: area("B1:B2") })).count("square flagged") == 1
 }
 
 test "text comes out of the picture as it went in" {
   text = each("R&D <2026>", "&amp;", `"Bob's"`, "]]>")
-  map = FormulaMap.of(listing.parse("A1 x{text}\nA2 =1"))
+  map = map_of("A1 x{text}\nA2 =1")
   lines = strict_xml.elements(draw(map, text)).filter(element => element.name == "text")
   expect lines.any(line => line.has_class("title") and line.text == text)
   expect lines.any(line => line.has_class("name") and line.text == "x{text}")

@@ -1,10 +1,8 @@
 // Checks whole maps of sheets that have spacer rows or columns.
 import random { Rng }
 import ./captions
-import ./formula_map { FormulaMap }
 import ./grid { Address, Area, Direction }
-import ./helpers { area }
-import ./listing
+import ./helpers { area, map_of }
 
 // How far apart a sheet's rows are written, and its columns.
 data Pitch { rows: Int, columns: Int }
@@ -66,7 +64,7 @@ fn random_sheet(seed: u64, pitch: Pitch) -> Text {
 
 // All that the map says, with its addresses spread out by this pitch.
 fn described(text: Str, pitch: Pitch) -> List<Text> {
-  map = FormulaMap.of(listing.parse(text))
+  map = map_of(text)
   var lines = map.arrows.map(arrow => "{arrow.source} > {arrow.reader}: {arrow.use.label}")
   for index, caption in captions.of_blocks(map) {
     block = map.blocks[index]
@@ -129,7 +127,7 @@ test "copies and their inputs join across an empty line just where the rule says
     expected[expected.size - 1].push(home)
   }
 
-  found = FormulaMap.of(listing.parse(text)).blocks
+  found = map_of(text).blocks
   expect Set.of(found.map(block => copy block.cells)) == Set.of(expected)
   expect found.all(block => block.odd_cells.is_empty() and block.area == Area.around(block.cells))
 }

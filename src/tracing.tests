@@ -1,33 +1,7 @@
 // Checks a trace a cell at a time, against the model's, on random workbooks.
-import random
 import ./grid { Span }
-import ./helpers { area, fill }
-import ./listing
-import ./model { Model }
-import ./spelling
-
-// `kept` is what the model says that the trace keeps.
-pub data Case { sample: Model, map: FormulaMap, ends: Ends, kept: Set<Address> }
-
-pub type Asking = to | from | both
-
-pub fn Case.random(seed: u64, asking: Asking) -> Case {
-  sample = Model.random(seed)
-  var rng = random.stream(seed, 2)
-  to = sample.random_place(edit rng)
-  feeding = sample.traced_to(to)
-
-  // Two places that are picked separately seldom have anything between them.
-  start = rng.choice(feeding.keys()) else panic("a place has a cell")
-  from = if rng.below(2) == 0 { start.area() } else { sample.random_place(edit rng) }
-  (ends, kept) = match asking {
-    :to => (Ends { to }, feeding)
-    :from => (Ends { from }, sample.traced_from(from))
-    :both => (Ends { from, to }, sample.traced_from(from).intersection(feeding))
-  }
-
-  Case { map: FormulaMap.of(listing.parse(spelling.listing_of(sample, seed))), sample, ends, kept }
-}
+import ./helpers { area, block_of, fill, map_of, spelled_arrows }
+import ./samples { Asking, Case }
 
 test "a trace has each cell on the map that feeds or is fed, and no other" (seed: u64) {
   Case { map, ends, kept, .. } = Case.random(seed, each(Asking.all))
@@ -53,12 +27,6 @@ test "doubtful formulas are counted among those that --to alone would keep" (see
     == among.count(cell => sample.terms(cell).any(term => term.is_untraced()))
 }
 
-// The block that a cell is merged into, or else the one that it interrupts.
-fn home(map: FormulaMap, cell: Address) -> Int? {
-  map.blocks.find_where(block => block.cells.has(cell))
-    else map.blocks.find_where(block => block.odd_cells.has(cell))
-}
-
 fn between_cells(traced: Trace) -> List<Arrow> {
   traced.arrows.filter(arrow => traced.parts[arrow.source].kind is :formula(_) | :input)
 }
@@ -67,8 +35,8 @@ test "two cards have an arrow exactly when a traced cell reads a traced cell" (s
   Case { sample, map, ends, kept } = Case.random(seed, each(Asking.all))
   var expected = Set<(Int?, Int?)>(), circular = Set<(Int?, Int?)>()
   for cell in kept {
-    for target in sample.reads(cell).filter(at => kept.has(at) and home(map, at) is not none) {
-      step = (home(map, target), home(map, cell))
+    for target in sample.reads(cell).filter(at => kept.has(at) and block_of(map, at) is not none) {
+      step = (block_of(map, target), block_of(map, cell))
       expected.add(step)
       if sample.dependencies(cell).has(target) and sample.precedents(target).has(cell) {
         circular.add(step)
@@ -96,14 +64,8 @@ test "arrows keep their kinds and their order, unless they're no longer circular
 }
 
 fn arrows_of(text: Str, ends: Ends) -> List<Text> {
-  traced = Trace.of(FormulaMap.of(listing.parse(text)), ends)
-  places = traced.parts.map(part => match part.kind {
-    :untraced(name) => copy name
-    :empty => "empty {part.area.a1()}"
-    :input | :formula(_) => part.area.a1()
-  })
-
-  traced.arrows.map(arrow => "{places[arrow.source]} > {places[arrow.reader]}: {arrow.use.label}")
+  traced = Trace.of(map_of(text), ends)
+  spelled_arrows(traced.parts, traced.arrows)
 }
 
 test "of two arrows between the same cards, only the one that's read by is shown" {
@@ -141,7 +103,7 @@ test "a card is shown if it has a traced cell, which an edited cell isn't of its
   Case { map, ends, kept, .. } = Case.random(seed, each(Asking.all))
   traced = Trace.of(map, ends)
   expect traced.cards(map.book).filter(card => traced.parts[card].kind is :formula(_) | :input)
-    == Set.of(kept.keys().filter_map(cell => home(map, cell))).keys().sorted()
+    == Set.of(kept.keys().filter_map(cell => block_of(map, cell))).keys().sorted()
 }
 
 test "with --from, there's no card without cells" (seed: u64) {
@@ -154,7 +116,7 @@ test "with --to alone, what a traced formula can't trace keeps its card" (seed: 
   Case { sample, map, ends, kept } = Case.random(seed, :to)
   readers = kept.keys()
     .filter(cell => sample.terms(cell).any(term => term.is_untraced()))
-    .filter_map(cell => home(map, cell))
+    .filter_map(cell => block_of(map, cell))
   expect Trace.of(map, ends).arrows.filter(arrow => arrow.use is :unknown)
     == map.arrows.filter(arrow => arrow.use is :unknown and readers.has(arrow.reader))
 }

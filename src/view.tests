@@ -1,10 +1,10 @@
 import ./grid { Address, Area }
-import ./helpers { area, fill }
-import ./listing
-import ./tracing { Asking, Case, Ends }
+import ./helpers { area, fill, map_of }
+import ./samples { Asking, Case }
+import ./tracing { Ends }
 
 fn viewed(text: Str, ends: Ends) -> View {
-  map = FormulaMap.of(listing.parse(text))
+  map = map_of(text)
   View.of(map, Trace.of(map, ends))
 }
 

@@ -1,6 +1,6 @@
 import random { Rng }
 import unicode
-import ./helpers { cell }
+import ./helpers { cell, outlined }
 
 fn two_sheets() -> Scope {
   var names = Scope.new()
@@ -233,3 +233,74 @@ test "a word is a defined name just where no variable of that spelling is in for
 }
 
 expect meanings_in("LAMBDA(x,[rate],x*rate)(Rate)") == ["X", "[RATE]", "X", "RATE", "A2"]
+
+test "INDEX, ROWS, OFFSET and a lookup with semicolons label their arrows by their roles" {
+  sheet = """
+    A1 10
+    A2 20
+    A3 30
+    C1 5
+    E5 =INDEX(A1:A3,MATCH(C1,A1:A3,0))
+    G7 =ROWS(A1:A3)+SUM(OFFSET(C1,1,0))
+    I9 =VLOOKUP(C1;A1:A3;1)
+    """
+  expect outlined([sheet]) == """
+    8 references in 3 formulas: 6 blocks, 0 odd cells, 0 circular references
+
+    A1:A3: input, 3 typed values
+      10 … 30
+
+    C1: input, 1 typed value
+      5
+
+    E5: final figure, 1 formula
+      =INDEX(A1:A3,MATCH(C1,A1:A3,0))
+      lookup: A1:A3
+      one cell: C1
+
+    G7: final figure, 1 formula
+      =ROWS(A1:A3)+SUM(OFFSET(C1,1,0))
+      position only: A1:A3
+      position only: C1
+      unknown cells: OFFSET (G7)
+
+    I9: final figure, 1 formula
+      =VLOOKUP(C1;A1:A3;1)
+      one cell: C1
+      lookup: A1:A3
+
+    OFFSET (G7): not in the listing, can't be traced
+
+    """
+}
+
+test "a decimal comma doesn't end an argument of a LET that has semicolons" {
+  sheet = """
+    name Tax $B$3
+    name Rate $B$2
+    B1 50000
+    B2 20%
+    B3 =LET(rate;0,5*Rate;tax;B1*rate;MAX(tax;0))
+    """
+  expect outlined([sheet]) == """
+    6 references in 1 formula: 5 blocks, 0 odd cells, 0 circular references
+
+    B1: input, 1 typed value
+      50000
+
+    B2: input, 1 typed value
+      20%
+
+    B3: final figure, 1 formula
+      =LET(rate;0,5*Rate;tax;B1*rate;MAX(tax;0))
+      one cell: B2
+      one cell: B1
+      unknown cells: RATE (B3)
+      unknown cells: TAX (B3)
+
+    RATE (B3): not in the listing, can't be traced
+
+    TAX (B3): not in the listing, can't be traced
+
+    """
+}

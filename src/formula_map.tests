@@ -1,7 +1,7 @@
 // Checks the rules in NOTES.md a cell at a time, on random workbooks.
 import random
 import ./grid { Address, Direction }
-import ./helpers { area, block_of }
+import ./helpers { area, block_of, outlined }
 import ./model { Call, Ends, Model, Part, Range, Term }
 import ./samples { map_of_model, random_map }
 
@@ -257,4 +257,32 @@ test "a run has the blocks, odd cells, arrows and circles of a reference to each
   }
 
   expect shape_of(map) == shape_of(map_of_model(plain, seed))
+}
+
+test "an empty card is divided only where an overwritten copy would read a filled cell" {
+  sheet = """
+    B1 =A1+D1
+    B2 =A2+D2
+    A3 7
+    B3 5
+    B4 =A4+D4
+    B5 =A5+D5
+    """
+  expect outlined([sheet]) == """
+    8 references in 4 formulas: 4 blocks, 1 odd cell, 0 circular references
+
+    B1:B5: final figure, 4 copies
+      =A1+D1
+      row by row: A1:A2
+      row by row: A4:A5
+      row by row: D1:D5
+      ! B3 is typed: 5, instead of =A3+D3
+
+    A1:A2: not in the listing, empty
+
+    A4:A5: not in the listing, empty
+
+    D1:D5: not in the listing, empty
+
+    """
 }

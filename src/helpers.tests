@@ -4,6 +4,7 @@ import ./blocks { Block }
 import ./formula_map { FormulaMap }
 import ./grid { Address, Area }
 import ./listing
+import ./outline
 
 // A cell of the first sheet, such as "B2".
 pub fn cell(text: Str) -> Address { grid.parse_address(0, text) else panic("not an address") }
@@ -44,3 +45,5 @@ pub fn spelled_arrows(all: [Block], drawn: [Arrow]) -> List<Text> {
 
   drawn.map(arrow => "{places[arrow.source]} > {places[arrow.reader]}: {arrow.use.label}")
 }
+
+pub fn outlined(lines: [Text]) -> Text { outline.write(map_of(lines.join("\n"))) }

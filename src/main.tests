@@ -696,3 +696,62 @@ test "another workbook's cell can't be traced, unless the listing has its sheet"
       """,
   )
 }
+
+test "a circle through two sheets is traced whole, and its arrows stay circular" with scenarios {
+  sheets = """
+    [Federal]
+    A1 Income
+    B1 90,000
+    A2 Tax
+    B2 =(B1-State!B1)*0.21
+    A3 Refund
+    B3 =20000-B2
+    [State]
+    A1 State tax
+    B1 =(Federal!B1-Federal!B2)*0.05
+    """
+  expect_outline("--to Federal!B2", sheets, """
+    4 references in 2 formulas: 3 blocks, 0 odd cells, 1 circular reference
+    Traced to Federal!B2
+
+    Income (Federal!B1): input, 1 typed value
+      90,000
+
+    Tax (Federal!B2): calculation, 1 formula
+      =(B1-State!B1)*0.21
+      one cell: Income (Federal!B1)
+      circular: State tax (State!B1)
+      ! B2 depends on itself, B2 ← State!B1 ← B2
+
+    State tax (State!B1): calculation, 1 formula
+      =(Federal!B1-Federal!B2)*0.05
+      one cell: Income (Federal!B1)
+      circular: Tax (Federal!B2)
+
+    """)
+}
+
+test "another workbook's sheet that's listed is traced, and its other cells are empty"
+    with scenarios {
+  sheets = """
+    [Now]
+    B1 =[Prior.xlsx]Return!B2+[Prior.xlsx]Return!B9
+    [[Prior.xlsx]Return]
+    B2 500
+    """
+  expect_outline("--to Now!B1", sheets, """
+    2 references in 1 formula: 3 blocks, 0 odd cells, 0 circular references
+    Traced to Now!B1
+
+    B1 (Now!B1): final figure, 1 formula
+      =[Prior.xlsx]Return!B2+[Prior.xlsx]Return!B9
+      one cell: B2 ('[Prior.xlsx]Return'!B2)
+      one cell: B9 ('[Prior.xlsx]Return'!B9)
+
+    B2 ('[Prior.xlsx]Return'!B2): input, 1 typed value
+      500
+
+    B9 ('[Prior.xlsx]Return'!B9): not in the listing, empty
+
+    """)
+}

@@ -1,7 +1,7 @@
 import random { Rng }
 import ./blocks
 import ./grid { Span }
-import ./helpers { area, fill }
+import ./helpers { area, fill, outlined }
 import ./listing
 
 fn odd(lines: [Text]) -> Text {
@@ -401,4 +401,137 @@ test "a line of subtotals keeps a typed cell, though each line that it crosses h
   typed = board.cell(each(1, 2), 3)
   subtotal = replace(edit changes.get_or_insert(typed, ""), "999")
   expect replaced(board.book(changes)) == ["{typed.a1()} {subtotal}"]
+}
+
+test "a sum of only what a copy would read is called out between the copies" {
+  sheet = """
+    D1 9000
+    B2 1800
+    B3 =($D$1-SUM(B$2:B2))*0.2
+    B4 =($D$1-SUM(B$2:B3))*0.2
+    B5 =($D$1-SUM(B$2:B4))*0.2
+    B6 =($D$1-SUM(B$2:B5))*0.2
+    B7 =SUM(B3:B6)
+    B8 =($D$1-SUM(B$2:B7))*0.2
+    B9 =($D$1-SUM(B$2:B8))*0.2
+    B10 =($D$1-SUM(B$2:B9))*0.2
+    """
+  expect outlined([sheet]) == """
+    15 references in 8 formulas: 4 blocks, 1 odd cell, 0 circular references
+
+    D1: input, 1 typed value
+      9000
+
+    B2: input, 1 typed value
+      1800
+
+    B3:B10: final figure, 7 copies
+      =($D$1-SUM(B$2:B2))*0.2
+      one cell: D1
+      running balance: B2
+      running balance: itself
+      running balance: B7
+      ! B7 has another formula, instead of =($D$1-SUM(B$2:B6))*0.2
+
+    B7: breaks a pattern, 1 formula
+      =SUM(B3:B6)
+      total: B3:B10
+
+    """
+}
+
+test "a subtotal divides a column, and each part has its own odd cells" {
+  sheet = """
+    A1 Sales
+    B1 Tax
+    A2 200
+    B2 =A2*0.06
+    A3 300
+    B3 =A3*0.06
+    A4 400
+    B4 12
+    A5 500
+    B5 15
+    A6 600
+    B6 =A6*0.06
+    A7 700
+    B7 =A7*0.06
+    B8 =SUM(B2:B7)
+    A9 900
+    B9 =A9*0.06
+    A10 1000
+    B10 =A10*0.06
+    A11 1100
+    B11 =20+4
+    A12 1200
+    B12 =A12*0.06
+    A13 1300
+    B13 =A13*0.06
+    """
+  expect outlined([sheet]) == """
+    9 references in 10 formulas: 6 blocks, 3 odd cells, 0 circular references
+
+    Sales (A2:A7): input, 6 typed values
+      200 … 700
+
+    Tax (B2:B7): calculation, 4 copies
+      =A2*0.06
+      row by row: Sales (A2:A7)
+      ! B4:B5 are typed numbers, instead of =A4*0.06
+
+    Tax (B8): final figure, 1 formula
+      =SUM(B2:B7)
+      total: Tax (B2:B7)
+
+    Sales (A9:A13): input, 5 typed values
+      900 … 1300
+
+    Tax (B9:B13): final figure, 4 copies
+      =A9*0.06
+      row by row: Sales (A9:A13)
+      ! B11 is typed: =20+4, instead of =A11*0.06
+
+    Tax (B11): breaks a pattern, 1 formula
+      =20+4
+
+    """
+}
+
+test "a number typed where two lines cross is called out with its column's formula" {
+  sheet = """
+    A1 5
+    A2 6
+    D2 =$A$1
+    D3 =$A$1
+    B4 =$A$2
+    C4 =$A$2
+    D4 9
+    E4 =$A$2
+    F4 =$A$2
+    D5 =$A$1
+    D6 =$A$1
+    """
+  expect outlined([sheet]) == """
+    8 references in 8 formulas: 5 blocks, 1 odd cell, 0 circular references
+
+    A1: input, 1 typed value
+      5
+
+    A2: input, 1 typed value
+      6
+
+    D2:D6: final figure, 4 copies
+      =$A$1
+      one cell: A1
+      ! D4 is typed: 9, instead of =$A$1
+
+    B4:C4: final figure, 2 copies
+      =$A$2
+      one cell: A2
+
+    E4:F4: final figure, 2 copies
+      =$A$2
+      one cell: A2
+
+    """
 }

@@ -1,8 +1,6 @@
 import random
 import ./grid { Address, Direction }
-import ./helpers { fill, map_of }
-
-fn outlined(lines: [Text]) -> Text { write(map_of(lines.join("\n"))) }
+import ./helpers { fill, map_of, outlined }
 
 test "a small ledger" {
   sheet: List<Text> = [

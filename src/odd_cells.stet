@@ -4,30 +4,17 @@
 import ./amounts
 import ./grid { Address, Area, Direction }
 import ./lattice { Lattice }
+import ./odd_cells/stretches { Segment, Stretch }
 import ./workbook { Content, Workbook }
 
 // More different formulas than this in one gap are a calculation of their own.
 const max_formulas_in_gap = 2
 
-// Neighboring cells in a line that are all numbers, or all copies of one formula.
-data Run { area: Area, content: Content, count: Int = 1 }
-
-// How one formula is used in a stretch. It carries forward if a copy reads one next to it.
-data Usage { copies: Int = 0, carries_forward: Bool = false }
-
-// Part of a line that has no text and no empty cell in it, or else has a spacer between each pair
-// of its cells. A cell at the end of a double-spaced stretch may be in a single-spaced one too.
-data Stretch {
-  direction: Direction,
-  is_spaced: Bool,
-  runs: List<Run> = [],
-  usages: Map<Int, Usage> = Map(),
-}
-
-// A run's first or last copy. `outward` is the step, -1 or 1, that leads away from the run.
+// A segment's first or last copy. `outward` is the step, -1 or 1, that leads away from the segment.
 data End { cell: Address, pattern: Int, direction: Direction, outward: Int }
 
-// The cells between two runs of one formula's copies. `before` and `after` are indexes of runs.
+// The cells between two segments of one formula's copies. `before` and `after` are indexes of
+// segments.
 data Gap { stretch: read Stretch, pattern: Int, before: Int, after: Int }
 
 // The gap that makes a cell odd in its column, or in its row.
@@ -35,18 +22,18 @@ type Interruptions = Map<(Address, Direction), Gap>
 
 // Returns each odd cell, with the number of the pattern that it interrupts.
 pub fn find(book: Workbook) -> Map<Address, Int> {
-  stretches = Direction.all.flat_map(direction => stretches_of(book, book.cells.keys(), direction))
+  all = Direction.all.flat_map(direction => stretches.find(book, book.cells.keys(), direction))
   var gaps = List<Gap>()
-  for stretch in stretches { gaps.append(stretch.gaps(book)) }
+  for stretch in all { gaps.append(gaps_in(book, stretch)) }
 
   // A cell may be in a gap of its column and one of its row. The column's comes first.
   var odd = Map<Address, Int>(), interrupted = Interruptions()
   for gap in gaps {
-    is_host_odd = odd.has(gap.stretch.runs[gap.before].area.first())
+    is_host_odd = odd.has(gap.stretch.segments[gap.before].area.first())
     if is_host_odd or gap.is_divided(book) or gap.is_excused(book) { continue }
     for cell in gap.cells(book) {
       _ = odd.get_or_insert(cell, gap.pattern)
-      _ = interrupted.get_or_insert((cell, gap.stretch.direction), gap)
+      _ = interrupted.get_or_insert((cell, gap.stretch.direction()), gap)
     }
   }
 
@@ -60,10 +47,11 @@ pub fn find(book: Workbook) -> Map<Address, Int> {
   odd.retain((cell, _) => not sound.has(cell))
 
   // The gaps come first, because the ends are judged by what the cells near them ought to hold.
-  for stretch in stretches {
-    for run in stretch.runs {
-      pattern = host_pattern(book, run, odd) else continue
-      for cell in stretch.overwritten_ends(book, run, pattern, odd) {
+  for stretch in all {
+    for segment in stretch.segments {
+      pattern = segment.host_pattern(book) else continue
+      if odd.has(segment.area.first()) { continue }
+      for cell in overwritten_ends(book, stretch, segment, pattern, odd) {
         if not sound.has(cell) { odd[cell] = pattern }
       }
     }
@@ -80,8 +68,8 @@ pub fn not_between_copies(book: Workbook, cells: [Address]) -> List<Address> {
   for direction in Direction.all {
     lines = Set.of(cells.map(cell => (cell.sheet, cell.line(direction))))
     in_lines = book.cells.keys().filter(cell => lines.has((cell.sheet, cell.line(direction))))
-    for stretch in stretches_of(book, in_lines, direction) {
-      for gap in stretch.gaps(book) {
+    for stretch in stretches.find(book, in_lines, direction) {
+      for gap in gaps_in(book, stretch) {
         if not gap.is_divided(book) { between.extend(gap.cells(book)) }
       }
     }
@@ -90,129 +78,54 @@ pub fn not_between_copies(book: Workbook, cells: [Address]) -> List<Address> {
   cells.filter(cell => not between.has(cell))
 }
 
-// The run's pattern, if it's one that a cell could interrupt.
-fn host_pattern(book: Workbook, run: Run, odd: Map<Address, Int>) -> Int? {
-  first = run.area.first()
-  if book.is_typed_number(first) or odd.has(first) { none } else { book.pattern_at(first) }
-}
-
-// `cells` are all those of some lines.
-fn stretches_of(book: Workbook, cells: [Address], direction: Direction) -> List<Stretch> {
-  in_order = cells.sorted_by(cell => cell.order(direction))
-  by_spacers = in_order.filter(
-    cell => cell.neighbors(direction).any(beside => book.is_spacer(beside, direction))
-  )
-  stretches_like(book, in_order, Stretch { direction, is_spaced: false })
-    + stretches_like(book, by_spacers, Stretch { direction, is_spaced: true })
-}
-
-fn stretches_like(book: Workbook, cells: [Address], empty: Stretch) -> List<Stretch> {
-  var stretches = List<Stretch>(), runs = List<Run>()
-  for cell in cells {
-    content = book.content(cell) else panic("a listed cell has content")
-    if content is :text { continue }
-
-    if edit runs.last() is some(run) and run.content == content {
-      run.area = run.area.hull(cell.area())
-      run.count += 1
-    } else {
-      runs.push(Run { area: cell.area(), content })
-    }
-
-    if not (empty.next(book, cell, 1) is some(next) and book.is_figure(next)) {
-      if runs.size > 1 {
-        stretches.push(Stretch { ..empty, runs, usages: usages_in(book, runs) })
-      }
-
-      runs.clear()
-    }
-  }
-
-  stretches
-}
-
-fn Stretch.step(self, cell: Address, places: Int) -> Address {
-  cell.step(@direction, if @is_spaced { 2 * places } else { places })
-}
-
-// Where the stretch would go on from this cell, on the side that's -1 or 1.
-fn Stretch.next(self, book: Workbook, cell: Address, side: Int) -> Address? {
-  if @is_spaced { book.beyond_spacer(cell, @direction, side) } else { cell.step(@direction, side) }
-}
-
-fn usages_in(book: Workbook, runs: [Run]) -> Map<Int, Usage> {
-  var usages = Map<Int, Usage>()
-  for run in runs {
-    :formula(pattern) = run.content else continue
-    edit usage = usages.get_or_insert(pattern, Usage {})
-    usage.copies += run.count
-    if run.cells_read(book, run.area) > 0 { usage.carries_forward = true }
-  }
-
-  usages
-}
-
-fn Stretch.usage(self, pattern: Int) -> Usage {
-  @usages.get(pattern) else panic("every formula in a stretch is counted")
-}
-
-// Whether so many cells are few enough to be edits among this pattern's copies.
-fn Stretch.is_rare(self, count: Int, pattern: Int) -> Bool {
-  @usages.get(pattern) is some(usage) and 2 * count <= usage.copies
-}
-
-// How many of the area's cells the run reads. A cell counts once for each different reference.
-fn Run.cells_read(self, book: Workbook, area: Area) -> Int {
-  :formula(pattern) = @content else return 0
-  (copies, cells) = (book.lattice(@area), book.lattice(area))
-  book.patterns[pattern].references().sum(reference => reference.sweep(copies).shared_count(cells))
-}
-
-fn Stretch.gaps(self, book: Workbook) -> List<Gap> {
+fn gaps_in(book: Workbook, stretch: Stretch) -> List<Gap> {
   var gaps = List<Gap>()
-  for before, run in @runs {
-    pattern = host_pattern(book, run, Map()) else continue
-    after = @next_copies(book, before, pattern) else continue
-    gaps.push(Gap { stretch: self, pattern, before, after })
+  for before, segment in stretch.segments {
+    pattern = segment.host_pattern(book) else continue
+    after = next_copies(book, stretch, before, pattern) else continue
+    gaps.push(Gap { stretch, pattern, before, after })
   }
 
   gaps
 }
 
 fn Gap.lattice(self, book: Workbook) -> Lattice {
-  book.lattice(@stretch.runs[@before + 1].area.hull(@stretch.runs[@after - 1].area))
+  book.lattice(@stretch.segments[@before + 1].area.hull(@stretch.segments[@after - 1].area))
 }
 
 fn Gap.cells(self, book: Workbook) -> List<Address> { @lattice(book).cells() }
 
 // The copy on each side of it.
 fn Gap.bounds(self) -> [Address; 2] {
-  [@stretch.runs[@before].area.last(), @stretch.runs[@after].area.first()]
+  [@stretch.segments[@before].area.last(), @stretch.segments[@after].area.first()]
 }
 
 // Whether it has something such as a subtotal, which ends one block of copies and starts another.
 fn Gap.is_divided(self, book: Workbook) -> Bool {
-  @stretch.runs[@before + 1..@after].any(run => not @stretch.may_interrupt(book, run, @pattern))
+  @stretch.segments[@before + 1..@after].any(
+    segment => not may_interrupt(book, @stretch, segment, @pattern)
+  )
 }
 
 // Whether its cells differ from the copies for a good reason.
 fn Gap.is_excused(self, book: Workbook) -> Bool {
   gap = @lattice(book)
   usage = @stretch.usage(@pattern)
-  is_read = [@before, @after].any(run => @stretch.runs[run].cells_read(book, gap.area()) > 0)
+  is_read =
+    [@before, @after].any(segment => @stretch.segments[segment].cells_read(book, gap.area()) > 0)
   is_input = is_read and not usage.carries_forward
 
   // Just two matching formulas are often a coincidence.
   is_chance = usage.copies == 2
-    and (gap.count() > 1 or @stretch.repeats_sideways(book, gap.area().first(), @pattern))
-  (is_input or is_chance) and not @stretch.is_notch(book, @bounds()[0], gap, @pattern)
+    and (gap.count() > 1 or repeats_sideways(book, @stretch, gap.area().first(), @pattern))
+  (is_input or is_chance) and not is_notch(book, @stretch, @bounds()[0], gap, @pattern)
 }
 
 // A line that runs through another formula's copies seems to interrupt them at a gap of its own,
 // and at any copy that the gap leaves alone. If that has happened, this returns the cells that
 // belong to the line after all, both copies and odd ones.
 fn Gap.won_back(self, book: Workbook, interrupted: Interruptions) -> List<Address> {
-  (cells, sideways) = (@cells(book), @stretch.direction.sideways())
+  (cells, sideways) = (@cells(book), @stretch.direction().sideways())
   beaten = (cells + @bounds())
       .filter_map(cell => interrupted.get((cell, sideways)))
       .first_where(other => @runs_through(book, other))
@@ -229,7 +142,10 @@ fn Gap.won_back(self, book: Workbook, interrupted: Interruptions) -> List<Addres
     @runs_through(book, other)
   })
 
-  for run in [@before, @after] { won.append(book.lattice(@stretch.runs[run].area).cells()) }
+  for segment in [@before, @after] {
+    won.append(book.lattice(@stretch.segments[segment].area).cells())
+  }
+
   for other in @bounds().filter_map(bound => interrupted.get((bound, sideways))) {
     won.append(other.cells(book).filter(cell => book.pattern_at(cell) == @pattern))
   }
@@ -256,127 +172,138 @@ fn Gap.signs_of_crossing(self, book: Workbook, other: Gap) -> (Int, Int) {
 
 // Those of the two cells in this cell's line that are level with the bounds.
 fn Gap.patterns_level_with(self, book: Workbook, cell: Address) -> List<Int?> {
-  direction = @stretch.direction
+  direction = @stretch.direction()
   @bounds().map(bound => {
     book.pattern_at(cell.step(direction, bound.along(direction) - cell.along(direction)))
   })
 }
 
-// The next run of the same copies, unless a calculation of its own comes first.
-fn Stretch.next_copies(self, book: Workbook, index: Int, pattern: Int) -> Int? {
+// The next segment of the same copies, unless a calculation of its own comes first.
+fn next_copies(book: Workbook, stretch: Stretch, index: Int, pattern: Int) -> Int? {
   var formulas = 0
-  for next in index + 1..@runs.size {
-    run = @runs[next]
-    if run.content == @runs[index].content { return next }
-    own = host_pattern(book, run, Map()) else continue
-    formulas += run.count
-    if formulas > max_formulas_in_gap or not @is_rare(@usage(own).copies, pattern) { return none }
+  for next in index + 1..stretch.segments.size {
+    segment = stretch.segments[next]
+    if segment.content == stretch.segments[index].content { return next }
+    own = segment.host_pattern(book) else continue
+    formulas += segment.count
+    if formulas > max_formulas_in_gap or not stretch.is_rare(stretch.usage(own).copies, pattern) {
+      return none
+    }
   }
 
   none
 }
 
 // Whether the next line has copies all along the gap and past both its ends.
-fn Stretch.is_notch(self, book: Workbook, before: Address, gap: Lattice, pattern: Int) -> Bool {
-  book.neighbors(before, @direction.sideways()).any(first => {
-    every at in 0..gap.count() + 2 { book.pattern_at(@step(first, at)) == pattern }
+fn is_notch(book: Workbook, stretch: Stretch, before: Address, gap: Lattice, pattern: Int) -> Bool {
+  book.neighbors(before, stretch.direction().sideways()).any(first => {
+    every at in 0..gap.count() + 2 { book.pattern_at(stretch.stride.step(first, at)) == pattern }
   })
 }
 
 // Whether the next line has the same gap, as where a column of inputs lies between two of formulas.
-fn Stretch.repeats_sideways(self, book: Workbook, gap: Address, pattern: Int) -> Bool {
-  book.neighbors(gap, @direction.sideways()).any(beside => {
-    book.is_typed_number(beside) and book.pattern_at(@step(beside, 1)) == pattern
+fn repeats_sideways(book: Workbook, stretch: Stretch, gap: Address, pattern: Int) -> Bool {
+  book.neighbors(gap, stretch.direction().sideways()).any(beside => {
+    book.is_typed_number(beside) and book.pattern_at(stretch.stride.step(beside, 1)) == pattern
   })
 }
 
 // A typed number always may. A formula may if it's rare, isn't copied sideways and isn't a
 // subtotal.
-fn Stretch.may_interrupt(self, book: Workbook, run: Run, pattern: Int) -> Bool {
-  first = run.area.first()
+fn may_interrupt(book: Workbook, stretch: Stretch, segment: Segment, pattern: Int) -> Bool {
+  first = segment.area.first()
   if book.is_typed_number(first) { return true }
 
-  :formula(own) = run.content else return false
+  :formula(own) = segment.content else return false
 
   // On the edge of a single-spaced grid, what's beyond a spacer doesn't count.
-  adjacent = first.neighbors(@direction.sideways())
+  adjacent = first.neighbors(stretch.direction().sideways())
   is_in_grid = adjacent.any(cell => book.pattern_at(cell) == pattern)
-  beside = if is_in_grid { adjacent } else { book.neighbors(first, @direction.sideways()) }
-  @is_rare(@usage(own).copies, pattern)
+  beside = if is_in_grid { adjacent } else { book.neighbors(first, stretch.direction().sideways()) }
+  stretch.is_rare(stretch.usage(own).copies, pattern)
     and not beside.any(cell => book.pattern_at(cell) == own)
-    and not @is_subtotal(book, run, own, pattern)
+    and not is_subtotal(book, stretch, segment, own, pattern)
 }
 
-fn Stretch.area(self) -> Area { @runs[0].area.hull(@runs[@runs.size - 1].area) }
+// Whether the segment reads two cells of the stretch, and some that a copy in its place wouldn't.
+fn is_subtotal(book: Workbook, stretch: Stretch, segment: Segment, own: Int, pattern: Int) -> Bool {
+  segment.cells_read(book, stretch.area()) >= 2 and book.lattice(segment.area).cells().any(cell => {
+    (read, usual) = (parts_read(book, stretch, own, cell), parts_read(book, stretch, pattern, cell))
 
-// Whether the run reads two cells of the stretch, and some that a copy in its place wouldn't.
-fn Stretch.is_subtotal(self, book: Workbook, run: Run, own: Int, pattern: Int) -> Bool {
-  run.cells_read(book, @area()) >= 2 and book.lattice(run.area).cells().any(cell => {
-    (read, usual) = (@parts_read(book, own, cell), @parts_read(book, pattern, cell))
-
-    // The first cell that only the run reads starts one of its parts, or follows one of the copy's.
-    (read.map(part => part.first()) + usual.map(part => @step(part.last(), 1))).any(
+    // The first cell that only the segment reads starts one of its parts, or follows one of the
+    // copy's.
+    (read.map(part => part.first()) + usual.map(part => stretch.stride.step(part.last(), 1))).any(
       start => read.any(part => part.has(start)) and not usual.any(part => part.has(start))
     )
   })
 }
 
 // What each reference reads of the stretch, if a formula at `home` has this pattern.
-fn Stretch.parts_read(self, book: Workbook, pattern: Int, home: Address) -> List<Area> {
-  line = book.lattice(@area())
+fn parts_read(book: Workbook, stretch: Stretch, pattern: Int, home: Address) -> List<Area> {
+  line = book.lattice(stretch.area())
   book.patterns[pattern].references().filter_map(reference => {
     range = Lattice.of(reference.at(home))
     first = try line.first_shared(range)
-    Area.between(first, @step(first, line.shared_count(range) - 1))
+    Area.between(first, stretch.stride.step(first, line.shared_count(range) - 1))
   })
 }
 
 // Whether the cell only sums up a range of its line, as the total at the foot of a column does.
-fn Stretch.is_plain_total(self, book: Workbook, cell: Address) -> Bool {
+fn is_plain_total(book: Workbook, stretch: Stretch, cell: Address) -> Bool {
   pattern = book.pattern_at(cell) else return false
   ranges = book.patterns[pattern].references().map(reference => reference.at(cell))
-  ranges.all(range => range.hull(cell.area()).is_line(@direction) and range.sheet == cell.sheet)
-    and @parts_read(book, pattern, cell).any(part => part.count() > 1)
+  ranges.all(
+    range => range.hull(cell.area()).is_line(stretch.direction()) and range.sheet == cell.sheet
+  ) and parts_read(book, stretch, pattern, cell).any(part => part.count() > 1)
 }
 
-// The cells just past a run's ends that the copy seems to have covered once. There's no copy beyond
-// them to show that, so the evidence has to come from the cells around them.
-fn Stretch.overwritten_ends(
-  self,
+// The cells just past a segment's ends that the copy seems to have covered once. There's no copy
+// beyond them to show that, so the evidence has to come from the cells around them.
+fn overwritten_ends(
   book: Workbook,
-  run: Run,
+  stretch: Stretch,
+  segment: Segment,
   pattern: Int,
   odd: Map<Address, Int>,
 ) -> List<Address> {
-  copies = @usage(pattern).copies
-  if run.count == 1 and copies <= 2 { return [] }
+  copies = stretch.usage(pattern).copies
+  if segment.count == 1 and copies <= 2 { return [] }
 
   var found = List<Address>()
-  for (cell, outward) in [(run.area.first(), -1), (run.area.last(), 1)] {
-    cells = @overhang(book, run, End { cell, pattern, direction: @direction, outward }, odd)
+  for (cell, outward) in [(segment.area.first(), -1), (segment.area.last(), 1)] {
+    cells = overhang(
+      book,
+      stretch,
+      segment,
+      End { cell, pattern, direction: stretch.direction(), outward },
+      odd,
+    )
     if 2 * cells.size <= copies { found.append(cells) }
   }
 
   found
 }
 
-fn Stretch.overhang(
-  self,
+fn overhang(
   book: Workbook,
-  run: Run,
+  stretch: Stretch,
+  segment: Segment,
   end: End,
   odd: Map<Address, Int>,
 ) -> List<Address> {
   var cells = List<Address>(), cell = end.cell
   loop {
-    cell = @next(book, cell, end.outward) else return cells
+    cell = stretch.stride.next(book, cell, end.outward) else return cells
     content = book.content(cell) else return cells
     if odd.get(cell) == end.pattern { continue }
 
-    is_opening_value = run.cells_read(book, cell.area()) > 0
+    is_opening_value = segment.cells_read(book, cell.area()) > 0
     if is_opening_value or odd.has(cell) or book.is_year_heading(cell) { return cells }
-    if not @may_interrupt(book, Run { area: cell.area(), content }, end.pattern) { return cells }
-    if @is_plain_total(book, cell) { return cells }
+    if not may_interrupt(book, stretch, Segment { area: cell.area(), content }, end.pattern) {
+      return cells
+    }
+
+    if is_plain_total(book, stretch, cell) { return cells }
     if not end.is_squared_off_by(book, cell) or not end.would_fit(book, cell, odd) { return cells }
     cells.push(cell)
   }

@@ -2,33 +2,33 @@
 import ./grid { Address, Direction }
 
 // A row or a column of a sheet. Going down crosses rows, and going across crosses columns.
-pub data Crossing { sheet: Int, direction: Direction, position: Int }
+pub data RowOrColumn { sheet: Int, direction: Direction, position: Int }
 
-pub fn Crossing.at(cell: Address, direction: Direction) -> Crossing {
-  Crossing { sheet: cell.sheet, direction, position: cell.along(direction) }
+pub fn RowOrColumn.at(cell: Address, direction: Direction) -> RowOrColumn {
+  RowOrColumn { sheet: cell.sheet, direction, position: cell.along(direction) }
 }
 
-fn Crossing.step(self, distance: Int) -> Crossing {
-  Crossing { ..self, position: @position + distance }
+fn RowOrColumn.step(self, distance: Int) -> RowOrColumn {
+  RowOrColumn { ..self, position: @position + distance }
 }
 
 // The empty lines between three or more that are used, where there's just one between each pair.
-pub fn spacers(cells: [Address]) -> Set<Crossing> {
+pub fn spacers(cells: [Address]) -> Set<RowOrColumn> {
   claim every cell in cells {
-    every direction: Direction { not result.has(Crossing.at(cell, direction)) }
+    every direction: Direction { not result.has(RowOrColumn.at(cell, direction)) }
   }
 
-  var used = Set<Crossing>()
+  var used = Set<RowOrColumn>()
   for at, cell in cells {
     invariant every done in cells[..at] {
-      used.has(Crossing.at(done, :down)) and used.has(Crossing.at(done, :across))
+      used.has(RowOrColumn.at(done, :down)) and used.has(RowOrColumn.at(done, :across))
     }
 
-    used.add(Crossing.at(cell, :down))
-    used.add(Crossing.at(cell, :across))
+    used.add(RowOrColumn.at(cell, :down))
+    used.add(RowOrColumn.at(cell, :across))
   }
 
-  var found = Set<Crossing>()
+  var found = Set<RowOrColumn>()
   for middle in used {
     (before, after) = (middle.step(-1), middle.step(1))
     if used.has(before) or used.has(after) { continue }

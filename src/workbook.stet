@@ -3,7 +3,7 @@ import ./formula { Pattern }
 import ./grid { Address, Area, Direction }
 import ./lattice { Lattice, Series }
 import ./scope { Scope }
-import ./spacing { Crossing }
+import ./spacing { RowOrColumn }
 
 // `formula` holds an index into the workbook's patterns. A date counts as a number.
 pub type Content = number | text | formula(Int)
@@ -16,11 +16,11 @@ pub type Workbook {
   pub readonly names: Scope,
   pub readonly patterns: List<Pattern>,
   pub readonly cells: Map<Address, Cell>,
-  spacers: Set<Crossing>,
+  spacers: Set<RowOrColumn>,
 }
   // A spacer is empty across the whole sheet.
   claim every cell: Address, direction: Direction {
-    if @cells.has(cell) { not @spacers.has(Crossing.at(cell, direction)) }
+    if @cells.has(cell) { not @spacers.has(RowOrColumn.at(cell, direction)) }
   }
 
 pub fn Workbook.new(
@@ -76,7 +76,7 @@ pub fn Workbook.is_spacer(self, address: Address, direction: Direction) -> Bool 
     }
   }
 
-  @spacers.has(Crossing.at(address, direction))
+  @spacers.has(RowOrColumn.at(address, direction))
 }
 
 // The area's cells, with every other line left out if it's double-spaced from its first cell on.

@@ -1,6 +1,6 @@
 import random { Rng }
 import ./blocks
-import ./grid { Span }
+import ./grid { Area, Span }
 import ./helpers { area, fill, outlined }
 import ./listing
 

@@ -4,6 +4,7 @@ import ./blocks { Block }
 import ./formula_map { FormulaMap }
 import ./grid { Address, Area }
 import ./listing
+import ./odd_cells
 import ./outline
 
 // A cell of the first sheet, such as "B2".
@@ -47,3 +48,9 @@ pub fn spelled_arrows(all: [Block], drawn: [Arrow]) -> List<Text> {
 }
 
 pub fn outlined(lines: [Text]) -> Text { outline.write(map_of(lines.join("\n"))) }
+
+// The addresses of a listing's odd cells, in reading order.
+pub fn odd(lines: [Text]) -> Text {
+  cells = odd_cells.find(listing.parse(lines.join("\n"))).keys()
+  cells.sorted_by(at => at.order(:across)).map(at => at.a1()).join(" ")
+}

@@ -367,88 +367,6 @@ test "the sheets line gives the order of the cards" {
     == ["Jan!B2", "Feb!B2", "Year!B2"]
 }
 
-test "a number typed in a row that runs through a grid is called out with that row's formula" {
-  sheet: List<Text> = [
-    "B1 200\nC1 300\nD1 400\nE1 500\nF1 600\nG1 700",
-    fill("A2:A4", "#"),
-    fill("B2:G2", "=@$1*$A#"),
-    fill("B3:C3", "=@2*0.1") + "D3 999\n" + fill("E3:G3", "=@2*0.1"),
-    fill("B4:G4", "=@$1*$A#"),
-  ]
-  expect outlined(sheet) == """
-    29 references in 17 formulas: 6 blocks, 1 odd cell, 0 circular references
-
-    B1:G1: input, 6 typed values
-      200 … 700
-
-    A2: input, 1 typed value
-      2
-
-    B2:G2: calculation, 6 copies
-      =B$1*$A2
-      column by column: B1:G1
-      one cell: A2
-
-    B3:G3: final figure, 5 copies
-      =B2*0.1
-      column by column: B2:G2
-      ! D3 is typed: 999, instead of =D2*0.1
-
-    A4: input, 1 typed value
-      4
-
-    B4:G4: final figure, 6 copies
-      =B$1*$A4
-      column by column: B1:G1
-      one cell: A4
-
-    """
-}
-
-test "an edited formula is called out, though its rate is in its own column" {
-  copied = "=B~*(1+$B$1)"
-  sheet: List<Text> = [
-    "B1 5%\nB2 1000",
-    fill("B3:B6", copied),
-    fill("B7", "{copied}+50"),
-    fill("B8:B12", copied),
-  ]
-  expect outlined(sheet) == """
-    20 references in 10 formulas: 4 blocks, 1 odd cell, 0 circular references
-
-    B1: input, 1 typed value
-      5%
-
-    B2: input, 1 typed value
-      1000
-
-    B3:B12: final figure, 9 copies
-      =B2*(1+$B$1)
-      running balance: B2
-      running balance: itself
-      running balance: B7
-      one cell: B1
-      ! B7 has another formula, instead of =B6*(1+$B$1)
-
-    B7: breaks a pattern, 1 formula
-      =B6*(1+$B$1)+50
-      one cell: B3:B12
-      one cell: B1
-
-    """
-}
-
-test "so is one that reads the inputs in its own row" {
-  copied = "=SLN($B2,$C2,$D2)"
-  row: List<Text> = [
-    fill("B2:D2", "5"),
-    fill("E2:G2", copied),
-    "H2 =SLN($B2,$C2,7)",
-    fill("I2:K2", copied),
-  ]
-  expect outlined(row).contains("! H2 has another formula, instead of {copied}\n")
-}
-
 test "a variable of LET hides a defined name, other than in its own value" {
   sheet: List<Text> = [
     "name Tax $B$3\nname Rate $B$2",

@@ -1,9 +1,9 @@
 // Finds the rectangles that were filled by copying one formula, and the inputs that they read.
-import ./formula { Token }
 import ./grid { Address, Area }
 import ./inputs { Reading }
 import ./lattice { Lattice }
 import ./odd_cells
+import ./pattern { Token }
 import ./reference { Reference }
 import ./tiling
 import ./workbook { Workbook }

@@ -1,10 +1,10 @@
 // Puts a map into words, for both the picture and the outline.
 import ./blocks { Block }
 import ./circles { Circle }
-import ./formula
 import ./formula_map { FormulaMap }
 import ./grid { Address, Area }
 import ./headings { Headings, Name }
+import ./pattern { unknown_range }
 import ./tiling
 import ./tracing { Trace }
 import ./workbook { Workbook }
@@ -117,7 +117,7 @@ fn stage(block: Block, is_read: Bool, is_odd: Bool) -> Stage {
 
 fn name(block: Block, names: Headings) -> Name {
   if block.kind is :untraced(title) {
-    return Name { title: if title == formula.unknown_range { "Calculated range" } else { title } }
+    return Name { title: if title == unknown_range { "Calculated range" } else { title } }
   }
 
   borrowed = names.name(block.area)

@@ -1,6 +1,6 @@
 // What it means for one actual cell to depend on another, and checks of evidence that it does.
-import ./formula { Operand }
 import ./grid { Address }
+import ./pattern { Operand }
 import ./workbook { Workbook }
 
 pub spec fn depends_directly(book: Workbook, cell: Address, other: Address) -> Bool {

@@ -1,5 +1,6 @@
 import random { Rng }
 import unicode
+import ./grid { Area }
 import ./helpers { cell, outlined }
 
 fn two_sheets() -> Scope {

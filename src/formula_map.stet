@@ -6,10 +6,10 @@ import ./blocks { Block }
 import ./cell_index { CellIndex }
 import ./circles { Circle }
 import ./dependence { depends, depends_directly }
-import ./formula { Operand }
 import ./grid { Address, Area }
 import ./lattice { Lattice }
 import ./links { Link }
+import ./pattern { Operand }
 import ./workbook { Workbook }
 
 pub data FormulaMap {

@@ -1,8 +1,8 @@
 // Works out which blocks each reference reads.
 import ./blocks { Block }
-import ./formula { Operand }
 import ./grid { Address, Area }
 import ./lattice { Lattice }
+import ./pattern { Operand }
 import ./reference { Reference }
 import ./tiling
 import ./workbook { Workbook }

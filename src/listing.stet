@@ -1,10 +1,11 @@
 // Reads the text listing of a workbook. README.md describes the format.
 import scan
 import ./amounts
-import ./formula { Pattern }
+import ./formula
 import ./grid { Address }
 import ./notation
 import ./odd_cells
+import ./pattern { Pattern }
 import ./scope { Scope }
 import ./workbook { Cell, Workbook }
 

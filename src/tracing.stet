@@ -6,11 +6,11 @@ import ./blocks { Block }
 import ./cell_index { CellIndex }
 import ./circles { Circle }
 import ./flow { Flow }
-import ./formula { Operand }
 import ./formula_map { FormulaMap, closes_a_circle, is_true }
 import ./grid { Address, Area }
 import ./lattice { Lattice }
 import ./links { Link }
+import ./pattern { Operand }
 import ./tiling
 import ./workbook { Workbook }
 

@@ -1,7 +1,7 @@
 // The cells of a workbook. Formulas that are copies of each other share one numbered pattern.
-import ./formula { Pattern }
 import ./grid { Address, Area, Direction }
 import ./lattice { Lattice, Series }
+import ./pattern { Pattern }
 import ./scope { Scope }
 import ./spacing { RowOrColumn }
 

@@ -305,3 +305,22 @@ test "a decimal comma doesn't end an argument of a LET that has semicolons" {
 
     """
 }
+
+fn roles_in(source: Str) -> Text {
+  pattern("C2", source).operands().map(operand => operand.role.name).join(" ")
+}
+
+test "an array's separators don't divide the call around it, which it's still within" {
+  expect roles_in("VLOOKUP(\{1,2;3,4},A1:B9,2)") == "first_column"
+  expect roles_in("MATCH(1,\{A1})") == "searched"
+}
+
+test "a semicolon starts an argument as a comma does, and so does a decimal comma outside LET" {
+  expect roles_in("VLOOKUP(1;A1:B9;2)") == "first_column"
+  expect roles_in("VLOOKUP(0,5;A1:B9;2)") == "searched"
+}
+
+test "only round brackets have to match" {
+  expect roles_in(each("MATCH(1},A1)+A2", "MATCH(\{1,A1)+A2")) == "searched value"
+  expect pattern("C2", each("(A1}", "\{A1)")) fails Problem.unbalanced
+}

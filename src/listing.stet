@@ -2,6 +2,8 @@
 import scan
 import ./amounts
 import ./formula
+import ./formula/syntax
+import ./formula/tokenizer
 import ./grid { Address }
 import ./notation
 import ./odd_cells
@@ -50,7 +52,7 @@ pub fn parse(listing: [u8]) -> Workbook {
       reader.read_line(line, pass) catch e {
         message = match e {
           Problem(problem) => problem.message
-          formula.Problem(problem) => problem.message
+          syntax.Problem(problem) => problem.message
         }
 
         fail BadLine { line_number: index + 1, message }
@@ -144,7 +146,7 @@ fn Reader.read_sheet(self, edit input: scan.Scanner) -> Text {
 
 fn Reader.define_name(edit self, definition: Str) {
   (name, target) = split_first_word(definition)
-  tight = formula.close_up(target.trim_prefix("=").trim())
+  tight = tokenizer.close_up(target.trim_prefix("=").trim())
   var input = scan.new(tight), prefix = scan.new(tight)
   home = Address { sheet: @names.sheet_number(@read_sheet(edit prefix)), row: 1, column: 1 }
   cells = notation.read_reference(edit input, edit @names, home) else fail Problem.bad_name

@@ -22,7 +22,7 @@ pub table Role | is_dependence: Bool | is_lookup: Bool {
 
 // `run` is the sheets of a run such as Jan:Mar!B2. Its token has the reference on the first of
 // them, and stands for an operand on each.
-pub data Operand { reference: Reference, role: Role, run: Span? = none }
+pub data Operand { reference: Reference, role: Role = :value, run: Span? = none }
 
 // Whether `operand` is this token's, or is one of those that its run stands for.
 spec fn Operand.stands_for(self, operand: Operand) -> Bool {

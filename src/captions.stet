@@ -193,7 +193,7 @@ fn odd_callouts(book: Workbook, pattern: Int, odd: [Address]) -> List<Callout> {
 
     Callout {
       headline,
-      explanation: "instead of {book.patterns[pattern].formula_at(first, book.names)}",
+      explanation: "instead of {book.patterns[pattern].formula_at(first, book.names.sheets)}",
     }
   })
 }

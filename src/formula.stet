@@ -14,13 +14,13 @@ pub fn parse(source: Str, edit names: Scope, home: Address) -> Pattern {
   tight = tokenizer.close_up(source)
   var input = scan.new(tight), tokens = List<Token>(), nesting = Brackets(), bound = Variables()
   while input.skip_to_token() is not none {
-    if notation.read_reference(edit input, edit names, home) is some(reference) {
+    if notation.read_reference(edit input, edit names.sheets, home) is some(reference) {
       if tokens.last() is some(:untraced(sheets)) and sheets.ends_with("!") {
         tokens.push(:address(reference))
       } else {
         add_operand(edit tokens, Operand { reference })
       }
-    } else if notation.read_run(edit input, names, home) is some((run, reference)) {
+    } else if notation.read_run(edit input, names.sheets, home) is some((run, reference)) {
       add_operand(edit tokens, Operand { reference, run })
     } else {
       match take read_other(edit input, names, edit bound, nesting) {

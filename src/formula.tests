@@ -2,10 +2,11 @@ import random { Rng }
 import unicode
 import ./grid { Area }
 import ./helpers { cell, outlined }
+import ./sheets { Sheets }
 
 fn two_sheets() -> Scope {
   var names = Scope.new()
-  for name in ["Home", "Rates"] { _ = names.sheet_number(name) }
+  for name in ["Home", "Rates"] { _ = names.sheets.add_listed(name) }
   names
 }
 
@@ -42,7 +43,7 @@ test "a space in a string or a name is kept" {
   text = each(`"a : (b"`, "'a ! b'!B2", "T[A : (B)]")
   var names = two_sheets()
   found = parse(text, edit names, cell("C2"))
-  expect found.formula_at(cell("C2"), names) == "={text}"
+  expect found.formula_at(cell("C2"), names.sheets) == "={text}"
 }
 
 expect pattern("C2", "Rates!A1:rates!A3") == pattern("C2", "Rates!A1:A3")
@@ -78,7 +79,7 @@ test "an address on sheets that can't be followed moves when it's copied" {
   sheets = each("#REF!", "Q1:Q4!", "'A 1:A 9'!")
   found = pattern("C2", "SUM({sheets}$B$2:C9)")
   expect found.untraced() == [sheets] and found.operands().is_empty()
-  expect found.formula_at(cell("D3"), two_sheets()) == "=SUM({sheets}$B$2:D10)"
+  expect found.formula_at(cell("D3"), two_sheets().sheets) == "=SUM({sheets}$B$2:D10)"
   expect pattern("C2", "{sheets}B:B 1:1") fails Problem.intersection
 }
 
@@ -113,7 +114,7 @@ test "a reference's role comes from the function around it" {
     == "indexed searched searched position position value"
 }
 
-expect pattern("C2", "round(B2 * rates!$B$1, 2)").formula_at(cell("C7"), two_sheets())
+expect pattern("C2", "round(B2 * rates!$B$1, 2)").formula_at(cell("C7"), two_sheets().sheets)
   == "=ROUND(B7*Rates!$B$1,2)"
 
 test "broken formulas are refused" {
@@ -132,7 +133,7 @@ test "an intersection is refused, however its sides are written" {
 expect pattern("C2", "LAMBDA(x,x+1)(A1)+B1#").operands().size == 2
 
 fn months() -> Scope {
-  Scope.with_order(["Jan", "Feb", "Q1", "Bob's K-1", "2026"]) else panic("no sheet is repeated")
+  Scope(Sheets.from_line(["Jan", "Feb", "Q1", "Bob's K-1", "2026"]) else panic("none is repeated"))
 }
 
 fn with_months(source: Str) -> Pattern {
@@ -159,7 +160,7 @@ test "a run is spelled as a run" {
     ("Jan:'Bob''s K-1'!B$2:B9", "'Jan:Bob''s K-1'!C$2:C10"),
     ("Jan:Feb!B2:Jan:Feb!B9", "Jan:Feb!C3:C10"),
   )
-  expect with_months(written).formula_at(cell("D3"), months()) == "={copied}"
+  expect with_months(written).formula_at(cell("D3"), months().sheets) == "={copied}"
 }
 
 test "a run with an end that isn't on the line can't be traced, even if that sheet is mentioned" {

@@ -1,7 +1,7 @@
 // Checks the rules in NOTES.md a cell at a time, on random workbooks.
 import random
 import ./grid { Address, Direction }
-import ./helpers { area, block_of, outlined }
+import ./helpers { area, block_of, outlined, sheet_names }
 import ./model { Call, Ends, Model, Part, Range, Term }
 import ./samples { map_of_model, random_map }
 
@@ -9,7 +9,7 @@ test "every cell and reference is read as it was meant, however it's spelled" (s
   (sample, map) = random_map(seed)
   book = map.book
   expect book.cells.size == sample.entries.size
-    and book.names.sheet_names.count(name => not name.has(']')) == sample.sheet_count()
+    and sheet_names(book).count(name => not name.has(']')) == sample.sheet_count()
   for cell, entry in sample.entries {
     match entry {
       :number => expect book.content(cell) == :number

@@ -6,6 +6,7 @@ import ./grid { Address, Area }
 import ./listing
 import ./odd_cells
 import ./outline
+import ./workbook { Workbook }
 
 // A cell of the first sheet, such as "B2".
 pub fn cell(text: Str) -> Address { grid.parse_address(0, text) else panic("not an address") }
@@ -53,4 +54,8 @@ pub fn outlined(lines: [Text]) -> Text { outline.write(map_of(lines.join("\n")))
 pub fn odd(lines: [Text]) -> Text {
   cells = odd_cells.find(listing.parse(lines.join("\n"))).keys()
   cells.sorted_by(at => at.order(:across)).map(at => at.a1()).join(" ")
+}
+
+pub fn sheet_names(book: Workbook) -> List<Text> {
+  book.names.sheets.all.map(sheet => copy sheet.name)
 }

@@ -9,6 +9,7 @@ import ./notation
 import ./odd_cells
 import ./pattern { Pattern }
 import ./scope { Scope }
+import ./sheets { Sheets }
 import ./workbook { Cell, Workbook }
 
 pub data BadLine { line_number: Int, message: Text }
@@ -34,6 +35,8 @@ type Reader {
   cells: Map<Address, Cell> = Map(),
   pattern_numbers: Map<Pattern, Int> = Map(),
   sheet_name: Text = default_sheet,
+  // The first sheet to be listed that isn't on a `sheets` line.
+  left_out: Int? = none,
 }
   // Two different patterns never get the same number.
   claim every pattern, number in @pattern_numbers { @patterns.get(number) == pattern }
@@ -60,13 +63,13 @@ pub fn parse(listing: [u8]) -> Workbook {
     }
   }
 
-  if lines.find_where(is_sheets_line) is some(index)
-      and reader.names.unordered_sheet() is some(name) {
+  if lines.find_where(is_sheets_line) is some(index) and reader.left_out is some(sheet) {
+    name = reader.names.sheets.all[sheet].name
     fail BadLine { line_number: index + 1, message: "this line leaves out the sheet {name}" }
   }
 
   // A sheet may be listed after the formulas that read it, so this has to come last.
-  patterns = reader.patterns.map(pattern => pattern.without_unknown_sheets(reader.names))
+  patterns = reader.patterns.map(pattern => pattern.without_unknown_sheets(reader.names.sheets))
   var book = Workbook(reader.names, patterns, reader.cells)
   count_stand_ins(edit book)
   book
@@ -116,27 +119,33 @@ fn split_first_word(text: Str) -> (Str, Str) {
 }
 
 fn Reader.order_sheets(edit self, list: Str) {
-  if @names.has_order() { fail Problem.repeated_order }
+  if @names.sheets.has_order() { fail Problem.repeated_order }
 
-  var input = scan.new(list), sheets = List<Text>()
+  var input = scan.new(list), tabs = List<Text>()
   while input.skip_to_token() is not none {
     name = notation.read_sheet_name(edit input) else fail Problem.bad_order
     if name.is_blank() or (input.peek_byte() is some(next) and not next.is_space()) {
       fail Problem.bad_order
     }
 
-    sheets.push(name)
+    tabs.push(name)
   }
 
-  if sheets.is_empty() { fail Problem.bad_order }
-  @names = Scope.with_order(sheets) else fail Problem.repeated_sheet
+  if tabs.is_empty() { fail Problem.bad_order }
+  @names.sheets = Sheets.from_line(tabs) else fail Problem.repeated_sheet
 }
 
 fn Reader.start_sheet(edit self, line: Str) {
   name = line.trim_prefix("[").strip_suffix("]") else fail Problem.bad_sheet
   if name.is_blank() { fail Problem.bad_sheet }
   @sheet_name = name.trim()
-  _ = @names.listed_sheet(@sheet_name)
+  _ = @list_sheet(@sheet_name)
+}
+
+fn Reader.list_sheet(edit self, name: Str) -> Int {
+  sheet = @names.sheets.add_listed(name)
+  if @left_out is none and not @names.sheets.all[sheet].is_on_line { @left_out = sheet }
+  sheet
 }
 
 // Returns the sheet that's named next, as in Rates!B2, or else the current one.
@@ -148,8 +157,14 @@ fn Reader.define_name(edit self, definition: Str) {
   (name, target) = split_first_word(definition)
   tight = tokenizer.close_up(target.trim_prefix("=").trim())
   var input = scan.new(tight), prefix = scan.new(tight)
-  home = Address { sheet: @names.sheet_number(@read_sheet(edit prefix)), row: 1, column: 1 }
-  cells = notation.read_reference(edit input, edit @names, home) else fail Problem.bad_name
+  sheet_name = @read_sheet(edit prefix)
+  home = Address {
+    sheet: @names.sheets.add_mentioned(sheet_name, prefix.text_since(0)),
+    row: 1,
+    column: 1,
+  }
+
+  cells = notation.read_reference(edit input, edit @names.sheets, home) else fail Problem.bad_name
   if not input.is_at_end() or cells.rows.moves() or cells.columns.moves() { fail Problem.bad_name }
   if name.is_empty() or grid.parse_address(home.sheet, name) is not none { fail Problem.bad_name }
   if not @names.define(name, cells) { fail Problem.repeated_name }
@@ -157,7 +172,7 @@ fn Reader.define_name(edit self, definition: Str) {
 
 fn Reader.add_cell(edit self, line: Str) {
   var input = scan.new(line)
-  sheet = @names.listed_sheet(@read_sheet(edit input))
+  sheet = @list_sheet(@read_sheet(edit input))
   (place, source) = split_first_word(input.rest)
   address = grid.parse_address(sheet, place.trim_suffix(":")) else fail Problem.not_a_cell
   if @cells.has(address) { fail Problem.repeated_cell }

@@ -1,4 +1,4 @@
-import ./helpers { area, cell }
+import ./helpers { area, cell, sheet_names }
 
 const sample = """
   # Every kind of line
@@ -16,7 +16,7 @@ const sample = """
 
 test "each kind of line is read" {
   book = parse(sample)
-  expect book.names.sheet_names == ["Sales", "Tax rates"]
+  expect sheet_names(book) == ["Sales", "Tax rates"]
   expect book.cells.size == 6
   expect book.cells.get(cell("A1")) == Cell { content: :text, source: "Amount due" }
   expect book.cells.get(cell("A2")) == Cell { content: :number, source: "1,200.50" }
@@ -55,18 +55,18 @@ expect parse("\nA1 =(1") fails BadLine { line_number: 2, message: "the brackets 
 
 expect parse("B1 \{=SUM(A1:A2*2)}").pattern_at(cell("B1")) == 0
 expect parse("A1 5\rA2 =A1\r").pattern_at(cell("A2")) == 0
-expect parse("[Jan ]\nA1 5\n[Total]\nA1 ='Jan '!A1").names.sheet_names.size == 2
+expect parse("[Jan ]\nA1 5\n[Total]\nA1 ='Jan '!A1").names.sheets.all.size == 2
 
 test "the sheets line numbers the sheets, wherever it is" {
   var lines: List<Text> = ["name Rate Old!$A$1", "[Year]", "A1 =Other!A1", "'Bob''s K-1'!A1 5"]
   lines.insert(each(0..=4), "  sheets 2026\t'Bob''s K-1'  Année 'Year' ")
   book = parse(lines.join("\n"))
-  expect book.names.sheet_names == ["2026", "Bob's K-1", "Année", "Year", "Old", "Other"]
+  expect sheet_names(book) == ["2026", "Bob's K-1", "Année", "Year", "Old", "Other"]
   expect book.cells.keys().map(at => at.sheet) == [3, 1]
 }
 
 test "a sheet keeps the listing's spelling" {
-  expect parse("sheets jan FEB Mar\n[Jan]\nFeb!A1 =MAR!A1\n[JAN]").names.sheet_names
+  expect sheet_names(parse("sheets jan FEB Mar\n[Jan]\nFeb!A1 =MAR!A1\n[JAN]"))
     == ["Jan", "Feb", "Mar"]
 }
 
@@ -104,3 +104,8 @@ expect parse("sheets!A1 5\nA2 sheets Jan").cells.size == 2
 expect parse(
   "sheets Jan Feb\nname Both {each("Jan:Feb", "'Jan:Feb'", "'Jan':'Feb'")}!$B$2"
 ) fails BadLine { line_number: 2, message } and message == Problem.bad_name.message
+
+test "a sheets line that leaves out several sheets is refused for the first to be listed" {
+  expect parse("sheets Jan\nname Rate Mar!$A$1\n[Feb]\n[Mar]") fails BadLine { message, .. }
+    and message == "this line leaves out the sheet Feb"
+}

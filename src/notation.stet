@@ -3,7 +3,7 @@ import scan { Scanner }
 import unicode
 import ./grid { Address, Span }
 import ./reference { Extent, Reference, Written }
-import ./scope { Scope }
+import ./sheets { Sheets }
 
 const letters = ascii_set_where(c => c is 'a'..='z' | 'A'..='Z')
 pub const digits = ascii_set("0123456789")
@@ -13,7 +13,8 @@ const last_two_letter_column = 702
 data Corner { column: Written?, row: Written? }
 
 // Reads the reference that comes next in a formula at `home`. If none does, it consumes nothing.
-pub fn read_reference(edit input: Scanner, edit names: Scope, home: Address) -> Reference? {
+// A sheet that it names is added to those that are known.
+pub fn read_reference(edit input: Scanner, edit known: Sheets, home: Address) -> Reference? {
   var ahead = input
   sheet_name = read_sheet_prefix(edit ahead)
   if sheet_name is none and starts_run_of_sheets(input) { return none }
@@ -21,7 +22,7 @@ pub fn read_reference(edit input: Scanner, edit names: Scope, home: Address) -> 
   prefix = ahead.text_since(input.offset())
   (first, last) = try read_corners(edit ahead, sheet_name)
   input = ahead
-  sheet = if sheet_name is some(name) { names.referred_sheet(name, prefix) } else { home.sheet }
+  sheet = if sheet_name is some(name) { known.add_mentioned(name, prefix) } else { home.sheet }
   reference_between(first, last, sheet, home)
 }
 
@@ -35,22 +36,22 @@ fn reference_between(first: Corner, last: Corner, sheet: Int, home: Address) -> 
 
 // Reads a run such as Jan:Mar!B2, as its sheets and its cells on the first of them. It consumes
 // nothing unless one comes next, and both its ends are on the `sheets` line.
-pub fn read_run(edit input: Scanner, names: Scope, home: Address) -> (Span, Reference)? {
-  if not names.has_order() { return none }
+pub fn read_run(edit input: Scanner, known: Sheets, home: Address) -> (Span, Reference)? {
+  if not known.has_order() { return none }
 
   var ahead = input
   written = try read_sheet_name(edit ahead)
-  sheets = if ahead.eat(":") {
-    try names.run_between(written, try read_sheet_name(edit ahead))
+  run = if ahead.eat(":") {
+    try known.run_between(written, try read_sheet_name(edit ahead))
   } else {
     (one_end, other_end) = written.cut(':')  // One pair of quotes holds both, as in 'Jan:Sch C'.
-    try names.run_between(one_end, try other_end)
+    try known.run_between(one_end, try other_end)
   }
 
   if not ahead.eat("!") { return none }
   (first, last) = try read_corners(edit ahead, none)
   input = ahead
-  (sheets, reference_between(first, last, sheets.first, home))
+  (run, reference_between(first, last, run.first, home))
 }
 
 // Whether a cell or a range comes next, with no sheet before it.
@@ -126,7 +127,7 @@ fn read_second_corner(edit input: Scanner, first: Corner, sheet_name: Text?) -> 
   var ahead = input
   if not ahead.eat(":") { return none }
   repeated = read_sheet_prefix(edit ahead)
-  if repeated is some(name) and not (sheet_name is some(own) and scope.is_same_sheet(name, own)) {
+  if repeated is some(name) and not (sheet_name is some(own) and sheets.is_same(name, own)) {
     return none
   }
 

@@ -2,10 +2,10 @@ import ./helpers { cell }
 
 // Reads a reference in a formula at C5, and writes it as a copy at D7 would, with what was left.
 fn copied(text: Str) -> Text {
-  var names = Scope.new(), input = scan.new(text)
-  _ = names.sheet_number("Home")
-  found = read_reference(edit input, edit names, cell("C5")) else return "none|{input.rest}"
-  "{names.sheet_prefix(found.sheet)}{found.a1(cell("D7"))}|{input.rest}"
+  var known = Sheets(), input = scan.new(text)
+  _ = known.add_listed("Home")
+  found = read_reference(edit input, edit known, cell("C5")) else return "none|{input.rest}"
+  "{known.prefix(found.sheet)}{found.a1(cell("D7"))}|{input.rest}"
 }
 
 expect copied("b5+1") == "Home!C7|+1"

@@ -2,7 +2,7 @@
 // tokens is enough, and there's no syntax tree.
 import ./grid { Address, Area, Span }
 import ./reference { Reference }
-import ./scope { Scope }
+import ./sheets { Sheets }
 
 const arithmetic = ascii_set("0123456789.+-*/^%()")
 
@@ -88,11 +88,11 @@ pub spec fn Pattern.mentions(self, token: Token) -> Bool {
 
 // Nothing is known of another workbook's cells unless their sheet is listed. So a reference to
 // them gets the tokens of a run that can't be traced.
-pub fn Pattern.without_unknown_sheets(self, names: Scope) -> Pattern {
+pub fn Pattern.without_unknown_sheets(self, known: Sheets) -> Pattern {
   var tokens = List<Token>()
   for token in @tokens {
     if token is :operand(Operand { reference, run: none, .. })
-        and names.unknown_title(reference.sheet) is some(title) {
+        and known.unknown_title(reference.sheet) is some(title) {
       tokens.append([:untraced(title), :address(reference)])
     } else {
       tokens.push(token)
@@ -159,7 +159,7 @@ pub fn Pattern.is_arithmetic(self) -> Bool {
 }
 
 // The formula that a copy at `home` has.
-pub fn Pattern.formula_at(self, home: Address, names: Scope) -> Text {
+pub fn Pattern.formula_at(self, home: Address, known: Sheets) -> Text {
   var formula = "="
   for token in @tokens {
     match token {
@@ -167,9 +167,9 @@ pub fn Pattern.formula_at(self, home: Address, names: Scope) -> Text {
       :address(reference) => formula.add(reference.a1(home))
       :operand(Operand { reference, run, .. }) => {
         if run is some(sheets) {
-          formula.add(names.run_prefix(sheets))
+          formula.add(known.run_prefix(sheets))
         } else if reference.sheet != home.sheet {
-          formula.add(names.sheet_prefix(reference.sheet))
+          formula.add(known.prefix(reference.sheet))
         }
 
         formula.add(reference.a1(home))

@@ -1,5 +1,5 @@
 import ./grid { Area }
-import ./helpers { area, fill, map_of }
+import ./helpers { area, fill, map_of, sheet_names }
 import ./outline
 import ./samples { Asking, Case, random_map }
 import ./strict_xml { Element }
@@ -223,8 +223,7 @@ test "nor can a sheet's name in a trace's heading" {
 
 fn traced_picture(text: Str) -> List<Element> {
   map = map_of(listing_with(text))
-  sheet =
-    map.book.names.sheet_names.find_where(name => name.starts_with("x")) else panic("no sheet")
+  sheet = sheet_names(map.book).find_where(name => name.starts_with("x")) else panic("no sheet")
   place = Area { ..area("A1"), sheet }
   strict_xml.elements(draw(map, "Test", Trace.of(map, Ends { from: place, to: place })))
 }

@@ -19,7 +19,7 @@ pub fn parse(book: Workbook, text: Str) -> Area {
   }
 
   var names = copy book.names
-  home = Address { sheet: names.only_sheet() else unknown_sheet, row: 1, column: 1 }
+  home = Address { sheet: names.sheets.only_listed() else unknown_sheet, row: 1, column: 1 }
   pattern = formula.parse(text, edit names, home) catch _ { fail Problem.unreadable }
   [:operand(operand)] = pattern.tokens else fail Problem.unreadable
   if operand.run is not none { fail Problem.unreadable }

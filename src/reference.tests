@@ -1,7 +1,7 @@
 import scan
 import ./helpers { area, cell }
 import ./notation
-import ./scope { Scope }
+import ./sheets { Sheets }
 
 fn plain(position: Int) -> Written { Written { position, is_fixed: false } }
 
@@ -32,8 +32,8 @@ test "a range is written from its top left, and reads back as itself" {
   text = range.a1(home)
   expect cell(text.replace("$", "").cut(':').0) == range.at(home).first()
 
-  var input = scan.new(text), names = Scope.new()
-  expect notation.read_reference(edit input, edit names, home) == range
+  var input = scan.new(text), known = Sheets()
+  expect notation.read_reference(edit input, edit known, home) == range
 }
 
 test "a sweep is exactly the cells that some copy refers to" {

@@ -17,6 +17,7 @@ pub type Workbook {
   pub readonly patterns: List<Pattern>,
   pub readonly cells: Map<Address, Cell>,
   spacers: Set<RowOrColumn>,
+  has_several_sheets: Bool,
 }
   // A spacer is empty across the whole sheet.
   claim every cell: Address, direction: Direction {
@@ -29,7 +30,8 @@ pub fn Workbook.new(
   take cells: Map<Address, Cell>,
 ) -> Workbook {
   spacers = spacing.spacers(cells.keys())
-  Workbook { names, patterns, cells, spacers }
+  has_several_sheets = names.sheets.has_several()
+  Workbook { names, patterns, cells, spacers, has_several_sheets }
 }
 
 // Has a cell that was read as text count as a number, or as text again.
@@ -156,5 +158,5 @@ pub fn Workbook.addresses(self, direction: Direction) -> List<Address> {
 
 // An area as people write it. The sheet is left out if there's only one.
 pub fn Workbook.locate(self, area: Area) -> Text {
-  if @names.has_several_sheets() { @names.sheet_prefix(area.sheet) + area.a1() } else { area.a1() }
+  if @has_several_sheets { @names.sheets.prefix(area.sheet) + area.a1() } else { area.a1() }
 }

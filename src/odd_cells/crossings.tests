@@ -41,7 +41,9 @@ fn Stripes.book(self, changes: Map<Address, Text>) -> Workbook {
 // Each odd cell, with the formula that it's said to replace.
 fn replaced(book: Workbook) -> List<Text> {
   odd_cells.find(book)
-    .map((cell, pattern) => "{cell.a1()} {book.patterns[pattern].formula_at(cell, book.names)}")
+    .map(
+      (cell, pattern) => "{cell.a1()} {book.patterns[pattern].formula_at(cell, book.names.sheets)}"
+    )
     .sorted()
 }
 

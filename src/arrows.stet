@@ -47,32 +47,84 @@ pub spec fn Arrow.has_cause(self, all: [Block], found: [Link], circular: [Circle
   }
 }
 
+// How a link is used. `closing` has the sources that it closes a circle with.
+pub data LinkUse { usual: Use, closing: Set<Int> } where usual != :circular
+
+pub fn LinkUse.toward(self, source: Int) -> Use {
+  if @closing.has(source) { :circular } else { @usual }
+}
+
+pub spec fn are_between(found: [Link], all: [Block]) -> Bool {
+  every link in found {
+    0 <= link.reader < all.size and every source in link.sources { 0 <= source < all.size }
+  }
+}
+
+// There's a use for each link, and some link really closes each circle that one of them has.
+pub spec fn are_justified(
+  uses: [LinkUse],
+  all: [Block],
+  found: [Link],
+  circular: [Circle],
+) -> Bool {
+  uses.size == found.size and every at, link in found {
+    every source in uses[at].closing { is_closed(source, link.reader, all, found, circular) }
+  }
+}
+
+spec fn is_closed(
+  source: Int,
+  reader: Int,
+  all: [Block],
+  found: [Link],
+  circular: [Circle],
+) -> Bool {
+  Arrow { source, reader, use: :circular }.has_cause(all, found, circular)
+}
+
+// Whether the arrow stands for one of the links, and has the use that goes with it.
+pub spec fn Arrow.comes_from(self, found: [Link], uses: [LinkUse]) -> Bool {
+  found.size == uses.size and any at, link in found {
+    link.reader == @reader and link.sources.has(@source) and @use == uses[at].toward(@source)
+  }
+}
+
+pub proof fn have_causes(
+  drawn: [Arrow],
+  uses: [LinkUse],
+  all: [Block],
+  found: [Link],
+  circular: [Circle],
+) {
+  require are_between(found, all), are_justified(uses, all, found, circular)
+  require every arrow in drawn { arrow.comes_from(found, uses) }
+  claim every arrow in drawn { arrow.has_cause(all, found, circular) }
+}
+
 // References between the same two blocks share an arrow if they have the same use.
-pub fn of_links(all: [Block], found: [Link], circular: [Circle]) -> List<Arrow> {
+pub fn of_links(found: [Link], uses: [LinkUse]) -> List<Arrow> {
+  proved require uses.size == found.size
   claim every link in found {
     every source in link.sources {
       any arrow in result { arrow.carries(link, source) }
     }
   }
 
-  claim every arrow in result { arrow.has_cause(all, found, circular) }
+  claim every arrow in result { arrow.comes_from(found, uses) }
 
-  usual = usual_uses(all, found)
-  caught = circular_cells(all, circular)
   var arrows = Map<Route, Arrow>()
   for done, link in found {
     invariant every route, arrow in arrows {
-      route == (arrow.source, arrow.reader, arrow.use) and arrow.has_cause(all, found, circular)
+      route == (arrow.source, arrow.reader, arrow.use) and arrow.comes_from(found, uses)
     }
 
     invariant every earlier in found[..done] {
       every source in earlier.sources { is_drawn(arrows, earlier, source) }
     }
 
-    reader = link.reader
     for at, source in link.sources {
       invariant every route, arrow in arrows {
-        route == (arrow.source, arrow.reader, arrow.use) and arrow.has_cause(all, found, circular)
+        route == (arrow.source, arrow.reader, arrow.use) and arrow.comes_from(found, uses)
       }
 
       invariant every earlier in found[..done] {
@@ -81,14 +133,7 @@ pub fn of_links(all: [Block], found: [Link], circular: [Circle]) -> List<Arrow> 
 
       invariant every other in link.sources[..at] { is_drawn(arrows, link, other) }
 
-      use = if is_circular(link, caught[reader], caught[source]) {
-        Use.circular
-      } else {
-        usual[done]
-      }
-
-      prove use is not :circular or stays_in_circle(link, all[reader], all[source], circular)
-      add_range(edit arrows, (source, reader, use), link.range)
+      add_range(edit arrows, (source, link.reader, uses[done].toward(source)), link.range)
       prove is_drawn(arrows, link, source)
     }
   }
@@ -99,6 +144,7 @@ pub fn of_links(all: [Block], found: [Link], circular: [Circle]) -> List<Arrow> 
 // The arrows of a trace, in the order and with the uses that they have on the whole map. `kept` has
 // each of the map's links, with the sources that it has among the trace's `parts`.
 pub fn of_trace(map: FormulaMap, parts: [Block], kept: [Link], circular: [Circle]) -> List<Arrow> {
+  proved require are_between(kept, parts)
   claim every link in kept {
     every source in link.sources {
       any arrow in result { arrow.carries(link, source) }
@@ -107,56 +153,27 @@ pub fn of_trace(map: FormulaMap, parts: [Block], kept: [Link], circular: [Circle
 
   claim every arrow in result { arrow.has_cause(parts, kept, circular) }
 
-  usual = usual_uses(map.blocks, map.links)
-  caught = circular_cells(map.blocks, map.circles)
-  closing = Set.of(
-    of_links(parts, kept, circular)
-      .filter(arrow => arrow.use is :circular)
-      .map(arrow => (arrow.source, arrow.reader))
-  )
+  uses = uses_in_trace(map.uses, parts, kept, circular)
+  drawn = of_links(kept, uses)
+  proof have_causes(drawn, uses, parts, kept, circular)
 
-  var arrows = Map<Route, Arrow>(), ranks = Map<Route, Int>()
+  ranks = route_ranks(map.links, kept, uses)
+  drawn.sorted_by(arrow => {
+    ranks.get((arrow.source, arrow.reader, arrow.use)) else panic("every route is ranked")
+  })
+}
+
+// An arrow is ranked by its first reference on the whole map, even if a trace only shows it for a
+// later one.
+fn route_ranks(whole: [Link], kept: [Link], uses: [LinkUse]) -> Map<Route, Int> {
+  var ranks = Map<Route, Int>()
   for at, link in kept {
-    invariant every route, arrow in arrows {
-      route == (arrow.source, arrow.reader, arrow.use) and arrow.has_cause(parts, kept, circular)
-    }
-
-    invariant every earlier in kept[..at] {
-      every other in earlier.sources { is_drawn(arrows, earlier, other) }
-    }
-
-    reader = link.reader
-    is_kept = Set.of(link.sources)
-    candidates = map.links[at].sources + link.sources
-    for done, source in candidates {
-      invariant every route, arrow in arrows {
-        route == (arrow.source, arrow.reader, arrow.use) and arrow.has_cause(parts, kept, circular)
-      }
-
-      invariant every earlier in kept[..at] {
-        every other in earlier.sources { is_drawn(arrows, earlier, other) }
-      }
-
-      invariant every other in candidates[..done] {
-        not link.sources.has(other) or is_drawn(arrows, link, other)
-      }
-
-      stays_circular =
-        closing.has((source, reader)) and is_circular(link, caught[reader], caught[source])
-      use = if stays_circular { Use.circular } else { usual[at] }
-
-      // An arrow is ranked by its first reference, even if it's only shown for a later one.
-      _ = ranks.get_or_insert((source, reader, use), ranks.size)
-      if is_kept.has(source) {
-        add_range(edit arrows, (source, reader, use), link.range)
-        prove is_drawn(arrows, link, source)
-      }
+    for source in whole[at].sources + link.sources {
+      _ = ranks.get_or_insert((source, link.reader, uses[at].toward(source)), ranks.size)
     }
   }
 
-  arrows.values().sorted_by(arrow => {
-    ranks.get((arrow.source, arrow.reader, arrow.use)) else panic("every route is ranked")
-  })
+  ranks
 }
 
 // An arrow's source, reader and use.
@@ -174,14 +191,42 @@ fn add_range(edit arrows: Map<Route, Arrow>, route: Route, range: Area) {
   arrow.ranges.push_unique(range)
 }
 
-// Each link's use wherever it isn't circular.
-fn usual_uses(all: [Block], found: [Link]) -> List<Use> {
-  claim result.size == found.size and every use in result { use != :circular }
+// The use of each link of a whole map.
+pub fn uses_on_map(all: [Block], found: [Link], circular: [Circle]) -> List<LinkUse> {
+  claim are_justified(result, all, found, circular)
 
   components = block_components(all, found)
+  caught = circular_cells(all, circular)
   found.map(link => {
     feeds_back = link.sources.any(source => components[source] == components[link.reader])
-    use_of(link, all[link.reader].area, feeds_back)
+    LinkUse {
+      usual: use_of(link, all[link.reader].area, feeds_back),
+      closing: Set.of(closing_sources(link, caught)),
+    }
+  })
+}
+
+// A link keeps its use on the whole map. But it's only circular while some link between the same
+// two blocks closes a circle that's traced.
+fn uses_in_trace(
+  whole: [LinkUse],
+  parts: [Block],
+  kept: [Link],
+  circular: [Circle],
+) -> List<LinkUse> {
+  claim are_justified(result, parts, kept, circular)
+
+  caught = circular_cells(parts, circular)
+  var closed = Set<(Int, Int)>()
+  for link in kept {
+    invariant every pair in closed { is_closed(pair.0, pair.1, parts, kept, circular) }
+
+    closed.extend(closing_sources(link, caught).map(source => (source, link.reader)))
+  }
+
+  List.filled_by(kept.size, at => LinkUse {
+    usual: whole[at].usual,
+    closing: whole[at].closing.filter(source => closed.has((source, kept[at].reader))),
   })
 }
 
@@ -260,6 +305,11 @@ fn caught_in(
   }
 
   by_circle
+}
+
+// The sources that the link closes a circle with, given each block's cells that are in one.
+fn closing_sources(link: Link, caught: [Map<Int, CellIndex>]) -> List<Int> {
+  link.sources.filter(source => is_circular(link, caught[link.reader], caught[source]))
 }
 
 // Whether this link takes a cell of the reader to a cell of the source that's in the same circle.

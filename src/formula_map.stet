@@ -1,7 +1,7 @@
 // Everything that's known about a workbook, before it's drawn or printed.
 part proofs/formula_map
 
-import ./arrows { Arrow }
+import ./arrows { Arrow, LinkUse }
 import ./blocks { Block }
 import ./cell_index { CellIndex }
 import ./circles { Circle }
@@ -16,6 +16,8 @@ pub data FormulaMap {
   book: Workbook,
   blocks: List<Block>,
   links: List<Link>,
+  // One for each link.
+  uses: List<LinkUse>,
   arrows: List<Arrow>,
   circles: List<Circle>,
 }
@@ -57,20 +59,22 @@ pub fn FormulaMap.of(take book: Workbook) -> FormulaMap {
   proof empty_blocks_fit(book, merged, exact, all, found)
 
   circular = circles.find(book)
-  var traced = arrows.of_links(all, found, circular)
-  proof references_are_shown(book, all, found, traced)
-  prove every arrow in traced {
+  uses = arrows.uses_on_map(all, found, circular)
+  var drawn = arrows.of_links(found, uses)
+  proof arrows.have_causes(drawn, uses, all, found, circular)
+  proof references_are_shown(book, all, found, drawn)
+  prove every arrow in drawn {
     is_true(arrow, book, all) and (arrow.use is not :circular or closes_a_circle(arrow, book, all))
   } by {
     cause_is_real(book, all, found, circular, arrow)
   }
 
   spec linked = all
-  spec linked_arrows = traced
-  add_untraced_blocks(book, edit all, edit traced)
-  proof untraced_blocks_fit(book, linked, linked_arrows, all, traced)
+  spec linked_arrows = drawn
+  add_untraced_blocks(book, edit all, edit drawn)
+  proof untraced_blocks_fit(book, linked, linked_arrows, all, drawn)
   proof homes_are_kept(linked, all)  // The new cards have no cells, so rule 2 still holds.
-  FormulaMap { book, blocks: all, links: found, arrows: traced, circles: circular }
+  FormulaMap { book, blocks: all, links: found, uses, arrows: drawn, circles: circular }
 }
 
 // What a trace relies on.

@@ -82,6 +82,17 @@ pub spec fn Block.stays_within(self, reference: Reference, range: Area) -> Bool 
 // How many of the blocks have merged the cell.
 pub spec fn homes(all: [Block], cell: Address) -> Int { all.count(block => block.cells.has(cell)) }
 
+// The blocks are as they were, and any after them are cards that have no cells.
+pub spec fn only_adds_cards(before: [Block], after: [Block]) -> Bool {
+  before.size <= after.size
+    and (every i in 0..before.size { after[i] == before[i] })
+    and every i in before.size..after.size {
+      after[i].kind is :empty | :untraced(_)
+        and after[i].cells.is_empty()
+        and after[i].odd_cells.is_empty()
+    }
+}
+
 // In reading order. A typed cell that no formula reads is in no block.
 pub fn find(book: Workbook) -> List<Block> {
   claim every block in result { block.merges_only_copies(book) }

@@ -2,12 +2,11 @@
 part proofs/formula_map
 
 import ./arrows { Arrow, LinkUse }
-import ./blocks { Block }
-import ./cell_index { CellIndex }
+import ./blocks { Block, only_adds_cards }
 import ./circles { Circle }
 import ./dependence { depends, depends_directly }
-import ./grid { Address, Area }
-import ./lattice { Lattice }
+import ./empty_cards
+import ./grid { Address }
 import ./links { Link }
 import ./pattern { Operand }
 import ./workbook { Workbook }
@@ -55,7 +54,7 @@ pub fn FormulaMap.of(take book: Workbook) -> FormulaMap {
   var found = links.find(book, all)
   spec merged = all
   spec exact = found
-  add_empty_blocks(book, edit all, edit found)
+  empty_cards.add_to_map(book, edit all, edit found)
   proof empty_blocks_fit(book, merged, exact, all, found)
 
   circular = circles.find(book)
@@ -140,60 +139,6 @@ pub spec fn closes_a_circle(arrow: Arrow, book: Workbook, all: [Block]) -> Bool 
       and depends_directly(book, home, target)
       and depends(book, target, home)
   }
-}
-
-// A reference to empty cells still needs an arrow, and so a block for it to come from.
-fn add_empty_blocks(book: Workbook, edit all: List<Block>, edit found: List<Link>) {
-  claim only_adds_cards(old all, all)
-  claim found.size == (old found).size
-  claim every at, link in found { is_filled_in((old found)[at], link, all) }
-
-  // A range may hold a cell that no copy reads, because the one that would have was overwritten, or
-  // would be on a spacer.
-  has_doubt = found.any(link => {
-    link.sources.is_empty() and all[link.reader].cells.size < all[link.reader].area.count()
-  })
-
-  filled = CellIndex(if has_doubt { book.cells.keys() } else { [] }, :down)
-  var added = Map<Area, Int>()
-  for at in 0..found.size {
-    invariant every i in 0..at { is_filled_in((old found)[i], found[i], all) }
-
-    link = found[at]
-    if not link.sources.is_empty() { continue }
-    areas: List<Area> = if filled.has_any_in(link.range) {
-      all[link.reader].pieces(book).flat_map(piece => empty_areas(link, piece, filled))
-    } else {
-      [link.range]
-    }
-
-    found[at].sources = empty_cards(areas, edit all, edit added)
-  }
-}
-
-// What a rectangle of copies reads by the link: one area, unless that would take in a filled cell.
-pub fn empty_areas(link: Link, copies: Lattice, filled: CellIndex) -> List<Area> {
-  claim not result.is_empty()
-
-  swept = link.operand.reference.sweep(copies)
-  if filled.has_any_in(swept.area()) { swept.solid_parts() } else { [swept.area()] }
-}
-
-// Returns the index of a block for each area. `added` has those that were made earlier.
-pub fn empty_cards(areas: [Area], edit all: List<Block>, edit added: Map<Area, Int>) -> List<Int> {
-  proved require every _, index in added { is_empty_card(all, index) }
-  claim only_adds_cards(old all, all)
-  claim every _, index in added { is_empty_card(all, index) }
-  claim result.size == areas.size and every index in result { is_empty_card(all, index) }
-
-  var cards = List<Int>()
-  for area in areas {
-    card = added.get_or_insert(area, all.size)
-    if card == all.size { all.push(Block { kind: :empty, area, cells: [] }) }
-    cards.push(card)
-  }
-
-  cards
 }
 
 fn add_untraced_blocks(book: Workbook, edit all: List<Block>, edit drawn: List<Arrow>) {

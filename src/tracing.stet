@@ -2,13 +2,12 @@
 part proofs/tracing
 
 import ./arrows { Arrow }
-import ./blocks { Block }
-import ./cell_index { CellIndex }
+import ./blocks { Block, only_adds_cards }
 import ./circles { Circle }
+import ./empty_cards
 import ./flow { Flow }
 import ./formula_map { FormulaMap, closes_a_circle, is_true }
 import ./grid { Address, Area }
-import ./lattice { Lattice }
 import ./links { Link }
 import ./pattern { Operand }
 import ./tiling
@@ -78,7 +77,7 @@ pub fn Trace.of(map: FormulaMap, ends: Ends) -> Trace {
   // Neither an empty cell nor one that can't be traced is known to be fed by anything.
   is_to_alone = ends.from is none
   if is_to_alone {
-    add_empty_cards(map, paths.listed_cells(), edit parts, edit kept)
+    empty_cards.add_to_trace(book, map.blocks, paths.listed_cells(), edit parts, edit kept)
   }
 
   unknown = map.arrows.filter(
@@ -125,59 +124,6 @@ fn part_of(block: Block, traced: Set<Address>) -> Block {
     cells: block.cells.filter(cell => traced.has(cell)),
     odd_cells: block.odd_cells.filter(cell => traced.has(cell)),
   }
-}
-
-// Gives cards to each reference that finds only empty cells from its block's traced copies.
-fn add_empty_cards(
-  map: FormulaMap,
-  filled: CellIndex,
-  edit parts: List<Block>,
-  edit kept: List<Link>,
-) {
-  claim formula_map.only_adds_cards(old parts, parts)
-  claim kept.size == (old kept).size
-  claim every at, link in kept { may_be_filled_in((old kept)[at], link, parts) }
-
-  var added = Map<Area, Int>()
-  for at in 0..kept.size {
-    link = kept[at]
-    if not link.sources.is_empty() { continue }
-    areas = empty_ranges(map, link, parts[link.reader].cells, filled)
-    kept[at].sources = formula_map.empty_cards(areas, edit parts, edit added)
-  }
-}
-
-fn empty_ranges(map: FormulaMap, link: Link, copies: [Address], filled: CellIndex) -> List<Area> {
-  if copies.is_empty() { return [] }
-
-  // Odd cells and spacers don't divide a card, any more than on the whole map. Untraced copies do.
-  bounds = Area.around(copies)
-  range = link.operand.reference.sweep(Lattice.of(bounds)).area()
-  is_unbroken = map.blocks[link.reader].cells.count(cell => bounds.has(cell)) == copies.size
-  if is_unbroken and not filled.has_any_in(range) { return [range] }
-
-  areas = tiling.rectangles(map.book, copies)
-    .flat_map(piece => formula_map.empty_areas(link, piece, filled))
-
-  // B:B may find just the column's heading, which is on no card.
-  if areas.any(area => filled.has_any_in(area)) { [] } else { joined(areas) }
-}
-
-// The same cells, with neighbors joined where they make a rectangle between them.
-fn joined(areas: [Area]) -> List<Area> {
-  var found = List<Area>()
-  for area in areas.sorted_by(each => each.first().order(:across)) {
-    var grown = area
-    while found.last() is some(last)
-        and last.hull(grown).count() == last.count() + grown.count() - last.shared_count(grown) {
-      grown = last.hull(grown)
-      _ = found.pop()
-    }
-
-    found.push(grown)
-  }
-
-  found
 }
 
 // The indexes of the parts that are shown, in the whole map's order. That has the empty cards

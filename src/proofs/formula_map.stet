@@ -1,35 +1,6 @@
 // Why the cards that have no cells, and the step from links to arrows, keep a map's rules.
 part of formula_map
 
-pub spec fn only_adds_cards(before: [Block], after: [Block]) -> Bool {
-  before.size <= after.size
-    and (every i in 0..before.size { after[i] == before[i] })
-    and every i in before.size..after.size {
-      after[i].kind is :empty | :untraced(_)
-        and after[i].cells.is_empty()
-        and after[i].odd_cells.is_empty()
-    }
-}
-
-pub spec fn is_empty_card(all: [Block], index: Int) -> Bool {
-  0 <= index < all.size and all[index].kind is :empty
-}
-
-// A link keeps its sources, or gets empty cards if it had none.
-spec fn is_filled_in(before: Link, after: Link, all: [Block]) -> Bool {
-  after.reader == before.reader
-    and after.operand == before.operand
-    and after.range == before.range
-    and if before.sources.is_empty() {
-      (every index in after.sources { is_empty_card(all, index) })
-        and (not after.sources.is_empty()
-          or not 0 <= after.reader < all.size
-          or all[after.reader].cells.is_empty())
-    } else {
-      after.sources == before.sources
-    }
-}
-
 spec fn only_adds_unknowns(book: Workbook, all: [Block], before: [Arrow], after: [Arrow]) -> Bool {
   before.size <= after.size
     and (every i in 0..before.size { after[i] == before[i] })
@@ -81,7 +52,8 @@ proof fn empty_blocks_fit(
 ) {
   require only_adds_cards(merged, all), has_every_link(book, merged, exact)
   require every link in exact { link.is_exact(book, merged) }
-  require found.size == exact.size, every at, link in found { is_filled_in(exact[at], link, all) }
+  require empty_cards.are_filled_in(exact, found, all)
+  require every link in found { empty_cards.has_source(link, all) }
   claim every link in found { fits(link, book, all) }
   claim has_every_link(book, all, found)
 }

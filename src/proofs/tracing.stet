@@ -1,17 +1,6 @@
 // Why cutting a map's blocks down to their traced cells keeps its arrows true.
 part of tracing
 
-// A link keeps its sources, or may get empty cards if it had none.
-spec fn may_be_filled_in(before: Link, after: Link, parts: [Block]) -> Bool {
-  after.reader == before.reader
-    and after.operand == before.operand
-    and if before.sources.is_empty() {
-      every index in after.sources { formula_map.is_empty_card(parts, index) }
-    } else {
-      after.sources == before.sources
-    }
-}
-
 // The reference is one of the reader's own. Its sources are the parts that it reads, and empty
 // cards.
 spec fn fits(link: Link, book: Workbook, parts: [Block]) -> Bool {
@@ -52,9 +41,8 @@ proof fn empty_cards_fit(
   parts: [Block],
   kept: [Link],
 ) {
-  require are_linked(book, cut, exact), formula_map.only_adds_cards(cut, parts)
-  require kept.size == exact.size,
-    every at, link in kept { may_be_filled_in(exact[at], link, parts) }
+  require are_linked(book, cut, exact), only_adds_cards(cut, parts)
+  require empty_cards.are_filled_in(exact, kept, parts)
   claim are_linked(book, parts, kept)
 }
 

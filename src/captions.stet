@@ -6,7 +6,7 @@ import ./grid { Address, Area }
 import ./headings { Headings, Name }
 import ./pattern { unknown_range }
 import ./tiling
-import ./tracing { Trace }
+import ./tracing { Ends }
 import ./workbook { Workbook }
 
 // A longer way around a circle is shortened to this many cells.
@@ -36,6 +36,9 @@ pub data Caption {
   // Whether it has a cell in a place that a trace was asked for.
   is_asked_for: Bool,
   callouts: List<Callout>,
+  // These two are for the card's miniature.
+  area: Area,
+  odd_cells: List<Address>,
 }
 
 pub fn Callout.sentence(self) -> Text { "{@headline}, {@explanation}" }
@@ -50,11 +53,10 @@ pub fn counted(count: Int, noun: Str) -> Text {
   "{count.with_commas()} {noun}{if count == 1 { "" } else { "s" }}"
 }
 
-// A caption for each of the map's blocks, or for each of a trace's parts. A part is named and
-// counted as its whole block is.
-pub fn of_blocks(map: FormulaMap, traced: Trace? = none) -> List<Caption> {
+// A caption for each part, which is as much of the map's block at that index as is shown. It's
+// named and counted as its whole block is. `asked` has any places that a trace was asked for.
+pub fn of_parts(map: FormulaMap, parts: [Block], asked: Ends = Ends {}) -> List<Caption> {
   book = map.book
-  parts = if traced is some(found) { found.parts } else { map.blocks }
   names = Headings(book)
   hosts = hosts_of(map.blocks)
   sources = read_blocks(map, hosts)
@@ -71,10 +73,11 @@ pub fn of_blocks(map: FormulaMap, traced: Trace? = none) -> List<Caption> {
       place: book.locate(block.area),
       tally: tally(block),
       sample: sample(book, part),
-      coverage: if traced is none { "" } else { coverage(book, block, part) },
-      is_asked_for: traced is some(found)
-        and block.shown_cells(book).any(cell => found.ends.has(cell)),
+      coverage: coverage(book, block, part),
+      is_asked_for: not asked.is_empty() and block.shown_cells(book).any(cell => asked.has(cell)),
       callouts: circular + own_callouts(book, part) + moved_callouts(book, part, strays),
+      area: part.area,
+      odd_cells: part.odd_cells,
     }
   })
 }
@@ -143,6 +146,9 @@ fn sample(book: Workbook, block: Block) -> Text {
 }
 
 fn coverage(book: Workbook, block: Block, part: Block) -> Text {
+  is_whole = part.cells.size == block.cells.size and part.odd_cells.size == block.odd_cells.size
+  if is_whole { return "" }
+
   (all, traced) = (block.shown_cells(book), part.shown_cells(book))
   if traced.is_empty() or traced.size == all.size { return "" }
   "traced: {traced.size.with_commas()} of {counted(all.size, "cell")}, in {Area.around(traced).a1()}"

@@ -5,7 +5,7 @@ import ./helpers { area, fill, map_of }
 fn stage_of(cells: Str, lines: [Text]) -> Stage {
   map = map_of(lines.join("\n"))
   index = map.blocks.find_where(block => block.area == area(cells)) else panic("no such block")
-  of_blocks(map)[index].stage
+  of_parts(map, map.blocks)[index].stage
 }
 
 test "a balance that only its own edited cell reads is a final figure" {

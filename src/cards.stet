@@ -1,8 +1,7 @@
 // Draws a block as a card, with its callouts attached below.
 import markup
-import ./blocks { Block }
 import ./captions { Callout, Caption }
-import ./grid { Span }
+import ./grid { Address, Area, Span }
 import ./layout { card_width }
 import ./lettering { Font }
 
@@ -21,8 +20,8 @@ const heading_x = padding + miniature_columns * square_width + 6
 // The drawing's top left corner is at the origin.
 pub data Card { height: Int = 0, parts: List<Html> = [] }
 
-pub fn draw(block: Block, caption: Caption) -> Card {
-  var card = Card { height: padding - 3, parts: miniature(block) }
+pub fn draw(caption: Caption) -> Card {
+  var card = Card { height: padding - 3, parts: miniature(caption.area, caption.odd_cells) }
   card.write("name", :bold, caption.name.title, x: heading_x, max_lines: 2)
   card.write("detail", :plain, caption.name.detail, x: heading_x, max_lines: 2)
   card.write("place", :plain, caption.place, x: heading_x, max_lines: 2)
@@ -81,12 +80,11 @@ fn Card.add_callout(edit self, callout: Callout) {
 
 // Shows whether the block is a cell, a column, a row or a grid, and roughly where its odd cells
 // are.
-fn miniature(block: Block) -> List<Html> {
-  area = block.area
+fn miniature(area: Area, odd_cells: [Address]) -> List<Html> {
   (rows, columns) =
     (min(area.rows.count(), miniature_rows), min(area.columns.count(), miniature_columns))
   odd = Set.of(
-    block.odd_cells.map(
+    odd_cells.map(
       cell => (scaled(cell.row, area.rows, rows), scaled(cell.column, area.columns, columns))
     )
   )

@@ -4,7 +4,7 @@ import ./helpers { fill, map_of }
 fn card_with_typed(rows: [Int]) -> Text {
   lines = List.filled_by(70, i => fill("B{i + 1}", if rows.has(i + 1) { "12.50" } else { "=A#*2" }))
   map = map_of(lines.join(""))
-  draw(map.blocks[0], captions.of_blocks(map)[0]).parts[0].text()
+  draw(captions.of_parts(map, map.blocks)[0]).parts[0].text()
 }
 
 test "a typed number is called out, and marked in the miniature" {

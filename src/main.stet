@@ -87,7 +87,7 @@ fn run(options: Options) {
   }
 
   map = FormulaMap.of(book)
-  traced = if ends == Ends {} { none } else { some(Trace.of(map, ends)) }
+  traced = if ends.is_empty() { none } else { some(Trace.of(map, ends)) }
   output = if options.text {
     outline.write(map, traced)
   } else {

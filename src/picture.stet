@@ -25,8 +25,7 @@ data KeyEntry { sample: Html, label: Str }
 pub fn draw(map: FormulaMap, title: Str, traced: Trace? = none) -> Text {
   shown = View.of(map, traced)
   all = shown.captions
-  parts = if traced is some(found) { found.parts } else { map.blocks }
-  deck = List.filled_by(all.size, index => cards.draw(parts[shown.origins[index]], all[index]))
+  deck = all.map(cards.draw)
   placed = layout.place(deck.map(card => card.height), shown.arrows.map(edge_of))
 
   var diagram = List<Html>()

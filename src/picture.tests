@@ -12,7 +12,7 @@ test "every block, arrow and callout is drawn" (seed: u64) {
   svg = draw(map, "Test")
   expect svg.count(`class="card `) == map.blocks.size
   expect svg.count("class='finding'")
-    == captions.of_blocks(map).sum(caption => caption.callouts.size)
+    == captions.of_parts(map, map.blocks).sum(caption => caption.callouts.size)
   for use in Use.all {
     expect svg.count("class='arrow {use.name}'") == map.arrows.count(arrow => arrow.use == use)
   }

@@ -66,7 +66,7 @@ fn random_sheet(seed: u64, pitch: Pitch) -> Text {
 fn described(text: Str, pitch: Pitch) -> List<Text> {
   map = map_of(text)
   var lines = map.arrows.map(arrow => "{arrow.source} > {arrow.reader}: {arrow.use.label}")
-  for index, caption in captions.of_blocks(map) {
+  for index, caption in captions.of_parts(map, map.blocks) {
     block = map.blocks[index]
     place = Area.between(pitch.spread(block.area.first()), pitch.spread(block.area.last())).a1()
     title = if caption.name.title == caption.place { "" } else { caption.name.title }

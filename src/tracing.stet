@@ -16,6 +16,8 @@ import ./workbook { Workbook }
 // The places that were asked for.
 pub data Ends { from: Area? = none, to: Area? = none }
 
+pub fn Ends.is_empty(self) -> Bool { @from is none and @to is none }
+
 pub fn Ends.has(self, cell: Address) -> Bool {
   (@from is some(from) and from.has(cell)) or (@to is some(to) and to.has(cell))
 }

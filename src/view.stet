@@ -13,29 +13,33 @@ pub data View {
   // There's one for each card, and the arrows' ends are indexes into these.
   captions: List<Caption>,
   arrows: List<Arrow>,
-  // Each card's index among the map's blocks, or among the trace's parts.
-  origins: List<Int>,
 }
 
+// This is the one place that chooses between a map's blocks and a trace's parts.
 pub fn View.of(map: FormulaMap, traced: Trace?) -> View {
-  all = captions.of_blocks(map, traced)
-  found = traced else return View {
-    summary: summary(map.book, map.blocks, all.size, map.circles.size),
-    origins: List.filled_by(all.size, index => index),
-    captions: all,
+  if traced is some(found) { of_trace(map, found) } else { of_map(map) }
+}
+
+fn of_map(map: FormulaMap) -> View {
+  View {
+    summary: summary(map.book, map.blocks, map.blocks.size, map.circles.size),
+    captions: captions.of_parts(map, map.blocks),
     arrows: map.arrows,
   }
+}
 
-  origins = found.cards(map.book)
+fn of_trace(map: FormulaMap, traced: Trace) -> View {
+  all = captions.of_parts(map, traced.parts, traced.ends)
+  origins = traced.cards(map.book)
   View {
-    summary: summary(map.book, found.parts, origins.size, found.circles.size),
-    remarks: remarks(map, found),
+    summary: summary(map.book, traced.parts, origins.size, traced.circles.size),
+    remarks: remarks(map, traced),
     captions: origins.map(index => copy all[index]),
-    arrows: between_cards(found.arrows, origins),
-    origins,
+    arrows: between_cards(traced.arrows, origins),
   }
 }
 
+// `origins` has each card's index among the trace's parts.
 fn between_cards(drawn: [Arrow], origins: [Int]) -> List<Arrow> {
   var cards = Map<Int, Int>()
   for card, origin in origins { cards[origin] = card }

@@ -44,10 +44,11 @@ test "large counts have commas" {
 
 test "a card has the name, place, stage, count and order of the whole map's" (seed: u64) {
   Case { map, ends, .. } = Case.random(seed, each(Asking.all))
-  (whole, shown) = (View.of(map, none), View.of(map, Trace.of(map, ends)))
-  expect shown.origins.filter(origin => origin < map.blocks.size).is_sorted()
+  traced = Trace.of(map, ends)
+  (whole, shown, origins) = (View.of(map, none), View.of(map, traced), traced.cards(map.book))
+  expect origins.filter(origin => origin < map.blocks.size).is_sorted()
   for card, caption in shown.captions {
-    usual = whole.captions.get(shown.origins[card]) else continue
+    usual = whole.captions.get(origins[card]) else continue
     expect (caption.name, caption.place, caption.stage, caption.tally)
       == (usual.name, usual.place, usual.stage, usual.tally)
   }
@@ -56,13 +57,9 @@ test "a card has the name, place, stage, count and order of the whole map's" (se
 // The cells that the cards' callouts name, as odd or as circular.
 fn called_out(map: FormulaMap, shown: View, is_circular: Bool) -> List<Address> {
   var cells = List<Address>()
-  for card, caption in shown.captions {
+  for caption in shown.captions {
     for callout in caption.callouts.filter(each => each.is_circular == is_circular) {
-      named = Area {
-        ..area(callout.headline.cut(' ').0),
-        sheet: map.blocks[shown.origins[card]].area.sheet,
-      }
-
+      named = Area { ..area(callout.headline.cut(' ').0), sheet: caption.area.sheet }
       cells.extend(named.cells().filter(cell => map.book.cells.has(cell)))
     }
   }

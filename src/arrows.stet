@@ -48,10 +48,11 @@ pub spec fn Arrow.has_cause(self, all: [Block], found: [Link], circular: [Circle
 }
 
 // How a link is used. `closing` has the sources that it closes a circle with.
-pub data LinkUse { usual: Use, closing: Set<Int> } where usual != :circular
+pub data LinkUse { usual: Use, closing: List<Int> } where usual != :circular and closing.is_sorted()
 
 pub fn LinkUse.toward(self, source: Int) -> Use {
-  if @closing.has(source) { :circular } else { @usual }
+  is_closing = @closing.get(@closing.partition_point(other => other < source)) == source
+  if is_closing { :circular } else { @usual }
 }
 
 pub spec fn are_between(found: [Link], all: [Block]) -> Bool {
@@ -197,13 +198,22 @@ pub fn uses_on_map(all: [Block], found: [Link], circular: [Circle]) -> List<Link
 
   components = block_components(all, found)
   caught = circular_cells(all, circular)
-  found.map(link => {
-    feeds_back = link.sources.any(source => components[source] == components[link.reader])
-    LinkUse {
-      usual: use_of(link, all[link.reader].area, feeds_back),
-      closing: Set.of(closing_sources(link, caught)),
+  var uses = List<LinkUse>()
+  for at, link in found {
+    invariant uses.size == at and every i in 0..at {
+      every source in uses[i].closing { is_closed(source, found[i].reader, all, found, circular) }
     }
-  })
+
+    closing = closing_sources(link, caught)
+    prove every source in closing {
+      stays_in_circle(link, all[link.reader], all[source], circular)
+    }
+
+    feeds_back = link.sources.any(source => components[source] == components[link.reader])
+    uses.push(LinkUse { usual: use_of(link, all[link.reader].area, feeds_back), closing })
+  }
+
+  uses
 }
 
 // A link keeps its use on the whole map. But it's only circular while some link between the same
@@ -221,7 +231,12 @@ fn uses_in_trace(
   for link in kept {
     invariant every pair in closed { is_closed(pair.0, pair.1, parts, kept, circular) }
 
-    closed.extend(closing_sources(link, caught).map(source => (source, link.reader)))
+    for source in closing_sources(link, caught) {
+      invariant every pair in closed { is_closed(pair.0, pair.1, parts, kept, circular) }
+
+      prove stays_in_circle(link, parts[link.reader], parts[source], circular)
+      closed.add((source, link.reader))
+    }
   }
 
   List.filled_by(kept.size, at => LinkUse {
@@ -307,20 +322,35 @@ fn caught_in(
   by_circle
 }
 
-// The sources that the link closes a circle with, given each block's cells that are in one.
+// The sources that the link closes a circle with. `caught` has each block's cells that are in one.
 fn closing_sources(link: Link, caught: [Map<Int, CellIndex>]) -> List<Int> {
-  link.sources.filter(source => is_circular(link, caught[link.reader], caught[source]))
+  claim every source in result {
+    link.sources.has(source)
+      and 0 <= source < caught.size
+      and 0 <= link.reader < caught.size
+      and needs_within_circle(link, caught[link.reader], caught[source])
+  }
+
+  in_reader = caught[link.reader]
+  if in_reader.is_empty() { return [] }
+  link.sources.filter(source => is_circular(link, in_reader, caught[source]))
+}
+
+spec fn needs_within_circle(
+  link: Link,
+  in_reader: Map<Int, CellIndex>,
+  in_source: Map<Int, CellIndex>,
+) -> Bool {
+  any number, readers in in_reader {
+    in_source.get(number) is some(targets) and any home in readers.cells {
+      any target in targets.cells { link.operand.needs(home, target) }
+    }
+  }
 }
 
 // Whether this link takes a cell of the reader to a cell of the source that's in the same circle.
 fn is_circular(link: Link, in_reader: Map<Int, CellIndex>, in_source: Map<Int, CellIndex>) -> Bool {
-  claim if result {
-    any number, readers in in_reader {
-      in_source.get(number) is some(targets) and any home in readers.cells {
-        any target in targets.cells { link.operand.needs(home, target) }
-      }
-    }
-  }
+  claim if result { needs_within_circle(link, in_reader, in_source) }
 
   in_reader.any((circle, readers) => {
     targets = in_source.get(circle) else return false

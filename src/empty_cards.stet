@@ -70,6 +70,7 @@ pub fn add_to_trace(
 
 // Gives each link that has no source a card for each of its areas. Links share an area's card.
 fn add_cards(areas: [List<Area>], edit all: List<Block>, edit found: List<Link>) {
+  proved require areas.size == found.size
   claim only_adds_cards(old all, all) and are_filled_in(old found, found, all)
   claim every at, link in found {
     if (old found)[at].sources.is_empty() { link.sources.size == areas[at].size }

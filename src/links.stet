@@ -8,7 +8,8 @@ import ./tiling
 import ./workbook { Workbook }
 
 // One reference of the `reader` block's formula. `reader` and `sources` are indexes of blocks, and
-// `range` is the smallest rectangle that holds what all the copies refer to.
+// `range` is the smallest rectangle that holds what all the copies refer to. The sources
+// are in order, other than empty cards.
 pub data Link { reader: Int, operand: Operand, range: Area, sources: List<Int> }
 
 // A set of cells as a few rectangles, so that a block costs no more to follow than a cell does.

@@ -1,4 +1,6 @@
 // Checks a trace a cell at a time, against the model's, on random workbooks.
+import server/scenarios
+import ./command { expect_outline }
 import ./grid { Span }
 import ./helpers { area, block_of, fill, map_of, spelled_arrows }
 import ./samples { Asking, Case }
@@ -193,4 +195,258 @@ test "double-spaced copies share an empty card" {
 test "a column that has only a heading isn't called empty" {
   text = "A1 Pay\nB1 Tips\nA2 5\nD4 =SUM(A:A)\nE4 =SUM(B:B)"
   expect arrows_of(text, Ends { to: area("E4") }).is_empty()
+}
+
+const assets = """
+  [Assets]
+  A1 Asset
+  B1 Cost
+  C1 Depreciation
+  A2 Oven
+  B2 1,000
+  C2 =B2*Rate
+  A3 Van
+  B3 2,000
+  C3 250
+  A4 Mixer
+  B4 3,000
+  C4 =B4*Rate
+  A5 Laptop
+  B5 4,000
+  C5 =B5*Rate
+  A6 Shelving
+  B6 5,000
+  C6 =B6*Rate
+  A7 Total
+  C7 =SUM(C2:C5)
+  [Return]
+  A1 Rate
+  B1 20%
+  A2 Receipts
+  B2 9,000
+  A3 Profit
+  B3 =B2-Assets!C7
+  A4 Tax
+  B4 =B3*0.21
+  name Rate Return!$B$1
+  """
+
+test "one figure is traced back" with scenarios {
+  expect_outline("--to Return!B3", assets, """
+    9 references in 5 formulas: 6 blocks, 1 odd cell, 0 circular references
+    Traced to Return!B3
+
+    Cost (Assets!B2:B6): input, 5 typed values
+      1,000 … 4,000
+      traced: 3 of 5 cells, in B2:B5
+
+    Depreciation (Assets!C2:C6): calculation, 4 copies
+      =B2*Rate
+      traced: 4 of 5 cells, in C2:C5
+      row by row: Cost (Assets!B2:B6)
+      one cell: Rate (Return!B1)
+      ! C3 is typed: 250, instead of =B3*Return!$B$1
+
+    Total · Depreciation (Assets!C7): calculation, 1 formula
+      =SUM(C2:C5)
+      total: Depreciation (Assets!C2:C6)
+
+    Rate (Return!B1): input, 1 typed value
+      20%
+
+    Receipts (Return!B2): input, 1 typed value
+      9,000
+
+    Profit (Return!B3): calculation, 1 formula
+      =B2-Assets!C7
+      one cell: Receipts (Return!B2)
+      one cell: Total · Depreciation (Assets!C7)
+
+    """)
+}
+
+test "two inputs are traced forward, and a typed number doesn't pass one on" with scenarios {
+  expect_outline("--from Assets!B3:B4", assets, """
+    6 references in 4 formulas: 5 blocks, 0 odd cells, 0 circular references
+    Traced from Assets!B3:B4
+    Left out: 1 odd cell, 0 circular references
+
+    Cost (Assets!B2:B6): input, 5 typed values
+      2,000 … 3,000
+      traced: 2 of 5 cells, in B3:B4
+
+    Depreciation (Assets!C2:C6): calculation, 4 copies
+      =B4*Rate
+      traced: 1 of 5 cells, in C4
+      row by row: Cost (Assets!B2:B6)
+
+    Total · Depreciation (Assets!C7): calculation, 1 formula
+      =SUM(C2:C5)
+      total: Depreciation (Assets!C2:C6)
+
+    Profit (Return!B3): calculation, 1 formula
+      =B2-Assets!C7
+      one cell: Total · Depreciation (Assets!C7)
+
+    Tax (Return!B4): final figure, 1 formula
+      =B3*0.21
+      one cell: Profit (Return!B3)
+
+    """)
+}
+
+test "a name is traced to a total" with scenarios {
+  expect_outline("--from Rate --to Assets!C7", assets, """
+    7 references in 4 formulas: 3 blocks, 0 odd cells, 0 circular references
+    Traced from Return!B1 to Assets!C7
+    Left out: 1 odd cell, 0 circular references
+
+    Depreciation (Assets!C2:C6): calculation, 4 copies
+      =B2*Rate
+      traced: 3 of 5 cells, in C2:C5
+      one cell: Rate (Return!B1)
+
+    Total · Depreciation (Assets!C7): calculation, 1 formula
+      =SUM(C2:C5)
+      total: Depreciation (Assets!C2:C6)
+
+    Rate (Return!B1): input, 1 typed value
+      20%
+
+    """)
+}
+
+test "an edited cell is called out on its own card when its block isn't shown" with scenarios {
+  rows: List<Text> = [
+    "A1 Sales\nB1 Tax\nC1 Owed so far",
+    "C2 0",
+    "A3 100\nB3 =A3*0.06\nC3 =C2+B3",
+    "A4 200\nB4 =A4*0.06\nC4 =C3+B4",
+    "A5 300\nB5 =A5*0.05\nC5 =C4+B5",
+    "A6 400\nB6 =A6*0.06\nC6 =C5+B6",
+    "A7 500\nB7 =A7*0.06\nC7 =C6+B7",
+  ]
+  expect_outline("--from A5", rows.join("\n"), """
+    7 references in 4 formulas: 3 blocks, 1 odd cell, 0 circular references
+    Traced from A5
+
+    Sales (A3:A7): input, 5 typed values
+      300
+      traced: 1 of 5 cells, in A5
+
+    Owed so far (C3:C7): final figure, 5 copies
+      =C4+B5
+      traced: 3 of 5 cells, in C5:C7
+      running balance: itself
+      row by row: Tax (B5)
+
+    Tax (B5): breaks a pattern, 1 formula
+      =A5*0.05
+      one cell: Sales (A3:A7)
+      ! B5 has another formula, instead of =A5*0.06
+
+    """)
+}
+
+test "a circle that's left out is counted, and makes no arrow circular" with scenarios {
+  rows: List<Text> = [
+    "A1 Pay\nB1 Bonus\nC1 Total pay",
+    "A2 100\nB2 =A2*0.1\nC2 =A2+B2",
+    "A3 200\nB3 =A3*0.1\nC3 =A3+B3",
+    "A4 =C4-50\nB4 =A4*0.1\nC4 =A4+B4",
+  ]
+  expect_outline("--to C3", rows.join("\n"), """
+    3 references in 2 formulas: 3 blocks, 0 odd cells, 0 circular references
+    Traced to C3
+    Left out: 0 odd cells, 1 circular reference
+
+    Pay (A2:A3): input, 2 typed values
+      200
+      traced: 1 of 2 cells, in A3
+
+    Bonus (B2:B4): calculation, 3 copies
+      =A3*0.1
+      traced: 1 of 3 cells, in B3
+      row by row: Pay (A2:A3)
+
+    Total pay (C2:C4): calculation, 3 copies
+      =A3+B3
+      traced: 1 of 3 cells, in C3
+      row by row: Pay (A2:A3)
+      row by row: Bonus (B2:B4)
+
+    """)
+}
+
+test "a circle through two sheets is traced whole, and its arrows stay circular" with scenarios {
+  sheets = """
+    [Federal]
+    A1 Income
+    B1 90,000
+    A2 Tax
+    B2 =(B1-State!B1)*0.21
+    A3 Refund
+    B3 =20000-B2
+    [State]
+    A1 State tax
+    B1 =(Federal!B1-Federal!B2)*0.05
+    """
+  expect_outline("--to Federal!B2", sheets, """
+    4 references in 2 formulas: 3 blocks, 0 odd cells, 1 circular reference
+    Traced to Federal!B2
+
+    Income (Federal!B1): input, 1 typed value
+      90,000
+
+    Tax (Federal!B2): calculation, 1 formula
+      =(B1-State!B1)*0.21
+      one cell: Income (Federal!B1)
+      circular: State tax (State!B1)
+      ! B2 depends on itself, B2 ← State!B1 ← B2
+
+    State tax (State!B1): calculation, 1 formula
+      =(Federal!B1-Federal!B2)*0.05
+      one cell: Income (Federal!B1)
+      circular: Tax (Federal!B2)
+
+    """)
+}
+
+test "a trace back shows empty cells, and what can't be traced" with scenarios {
+  rows: List<Text> = [
+    "A1 Cost\nB1 Used\nC1 Left",
+    "A2 100\nB2 10\nC2 =A2-B2-Prior",
+    "A3 200\nC3 =A3-B3-Prior",
+    "A4 300\nB4 30\nC4 =A4-B4-Prior",
+  ]
+  expect_outline("--to C3", rows.join("\n"), """
+    3 references in 1 formula: 4 blocks, 0 odd cells, 0 circular references
+    Traced to C3
+    May be incomplete: 1 formula can't be traced
+
+    Cost (A2:A4): input, 3 typed values
+      200
+      traced: 1 of 3 cells, in A3
+
+    Left (C2:C4): final figure, 3 copies
+      =A3-B3-Prior
+      traced: 1 of 3 cells, in C3
+      row by row: Cost (A2:A4)
+      row by row: Used (B3)
+      unknown cells: PRIOR (C2:C4)
+
+    Used (B3): not in the listing, empty
+
+    PRIOR (C2:C4): not in the listing, can't be traced
+
+    """)
+}
+
+test "with nothing between two places, the heading stands alone" with scenarios {
+  expect_outline("--from Assets!B6 --to Return!B4", assets, """
+    0 references in 0 formulas: 0 blocks, 0 odd cells, 0 circular references
+    Traced from Assets!B6 to Return!B4
+    Left out: 1 odd cell, 0 circular references
+
+    """)
 }

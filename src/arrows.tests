@@ -5,12 +5,12 @@ fn drawn(lines: [Text]) -> List<Text> {
   spelled_arrows(map.blocks, map.arrows)
 }
 
-test "row-by-row use, a fixed rate and a total" {
+test "row-by-row use, a fixed rate and a total each have their own label" {
   expect drawn(["D1 5%", fill("A2:A9", "1"), fill("B2:B9", "=A#*$D$1+A#"), "B10 =SUM(B2:B9)"])
     == ["A2:A9 > B2:B9: row by row", "D1 > B2:B9: one cell", "B2:B9 > B10: total"]
 }
 
-test "a total of each row, and a formula that's copied across" {
+test "a sum of each row is a total, and a formula that's copied across goes column by column" {
   expect drawn([fill("A1:C2", "1"), fill("E1:E2", "=SUM(A#:C#)")]) == ["A1:C2 > E1:E2: total"]
   expect drawn([fill("A1:C1", "1"), fill("A2:C2", "=@$1*2")]) == ["A1:C1 > A2:C2: column by column"]
 }

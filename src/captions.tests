@@ -1,6 +1,6 @@
 import random
 import ./grid { Area, Direction }
-import ./helpers { area, fill, map_of }
+import ./helpers { area, fill, map_of, outlined }
 
 fn stage_of(cells: Str, lines: [Text]) -> Stage {
   map = map_of(lines.join("\n"))
@@ -41,4 +41,39 @@ test "however a balance is edited, it's final unless another formula reads it" (
   for read in cells {
     expect stage_of(balance, lines + ["Z99 ={read.a1()}"]) == :calculation
   }
+}
+
+test "a balance's edited cell is called out, and has a card of its own" {
+  sheet: List<Text> = [
+    "A1 Paid\nB1 Balance",
+    "B2 100",
+    "A3 1\nB3 =B2-A3",
+    "A4 2\nB4 =B3-A4",
+    "A5 3\nB5 =B4-A5+7",
+    "A6 4\nB6 =B5-A6",
+    "A7 5\nB7 =B6-A7",
+  ]
+  expect outlined(sheet) == """
+    10 references in 5 formulas: 4 blocks, 1 odd cell, 0 circular references
+
+    Balance (B2): input, 1 typed value
+      100
+
+    Paid (A3:A7): input, 5 typed values
+      1 … 5
+
+    Balance (B3:B7): final figure, 4 copies
+      =B2-A3
+      running balance: Balance (B2)
+      running balance: itself
+      running balance: Balance (B5)
+      row by row: Paid (A3:A7)
+      ! B5 has another formula, instead of =B4-A5
+
+    Balance (B5): breaks a pattern, 1 formula
+      =B4-A5+7
+      one cell: Balance (B3:B7)
+      one cell: Paid (A3:A7)
+
+    """
 }

@@ -41,7 +41,7 @@ test "a balance that looks up the previous closing balance isn't circular" {
   expect chains(fill("A2:A5", "#") + fill("B3:B5", opening) + fill("C2:C5", "=B#+5")) == ""
 }
 
-test "nor is one that takes its own row of a column" {
+test "a balance that takes its own row of a column isn't circular" {
   closing = each("=@B:B+5", "=@$B$2:$B$4+5", "=_xlfn.SINGLE(B:B)+5")
   expect chains("B3 =C2\nB4 =C3\nC2 {closing}\nC3 {closing}\nC4 {closing}") == ""
   expect chains("B2 =@B2") == "B2>B2"

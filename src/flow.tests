@@ -33,7 +33,9 @@ test "an empty cell in a place feeds nothing" {
   expect fed_by("A1 1\nB1 =A1\nB2 =A2", "A1:A2") == "A1 B1"
 }
 
-test "either way, it finds just the cells that a plain search does" (seed: u64) {
+test "what feeds a place, and what it feeds, are just the cells that a plain search finds" (
+  seed: u64,
+) {
   (sample, map) = random_map(seed)
   flow = Flow(map.book)
   var rng = random.stream(seed, 2)

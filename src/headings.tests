@@ -1,5 +1,5 @@
 import random
-import ./helpers { area, fill }
+import ./helpers { area, fill, outlined }
 import ./listing
 
 fn named(cells: Str, lines: [Text]) -> Text {
@@ -8,7 +8,7 @@ fn named(cells: Str, lines: [Text]) -> Text {
   "{name.title}|{name.detail}"
 }
 
-test "the parts of a table" {
+test "each part of a table is named after its headings and its labels" {
   sheet: List<Text> = ["B1 Gross\nC1 Tax\nA2 Jan\nA3 Feb\nA4 Mar\nA5 Total", fill("B2:C5", "1")]
   expect named("C2:C4", sheet) == "Tax|Jan … Mar"
   expect named("C3:C4", sheet) == "Tax|Feb … Mar"
@@ -74,3 +74,40 @@ test "a heading reaches a cell, filled or not, unless three empty lines are betw
 }
 
 expect named("B3:Z4", ["A1 Vans\nB2 Cost\nC2 Tax"]) == "Vans|Cost"
+
+test "a typed 2000 at the top of a column is called out, and doesn't name it" {
+  text =
+    outlined(["B1 Children\nC1 Credit\nC2 2000", fill("B2:B5", "1"), fill("C3:C5", "=B#*2000")])
+  expect text.contains(each("Credit (C2:C5): final figure", "C2 is typed: 2000"))
+}
+
+test "under a heading, the size of an amount changes nothing else in the map" (seed: u64) {
+  var rng = random.new(seed)
+  (amount, row) = (1850 + rng.below(300), 2 + rng.below(5))
+  column = each("A", "B")
+  rows = fill("A2:A6", "5") + fill("B2:B6", "=A#*2")
+  others = rows.lines().filter(line => not line.starts_with("{column}{row} ")).join("\n")
+  sheet: List<Text> = ["A1 Cost\nB1 Tax\nA7 =SUM(A2:A6)", others]
+  expect outlined(sheet + ["{column}{row} {amount}"])
+    == outlined(sheet + ["{column}{row} 7777"]).replace("7777", "{amount}")
+}
+
+test "an empty cell doesn't take a distant heading" {
+  expect outlined(["A1 Name\nB1 Hours\nC1 Total pay\nA2 Ann\nB2 3\nC2 =B2*2\nA4 =Z1*2"]) == """
+    2 references in 2 formulas: 4 blocks, 0 odd cells, 0 circular references
+
+    Ann · Hours (B2): input, 1 typed value
+      3
+
+    Ann · Total pay (C2): final figure, 1 formula
+      =B2*2
+      one cell: Ann · Hours (B2)
+
+    Ann (A4): final figure, 1 formula
+      =Z1*2
+      one cell: Z1
+
+    Z1: not in the listing, empty
+
+    """
+}

@@ -52,7 +52,7 @@ test "in the SVG, cards are apart and each arrow runs from its source to its rea
   expect_joined(strict_xml.elements(draw(map, "Test")), map.arrows)
 }
 
-test "and so it is in a trace" (seed: u64) {
+test "in a trace's SVG, cards are apart and each arrow joins its own cards" (seed: u64) {
   Case { map, ends, .. } = Case.random(seed, each(Asking.all))
   traced = Trace.of(map, ends)
   expect_joined(strict_xml.elements(draw(map, "Test", traced)), View.of(map, traced).arrows)
@@ -75,7 +75,7 @@ fn expect_joined(picture: [Element], drawn_arrows: [Arrow]) {
   }
 }
 
-test "the list names each number typed in a block, and each circle" (seed: u64) {
+test "the picture's list names each number typed in a block, and each circle" (seed: u64) {
   (sample, map) = random_map(seed)
   listed = findings(strict_xml.elements(draw(map, "Test")))
   for block in map.blocks.filter(block => block.kind is :formula(_)) {
@@ -208,11 +208,15 @@ test "no awkward text, wherever it's put, can break the picture" {
   expect_harmless(awkward[each(0..awkward.size)])
 }
 
-test "nor can any other text" (before: Text, choice: u8, after: Text) {
+test "no random text, wherever it's put, can break the picture" (
+  before: Text,
+  choice: u8,
+  after: Text,
+) {
   expect_harmless(before + awkward[choice % awkward.size] + after)
 }
 
-test "nor can a sheet's name in a trace's heading" {
+test "a sheet's name in a trace's heading can't break the picture" {
   heading = traced_picture(awkward[each(0..awkward.size)])
   expect skeleton(heading) == skeleton(traced_picture(""))
   for line in heading.filter(element => element.has_class("summary") and element.text.has('x')) {

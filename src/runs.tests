@@ -1,6 +1,8 @@
 // Checks whole maps that have a `sheets` line, or a run of sheets such as Jan:Mar!B2.
 import server/scenarios { CommandResult }
 import ./command { expect_outline, expect_result }
+import ./helpers { map_of }
+import ./view { View }
 
 fn month(name: Str, receipts: Int) -> Text {
   "[{name}]\nA2 Receipts\nB2 {receipts}\nA3 Tax\nB3 =B2*0.06\n"
@@ -242,4 +244,10 @@ test "a sheets line that leaves out a sheet is refused" with scenarios {
       stderr: "formula-map: line 2: this line leaves out the sheet Feb\n",
     },
   )
+}
+
+test "the sheets line gives the order of the cards" {
+  map = map_of("[Year]\nB2 =Feb!B2+Jan!B2\nFeb!B2 5\nJan!B2 6\nsheets Jan Feb Year")
+  expect View.of(map, none).captions.map(caption => copy caption.place)
+    == ["Jan!B2", "Feb!B2", "Year!B2"]
 }

@@ -2,7 +2,7 @@
 import random { Rng }
 import ./captions
 import ./grid { Address, Area, Direction }
-import ./helpers { area, map_of }
+import ./helpers { area, map_of, outlined }
 
 // How far apart a sheet's rows are written, and its columns.
 data Pitch { rows: Int, columns: Int }
@@ -130,4 +130,97 @@ test "copies and their inputs join across an empty line just where the rule says
   found = map_of(text).blocks
   expect Set.of(found.map(block => copy block.cells)) == Set.of(expected)
   expect found.all(block => block.odd_cells.is_empty() and block.area == Area.around(block.cells))
+}
+
+test "a double-spaced ledger has a block for each column" {
+  sheet: List<Text> = [
+    "A1 Miles\nB1 Deduction\nC1 To date",
+    "A2 10\nB2 =A2*0.7\nC2 =SUM(B$2:B2)",
+    "A4 20\nB4 =A4*0.7\nC4 =SUM(B$2:B4)",
+    "A6 30\nB6 25\nC6 =SUM(B$2:B6)",
+    "A8 40\nB8 =A8*0.7\nC8 =SUM(B$2:B8)",
+    "A10 50\nB10 =A10*0.7\nC10 =SUM(B$2:B10)",
+  ]
+  expect outlined(sheet) == """
+    9 references in 9 formulas: 3 blocks, 1 odd cell, 0 circular references
+
+    Miles (A2:A10): input, 5 typed values
+      10 … 50
+
+    Deduction (B2:B10): calculation, 4 copies
+      =A2*0.7
+      row by row: Miles (A2:A10)
+      ! B6 is typed: 25, instead of =A6*0.7
+
+    To date (C2:C10): final figure, 5 copies
+      =SUM(B$2:B2)
+      running balance: Deduction (B2:B10)
+
+    """
+}
+
+test "quarters with a spacer column between them are one block" {
+  sheet: List<Text> = [
+    "D1 Q1\nF1 Q2\nH1 Q3\nJ1 Q4",
+    "A2 Paid\nD2 100\nF2 110\nH2 120\nJ2 130",
+    "A3 Owed\nB3 900\nD3 =B3-D2\nF3 =D3-F2\nH3 =F3-H2\nJ3 =H3-J2",
+  ]
+  expect outlined(sheet) == """
+    8 references in 4 formulas: 3 blocks, 0 odd cells, 0 circular references
+
+    Paid (D2:J2): input, 4 typed values
+      100 … 130
+
+    Owed (B3): input, 1 typed value
+      900
+
+    Owed (D3:J3): final figure, 4 copies
+      =B3-D2
+      running balance: Owed (B3)
+      running balance: itself
+      column by column: Paid (D2:J2)
+
+    """
+}
+
+test "a lone empty row divides two accounts" {
+  sheet: List<Text> = [
+    "A1 Paid\nB1 Balance",
+    "B2 500",
+    "A3 30\nB3 =B2-A3",
+    "A4 40\nB4 =B3-A4",
+    "A5 50\nB5 =B4-A5",
+    "B7 800",
+    "A8 80\nB8 =B7-A8",
+    "A9 90\nB9 =B8-A9",
+    "A10 100\nB10 =B9-A10",
+  ]
+  expect outlined(sheet) == """
+    12 references in 6 formulas: 6 blocks, 0 odd cells, 0 circular references
+
+    Balance (B2): input, 1 typed value
+      500
+
+    Paid (A3:A5): input, 3 typed values
+      30 … 50
+
+    Balance (B3:B5): final figure, 3 copies
+      =B2-A3
+      running balance: Balance (B2)
+      running balance: itself
+      row by row: Paid (A3:A5)
+
+    Balance (B7): input, 1 typed value
+      800
+
+    Paid (A8:A10): input, 3 typed values
+      80 … 100
+
+    Balance (B8:B10): final figure, 3 copies
+      =B7-A8
+      running balance: Balance (B7)
+      running balance: itself
+      row by row: Paid (A8:A10)
+
+    """
 }

@@ -1,4 +1,4 @@
-// Checks a trace a cell at a time, against the model's, on random workbooks.
+// Checks traces against the model's on random workbooks, and by examples.
 import server/scenarios
 import ./command { expect_outline }
 import ./grid { Span }

@@ -18,6 +18,15 @@ expect_text() {
   grep -qF -- "$2" "$1" || { echo "expected '$2' in $1, but got: $(cat "$1")"; exit 1; }
 }
 
+# The README's first example runs as it's shown.
+fenced() { sed -n "/^\`\`\`$1\$/,/^\`\`\`\$/p" "$(dirname "$0")/../README.md" | sed '1d;$d'; }
+mkdir tmp
+ln -s "$PROGRAM" tmp/main
+fenced sh > example
+expect_exit 0 sh example
+expect_text out 'B3 is typed'
+fenced text | cmp - out
+
 cp "$(dirname "$0")/../examples/bakery.txt" listing
 expect_exit 0 "$PROGRAM" listing -o map.svg
 expect_text map.svg '673 references in 258 formulas: 27 blocks, 2 odd cells, 0 circular references'

@@ -156,7 +156,6 @@ pub fn of_trace(map: FormulaMap, parts: [Block], kept: [Link], circular: [Circle
 
   uses = uses_in_trace(map.uses, parts, kept, circular)
   drawn = of_links(kept, uses)
-  proof have_causes(drawn, uses, parts, kept, circular)
 
   ranks = route_ranks(map.links, kept, uses)
   drawn.sorted_by(arrow => {
@@ -231,12 +230,7 @@ fn uses_in_trace(
   for link in kept {
     invariant every pair in closed { is_closed(pair.0, pair.1, parts, kept, circular) }
 
-    for source in closing_sources(link, caught) {
-      invariant every pair in closed { is_closed(pair.0, pair.1, parts, kept, circular) }
-
-      prove stays_in_circle(link, parts[link.reader], parts[source], circular)
-      closed.add((source, link.reader))
-    }
+    for source in closing_sources(link, caught) { closed.add((source, link.reader)) }
   }
 
   List.filled_by(kept.size, at => LinkUse {

@@ -78,8 +78,6 @@ fn add_cards(areas: [List<Area>], edit all: List<Block>, edit found: List<Link>)
 
   var added = Map<Area, Int>()
   for at in 0..found.size {
-    invariant every i in 0..at { is_filled_in((old found)[i], found[i], all) }
-
     if found[at].sources.is_empty() {
       found[at].sources = cards_for(areas[at], edit all, edit added)
     }

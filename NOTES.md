@@ -23,8 +23,8 @@ A limit in quotes is one of the headings under Limits in README.md.
 7. My listing is never overwritten.
 8. A trace has every cell on the map that's known to feed my figure, or be fed by my input, and no
    other. For spilled cells and whole columns, see "A map or a trace has too few cells, or too many".
-9. In a trace, every odd cell and every circle is either called out or counted as left out. That's the
-   only exception to rules 4 and 5.
+9. In a trace, every odd cell and every circle is either called out or counted as left out. Apart from
+   the limits, that's the only exception to rules 4 and 5.
 10. A run of sheets reads every sheet from one end to the other on my `sheets` line, and no other sheet.
     Without that line, no order of sheets is guessed, so no run is traced. For a run whose ends are
     quoted separately, see "A reference can't be traced".

@@ -199,8 +199,9 @@ picture. The proofs don't say that the program finishes, or never crashes.
 
 ### Double spacing
 
-A block may be double-spaced. Three or more rows count as neighbors if each pair has one row between
-that's empty across the whole sheet. Such a row is called a spacer. The same goes for columns.
+A block may be double-spaced. Three or more rows that aren't empty count as neighbors if each pair has
+one row between that's empty across the whole sheet. Such a row is called a spacer. The same goes for
+columns.
 
 ### Lines that cross
 
